@@ -1,0 +1,49 @@
+// Reads a list of positions, and forgets the order that they came in.
+import ./vector { Vector }
+
+// Differences, sums of a few of them, and products of two such sums all fit their types.
+pub const max_coordinate = 999_999_999_999_999
+
+pub table Problem | message: Str {
+  not_a_position  | "expected two whole numbers, as in \"12 -5\""
+  too_large       | "a coordinate can have at most 15 digits"
+}
+
+pub data BadLine { number: Int, problem: Problem }
+
+// The distinct positions, sorted. All later work starts from this, so none of it can depend on the
+// order of the input.
+pub type Plan { pub readonly trees: List<Vector> }
+
+pub fn Plan.of(positions: [Vector]) -> Plan {
+  var trees = positions.sorted()
+  trees.dedup()
+  Plan { trees }
+}
+
+// Each line has a position, as "X Y" or "X,Y", or is blank. A # begins a comment.
+pub fn parse_positions(input: [u8]) -> List<Vector> {
+  var positions = List<Vector>(), number = 0
+  for line in (input.strip_prefix("\u{feff}") else input).split('\n') {
+    number += 1
+    content = line.cut('#').0.trim()
+    if content.is_empty() { continue }
+    positions.push(parse_position(content) catch problem { fail BadLine { number, problem } })
+  }
+
+  positions
+}
+
+fn parse_position(content: [u8]) -> Vector {
+  fields = if content.has(',') { content.split(',').list() } else { content.words().list() }
+  [x, y] = fields else fail Problem.not_a_position
+  Vector { x: parse_coordinate(x.trim()), y: parse_coordinate(y.trim()) }
+}
+
+fn parse_coordinate(field: [u8]) -> Int {
+  digits = field.strip_prefix("-") else field.strip_prefix("+") else field
+  if digits.is_empty() or not digits.all(byte => byte.is_digit()) { fail Problem.not_a_position }
+  value = field.to_int() else fail Problem.too_large
+  if not (-max_coordinate <= value <= max_coordinate) { fail Problem.too_large }
+  value
+}

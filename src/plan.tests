@@ -1,0 +1,32 @@
+import ./samples { Small, at, points }
+
+expect parse_positions("") == []
+expect parse_positions("1 2\n-3\t+4\n5 , -6") == [at(1, 2), at(-3, 4), at(5, -6)]
+expect parse_positions("\u{feff}# pears\r\n\r\n 7,8 # by the gate, leaning\r\n") == [at(7, 8)]
+expect parse_positions("999999999999999 -999999999999999") == [at(max_coordinate, -max_coordinate)]
+
+test "a line that isn't a position is refused by its number" {
+  line = each("1", "1 2 3", "1.5 2", "x,y", "1,", "1,,2", "1,000 2,000", "- 1", "+-1 2", "1e3 2")
+  expect parse_positions("0 0\n\n{line}\n") fails BadLine { number: 3, problem: :not_a_position }
+}
+
+test "a coordinate that's too large is refused" {
+  value = each("1000000000000000", "-1000000000000000", "-9223372036854775808", "9".repeat(40))
+  expect parse_positions("0 {value}") fails BadLine { number: 1, problem: :too_large }
+}
+
+test "any bytes are read or refused" (input: List<u8>) {
+  positions = parse_positions(input) catch bad {
+    expect 1 <= bad.number <= input.count(byte => byte == '\n') + 1
+    return
+  }
+
+  expect positions.size <= input.size
+}
+
+test "written positions are read back" (pairs: List<(Small, Small)>, separator: Bool) {
+  lines = pairs.map(((x, y)) => if separator { "{x},{y}" } else { "{x} {y}" })
+  expect parse_positions(lines.join("\n")) == points(pairs)
+}
+
+expect Plan.of([at(2, 0), at(1, 5), at(2, 0), at(1, -5)]).trees == [at(1, -5), at(1, 5), at(2, 0)]
