@@ -1,0 +1,152 @@
+// A convex outline, and the spots of a grid within it. A point on the outline counts as within.
+import ./grid { Grid, Offset }
+import ./vector { Vector }
+
+// At least three corners, counterclockwise from the leftmost, with no three in a line.
+pub type Boundary { pub readonly corners: List<Vector> }
+
+// Returns the convex hull of the points, or none if they're all in one line.
+pub fn Boundary.around(points: [Vector]) -> Boundary? {
+  sorted = points.sorted()
+  corners = half_hull(sorted) + half_hull(sorted.reversed())
+  if corners.size < 3 { return none }
+  Boundary { corners }
+}
+
+// Follows the hull from the first of the sorted points, and stops just before the last.
+fn half_hull(sorted: [Vector]) -> List<Vector> {
+  var chain = List<Vector>()
+  for point in sorted {
+    while chain.size >= 2 and turn(chain[chain.size - 2], chain[chain.size - 1], point) <= 0 {
+      _ = chain.pop()
+    }
+
+    chain.push(point)
+  }
+
+  _ = chain.pop()
+  chain
+}
+
+// Positive if `point` is to the left of the line from `from` to `to`, and 0 if it's on the line.
+fn turn(from: Vector, to: Vector, point: Vector) -> i128 { to.minus(from).cross(point.minus(from)) }
+
+// Finds the point's triangle in a fan from the first corner, so that many corners cost little.
+pub fn Boundary.contains(self, point: Vector) -> Bool {
+  hub = @corners[0]
+  last = @corners.size - 1
+  if turn(hub, @corners[1], point) < 0 or turn(@corners[last], hub, point) < 0 { return false }
+
+  at = 1 + @corners[2..last].partition_point(corner => turn(hub, corner, point) >= 0)
+  turn(@corners[at], @corners[at + 1], point) >= 0
+}
+
+// Counts without visiting each row, since a candidate grid may have far too many.
+pub fn Boundary.count_spots(self, grid: Grid) -> i128 {
+  area = Area.of(self, grid)
+  area.count(area.rows)
+}
+
+// Returns the offsets of the spots, by row and then by position.
+pub fn Boundary.spots(self, grid: Grid) -> List<Offset> {
+  area = Area.of(self, grid)
+  var spots = List<Offset>()
+  area.collect(area.rows, edit spots)
+  spots
+}
+
+// The rows from `start` up to, but not including, `end`.
+data Rows { start: Int, end: Int }
+
+fn Rows.overlap(self, other: Rows) -> Rows {
+  Rows { start: max(@start, other.start), end: min(@end, other.end) }
+}
+
+// An edge that cuts off one end of each of `rows`. A row reaches (base + slope * row) / divisor
+// positions from position 0: forward if the edge `is_far_end`, and otherwise backward.
+data Side { rows: Rows, is_far_end: Bool, base: i128, slope: i128, divisor: i128 }
+
+// Adds up how many whole positions each of the rows reaches, for those that this side cuts off.
+fn Side.reach(self, rows: Rows) -> i128 {
+  shared = @rows.overlap(rows)
+  if shared.end <= shared.start { return 0 }
+  sum_of_floors(shared.end - shared.start, @base + @slope * shared.start, @slope, @divisor)
+}
+
+// A boundary in terms of one grid's rows. Each row has just one side at each of its ends.
+data Area { rows: Rows, sides: List<Side> }
+
+fn Area.of(boundary: Boundary, grid: Grid) -> Area {
+  corners = boundary.corners
+  along = grid.steps.along
+  cell = grid.steps.signed_area()
+
+  // A corner's height is its row, which may be a fraction, times the area of a cell.
+  heights = corners.map(corner => along.cross(corner.minus(grid.origin)) * cell.sign())
+  bottom = heights.min() else panic("a boundary has corners")
+  top = heights.max() else panic("a boundary has corners")
+
+  var sides = List<Side>()
+  for at, corner in corners {
+    next = (at + 1) % corners.size
+    edge = corners[next].minus(corner)
+    rise = along.cross(edge)
+    if rise == 0 { continue }
+
+    // A row through a corner goes to the edge below that corner, if there is one.
+    low = min(heights[at], heights[next])
+    high = max(heights[at], heights[next])
+    sides.push(Side {
+      rows: rows_between(if low == bottom { low } else { low + 1 }, high, cell.abs()),
+      is_far_end: rise > 0,
+      base: edge.cross(grid.origin.minus(corner)),
+      slope: edge.cross(grid.steps.across),
+      divisor: rise.abs(),
+    })
+  }
+
+  Area { rows: rows_between(bottom, top, cell.abs()), sides }
+}
+
+// The rows whose heights are from `low` to `high`, including both.
+fn rows_between(low: i128, high: i128, cell: i128) -> Rows {
+  Rows { start: Int((low - 1).floor_div(cell)) + 1, end: Int(high.floor_div(cell)) + 1 }
+}
+
+// A row has position 0, and as many more as it reaches each way. Either reach may be negative.
+fn Area.count(self, rows: Rows) -> i128 {
+  var count: i128 = rows.end - rows.start
+  for side in @sides { count += side.reach(rows) }
+  count
+}
+
+// Halves the rows until one is left, which skips the empty ones that a thin boundary may cross.
+fn Area.collect(self, rows: Rows, edit spots: List<Offset>) {
+  count = @count(rows)
+  if count == 0 { return }
+
+  if rows.end - rows.start > 1 {
+    middle = rows.start + (rows.end - rows.start) / 2
+    @collect(Rows { ..rows, end: middle }, edit spots)
+    @collect(Rows { ..rows, start: middle }, edit spots)
+    return
+  }
+
+  var first = 0
+  for side in @sides {
+    if not side.is_far_end { first -= Int(side.reach(rows)) }
+  }
+
+  for positions in first..first + Int(count) { spots.push(Offset { rows: rows.start, positions }) }
+}
+
+// Adds up floor((base + slope * k) / divisor) for k in 0..terms, in about log(divisor) steps. The
+// whole parts make an arithmetic series. The rest counts the points under a line, which is the same
+// kind of sum with the axes swapped, and with smaller numbers as in Euclid's algorithm.
+fn sum_of_floors(terms: i128, base: i128, slope: i128, divisor: i128) -> i128 {
+  whole = base.floor_div(divisor) * terms + slope.floor_div(divisor) * (terms * (terms - 1) / 2)
+  rest_of_slope = slope.floor_mod(divisor)
+  height = base.floor_mod(divisor) + rest_of_slope * terms
+  if height < divisor { return whole }
+  whole + sum_of_floors(height / divisor, height % divisor, divisor, rest_of_slope)
+}

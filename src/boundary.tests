@@ -1,0 +1,59 @@
+import ./grid { Steps, shortest_steps }
+import ./model
+import ./samples { Small, at, points }
+
+expect Boundary.around([]) is none
+expect Boundary.around([at(1, 1), at(1, 1), at(1, 1)]) is none
+expect Boundary.around([at(0, 0), at(4, 2), at(2, 1)]) is none
+
+expect Boundary.around([at(4, 4), at(1, 1), at(0, 4), at(2, 0), at(4, 0), at(0, 0)])?.corners
+  == [at(0, 0), at(4, 0), at(4, 4), at(0, 4)]
+
+test "a boundary holds the same points and spots as the model" (
+  triangle: [(Small, Small); 3],
+  more: List<(Small, Small)>,
+  vectors: [(Small, Small); 3],
+) {
+  corners = points(triangle) + points(more)
+  fences = model.fences(corners)
+  boundary = Boundary.around(corners) else {
+    expect fences.is_empty()
+    return
+  }
+
+  [origin, a, b] = points(vectors) else panic("there are three vectors")
+  steps = shortest_steps(a, b) else Steps { along: at(1, 0), across: at(0, 1) }
+  grid = Grid { origin, steps }
+  var expected = List<Offset>()
+  for x in -10..=10 {
+    for y in -10..=10 {
+      is_within = model.is_within(fences, at(x, y))
+      expect boundary.contains(at(x, y)) == is_within
+      if is_within and grid.locate(at(x, y)) is some(offset) { expected.push(offset) }
+    }
+  }
+
+  expect boundary.spots(grid) == expected.sorted_by(offset => (offset.rows, offset.positions))
+  expect boundary.count_spots(grid) == expected.size
+}
+
+const far = 999_999_999_999_999
+const unit_grid = Grid { origin: at(0, 0), steps: Steps { along: at(1, 0), across: at(0, 1) } }
+
+test "the spots of the largest boundary are counted exactly" {
+  square = Boundary.around([at(-far, -far), at(far, -far), at(far, far), at(-far, far)])
+  expect square?.count_spots(unit_grid) == i128(2 * far + 1) * (2 * far + 1)
+}
+
+test "a long, thin boundary's few spots are found without visiting its rows" {
+  sliver = Boundary.around([at(0, 0), at(0, 1), at(1, far), at(1, far - 1)])
+  expect sliver?.spots(unit_grid).map(offset => unit_grid.spot(offset))
+    == [at(0, 0), at(0, 1), at(1, far - 1), at(1, far)]
+}
+
+test "a sum of floors equals the plain sum" (terms: u8, base: i16, slope: i16, below: u8) {
+  divisor = Int(below) + 1
+  var expected = 0
+  for k in 0..Int(terms) { expected += (Int(base) + Int(slope) * k).floor_div(divisor) }
+  expect sum_of_floors(terms, base, slope, divisor) == expected
+}
