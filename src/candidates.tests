@@ -1,0 +1,26 @@
+import ./model
+import ./samples { Small, at, block, points }
+
+test "a slanted block's own steps are proposed first" {
+  trees = block(at(3, 3), at(5, 1), at(-1, 6), 6, 6)
+  expect candidate_steps(trees).first() == Steps { along: at(5, 1), across: at(-1, 6) }
+}
+
+test "rows are found when they're far apart, with strays between them" {
+  var trees = block(at(0, 0), at(10, 0), at(3, 5000), 3, 60)
+  for n in 1..=6 {
+    trees.extend([at(97 * n, 200 + 31 * n * n), at(89 * n, 5100 + 37 * n * n)])
+  }
+
+  expect candidate_steps(trees).has(Steps { along: at(10, 0), across: at(3, 5000) })
+}
+
+test "one distant tree gives a row its second step" {
+  trees = block(at(0, 0), at(2, 0), at(0, 0), 1, 30) + [at(20, 900)]
+  expect candidate_steps(trees).has(Steps { along: at(2, 0), across: at(0, 900) })
+}
+
+test "steps are proposed unless the trees are in one line" (pairs: List<(Small, Small)>) {
+  trees = Set.of(points(pairs)).keys()
+  expect candidate_steps(trees).is_empty() == model.fences(trees).is_empty()
+}
