@@ -23,3 +23,33 @@ pub fn fences(points: [Vector]) -> List<(Vector, Vector)> {
 pub fn is_within(fences: [(Vector, Vector)], point: Vector) -> Bool {
   fences.all(((a, b)) => twice_area(a, b, point) >= 0)
 }
+
+// Tries to reach `point` from `origin`, by Cramer's rule. Returns how many of `a` and `b` it takes.
+pub fn count_steps(origin: Vector, a: Vector, b: Vector, point: Vector) -> (Int, Int)? {
+  (dx, dy) = (point.x - origin.x, point.y - origin.y)
+  area = a.x * b.y - a.y * b.x
+  (i, j) = ((dx * b.y - dy * b.x) / area, (a.x * dy - a.y * dx) / area)
+  if i * a.x + j * b.x == dx and i * a.y + j * b.y == dy { (i, j) } else { none }
+}
+
+// What a grid is charged, if its trees outline an area. Coordinates have to be from -9 to 9.
+pub fn cost(trees: [Vector], origin: Vector, a: Vector, b: Vector) -> Int? {
+  members = trees.filter(tree => count_steps(origin, a, b, tree) is not none)
+  outline = fences(members.filter(tree => members.any(other => {
+    other != tree and count_steps(tree, a, b, other) is some((i, j)) and max(i.abs(), j.abs()) <= 2
+  })))
+
+  if outline.is_empty() { return none }
+
+  var total = 0
+  for x in -9..=9 {
+    for y in -9..=9 {
+      point = Vector { x, y }
+      is_spot = count_steps(origin, a, b, point) is not none and is_within(outline, point)
+      if is_spot and not trees.has(point) { total += 1 }
+      if trees.has(point) and not is_spot { total += 2 }
+    }
+  }
+
+  total
+}

@@ -1,0 +1,93 @@
+import random
+import ./candidates { candidate_steps }
+import ./grid { shortest_steps }
+import ./model
+import ./plan { Plan }
+import ./samples { Small, at, block, points }
+
+fn fit_of(positions: [Vector]) -> Fit {
+  trees = Plan.of(positions).trees
+  best_fit(trees, candidate_steps(trees)) else panic("no grid fits")
+}
+
+fn Fit.counts(self) -> (Int, Int, Int) { (@planted, Int(@vacant), @unexplained) }
+
+const square = Steps { along: at(10, 0), across: at(0, 10) }
+
+fn square_block(size: Int) -> List<Vector> { block(at(0, 0), at(10, 0), at(0, 10), size, size) }
+
+test "a finer grid that explains a stray is charged for its vacancies" {
+  fit = fit_of(square_block(4) + [at(15, 15)])
+  expect fit.grid.steps == square and fit.counts() == (16, 0, 1)
+}
+
+test "a coarser grid with no vacancies is charged for its strays" {
+  // Every second row has lost most of its trees.
+  fit = fit_of(square_block(7).filter(tree => tree.y % 20 == 0 or tree.x % 30 == 0))
+  expect fit.grid.steps == square and fit.counts() == (37, 12, 0)
+}
+
+test "a tree beyond the orchard adds no vacancies, even if it's on the grid" {
+  fit = fit_of(square_block(4) + [each(at(-13, 7), at(60, 10), at(1_000_000, 3_000_000))])
+  expect fit.grid.steps == square and fit.counts() == (16, 0, 1)
+}
+
+test "a tree two steps beyond the orchard is part of it" {
+  expect fit_of(square_block(4) + [at(50, 0)]).counts() == (17, 2, 0)
+}
+
+test "a grid that's two thirds vacant explains nothing" {
+  pairs = [at(0, 0), at(10, 0), at(0, 50), at(10, 50)]
+  expect best_fit(pairs, [square]) is none
+  expect best_fit(pairs + [at(0, 20)], [square])?.counts() == (5, 7, 0)
+}
+
+test "no proposed grid costs less, by the model" (
+  a: (Small, Small),
+  b: (Small, Small),
+  kept: u16,
+  strays: List<(Small, Small)>,
+) {
+  var positions = points(strays.first_items(8))
+  for n, tree in block(at(-4, -4), at(a.0, a.1), at(b.0, b.1), 4, 4) {
+    if max(tree.x.abs(), tree.y.abs()) <= 9 and (kept >> n) & 1 == 0 { positions.push(tree) }
+  }
+
+  trees = Plan.of(positions).trees
+  candidates = candidate_steps(trees)
+  var least = 2 * trees.size
+  for steps in candidates {
+    for origin in trees {
+      if model.cost(trees, origin, steps.along, steps.across) is some(cost) {
+        least = min(least, cost)
+      }
+    }
+  }
+
+  fit = best_fit(trees, candidates) else {
+    expect least == 2 * trees.size
+    return
+  }
+
+  expect fit.cost() == least and least < 2 * trees.size
+  expect model.cost(trees, fit.grid.origin, fit.grid.steps.along, fit.grid.steps.across) == least
+}
+
+test "a damaged orchard's own grid is recovered" (a: (Small, Small), b: (Small, Small), seed: u32) {
+  steps = shortest_steps(at(7 * a.0 + 1, 5 * a.1), at(5 * b.0, 7 * b.1 + 1)) else return
+  if steps.signed_area().abs() < 10 { return }  // Strays would fill a finer grid's gaps.
+
+  // About a quarter of the trees are gone, and a tenth have been moved.
+  var rng = random.new(seed), trees = List<Vector>()
+  for tree in block(at(500, -70), steps.along, steps.across, 10, 12) {
+    match rng.below(20) {
+      0..=4 => {}
+      5 | 6 => trees.push(tree.plus(at(rng.below(9) - 4, rng.below(9) - 4)))
+      else => trees.push(tree)
+    }
+  }
+
+  fit = fit_of(trees)
+  expect fit.grid.steps == steps
+  expect fit.grid.locate(at(500, -70)) is not none
+}
