@@ -1,0 +1,73 @@
+// Numbers the chosen grid's spots, and accounts for every tree.
+import ./boundary { Boundary }
+import ./candidates { candidate_steps }
+import ./fit { best_fit }
+import ./grid { Grid, Offset }
+import ./plan { Plan }
+import ./vector { Vector }
+
+// Rows and positions count from 1, at the grid's origin.
+pub data Spot { row: Int, position: Int, point: Vector }
+
+// The spots are in order of row and then position, and the other trees in order of x and then y.
+pub data Survey {
+  grid: Grid,
+  boundary: Boundary,
+  planted: List<Spot>,
+  vacant: List<Spot>,
+  strays: List<Vector>,
+  outside: List<Vector>,
+}
+
+pub table NoGrid | message: Str {
+  too_few_trees  | "a grid needs at least three trees"
+  one_line       | "the trees are all in one line, so there's no step from row to row"
+  no_pattern     | "no grid explains these trees"
+}
+
+pub fn survey(plan: Plan) -> Survey {
+  trees = plan.trees
+  if trees.size < 3 { fail NoGrid.too_few_trees }
+  candidates = candidate_steps(trees)
+  if candidates.is_empty() { fail NoGrid.one_line }
+  fit = best_fit(trees, candidates) else fail NoGrid.no_pattern
+  account_for(trees, from_first_spot(fit.grid, fit.boundary), fit.boundary)
+}
+
+// Moves the origin to the lowest row and the lowest position that the boundary holds. On a slanted
+// grid, the spot where those two meet may itself be outside.
+fn from_first_spot(grid: Grid, boundary: Boundary) -> Grid {
+  spots = boundary.spots(grid)
+  rows = spots.map(spot => spot.rows).min() else panic("a fit has planted spots")
+  positions = spots.map(spot => spot.positions).min() else panic("a fit has planted spots")
+  Grid { ..grid, origin: grid.spot(Offset { rows, positions }) }
+}
+
+fn account_for(trees: [Vector], grid: Grid, boundary: Boundary) -> Survey {
+  var planted = List<Spot>(), strays = List<Vector>(), outside = List<Vector>()
+  for tree in trees {
+    match grid.locate(tree) {
+      some(offset) if boundary.contains(tree) => planted.push(numbered(offset, tree))
+      some(_) => outside.push(tree)
+      none => strays.push(tree)
+    }
+  }
+
+  planted.sort_by(spot => (spot.row, spot.position))
+  Survey { grid, boundary, planted, vacant: vacancies(trees, grid, boundary), strays, outside }
+}
+
+fn vacancies(trees: [Vector], grid: Grid, boundary: Boundary) -> List<Spot> {
+  standing = Set.of(trees)
+  var vacant = List<Spot>()
+  for offset in boundary.spots(grid) {
+    point = grid.spot(offset)
+    if not standing.has(point) { vacant.push(numbered(offset, point)) }
+  }
+
+  vacant
+}
+
+fn numbered(offset: Offset, point: Vector) -> Spot {
+  Spot { row: offset.rows + 1, position: offset.positions + 1, point }
+}
