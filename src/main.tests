@@ -1,0 +1,63 @@
+// These tests run the real main on a simulated machine.
+import server/scenarios { CommandResult, run_command }
+
+const pears: [u8] = embed "../examples/pears.txt"
+
+const pears_report = """
+  origin:        (10, 20)
+  position step: (5, 1)
+  row step:      (-1, 6)
+  boundary:      (8, 32) (10, 20) (25, 23) (23, 35)
+  totals:        10 planted, 2 vacant, 1 stray, 0 outside
+
+  status   row  position   x   y
+  planted    1         1  10  20
+  planted    1         2  15  21
+  planted    1         3  20  22
+  planted    1         4  25  23
+  planted    2         1   9  26
+  planted    2         3  19  28
+  planted    2         4  24  29
+  planted    3         1   8  32
+  planted    3         2  13  33
+  planted    3         4  23  35
+  vacant     2         2  14  27
+  vacant     3         3  18  34
+  stray      -         -  17  33
+
+  """
+
+fn with_tool(scene: fn()) {
+  scenarios.run(main, autostart: false, files: [("pears.txt", pears.utf8_lossy())], scene)
+}
+
+fn refusal(exit_code: u8, message: Str) -> CommandResult {
+  CommandResult { exit_code, stderr: "orchard: {message}\n" }
+}
+
+test "a plan is read from a file or from standard input, in any order" with scenarios {
+  with_tool(() => {
+    expected = CommandResult { stdout: pears_report }
+    expect run_command("pears.txt") == expected
+    expect run_command("-", input: pears.utf8_lossy()) == expected
+    expect run_command("", input: pears.utf8_lossy().lines().reversed().join("\n")) == expected
+  })
+}
+
+test "a plan with no grid exits with 1" with scenarios {
+  with_tool(() => {
+    expect run_command("", input: "") == refusal(1, "a grid needs at least three trees")
+    expect run_command("", input: "0 0\n1 1\n2 2")
+      == refusal(1, "the trees are all in one line, so there's no step from row to row")
+    expect run_command("", input: "0 0\n10 0\n1000 1") == refusal(1, "no grid explains these trees")
+  })
+}
+
+test "input that can't be read exits with 2" with scenarios {
+  with_tool(() => {
+    expect run_command("plums.txt") == refusal(2, "\"plums.txt\": no such file or folder")
+    expect run_command("", input: "0 0\n1.5 2")
+      == refusal(2, "line 2 of the plan: expected two whole numbers, as in \"12 -5\"")
+    expect run_command("--rows 3").exit_code == 2
+  })
+}
