@@ -22,8 +22,8 @@ fn Fit.beats(self, other: Fit) -> Bool {
 
 // Tries each pair of steps from every origin, and returns the cheapest fit. A tie goes to the one
 // that explains more trees, and then to the first. Returns none if every fit costs as much as
-// explaining nothing. The trees have to be distinct.
-pub fn best_fit(trees: [Vector], candidates: [Steps]) -> Fit? {
+// explaining nothing. The trees have to be distinct, and within the `given` boundary if any.
+pub fn best_fit(trees: [Vector], candidates: [Steps], given: Boundary? = none) -> Fit? {
   standing = Set.of(trees)
   var best: Fit? = none
   for steps in candidates {
@@ -33,7 +33,7 @@ pub fn best_fit(trees: [Vector], candidates: [Steps]) -> Fit? {
         continue
       }
 
-      fit = measure(Grid { origin: members[0], steps }, members, standing) else continue
+      fit = measure(Grid { origin: members[0], steps }, members, standing, given) else continue
       if fit.cost() >= unexplained_cost * trees.size { continue }
       if best is some(leader) and not fit.beats(leader) { continue }
       best = fit
@@ -45,10 +45,13 @@ pub fn best_fit(trees: [Vector], candidates: [Steps]) -> Fit? {
 
 // `members` are the standing trees that are on the grid. Returns none if they outline no area,
 // since one line of trees is no evidence for a second step.
-fn measure(grid: Grid, members: [Vector], standing: Set<Vector>) -> Fit? {
+fn measure(grid: Grid, members: [Vector], standing: Set<Vector>, given: Boundary?) -> Fit? {
   if members.size < 3 { return none }
 
-  boundary = try Boundary.around(members.filter(tree => not is_remote(tree, grid.steps, standing)))
+  outline = try Boundary.around(
+    members.filter(tree => given is not none or not is_remote(tree, grid.steps, standing))
+  )
+  boundary = given else outline
   planted = members.count(tree => boundary.contains(tree))
   vacant = boundary.count_spots(grid) - planted
   Fit { grid, boundary, planted, vacant, unexplained: standing.size - planted }

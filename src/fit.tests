@@ -47,30 +47,34 @@ test "no proposed grid costs less, by the model" (
   b: (Small, Small),
   kept: u16,
   strays: List<(Small, Small)>,
+  corners: [(Small, Small); 6]?,
 ) {
   var positions = points(strays.first_items(8))
   for n, tree in block(at(-4, -4), at(a.0, a.1), at(b.0, b.1), 4, 4) {
     if max(tree.x.abs(), tree.y.abs()) <= 9 and (kept >> n) & 1 == 0 { positions.push(tree) }
   }
 
-  trees = Plan.of(positions).trees
+  field = if corners is some(pairs) { points(pairs) } else { List<Vector>() }
+  fences = model.fences(field)
+  trees = Plan.of(positions).trees.filter(tree => model.is_within(fences, tree))
   candidates = candidate_steps(trees)
   var least = 2 * trees.size
   for steps in candidates {
     for origin in trees {
-      if model.cost(trees, origin, steps.along, steps.across) is some(cost) {
+      if model.cost(trees, origin, steps.along, steps.across, fences) is some(cost) {
         least = min(least, cost)
       }
     }
   }
 
-  fit = best_fit(trees, candidates) else {
+  fit = best_fit(trees, candidates, Boundary.around(field)) else {
     expect least == 2 * trees.size
     return
   }
 
   expect fit.cost() == least and least < 2 * trees.size
-  expect model.cost(trees, fit.grid.origin, fit.grid.steps.along, fit.grid.steps.across) == least
+  Grid { origin, steps } = fit.grid
+  expect model.cost(trees, origin, steps.along, steps.across, fences) == least
 }
 
 test "a damaged orchard's own grid is recovered" (a: (Small, Small), b: (Small, Small), seed: u32) {

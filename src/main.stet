@@ -1,9 +1,10 @@
-// orchard [PLAN]
+// orchard [PLAN] [--boundary FILE]
 //
 // Reads the plan, has it surveyed and prints the report. Only this module does input and output.
 import cli
 import io
 import system
+import ./boundary { Boundary }
 import ./plan { BadLine, Plan, parse_positions }
 import ./report { report }
 import ./survey { survey }
@@ -13,9 +14,10 @@ import ./vector { Vector }
 // and the trees that it doesn't explain.
 data Options {
   plan: cli.FileOrDash?,  // one tree on each line, as "X Y" or "X,Y" (default: standard input)
+  boundary: cli.File?,    // the field's corners, in the same form (default: the planting's outline)
 }
 
-Options is cli.Cli { plan as "PLAN" }
+Options is cli.Cli { plan as "PLAN", boundary as "-b --boundary FILE" }
 
 data Failure { exit_code: u8, message: Text }
 
@@ -35,9 +37,20 @@ fn read_positions(path: Path?, what: Str) -> List<Vector> {
   }
 }
 
+fn read_boundary(file: cli.File) -> Boundary {
+  Boundary.around(read_positions(file.path(), "boundary")) else {
+    message = "the boundary needs three corners that aren't in one line"
+    fail Failure { exit_code: bad_input, message }
+  }
+}
+
 fn run(options: Options) {
+  given: Boundary? = if options.boundary is some(file) { read_boundary(file) } else { none }
   plan = Plan.of(read_positions(options.plan?.path(), "plan"))
-  found = survey(plan) catch reason { fail Failure { exit_code: no_grid, message: reason.message } }
+  found = survey(plan, given) catch reason {
+    fail Failure { exit_code: no_grid, message: reason.message }
+  }
+
   io.with_stdout(add => add(report(found))) catch e {
     fail Failure { exit_code: lost_output, message: "the report is incomplete: {e}" }
   }

@@ -1,5 +1,5 @@
 // These tests run the real main on a simulated machine.
-import server/scenarios { CommandResult, run_command }
+import server/scenarios { CommandResult, run_command, write_file }
 
 const pears: [u8] = embed "../examples/pears.txt"
 
@@ -46,7 +46,8 @@ test "a plan is read from a file or from standard input, in any order" with scen
 
 test "a plan with no grid exits with 1" with scenarios {
   with_tool(() => {
-    expect run_command("", input: "") == refusal(1, "a grid needs at least three trees")
+    expect run_command("", input: "")
+      == refusal(1, "a grid needs at least three trees within the boundary")
     expect run_command("", input: "0 0\n1 1\n2 2")
       == refusal(1, "the trees are all in one line, so there's no step from row to row")
     expect run_command("", input: "0 0\n10 0\n1000 1") == refusal(1, "no grid explains these trees")
@@ -59,5 +60,42 @@ test "input that can't be read exits with 2" with scenarios {
     expect run_command("", input: "0 0\n1.5 2")
       == refusal(2, "line 2 of the plan: expected two whole numbers, as in \"12 -5\"")
     expect run_command("--rows 3").exit_code == 2
+  })
+}
+
+test "a given boundary shows vacancies at the edge, and shuts other trees out" with scenarios {
+  with_tool(() => {
+    write_file("field.txt", "-1 -1\n9 6\n9 -1\n-1 6\n")
+    expected = """
+      origin:        (0, 0)
+      position step: (4, 0)
+      row step:      (0, 5)
+      boundary:      (-1, -1) (9, -1) (9, 6) (-1, 6)
+      totals:        4 planted, 2 vacant, 0 stray, 2 outside
+
+      status   row  position   x  y
+      planted    1         2   4  0
+      planted    1         3   8  0
+      planted    2         2   4  5
+      planted    2         3   8  5
+      vacant     1         1   0  0
+      vacant     2         1   0  5
+      outside    -         -  12  0
+      outside    -         -  13  3
+
+      """
+    expect run_command("--boundary field.txt", input: "4 0\n8 0\n4 5\n8 5\n12 0\n13 3")
+      == CommandResult { stdout: expected }
+  })
+}
+
+test "a bad boundary exits with 2" with scenarios {
+  with_tool(() => {
+    write_file("line.txt", "0 0\n5 5\n9 9\n")
+    expect run_command("pears.txt -b line.txt")
+      == refusal(2, "the boundary needs three corners that aren't in one line")
+    write_file("typo.txt", "0 0\n5 o\n")
+    expect run_command("pears.txt -b typo.txt")
+      == refusal(2, "line 2 of the boundary: expected two whole numbers, as in \"12 -5\"")
   })
 }

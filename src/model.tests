@@ -33,13 +33,21 @@ pub fn count_steps(origin: Vector, a: Vector, b: Vector, point: Vector) -> (Int,
 }
 
 // What a grid is charged, if its trees outline an area. Coordinates have to be from -9 to 9.
-pub fn cost(trees: [Vector], origin: Vector, a: Vector, b: Vector) -> Int? {
+// `given` is the fences of the user's boundary, and is empty if there's none.
+pub fn cost(
+  trees: [Vector],
+  origin: Vector,
+  a: Vector,
+  b: Vector,
+  given: [(Vector, Vector)],
+) -> Int? {
   members = trees.filter(tree => count_steps(origin, a, b, tree) is not none)
-  outline = fences(members.filter(tree => members.any(other => {
+  own_outline = fences(members.filter(tree => members.any(other => {
     other != tree and count_steps(tree, a, b, other) is some((i, j)) and max(i.abs(), j.abs()) <= 2
   })))
 
-  if outline.is_empty() { return none }
+  outline = if given.is_empty() { own_outline } else { copy given }
+  if outline.is_empty() or fences(members).is_empty() { return none }
 
   var total = 0
   for x in -9..=9 {

@@ -20,18 +20,23 @@ pub data Survey {
 }
 
 pub table NoGrid | message: Str {
-  too_few_trees  | "a grid needs at least three trees"
+  too_few_trees  | "a grid needs at least three trees within the boundary"
   one_line       | "the trees are all in one line, so there's no step from row to row"
   no_pattern     | "no grid explains these trees"
 }
 
-pub fn survey(plan: Plan) -> Survey {
-  trees = plan.trees
+// Trees outside a `given` boundary have no say in the grid.
+pub fn survey(plan: Plan, given: Boundary? = none) -> Survey {
+  trees = plan.trees.filter(tree => not is_shut_out(tree, given))
   if trees.size < 3 { fail NoGrid.too_few_trees }
   candidates = candidate_steps(trees)
   if candidates.is_empty() { fail NoGrid.one_line }
-  fit = best_fit(trees, candidates) else fail NoGrid.no_pattern
-  account_for(trees, from_first_spot(fit.grid, fit.boundary), fit.boundary)
+  fit = best_fit(trees, candidates, given) else fail NoGrid.no_pattern
+  account_for(plan.trees, from_first_spot(fit.grid, fit.boundary), fit.boundary, given)
+}
+
+fn is_shut_out(tree: Vector, given: Boundary?) -> Bool {
+  given is some(boundary) and not boundary.contains(tree)
 }
 
 // Moves the origin to the lowest row and the lowest position that the boundary holds. On a slanted
@@ -43,12 +48,13 @@ fn from_first_spot(grid: Grid, boundary: Boundary) -> Grid {
   Grid { ..grid, origin: grid.spot(Offset { rows, positions }) }
 }
 
-fn account_for(trees: [Vector], grid: Grid, boundary: Boundary) -> Survey {
+fn account_for(trees: [Vector], grid: Grid, boundary: Boundary, given: Boundary?) -> Survey {
   var planted = List<Spot>(), strays = List<Vector>(), outside = List<Vector>()
   for tree in trees {
     match grid.locate(tree) {
       some(offset) if boundary.contains(tree) => planted.push(numbered(offset, tree))
       some(_) => outside.push(tree)
+      none if is_shut_out(tree, given) => outside.push(tree)
       none => strays.push(tree)
     }
   }

@@ -39,17 +39,23 @@ test "a full block is explained completely, on any grid" (
   expect found.planted.size == rows * positions and found.vacant.is_empty()
 }
 
-test "the survey agrees with the model" (pairs: List<(Small, Small)>) {
+test "the survey agrees with the model" (
+  pairs: List<(Small, Small)>,
+  corners: [(Small, Small); 6]?,
+) {
   trees = Set.of(points(pairs)).keys()
-  found = survey(Plan.of(trees)) catch _ { return }
+  field = if corners is some(given) { points(given) } else { List<Vector>() }
+  field_fences = model.fences(field)
+  found = survey(Plan.of(trees), Boundary.around(field)) catch _ { return }
   Grid { origin, steps } = found.grid
-  fences = model.fences(found.boundary.corners)
+  fences = if field_fences.is_empty() { model.fences(found.boundary.corners) } else { field_fences }
 
   var planted = List<Spot>(), vacant = List<Spot>()
   var strays = List<Vector>(), outside = List<Vector>()
   for point in block(at(-9, -9), at(0, 1), at(1, 0), 19, 19) {
     (positions, rows) = model.count_steps(origin, steps.along, steps.across, point) else {
-      if trees.has(point) { strays.push(point) }
+      if not trees.has(point) { continue }
+      if model.is_within(field_fences, point) { strays.push(point) } else { outside.push(point) }
       continue
     }
 
@@ -88,13 +94,26 @@ table Region | center: Int {
   high       | max_coordinate - 9
 }
 
+fn clustered(picks: [(Region, Small, Region, Small)]) -> List<Vector> {
+  picks.map(((x, dx, y, dy)) => at(x.center + dx, y.center + dy))
+}
+
 test "clusters at the ends of the range are surveyed or refused" (
   picks: List<(Region, Small, Region, Small)>,
+  corners: List<(Region, Small, Region, Small)>,
 ) {
-  plan = Plan.of(picks.map(((x, dx, y, dy)) => at(x.center + dx, y.center + dy)))
-  found = survey(plan) catch _ { return }
+  plan = Plan.of(clustered(picks))
+  found = survey(plan, Boundary.around(clustered(corners))) catch _ { return }
   expect found.planted.size + found.strays.size + found.outside.size == plan.trees.size
   expect found.vacant.size < 2 * found.planted.size
+}
+
+test "a larger orchard beyond the given boundary has no say in the grid" {
+  ours = block(at(0, 0), at(4, 0), at(0, 5), 3, 3)
+  theirs = block(at(12, 0), at(3, 1), at(-1, 7), 4, 20)
+  found = survey(Plan.of(ours + theirs), Boundary.around(ours))
+  expect found.planted.map(spot => spot.point) == ours
+  expect found.outside == theirs.sorted()
 }
 
 test "an orchard may span the whole range" {
