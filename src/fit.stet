@@ -16,6 +16,9 @@ pub data Fit { grid: Grid, boundary: Boundary, planted: Size, vacant: Vacancies,
 
 pub fn Fit.cost(self) -> i128 { unexplained_cost * @unexplained + vacancy_cost * @vacant }
 
+// Even scattered trees have a best grid. This one leaves more than a third of them unexplained.
+pub fn Fit.is_doubtful(self) -> Bool { 2 * @unexplained > @planted }
+
 fn Fit.beats(self, other: Fit) -> Bool {
   (@cost(), @unexplained) < (other.cost(), other.unexplained)
 }

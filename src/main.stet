@@ -44,11 +44,23 @@ fn read_boundary(file: cli.File) -> Boundary {
   }
 }
 
+fn warn(message: Str) { io.print_error("orchard: warning: {message}") }
+
 fn run(options: Options) {
   given: Boundary? = if options.boundary is some(file) { read_boundary(file) } else { none }
-  plan = Plan.of(read_positions(options.plan?.path(), "plan"))
+  positions = read_positions(options.plan?.path(), "plan")
+  plan = Plan.of(positions)
+  repeats = positions.size - plan.trees.size
+  if repeats > 0 {
+    warn("ignored {repeats.with_noun("repeated position", "repeated positions")}")
+  }
+
   found = survey(plan, given) catch reason {
     fail Failure { exit_code: no_grid, message: reason.message }
+  }
+
+  if found.is_doubtful {
+    warn("even the best grid leaves over a third of the trees unexplained")
   }
 
   io.with_stdout(add => add(report(found))) catch e {

@@ -99,3 +99,24 @@ test "a bad boundary exits with 2" with scenarios {
       == refusal(2, "line 2 of the boundary: expected two whole numbers, as in \"12 -5\"")
   })
 }
+
+test "a position that's listed again is one tree" with scenarios {
+  with_tool(() => {
+    stderr = "orchard: warning: ignored 2 repeated positions\n"
+    expect run_command("", input: "{pears.utf8_lossy()}17 33\n10,20\n")
+      == CommandResult { stdout: pears_report, stderr }
+  })
+}
+
+test "a grid that leaves over a third of the trees unexplained comes with a warning"
+    with scenarios {
+  with_tool(() => {
+    two_strays = "0 0\n100 0\n0 100\n100 100\n13 41\n71 29\n"
+    expect run_command("", input: two_strays).stderr == ""
+
+    result = run_command("", input: "{two_strays}37 83\n")
+    expect result.exit_code == 0 and result.stdout.contains("4 planted, 0 vacant, 3 stray")
+    expect result.stderr
+      == "orchard: warning: even the best grid leaves over a third of the trees unexplained\n"
+  })
+}

@@ -1,7 +1,7 @@
 // Numbers the chosen grid's spots, and accounts for every tree.
 import ./boundary { Boundary }
 import ./candidates { candidate_steps }
-import ./fit { best_fit }
+import ./fit { Fit, best_fit }
 import ./grid { Grid, Offset }
 import ./plan { Plan }
 import ./vector { Vector }
@@ -17,6 +17,7 @@ pub data Survey {
   vacant: List<Spot>,
   strays: List<Vector>,
   outside: List<Vector>,
+  is_doubtful: Bool,
 }
 
 pub table NoGrid | message: Str {
@@ -32,7 +33,7 @@ pub fn survey(plan: Plan, given: Boundary? = none) -> Survey {
   candidates = candidate_steps(trees)
   if candidates.is_empty() { fail NoGrid.one_line }
   fit = best_fit(trees, candidates, given) else fail NoGrid.no_pattern
-  account_for(plan.trees, from_first_spot(fit.grid, fit.boundary), fit.boundary, given)
+  account_for(plan.trees, fit, given)
 }
 
 fn is_shut_out(tree: Vector, given: Boundary?) -> Bool {
@@ -48,7 +49,9 @@ fn from_first_spot(grid: Grid, boundary: Boundary) -> Grid {
   Grid { ..grid, origin: grid.spot(Offset { rows, positions }) }
 }
 
-fn account_for(trees: [Vector], grid: Grid, boundary: Boundary, given: Boundary?) -> Survey {
+fn account_for(trees: [Vector], fit: Fit, given: Boundary?) -> Survey {
+  boundary = fit.boundary
+  grid = from_first_spot(fit.grid, boundary)
   var planted = List<Spot>(), strays = List<Vector>(), outside = List<Vector>()
   for tree in trees {
     match grid.locate(tree) {
@@ -60,7 +63,8 @@ fn account_for(trees: [Vector], grid: Grid, boundary: Boundary, given: Boundary?
   }
 
   planted.sort_by(spot => (spot.row, spot.position))
-  Survey { grid, boundary, planted, vacant: vacancies(trees, grid, boundary), strays, outside }
+  vacant = vacancies(trees, grid, boundary)
+  Survey { grid, boundary, planted, vacant, strays, outside, is_doubtful: fit.is_doubtful() }
 }
 
 fn vacancies(trees: [Vector], grid: Grid, boundary: Boundary) -> List<Spot> {
