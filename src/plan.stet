@@ -16,9 +16,27 @@ pub data BadLine { number: Int, problem: Problem }
 pub type Plan { pub readonly trees: List<Vector> }
 
 pub fn Plan.of(positions: [Vector]) -> Plan {
+  claim every tree in positions { result.trees.count_of(tree) == 1 }
+  claim every tree in result.trees { positions.has(tree) }
+
   var trees = positions.sorted()
   trees.dedup()
+  prove every tree in trees { trees.count_of(tree) == 1 } by { counted_once(trees, tree) }
   Plan { trees }
+}
+
+proof fn counted_once(trees: [Vector], tree: Vector) {
+  require every i in 0..trees.size {
+    every j in 0..i { trees[j] != trees[i] }
+  }
+
+  claim trees.count_of(tree) == if trees.has(tree) { 1 } else { 0 }
+}
+
+pub proof fn order_is_forgotten(a: [Vector], b: [Vector]) {
+  require is_permutation(a, b)
+
+  claim Plan.of(a) == Plan.of(b)
 }
 
 // Each line has a position, as "X Y" or "X,Y", or is blank. A # begins a comment.

@@ -2,8 +2,8 @@
 import ./boundary { Boundary }
 import ./candidates { candidate_steps }
 import ./fit { Fit, best_fit }
-import ./grid { Grid, Offset }
-import ./plan { Plan }
+import ./grid { Grid, Offset, leads_to }
+import ./plan { Plan, order_is_forgotten }
 import ./vector { Vector }
 
 // Rows and positions count from 1, at the grid's origin.
@@ -26,8 +26,52 @@ pub table NoGrid | message: Str {
   no_pattern     | "no grid explains these trees"
 }
 
+spec fn is_numbered_exactly(spot: Spot, grid: Grid) -> Bool {
+  leads_to(grid, spot.row - 1, spot.position - 1, spot.point)
+}
+
+spec fn is_off_grid(tree: Vector, grid: Grid) -> Bool {
+  every offset: Offset { not leads_to(grid, offset.rows, offset.positions, tree) }
+}
+
+spec fn times_reported(survey: Survey, tree: Vector) -> Int {
+  survey.planted.count(spot => spot.point == tree)
+    + survey.strays.count_of(tree)
+    + survey.outside.count_of(tree)
+}
+
+pub proof fn order_changes_nothing(a: [Vector], b: [Vector], given: Boundary?) {
+  require is_permutation(a, b)
+
+  claim if survey(Plan.of(a), given) returns found { survey(Plan.of(b), given) == found }
+
+  order_is_forgotten(a, b)
+}
+
 // Trees outside a `given` boundary have no say in the grid.
 pub fn survey(plan: Plan, given: Boundary? = none) -> Survey {
+  claim if succeeds {
+    every spot in result.planted { is_numbered_exactly(spot, result.grid) }
+  }
+
+  claim if succeeds {
+    every spot in result.vacant { is_numbered_exactly(spot, result.grid) }
+  }
+
+  // No tree is lost, repeated or made up.
+  claim if succeeds {
+    every tree: Vector { times_reported(result, tree) == plan.trees.count_of(tree) }
+  }
+
+  // Nobody is sent to plant where a tree stands, or to fell one that's on the grid.
+  claim if succeeds {
+    every spot in result.vacant { not plan.trees.has(spot.point) }
+  }
+
+  claim if succeeds {
+    every tree in result.strays { is_off_grid(tree, result.grid) }
+  }
+
   trees = plan.trees.filter(tree => not is_shut_out(tree, given))
   if trees.size < 3 { fail NoGrid.too_few_trees }
   candidates = candidate_steps(trees)
@@ -53,7 +97,12 @@ fn account_for(trees: [Vector], fit: Fit, given: Boundary?) -> Survey {
   boundary = fit.boundary
   grid = from_first_spot(fit.grid, boundary)
   var planted = List<Spot>(), strays = List<Vector>(), outside = List<Vector>()
-  for tree in trees {
+  for at, tree in trees {
+    invariant every point: Vector {
+      planted.count(spot => spot.point == point) + strays.count_of(point) + outside.count_of(point)
+        == trees[..at].count_of(point)
+    }
+
     match grid.locate(tree) {
       some(offset) if boundary.contains(tree) => planted.push(numbered(offset, tree))
       some(_) => outside.push(tree)
