@@ -17,27 +17,73 @@ pub spec fn leads_to(grid: Grid, rows: Int, positions: Int, point: Vector) -> Bo
     and point.y == grid.origin.y + positions * grid.steps.along.y + rows * grid.steps.across.y
 }
 
+// Any whole numbers of two steps.
+spec data Mix { of_a: Int, of_b: Int }
+
+spec fn reaches(a: Vector, b: Vector, point: Vector) -> Bool {
+  any mix: Mix { is_mix(point, a, b, mix) }
+}
+
+spec fn is_same_grid(a: Vector, b: Vector, c: Vector, d: Vector) -> Bool {
+  every point: Vector { reaches(a, b, point) == reaches(c, d, point) }
+}
+
+spec fn exact_dot(a: Vector, b: Vector) -> Int { a.x * b.x + a.y * b.y }
+
+spec fn squared_length_of(mix: Mix, a: Vector, b: Vector) -> Int {
+  x = mix.of_a * a.x + mix.of_b * b.x
+  y = mix.of_a * a.y + mix.of_b * b.y
+  x * x + y * y
+}
+
+// No step of the grid is shorter than `a`, and none that leaves the line of `a` is shorter than
+// `b`.
+spec fn is_shortest_pair(a: Vector, b: Vector) -> Bool {
+  exact_dot(a, a) <= exact_dot(b, b) and every mix: Mix {
+    (mix.of_a == 0 or squared_length_of(mix, a, b) >= exact_dot(a, a))
+      and (mix.of_b == 0 or squared_length_of(mix, a, b) >= exact_dot(b, b))
+  }
+}
+
 // The area of one cell. It's negative if `across` points to the right of `along`.
 pub fn Steps.signed_area(self) -> i128 { @along.cross(@across) }
 
 // Returns the shortest pair of steps that gives the same grid as `a` and `b`, or none if they're
 // parallel. This is Lagrange's reduction, with ties settled so that a grid has just one such pair.
 pub fn shortest_steps(a: Vector, b: Vector) -> Steps? {
+  claim (result is none) == (a.x * b.y == a.y * b.x)
+  claim if result is some(steps) { is_same_grid(steps.along, steps.across, a, b) }
+  claim if result is some(steps) { is_shortest_pair(steps.along, steps.across) }
+
   if a.cross(b) == 0 { return none }
 
   var along = a.forward(), across = b.forward()
+  proof sheared_step(along, a, b, 0)
+  proof swap_keeps_grid(along, b)
+  proof sheared_step(across, b, along, 0)
   loop {
+    invariant is_same_grid(across, along, a, b)
+
     across = shortened(across, along)
-    if along.rank() < across.rank() { return Steps { along, across } }
+    proof swap_keeps_grid(along, across)
+    if along.rank() < across.rank() {
+      proof reduced_pair_is_shortest(along, across)
+      return Steps { along, across }
+    }
+
     swap(edit along, edit across)
   }
 }
 
 // Returns the shortest step that differs from `step` by a whole number of `other`.
 fn shortened(step: Vector, other: Vector) -> Vector {
+  claim is_same_grid(result, other, step, other)
+  claim 2 * exact_dot(other, result).abs() <= exact_dot(other, other)
+
   count = Int(step.dot(other).floor_div(other.squared_length()))
   under = step.minus(other.times(count)).forward()
   over = step.minus(other.times(count + 1)).forward()
+  proof shorter_leans_less(under, over, step, other, count)
   if under.rank() < over.rank() { under } else { over }
 }
 

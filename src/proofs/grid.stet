@@ -18,3 +18,148 @@ proof fn divides_exactly(product: Int, count: Int, divisor: Int) {
 
   claim product % divisor == 0 and product / divisor == count
 }
+
+spec fn is_mix(point: Vector, a: Vector, b: Vector, mix: Mix) -> Bool {
+  point.x == mix.of_a * a.x + mix.of_b * b.x and point.y == mix.of_a * a.y + mix.of_b * b.y
+}
+
+proof fn reached_by(point: Vector, a: Vector, b: Vector, mix: Mix) {
+  require is_mix(point, a, b, mix)
+
+  claim reaches(a, b, point)
+}
+
+spec fn is_shear(changed: Vector, step: Vector, other: Vector, count: Int, sign: Int) -> Bool {
+  (sign == 1 or sign == -1)
+    and changed.x == sign * (step.x - count * other.x)
+    and changed.y == sign * (step.y - count * other.y)
+}
+
+proof fn shear_loses_nothing(
+  changed: Vector,
+  step: Vector,
+  other: Vector,
+  count: Int,
+  sign: Int,
+  point: Vector,
+) {
+  require is_shear(changed, step, other, count, sign)
+
+  claim if reaches(step, other, point) { reaches(changed, other, point) }
+
+  prove every mix: Mix {
+    if is_mix(point, step, other, mix) { reaches(changed, other, point) }
+  } by {
+    reached_by(point, changed, other, Mix {
+      of_a: sign * mix.of_a,
+      of_b: mix.of_b + count * mix.of_a,
+    })
+  }
+}
+
+// Taking a whole number of one step from the other, or turning it round, leaves the grid as it was.
+proof fn shear_keeps_grid(changed: Vector, step: Vector, other: Vector, count: Int, sign: Int) {
+  require is_shear(changed, step, other, count, sign)
+
+  claim is_same_grid(changed, other, step, other)
+
+  prove every point: Vector {
+    reaches(changed, other, point) == reaches(step, other, point)
+  } by {
+    shear_loses_nothing(changed, step, other, count, sign, point)
+    shear_loses_nothing(step, changed, other, -sign * count, sign, point)
+  }
+}
+
+proof fn swap_keeps_grid(a: Vector, b: Vector) {
+  claim is_same_grid(a, b, b, a)
+
+  prove every point: Vector { reaches(a, b, point) == reaches(b, a, point) } by {
+    swap_loses_nothing(a, b, point)
+    swap_loses_nothing(b, a, point)
+  }
+}
+
+proof fn swap_loses_nothing(a: Vector, b: Vector, point: Vector) {
+  claim if reaches(a, b, point) { reaches(b, a, point) }
+
+  prove every mix: Mix {
+    if is_mix(point, a, b, mix) { reaches(b, a, point) }
+  } by {
+    reached_by(point, b, a, Mix { of_a: mix.of_b, of_b: mix.of_a })
+  }
+}
+
+// The squared length of i * a + j * b, where `aa`, `ab` and `bb` are the steps' dot products.
+proof fn reduced_form_is_least(aa: Int, ab: Int, bb: Int, i: Int, j: Int) {
+  require 0 <= aa <= bb, -aa <= 2 * ab <= aa
+
+  spec length = i * i * aa + 2 * i * j * ab + j * j * bb
+  claim if i != 0 { length >= aa }
+  claim if j != 0 { length >= bb }
+
+  spec overlap = (i * j).abs()
+  prove 2 * i * j * ab >= -overlap * aa
+  prove if i != 0 or j != 0 { i * i - overlap + j * j >= 1 }
+  prove if i != 0 or j != 0 { (i * i - overlap + j * j) * aa >= aa }
+  prove if j != 0 { j * j * (bb - aa) >= bb - aa }
+}
+
+proof fn reduced_pair_is_shortest(a: Vector, b: Vector) {
+  require exact_dot(a, a) <= exact_dot(b, b), 2 * exact_dot(a, b).abs() <= exact_dot(a, a)
+
+  claim is_shortest_pair(a, b)
+
+  prove every mix: Mix {
+    (mix.of_a == 0 or squared_length_of(mix, a, b) >= exact_dot(a, a))
+      and (mix.of_b == 0 or squared_length_of(mix, a, b) >= exact_dot(b, b))
+  } by {
+    spec i = mix.of_a
+    spec j = mix.of_b
+    prove squared_length_of(mix, a, b)
+      == i * i * exact_dot(a, a) + 2 * i * j * exact_dot(a, b) + j * j * exact_dot(b, b)
+    reduced_form_is_least(exact_dot(a, a), exact_dot(a, b), exact_dot(b, b), i, j)
+  }
+}
+
+spec fn is_sheared_by(changed: Vector, step: Vector, other: Vector, count: Int) -> Bool {
+  is_shear(changed, step, other, count, 1) or is_shear(changed, step, other, count, -1)
+}
+
+proof fn sheared_step(changed: Vector, step: Vector, other: Vector, count: Int) {
+  require is_sheared_by(changed, step, other, count)
+
+  spec shared = exact_dot(step, other)
+  spec unit = exact_dot(other, other)
+  claim is_same_grid(changed, other, step, other)
+  claim exact_dot(other, changed).abs() == (shared - count * unit).abs()
+  claim exact_dot(changed, changed)
+    == exact_dot(step, step) - 2 * count * shared + count * count * unit
+
+  if is_shear(changed, step, other, count, 1) {
+    shear_keeps_grid(changed, step, other, count, 1)
+  } else {
+    shear_keeps_grid(changed, step, other, count, -1)
+  }
+}
+
+// Of the two steps on either side of the perpendicular, the shorter leans by at most half of
+// `other`.
+proof fn shorter_leans_less(under: Vector, over: Vector, step: Vector, other: Vector, count: Int) {
+  spec unit = exact_dot(other, other)
+
+  require count * unit <= exact_dot(step, other) < (count + 1) * unit
+  require is_sheared_by(under, step, other, count), is_sheared_by(over, step, other, count + 1)
+
+  claim is_same_grid(under, other, step, other) and is_same_grid(over, other, step, other)
+  claim if exact_dot(under, under) <= exact_dot(over, over) {
+    2 * exact_dot(other, under).abs() <= unit
+  }
+
+  claim if exact_dot(over, over) <= exact_dot(under, under) {
+    2 * exact_dot(other, over).abs() <= unit
+  }
+
+  sheared_step(under, step, other, count)
+  sheared_step(over, step, other, count + 1)
+}
