@@ -72,6 +72,11 @@ pub fn survey(plan: Plan, given: Boundary? = none) -> Survey {
     every tree in result.strays { is_off_grid(tree, result.grid) }
   }
 
+  // A tree within the boundary is never written off as outside it.
+  claim if succeeds {
+    every tree in result.outside { not result.boundary.contains(tree) }
+  }
+
   trees = plan.trees.filter(tree => not is_shut_out(tree, given))
   if trees.size < 3 { fail NoGrid.too_few_trees }
   candidates = candidate_steps(trees)
