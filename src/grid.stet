@@ -59,7 +59,6 @@ pub fn shortest_steps(a: Vector, b: Vector) -> Steps? {
 
   var along = a.forward(), across = b.forward()
   proof sheared_step(along, a, b, 0)
-  proof swap_keeps_grid(along, b)
   proof sheared_step(across, b, along, 0)
   loop {
     invariant is_same_grid(across, along, a, b)
@@ -125,8 +124,6 @@ pub fn Grid.locate(self, point: Vector) -> Offset? {
     }
   } by {
     cross_products_count_steps(self, offset, point)
-    divides_exactly(scaled_rows, offset.rows, area)
-    divides_exactly(scaled_positions, offset.positions, area)
   }
 
   if scaled_rows % area != 0 or scaled_positions % area != 0 { return none }

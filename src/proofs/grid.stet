@@ -13,12 +13,6 @@ proof fn cross_products_count_steps(grid: Grid, offset: Offset, point: Vector) {
   claim dx * b.y - dy * b.x == offset.positions * (a.x * b.y - a.y * b.x)
 }
 
-proof fn divides_exactly(product: Int, count: Int, divisor: Int) {
-  require divisor != 0, product == count * divisor
-
-  claim product % divisor == 0 and product / divisor == count
-}
-
 spec fn is_mix(point: Vector, a: Vector, b: Vector, mix: Mix) -> Bool {
   point.x == mix.of_a * a.x + mix.of_b * b.x and point.y == mix.of_a * a.y + mix.of_b * b.y
 }
@@ -76,7 +70,7 @@ proof fn swap_keeps_grid(a: Vector, b: Vector) {
 
   prove every point: Vector { reaches(a, b, point) == reaches(b, a, point) } by {
     swap_loses_nothing(a, b, point)
-    swap_loses_nothing(b, a, point)
+    swap_loses_nothing(b, a, point)  // The same, in the other direction.
   }
 }
 
@@ -100,9 +94,9 @@ proof fn reduced_form_is_least(aa: Int, ab: Int, bb: Int, i: Int, j: Int) {
 
   spec overlap = (i * j).abs()
   prove 2 * i * j * ab >= -overlap * aa
+
+  // The cross term takes back less than the two squares give.
   prove if i != 0 or j != 0 { i * i - overlap + j * j >= 1 }
-  prove if i != 0 or j != 0 { (i * i - overlap + j * j) * aa >= aa }
-  prove if j != 0 { j * j * (bb - aa) >= bb - aa }
 }
 
 proof fn reduced_pair_is_shortest(a: Vector, b: Vector) {
@@ -116,8 +110,6 @@ proof fn reduced_pair_is_shortest(a: Vector, b: Vector) {
   } by {
     spec i = mix.of_a
     spec j = mix.of_b
-    prove squared_length_of(mix, a, b)
-      == i * i * exact_dot(a, a) + 2 * i * j * exact_dot(a, b) + j * j * exact_dot(b, b)
     reduced_form_is_least(exact_dot(a, a), exact_dot(a, b), exact_dot(b, b), i, j)
   }
 }
@@ -136,11 +128,9 @@ proof fn sheared_step(changed: Vector, step: Vector, other: Vector, count: Int) 
   claim exact_dot(changed, changed)
     == exact_dot(step, step) - 2 * count * shared + count * count * unit
 
-  if is_shear(changed, step, other, count, 1) {
-    shear_keeps_grid(changed, step, other, count, 1)
-  } else {
-    shear_keeps_grid(changed, step, other, count, -1)
-  }
+  // The step may have been turned round.
+  spec sign = if is_shear(changed, step, other, count, 1) { 1 } else { -1 }
+  shear_keeps_grid(changed, step, other, count, sign)
 }
 
 // Of the two steps on either side of the perpendicular, the shorter leans by at most half of
@@ -161,5 +151,5 @@ proof fn shorter_leans_less(under: Vector, over: Vector, step: Vector, other: Ve
   }
 
   sheared_step(under, step, other, count)
-  sheared_step(over, step, other, count + 1)
+  sheared_step(over, step, other, count + 1)  // The same, on the other side.
 }
