@@ -19,3 +19,20 @@
 4. The two steps are the shortest pair that gives the grid, and shortening never changes the grid.
 5. No grid that was tried costs less than the chosen one, counting vacancies as well as strays.
 6. Reordering the input never changes the chosen grid or the numbering.
+
+## Other rules
+- A position that's listed more than once is one tree, and gets a warning.
+- Rows run along the shorter step. If the steps are as long, they run along the one that reaches
+  further right, and then further up. Each step points so that its longer component is positive.
+- Row 1 and position 1 are the lowest that the boundary holds. An empty row keeps its number, and a
+  position means the same in every row, so a row may begin above 1, and the origin may be outside.
+- A spot or a tree on the boundary's edge is within it.
+- With no given boundary, a tree on the grid doesn't stretch the outline unless another is within two
+  rows and two positions of it. Beyond the outline it's `outside`, and is charged as unexplained.
+  A tree off the grid is a `stray` wherever it stands, unless it's beyond a given boundary.
+- Of two grids that cost the same, the one that explains more trees wins, and then the one from the
+  commoner differences.
+- A grid needs three trees that aren't in one line, and fewer than two vacancies for each planted
+  spot. If none has both, there's no report.
+- If the best grid leaves over a third of the searched trees unexplained, the report comes with a
+  warning. Warnings go to standard error, and don't change the exit code.
