@@ -8,7 +8,8 @@
   partly reported as vacant.
 - **What do a vacancy and a stray cost?** The spec gives no weights. An unexplained tree costs 2 and
   a vacancy 1, since old orchards lose more trees than they gain. With equal weights, a grid of
-  every second row would win once half of the trees had died. With these it takes two thirds.
+  every second row would win once half of the trees had died. With these it takes two thirds on
+  average, though in a small orchard it can happen by chance at about half.
 - **How large may a coordinate be?** The spec gives no range. Up to 15 digits are accepted, which
   keeps all of the arithmetic exact.
 

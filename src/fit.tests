@@ -77,11 +77,8 @@ test "no proposed grid costs less, by the model" (
   expect model.cost(trees, origin, steps.along, steps.across, fences) == least
 }
 
-test "a damaged orchard's own grid is recovered" (a: (Small, Small), b: (Small, Small), seed: u32) {
-  steps = shortest_steps(at(7 * a.0 + 1, 5 * a.1), at(5 * b.0, 7 * b.1 + 1)) else return
-  if steps.signed_area().abs() < 10 { return }  // Strays would fill a finer grid's gaps.
-
-  // About a quarter of the trees are gone, and a tenth have been moved.
+// A block of 120 spots. On average a quarter of the trees are gone, and a tenth have been moved.
+fn damaged_orchard(steps: Steps, seed: u32) -> List<Vector> {
   var rng = random.new(seed), trees = List<Vector>()
   for tree in block(at(500, -70), steps.along, steps.across, 10, 12) {
     match rng.below(20) {
@@ -91,7 +88,30 @@ test "a damaged orchard's own grid is recovered" (a: (Small, Small), b: (Small, 
     }
   }
 
+  Plan.of(trees).trees
+}
+
+test "a damaged orchard's own grid is recovered" (a: (Small, Small), b: (Small, Small), seed: u32) {
+  steps = shortest_steps(at(7 * a.0 + 1, 5 * a.1), at(5 * b.0, 7 * b.1 + 1)) else return
+  if steps.signed_area().abs() < 10 { return }  // Strays would fill a finer grid's gaps.
+
+  trees = damaged_orchard(steps, seed)
+  expect candidate_steps(trees).has(steps)
+
   fit = fit_of(trees)
-  expect fit.grid.steps == steps
-  expect fit.grid.locate(at(500, -70)) is not none
+  own = best_fit(trees, [steps]) else panic("its own grid explains nothing")
+  expect own.grid.locate(at(500, -70)) is not none
+
+  // It may only lose on cost, and only if the draw took over two fifths of its trees.
+  expect fit == own or (fit.cost() < own.cost() and own.planted < 72)
+}
+
+test "a coarser grid can be cheaper for an orchard that has lost about half of its trees" {
+  steps = Steps { along: at(1, 0), across: at(0, 15) }
+  trees = damaged_orchard(steps, 2926748004)
+  expect best_fit(trees, [steps])?.counts() == (64, 56, 11)  // This costs 78.
+
+  fit = fit_of(trees)
+  expect fit.counts() == (42, 11, 33) and fit.cost() == 77
+  expect fit.is_doubtful()
 }
