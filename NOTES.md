@@ -32,7 +32,7 @@
   rows and two positions of it. Beyond the outline it's `outside`, and is charged as unexplained.
   A tree off the grid is a `stray` wherever it stands, unless it's beyond a given boundary.
 - Of two grids that cost the same, the one that explains more trees wins, and then the one from the
-  commoner differences.
+  commoner differences, and then the one whose first tree, by x and then y, comes first.
 - A grid needs three trees that aren't in one line, and fewer than two vacancies for each planted
   spot. If none has both, there's no report.
 - If the best grid leaves over a third of the searched trees unexplained, the report comes with a

@@ -42,6 +42,29 @@ test "a grid that's two thirds vacant explains nothing" {
   expect best_fit(pairs + [at(0, 20)], [square])?.counts() == (5, 7, 0)
 }
 
+test "of two grids that cost the same, the one that explains more trees wins" {
+  // The middle row has one tree of three, which is either a stray or leaves two vacancies.
+  trees = square_block(3).filter(tree => tree.y != 10 or tree.x == 10)
+  coarse = Steps { along: at(10, 0), across: at(0, 20) }
+  expect best_fit(trees, [coarse])?.counts() == (6, 0, 1)
+  expect best_fit(trees, [square])?.counts() == (7, 2, 0)
+
+  expect best_fit(trees, [coarse, square])?.grid.steps == square
+  expect best_fit(trees, [square, coarse])?.grid.steps == square
+}
+
+test "of two grids that also explain as many trees, the first that's proposed wins" {
+  oblong = Steps { along: at(7, 0), across: at(0, 9) }
+  trees = square_block(3) + block(at(101, 1), oblong.along, oblong.across, 3, 3)
+  expect best_fit(trees, [square, oblong])?.grid.steps == square
+  expect best_fit(trees, [oblong, square])?.grid.steps == oblong
+}
+
+test "of two like orchards with the same steps, the one further left wins" {
+  fit = fit_of(block(at(101, -51), square.along, square.across, 3, 3) + square_block(3))
+  expect fit.grid == Grid { origin: at(0, 0), steps: square } and fit.counts() == (9, 0, 9)
+}
+
 test "no proposed grid costs less, by the model" (
   a: (Small, Small),
   b: (Small, Small),
