@@ -1,3 +1,4 @@
+import random
 import ./model
 import ./samples { Small, at, block, points }
 
@@ -23,4 +24,16 @@ test "one distant tree gives a row its second step" {
 test "steps are proposed unless the trees are in one line" (pairs: List<(Small, Small)>) {
   trees = Set.of(points(pairs)).keys()
   expect candidate_steps(trees).is_empty() == model.fences(trees).is_empty()
+}
+
+test "the steps are those that the model proposes, in its order" (pairs: List<(Small, Small)>) {
+  trees = Set.of(points(pairs)).keys()
+  expect candidate_steps(trees) == model.candidates(trees)
+}
+
+// So many scattered trees have more differences than are kept, so each of the three limits shows.
+test "8 neighbors are counted, and 12 differences and 4 row steps are kept" {
+  var rng = random.new(each(1, 2, 3, 4))
+  trees = Set.of(List.filled_by(60, _ => at(rng.below(19), rng.below(40)))).keys()
+  expect candidate_steps(trees) == model.candidates(trees)
 }

@@ -1,3 +1,4 @@
+import ./model
 import ./samples { Small, at }
 
 expect shortest_steps(at(4, 7), at(9, 8)) == Steps { along: at(5, 1), across: at(-1, 6) }
@@ -39,6 +40,18 @@ test "the reduced steps give the same grid, and none of its steps is shorter" (
       }
     }
   }
+}
+
+test "the reduced steps are the model's, down to which comes first and how they point" (
+  a: (Small, Small),
+  b: (Small, Small),
+) {
+  steps = shortest_steps(at(a.0, a.1), at(b.0, b.1)) else {
+    expect a.0 * b.1 == a.1 * b.0
+    return
+  }
+
+  expect steps == model.shortest_pair(at(a.0, a.1), at(b.0, b.1))
 }
 
 test "every pair of steps for one grid reduces to the same pair" (
