@@ -1,5 +1,6 @@
 // A slow, plain version of the rules, for small numbers. It calls none of the program's functions.
-import ./grid { Steps }
+import ./grid { Grid, Steps }
+import ./survey { NoGrid, Spot }
 import ./vector { Vector }
 
 fn twice_area(a: Vector, b: Vector, c: Vector) -> Int {
@@ -33,6 +34,25 @@ pub fn count_steps(origin: Vector, a: Vector, b: Vector, point: Vector) -> (Int,
   if i * a.x + j * b.x == dx and i * a.y + j * b.y == dy { (i, j) } else { none }
 }
 
+// The fences that a grid is judged within, or none if its trees outline no area.
+fn outline_of(
+  trees: [Vector],
+  origin: Vector,
+  a: Vector,
+  b: Vector,
+  given: [(Vector, Vector)],
+) -> List<(Vector, Vector)>? {
+  members = trees.filter(tree => count_steps(origin, a, b, tree) is not none)
+  own_outline = fences(members.filter(tree => members.any(other => {
+    other != tree and count_steps(tree, a, b, other) is some((i, j)) and max(i.abs(), j.abs()) <= 2
+  })))
+
+  outline = if given.is_empty() { own_outline } else { copy given }
+  if outline.is_empty() or fences(members).is_empty() { return none }
+
+  outline
+}
+
 // What a grid is charged, if its trees outline an area. Coordinates have to be from -9 to 9.
 // `given` is the fences of the user's boundary, and is empty if there's none.
 pub fn cost(
@@ -42,14 +62,7 @@ pub fn cost(
   b: Vector,
   given: [(Vector, Vector)],
 ) -> Int? {
-  members = trees.filter(tree => count_steps(origin, a, b, tree) is not none)
-  own_outline = fences(members.filter(tree => members.any(other => {
-    other != tree and count_steps(tree, a, b, other) is some((i, j)) and max(i.abs(), j.abs()) <= 2
-  })))
-
-  outline = if given.is_empty() { own_outline } else { copy given }
-  if outline.is_empty() or fences(members).is_empty() { return none }
-
+  outline = try outline_of(trees, origin, a, b, given)
   var total = 0
   for x in -9..=9 {
     for y in -9..=9 {
@@ -137,4 +150,97 @@ pub fn candidates(trees: [Vector]) -> List<Steps> {
   }
 
   pairs
+}
+
+// The cheapest grid, then the one that explains most, and then the first. It has to cost less than
+// explaining nothing. The trees have to be sorted.
+fn chosen_grid(trees: [Vector], given: [(Vector, Vector)]) -> Grid? {
+  var tried = List<(Int, Int, Grid)>()
+  for steps in candidates(trees) {
+    Steps { along, across } = steps
+    for origin in trees {
+      members = trees.filter(tree => count_steps(origin, along, across, tree) is not none)
+      if origin != members[0] { continue }
+      total = cost(trees, origin, along, across, given) else continue
+      outline = outline_of(trees, origin, along, across, given) else panic("it has a cost")
+      explained = members.count(tree => is_within(outline, tree))
+      if total < 2 * trees.size { tried.push((total, explained, Grid { origin, steps })) }
+    }
+  }
+
+  tried.sorted_by(trial => (trial.0, -trial.1)).first()?.2
+}
+
+// Walks round the fences from the leftmost point, taking the longest fence each time.
+fn corners_of(fences: [(Vector, Vector)]) -> List<Vector> {
+  var corners = List<Vector>(), corner = fences.map(fence => fence.0).min() else return []
+  while not corners.has(corner) {
+    corners.push(corner)
+    ends = fences.filter(fence => fence.0 == corner).map(fence => fence.1)
+    corner = ends.sorted_by(end => -(end.x - corner.x).abs() - (end.y - corner.y).abs())[0]
+  }
+
+  corners
+}
+
+// A survey, with its boundary as plain corners.
+pub data Findings {
+  grid: Grid,
+  corners: List<Vector>,
+  planted: List<Spot> = [],
+  vacant: List<Spot> = [],
+  strays: List<Vector> = [],
+  outside: List<Vector> = [],
+  is_doubtful: Bool = false,
+}
+
+pub type Outcome = found(Findings) | refused(NoGrid)
+
+// The whole survey, from the input alone. Coordinates have to be from -9 to 9. A `field` that
+// encloses nothing counts as no boundary.
+pub fn outcome(positions: [Vector], field: [Vector]) -> Outcome {
+  trees = Set.of(positions).keys().sorted()
+  given = fences(field)
+  searched = trees.filter(tree => is_within(given, tree))
+  if searched.size < 3 { return :refused(:too_few_trees) }
+  if fences(searched).is_empty() { return :refused(:one_line) }
+  Grid { origin, steps } = chosen_grid(searched, given) else return :refused(:no_pattern)
+  Steps { along, across } = steps
+  outline = outline_of(searched, origin, along, across, given) else panic("it was chosen")
+
+  var spots = List<Spot>()
+  for x in -9..=9 {
+    for y in -9..=9 {
+      point = Vector { x, y }
+      (position, row) = count_steps(origin, along, across, point) else continue
+      if is_within(outline, point) { spots.push(Spot { row, position, point }) }
+    }
+  }
+
+  spots.sort_by(spot => (spot.row, spot.position))
+  low_row = spots[0].row
+  low_position = spots.map(spot => spot.position).sorted()[0]
+  first = Vector {
+    x: origin.x + low_position * along.x + low_row * across.x,
+    y: origin.y + low_position * along.y + low_row * across.y,
+  }
+
+  var found = Findings { grid: Grid { origin: first, steps }, corners: corners_of(outline) }
+  for spot in spots {
+    numbered = Spot {
+      ..spot,
+      row: spot.row - low_row + 1,
+      position: spot.position - low_position + 1,
+    }
+
+    if trees.has(spot.point) { found.planted.push(numbered) } else { found.vacant.push(numbered) }
+  }
+
+  for tree in trees.filter(tree => not spots.any(spot => spot.point == tree)) {
+    is_stray = searched.has(tree) and count_steps(origin, along, across, tree) is none
+    if is_stray { found.strays.push(tree) } else { found.outside.push(tree) }
+  }
+
+  found.is_doubtful = 3 * (searched.size - found.planted.size) > searched.size
+  :found(found)
 }

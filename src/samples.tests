@@ -29,3 +29,30 @@ pub fn block(
 
   trees
 }
+
+// What's left of a block near (0, 0). The bits of `gone` say which trees have died.
+pub data Orchard {
+  along: (Short, Short),
+  across: (Short, Short),
+  gone: u32,
+  strays: List<(Small, Small)>,
+}
+
+type Short = Int where -4 <= it <= 4
+
+pub fn Orchard.trees(self) -> List<Vector> {
+  var trees = points(@strays.first_items(6))
+  along = at(@along.0, @along.1)
+  across = at(@across.0, @across.1)
+  for n, tree in block(
+    at(-2 * (along.x + across.x), -2 * (along.y + across.y)),
+    along,
+    across,
+    5,
+    5,
+  ) {
+    if max(tree.x.abs(), tree.y.abs()) <= 9 and (@gone >> n) & 1 == 0 { trees.push(tree) }
+  }
+
+  trees
+}

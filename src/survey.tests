@@ -1,8 +1,8 @@
 import random
 import ./grid { Steps, shortest_steps }
-import ./model
+import ./model { Findings, Outcome }
 import ./plan { max_coordinate }
-import ./samples { Small, at, block, points }
+import ./samples { Orchard, Small, at, block, points }
 
 expect survey(Plan.of([at(0, 0), at(1, 1), at(1, 1)])) fails :too_few_trees
 expect survey(Plan.of([at(0, 0), at(1, 1), at(5, 5)])) fails :one_line
@@ -39,52 +39,107 @@ test "a full block is explained completely, on any grid" (
   expect found.planted.size == rows * positions and found.vacant.is_empty()
 }
 
-test "the survey agrees with the model" (
-  pairs: List<(Small, Small)>,
-  corners: [(Small, Small); 6]?,
-) {
-  trees = Set.of(points(pairs)).keys()
-  field = if corners is some(given) { points(given) } else { List<Vector>() }
-  field_fences = model.fences(field)
-  found = survey(Plan.of(trees), Boundary.around(field)) catch _ { return }
-  Grid { origin, steps } = found.grid
-  fences = if field_fences.is_empty() { model.fences(found.boundary.corners) } else { field_fences }
-
-  var planted = List<Spot>(), vacant = List<Spot>()
-  var strays = List<Vector>(), outside = List<Vector>()
-  for point in block(at(-9, -9), at(0, 1), at(1, 0), 19, 19) {
-    (positions, rows) = model.count_steps(origin, steps.along, steps.across, point) else {
-      if not trees.has(point) { continue }
-      if model.is_within(field_fences, point) { strays.push(point) } else { outside.push(point) }
-      continue
-    }
-
-    spot = Spot { row: rows + 1, position: positions + 1, point }
-    if model.is_within(fences, point) {
-      if trees.has(point) { planted.push(spot) } else { vacant.push(spot) }
-    } else if trees.has(point) {
-      outside.push(point)
-    }
+fn outcome(positions: [Vector], field: [Vector]) -> Outcome {
+  found = survey(Plan.of(positions), Boundary.around(field)) catch reason {
+    return :refused(reason)
   }
 
-  expect found.planted == planted.sorted_by(spot => (spot.row, spot.position))
-  expect found.vacant == vacant.sorted_by(spot => (spot.row, spot.position))
-  expect found.strays == strays and found.outside == outside
-  expect (planted + vacant).map(spot => spot.row).min() == 1
-  expect (planted + vacant).map(spot => spot.position).min() == 1
+  Survey { grid, boundary, planted, vacant, strays, outside, is_doubtful } = found
+  :found(Findings {
+    grid,
+    corners: boundary.corners,
+    planted,
+    vacant,
+    strays,
+    outside,
+    is_doubtful,
+  })
 }
 
-type Outcome = found(Survey) | refused(NoGrid)
+type Field = [(Small, Small); 6]?
 
-fn outcome(trees: [Vector]) -> Outcome {
-  :found(survey(Plan.of(trees)) catch reason { return :refused(reason) })
+fn corners_of(field: Field) -> List<Vector> {
+  if field is some(pairs) { points(pairs) } else { [] }
 }
 
-test "shuffling the plan changes nothing" (pairs: List<(Small, Small)>, seed: u32) {
-  var trees = points(pairs), rng = random.new(seed)
-  expected = outcome(trees)
+test "scattered trees get the model's survey or refusal" (
+  pairs: List<(Small, Small)>,
+  field: Field,
+) {
+  expect outcome(points(pairs), corners_of(field))
+    == model.outcome(points(pairs), corners_of(field))
+}
+
+test "a damaged orchard gets the model's survey or refusal" (orchard: Orchard, field: Field) {
+  trees = orchard.trees()
+  expect outcome(trees, corners_of(field)) == model.outcome(trees, corners_of(field))
+}
+
+// These meet each refusal, and most of them have grids that tie.
+test "every plan on a patch of nine points gets the model's survey or refusal" {
+  patch = [at(0, 0), at(1, 0), at(2, 0), at(0, 1), at(1, 1), at(2, 2), at(0, 3), at(4, 1), at(9, 9)]
+  field: List<Vector> = each([], [at(0, 0), at(5, 0), at(1, 3), at(0, 3)])
+  for chosen in 0..512 {
+    var trees = List<Vector>()
+    for n, tree in patch {
+      if (chosen >> n) & 1 == 1 { trees.push(tree) }
+    }
+
+    expect outcome(trees, field) == model.outcome(trees, field)
+  }
+}
+
+// Enlarges a small plan, and moves it as far as it can go towards one corner of the range.
+data Zoom { digits: Digits, is_right: Bool, is_up: Bool }
+
+type Digits = Int where 0 <= it <= 14
+
+fn Zoom.step(self, step: Vector) -> Vector { step.times(10.pow(@digits) + 1) }
+
+fn Zoom.point(self, point: Vector) -> Vector {
+  far = max_coordinate - @step(at(9, 9)).x
+  @step(point).plus(at(if @is_right { far } else { -far }, if @is_up { far } else { -far }))
+}
+
+fn Zoom.points(self, points: [Vector]) -> List<Vector> { points.map(point => @point(point)) }
+
+fn Zoom.outcome(self, small: Outcome) -> Outcome {
+  :found(found) = small else return small
+  Grid { origin, steps } = found.grid
+  :found(Findings {
+    grid: Grid {
+      origin: @point(origin),
+      steps: Steps { along: @step(steps.along), across: @step(steps.across) },
+    },
+    corners: @points(found.corners),
+    planted: found.planted.map(spot => Spot { ..spot, point: @point(spot.point) }),
+    vacant: found.vacant.map(spot => Spot { ..spot, point: @point(spot.point) }),
+    strays: @points(found.strays),
+    outside: @points(found.outside),
+    is_doubtful: found.is_doubtful,
+  })
+}
+
+test "an orchard of any scale at the end of the range gets the model's survey" (
+  orchard: Orchard,
+  field: Field,
+  zoom: Zoom,
+) {
+  trees = orchard.trees()
+  expect outcome(zoom.points(trees), zoom.points(corners_of(field)))
+    == zoom.outcome(model.outcome(trees, corners_of(field)))
+}
+
+test "shuffling the plan and the corners changes nothing" (
+  pairs: List<(Small, Small)>,
+  field: Field,
+  seed: u32,
+) {
+  var trees = points(pairs), corners = corners_of(field), rng = random.new(seed)
+  expected = outcome(trees, corners)
   rng.shuffle(edit trees)
-  expect outcome(trees) == expected
+  rng.shuffle(edit corners)
+  expect outcome(trees, corners) == expected
 }
 
 table Region | center: Int {
