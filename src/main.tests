@@ -1,5 +1,7 @@
 // These tests run the real main on a simulated machine.
 import server/scenarios { CommandResult, run_command, write_file }
+import ./model { Findings }
+import ./samples { Orchard, Small, points }
 
 const pears: [u8] = embed "../examples/pears.txt"
 
@@ -118,5 +120,63 @@ test "a grid that leaves over a third of the trees unexplained comes with a warn
     expect result.exit_code == 0 and result.stdout.contains("4 planted, 0 vacant, 3 stray")
     expect result.stderr
       == "orchard: warning: even the best grid leaves over a third of the trees unexplained\n"
+  })
+}
+
+fn written(points: [Vector]) -> Text { points.map(point => "{point.x} {point.y}\n").join("") }
+
+fn bracketed(points: [Vector]) -> Text { points.map(point => "({point.x}, {point.y})").join(" ") }
+
+// The report's lines, with one space between words.
+fn lines_of(found: Findings) -> List<Text> {
+  Findings { grid, corners, planted, vacant, strays, outside, .. } = found
+  var lines: List<Text> = [
+    "origin: {bracketed([grid.origin])}",
+    "position step: {bracketed([grid.steps.along])}",
+    "row step: {bracketed([grid.steps.across])}",
+    "boundary: {bracketed(corners)}",
+    "totals: {planted.size} planted, {vacant.size} vacant, {strays.size} stray, {outside.size} outside",
+    "",
+    "status row position x y",
+  ]
+
+  for it in planted {
+    lines.push("planted {it.row} {it.position} {it.point.x} {it.point.y}")
+  }
+
+  for it in vacant {
+    lines.push("vacant {it.row} {it.position} {it.point.x} {it.point.y}")
+  }
+
+  for it in strays { lines.push("stray - - {it.x} {it.y}") }
+  for it in outside { lines.push("outside - - {it.x} {it.y}") }
+  lines
+}
+
+test "what's printed is the model's survey" (orchard: Orchard, corners: [(Small, Small); 6])
+    with scenarios {
+  with_tool(() => {
+    trees = orchard.trees()
+    write_file("field.txt", written(points(corners)))
+    for field in [List<Vector>(), points(corners)] {
+      result =
+        run_command(if field.is_empty() { "" } else { "-b field.txt" }, input: written(trees))
+      if not field.is_empty() and model.fences(field).is_empty() {
+        expect result == refusal(2, "the boundary needs three corners that aren't in one line")
+        continue
+      }
+
+      match model.outcome(trees, field) {
+        :found(found) => {
+          expect result.exit_code == 0
+          expect result.stdout.lines().map(line => line.words().list().join(" ")) == lines_of(found)
+          expect result.stderr.contains("over a third") == found.is_doubtful
+        }
+        :refused(reason) => {
+          expect result.exit_code == 1 and result.stdout == ""
+          expect result.stderr.ends_with("orchard: {reason.message}\n")
+        }
+      }
+    }
   })
 }
