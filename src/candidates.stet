@@ -1,5 +1,5 @@
 // Proposes pairs of steps, from the differences that are common between nearby trees.
-import ./grid { Steps, shortest_steps }
+import ./grid { Steps, are_shortest, shortest_steps }
 import ./nearby
 import ./vector { Vector }
 
@@ -10,6 +10,8 @@ const row_steps_tried = 4
 // Returns each proposed grid's shortest steps once. There are none only if the trees, which have to
 // be distinct, are all in one line.
 pub fn candidate_steps(trees: [Vector]) -> List<Steps> {
+  claim every steps in result { are_shortest(steps) }
+
   var differences = commonest(neighbor_differences(trees), neighbor_steps_tried)
   along = differences.first() else return []
   for step in commonest(row_differences(trees, along), row_steps_tried) {

@@ -27,6 +27,7 @@ fn Fit.beats(self, other: Fit) -> Bool {
 // that explains more trees, and then to the first. Returns none if every fit costs as much as
 // explaining nothing. The trees have to be distinct, and within the `given` boundary if any.
 pub fn best_fit(trees: [Vector], candidates: [Steps], given: Boundary? = none) -> Fit? {
+  claim if result is some(fit) { candidates.has(fit.grid.steps) }
   claim if result is some(fit) and given is some(boundary) { fit.boundary == boundary }
 
   standing = Set.of(trees)

@@ -30,6 +30,8 @@ spec fn is_same_grid(a: Vector, b: Vector, c: Vector, d: Vector) -> Bool {
 
 spec fn exact_dot(a: Vector, b: Vector) -> Int { a.x * b.x + a.y * b.y }
 
+spec fn exact_cross(a: Vector, b: Vector) -> Int { a.x * b.y - a.y * b.x }
+
 spec fn squared_length_of(mix: Mix, a: Vector, b: Vector) -> Int {
   x = mix.of_a * a.x + mix.of_b * b.x
   y = mix.of_a * a.y + mix.of_b * b.y
@@ -45,6 +47,13 @@ spec fn is_shortest_pair(a: Vector, b: Vector) -> Bool {
   }
 }
 
+pub spec fn is_independent(steps: Steps) -> Bool { exact_cross(steps.along, steps.across) != 0 }
+
+// The steps aren't parallel, and their grid has no shorter pair.
+pub spec fn are_shortest(steps: Steps) -> Bool {
+  is_independent(steps) and is_shortest_pair(steps.along, steps.across)
+}
+
 // The area of one cell. It's negative if `across` points to the right of `along`.
 pub fn Steps.signed_area(self) -> i128 { @along.cross(@across) }
 
@@ -53,7 +62,7 @@ pub fn Steps.signed_area(self) -> i128 { @along.cross(@across) }
 pub fn shortest_steps(a: Vector, b: Vector) -> Steps? {
   claim (result is none) == (a.x * b.y == a.y * b.x)
   claim if result is some(steps) { is_same_grid(steps.along, steps.across, a, b) }
-  claim if result is some(steps) { is_shortest_pair(steps.along, steps.across) }
+  claim if result is some(steps) { are_shortest(steps) }
 
   if a.cross(b) == 0 { return none }
 
@@ -62,6 +71,7 @@ pub fn shortest_steps(a: Vector, b: Vector) -> Steps? {
   proof sheared_step(across, b, along, 0)
   loop {
     invariant is_same_grid(across, along, a, b)
+    invariant exact_cross(along, across) != 0
 
     across = shortened(across, along)
     proof swap_keeps_grid(along, across)
@@ -78,6 +88,7 @@ pub fn shortest_steps(a: Vector, b: Vector) -> Steps? {
 fn shortened(step: Vector, other: Vector) -> Vector {
   claim is_same_grid(result, other, step, other)
   claim 2 * exact_dot(other, result).abs() <= exact_dot(other, other)
+  claim exact_cross(other, result).abs() == exact_cross(other, step).abs()
 
   count = Int(step.dot(other).floor_div(other.squared_length()))
   under = step.minus(other.times(count)).forward()

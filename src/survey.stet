@@ -2,7 +2,7 @@
 import ./boundary { Boundary }
 import ./candidates { candidate_steps }
 import ./fit { Fit, best_fit }
-import ./grid { Grid, Offset, leads_to }
+import ./grid { Grid, Offset, are_shortest, leads_to }
 import ./plan { Plan, order_is_forgotten }
 import ./vector { Vector }
 
@@ -50,6 +50,8 @@ pub proof fn order_changes_nothing(a: [Vector], b: [Vector], given: Boundary?) {
 
 // Trees outside a `given` boundary have no say in the grid.
 pub fn survey(plan: Plan, given: Boundary? = none) -> Survey {
+  claim if succeeds { are_shortest(result.grid.steps) }
+
   claim if succeeds {
     every spot in result.planted { is_numbered_exactly(spot, result.grid) }
   }

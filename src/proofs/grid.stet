@@ -124,6 +124,7 @@ proof fn sheared_step(changed: Vector, step: Vector, other: Vector, count: Int) 
   spec shared = exact_dot(step, other)
   spec unit = exact_dot(other, other)
   claim is_same_grid(changed, other, step, other)
+  claim exact_cross(other, changed).abs() == exact_cross(other, step).abs()
   claim exact_dot(other, changed).abs() == (shared - count * unit).abs()
   claim exact_dot(changed, changed)
     == exact_dot(step, step) - 2 * count * shared + count * count * unit
@@ -142,6 +143,8 @@ proof fn shorter_leans_less(under: Vector, over: Vector, step: Vector, other: Ve
   require is_sheared_by(under, step, other, count), is_sheared_by(over, step, other, count + 1)
 
   claim is_same_grid(under, other, step, other) and is_same_grid(over, other, step, other)
+  claim exact_cross(other, under).abs() == exact_cross(other, step).abs()
+  claim exact_cross(other, over).abs() == exact_cross(other, step).abs()
   claim if exact_dot(under, under) <= exact_dot(over, over) {
     2 * exact_dot(other, under).abs() <= unit
   }
