@@ -13,6 +13,14 @@ pub fn Boundary.around(points: [Vector]) -> Boundary? {
   Boundary { corners }
 }
 
+pub proof fn corner_order_is_forgotten(a: [Vector], b: [Vector]) {
+  require is_permutation(a, b)
+
+  claim Boundary.around(a) == Boundary.around(b)
+
+  prove a.sorted() == b.sorted()
+}
+
 // Follows the hull from the first of the sorted points, and stops just before the last.
 fn half_hull(sorted: [Vector]) -> List<Vector> {
   var chain = List<Vector>()

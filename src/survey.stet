@@ -1,5 +1,5 @@
 // Numbers the chosen grid's spots, and accounts for every tree.
-import ./boundary { Boundary }
+import ./boundary { Boundary, corner_order_is_forgotten }
 import ./candidates { candidate_steps }
 import ./fit { Fit, best_fit }
 import ./grid { Grid, Offset, are_shortest, leads_to }
@@ -40,12 +40,27 @@ spec fn times_reported(survey: Survey, tree: Vector) -> Int {
     + survey.outside.count_of(tree)
 }
 
-pub proof fn order_changes_nothing(a: [Vector], b: [Vector], given: Boundary?) {
-  require is_permutation(a, b)
+// Neither the trees' order nor the corners' changes the survey, or the reason for refusing it. With
+// no corners, there's no given boundary.
+pub proof fn order_changes_nothing(
+  trees: [Vector],
+  same_trees: [Vector],
+  corners: [Vector],
+  same_corners: [Vector],
+) {
+  require is_permutation(trees, same_trees), is_permutation(corners, same_corners)
 
-  claim if survey(Plan.of(a), given) returns found { survey(Plan.of(b), given) == found }
+  claim if survey(Plan.of(trees), Boundary.around(corners)) returns found {
+    survey(Plan.of(same_trees), Boundary.around(same_corners)) == found
+  }
 
-  order_is_forgotten(a, b)
+  claim if survey(Plan.of(trees), Boundary.around(corners)) fails reason {
+    survey(Plan.of(same_trees), Boundary.around(same_corners)) fails same_reason
+      and same_reason == reason
+  }
+
+  order_is_forgotten(trees, same_trees)
+  corner_order_is_forgotten(corners, same_corners)
 }
 
 // Trees outside a `given` boundary have no say in the grid.
