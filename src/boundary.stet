@@ -2,13 +2,22 @@
 import ./grid { Grid, Offset }
 import ./vector { Vector }
 
+part proofs/hull
+
+// The claims' own geometry, which is exact and shares nothing with the code. The area is positive
+// if the triangle runs counterclockwise.
+pub spec fn twice_area(a: Vector, b: Vector, c: Vector) -> Int {
+  opaque
+  (b.x - a.x) * (c.y - a.y) - (b.y - a.y) * (c.x - a.x)
+}
+
 // At least three corners, counterclockwise from the leftmost, with no three in a line.
 pub type Boundary { pub readonly corners: List<Vector> }
 
 // Returns the convex hull of the points, or none if they're all in one line.
 pub fn Boundary.around(points: [Vector]) -> Boundary? {
   sorted = points.sorted()
-  corners = half_hull(sorted) + half_hull(sorted.reversed())
+  corners = half_hull(sorted, proof_only(true)) + half_hull(sorted.reversed(), proof_only(false))
   if corners.size < 3 { return none }
   Boundary { corners }
 }
@@ -22,22 +31,47 @@ pub proof fn corner_order_is_forgotten(a: [Vector], b: [Vector]) {
 }
 
 // Follows the hull from the first of the sorted points, and stops just before the last.
-fn half_hull(sorted: [Vector]) -> List<Vector> {
+fn half_hull(sorted: [Vector], is_forward: ProofOnly<Bool>) -> List<Vector> {
+  proved require is_in_order(sorted, is_forward)
+  claim if sorted.last() is some(last) {
+    is_half_hull(result + [last], sorted, is_forward)
+  } else {
+    result.is_empty()
+  }
+
   var chain = List<Vector>()
-  for point in sorted {
+  for at, point in sorted {
+    invariant if at == 0 { chain.is_empty() } else { is_half_hull(chain, sorted[..at], is_forward) }
+
+    proof if at > 0 { half_hull_awaits(chain, sorted[..at], point, is_forward) }
     while chain.size >= 2 and turn(chain[chain.size - 2], chain[chain.size - 1], point) <= 0 {
+      invariant if at == 0 {
+        chain.is_empty()
+      } else {
+        awaits(chain, sorted[..at], point, is_forward)
+      }
+
+      proof pop_keeps_chain(chain, sorted[..at], point, is_forward)
       _ = chain.pop()
     }
 
+    proof if at > 0 { push_keeps_chain(chain, sorted[..at], point, is_forward) }
+    prove sorted[..at + 1] == sorted[..at] + [point]
     chain.push(point)
   }
 
+  spec whole = chain
   _ = chain.pop()
+  prove if sorted.last() is some(last) { whole == chain + [last] }
   chain
 }
 
 // Positive if `point` is to the left of the line from `from` to `to`, and 0 if it's on the line.
-fn turn(from: Vector, to: Vector, point: Vector) -> i128 { to.minus(from).cross(point.minus(from)) }
+fn turn(from: Vector, to: Vector, point: Vector) -> i128 {
+  claim result == twice_area(from, to, point)
+
+  to.minus(from).cross(point.minus(from))
+}
 
 // Finds the point's triangle in a fan from the first corner, so that many corners cost little.
 pub fn Boundary.contains(self, point: Vector) -> Bool {
