@@ -11,14 +11,70 @@ pub spec fn twice_area(a: Vector, b: Vector, c: Vector) -> Int {
   (b.x - a.x) * (c.y - a.y) - (b.y - a.y) * (c.x - a.x)
 }
 
-// At least three corners, counterclockwise from the leftmost, with no three in a line.
+pub spec fn is_one_line(points: [Vector]) -> Bool {
+  every a in points {
+    every b in points {
+      every c in points { twice_area(a, b, c) == 0 }
+    }
+  }
+}
+
+// An edge is known by the index of the corner that it starts at. This is the one that it ends at.
+spec fn after(corners: [Vector], edge: Int) -> Int {
+  if edge + 1 == corners.size { 0 } else { edge + 1 }
+}
+
+// Positive if the point is on the inner side of the edge.
+spec fn lean(corners: [Vector], edge: Int, point: Vector) -> Int {
+  if 0 <= edge < corners.size {
+    twice_area(corners[edge], corners[after(corners, edge)], point)
+  } else {
+    0
+  }
+}
+
+// The point is beyond none of the edges.
+pub spec fn is_within(corners: [Vector], point: Vector) -> Bool {
+  every edge in 0..corners.size { lean(corners, edge, point) >= 0 }
+}
+
+// Each edge has all of the other corners on its inner side.
+spec fn is_convex(corners: [Vector]) -> Bool {
+  every edge in 0..corners.size {
+    every at in 0..corners.size {
+      at == edge or at == after(corners, edge) or lean(corners, edge, corners[at]) > 0
+    }
+  }
+}
+
+// The corners enclose all of the points, and no more than they have to.
+pub spec fn is_outline(corners: [Vector], points: [Vector]) -> Bool {
+  (every corner in corners { points.has(corner) })
+    and (every point in points { is_within(corners, point) })
+}
+
+// The corners run counterclockwise from the leftmost.
 pub type Boundary { pub readonly corners: List<Vector> }
+  claim @corners.size >= 3 and is_convex(@corners)
 
 // Returns the convex hull of the points, or none if they're all in one line.
 pub fn Boundary.around(points: [Vector]) -> Boundary? {
+  claim (result is none) == is_one_line(points)
+  claim if result is some(boundary) { is_outline(boundary.corners, points) }
+
   sorted = points.sorted()
-  corners = half_hull(sorted, proof_only(true)) + half_hull(sorted.reversed(), proof_only(false))
+  lower = half_hull(sorted, proof_only(true))
+  upper = half_hull(sorted.reversed(), proof_only(false))
+  prove every point in points { sorted.has(point) }
+  prove every point in sorted { points.has(point) }
+  proof if sorted.size > 0 {
+    halves_close_up(sorted, lower + [sorted[sorted.size - 1]], upper + [sorted[0]], lower + upper)
+  }
+
+  corners = lower + upper
   if corners.size < 3 { return none }
+  prove lean(corners, 0, corners[2]) > 0
+  prove points.has(corners[0]) and points.has(corners[1]) and points.has(corners[2])
   Boundary { corners }
 }
 

@@ -197,3 +197,177 @@ proof fn push_keeps_chain(chain: [Vector], points: [Vector], next: Vector, is_fo
 
   prove turns_left(chain + [next])
 }
+
+// A corner of the other half stands clear of the line between the ends, and so of this half's
+// edges.
+proof fn far_corner_is_clear(
+  from: Vector,
+  to: Vector,
+  first: Vector,
+  corner: Vector,
+  last: Vector,
+  is_forward: Bool,
+) {
+  require is_not_past(from, to, is_forward), from != to
+  require is_not_past(first, corner, is_forward), is_not_past(corner, last, is_forward)
+  require twice_area(from, to, first) >= 0, twice_area(from, to, last) >= 0
+  require twice_area(last, corner, first) > 0
+
+  claim twice_area(from, to, corner) > 0
+
+  if twice_area(from, to, corner) <= 0 {
+    left_is_transitive(arrow(first, corner), arrow(from, to), arrow(corner, last), is_forward)
+  }
+}
+
+// Two half hulls of the same points, each of which ends where the other begins.
+spec fn are_halves(near: [Vector], far: [Vector], is_forward: Bool) -> Bool {
+  near.size >= 2
+    and far.size >= 2
+    and near[0] != far[0]
+    and near[0] == far[far.size - 1]
+    and far[0] == near[near.size - 1]
+    and is_in_order(near, is_forward)
+    and is_in_order(far, not is_forward)
+    and turns_left(near)
+    and turns_left(far)
+}
+
+proof fn own_corner_is_clear(chain: [Vector], edge: Int, at: Int) {
+  require turns_left(chain), 0 <= edge < chain.size - 1, 0 <= at < chain.size
+
+  spec area = twice_area(chain[edge], chain[edge + 1], chain[at])
+  claim if at == edge or at == edge + 1 { area == 0 } else { area > 0 }
+
+  area_facts(chain[edge], chain[edge + 1], chain[at])
+}
+
+proof fn other_corner_is_clear(
+  near: [Vector],
+  far: [Vector],
+  edge: Int,
+  at: Int,
+  is_forward: Bool,
+) {
+  require are_halves(near, far, is_forward), 0 <= edge < near.size - 1, 0 < at < far.size - 1
+
+  claim twice_area(near[edge], near[edge + 1], far[at]) > 0
+
+  own_corner_is_clear(near, edge, 0)
+  own_corner_is_clear(near, edge, near.size - 1)
+  area_facts(near[edge], near[edge + 1], near[0])
+  area_facts(near[edge], near[edge + 1], far[0])
+  far_corner_is_clear(near[edge], near[edge + 1], near[0], far[at], far[0], is_forward)
+}
+
+proof fn halves_are_convex(lower: [Vector], upper: [Vector], corners: [Vector]) {
+  require are_halves(lower, upper, true)
+  require corners == lower[..lower.size - 1] + upper[..upper.size - 1]
+
+  claim is_convex(corners)
+
+  spec split = lower.size - 1
+  prove every edge in 0..corners.size {
+    every at in 0..corners.size {
+      at == edge or at == after(corners, edge) or lean(corners, edge, corners[at]) > 0
+    }
+  } by {
+    if edge < split {
+      prove corners[edge] == lower[edge] and corners[after(corners, edge)] == lower[edge + 1]
+      if at <= split {
+        own_corner_is_clear(lower, edge, at)
+      } else {
+        other_corner_is_clear(lower, upper, edge, at - split, true)
+      }
+    } else {
+      prove corners[edge] == upper[edge - split]
+      prove corners[after(corners, edge)] == upper[edge - split + 1]
+      if at >= split {
+        own_corner_is_clear(upper, edge - split, at - split)
+      } else if at == 0 {
+        own_corner_is_clear(upper, edge - split, upper.size - 1)
+      } else {
+        other_corner_is_clear(upper, lower, edge - split, at, false)
+      }
+    }
+  }
+}
+
+proof fn line_holds_all(from: Vector, to: Vector, a: Vector, b: Vector, c: Vector) {
+  require from != to
+  require twice_area(from, to, a) == 0, twice_area(from, to, b) == 0, twice_area(from, to, c) == 0
+
+  claim twice_area(a, b, c) == 0
+
+  spec line = arrow(from, to)
+  prove wedge(line, arrow(a, b)) == 0 and wedge(line, arrow(a, c)) == 0
+  prove twice_area(a, b, c) * line.x == 0 and twice_area(a, b, c) * line.y == 0
+}
+
+proof fn one_line_holds(points: [Vector], from: Vector, to: Vector) {
+  require from != to, every point in points { twice_area(from, to, point) == 0 }
+
+  claim is_one_line(points)
+
+  prove every a in points {
+    every b in points {
+      every c in points { twice_area(a, b, c) == 0 }
+    }
+  } by {
+    line_holds_all(from, to, a, b, c)
+  }
+}
+
+// A chain that ends where it began has no corner between.
+proof fn closed_chain_is_short(chain: [Vector], is_forward: Bool) {
+  require chain.size > 0, is_in_order(chain, is_forward), turns_left(chain)
+  require chain[0] == chain[chain.size - 1]
+
+  claim chain.size <= 2
+
+  if chain.size > 2 { area_facts(chain[0], chain[1], chain[0]) }
+}
+
+proof fn halves_close_up(sorted: [Vector], lower: [Vector], upper: [Vector], corners: [Vector]) {
+  require is_in_order(sorted, true)
+  require is_half_hull(lower, sorted, true), is_half_hull(upper, sorted.reversed(), false)
+  require corners == lower[..lower.size - 1] + upper[..upper.size - 1]
+
+  claim if corners.size < 3 {
+    is_one_line(sorted)
+  } else {
+    is_convex(corners) and is_outline(corners, sorted)
+  }
+
+  spec first = sorted[0]
+  spec last = sorted[sorted.size - 1]
+  prove upper[0] == last and upper[upper.size - 1] == first
+  prove every point in sorted { sorted.reversed().has(point) }
+  if first == last {
+    closed_chain_is_short(lower, true)
+    closed_chain_is_short(upper, false)
+    prove every point in sorted { point == first }
+    area_facts(first, first, first)
+  } else if corners.size < 3 {
+    prove every point in sorted { twice_area(first, last, point) == 0 } by {
+      prove twice_area(lower[0], lower[1], point) >= 0
+        and twice_area(upper[0], upper[1], point) >= 0
+      area_facts(first, last, point)
+    }
+
+    one_line_holds(sorted, first, last)
+  } else {
+    halves_are_convex(lower, upper, corners)
+    spec split = lower.size - 1
+    prove every point in sorted {
+      every edge in 0..corners.size { lean(corners, edge, point) >= 0 }
+    } by {
+      if edge < split {
+        prove corners[edge] == lower[edge] and corners[after(corners, edge)] == lower[edge + 1]
+      } else {
+        prove corners[edge] == upper[edge - split]
+        prove corners[after(corners, edge)] == upper[edge - split + 1]
+      }
+    }
+  }
+}
