@@ -2,7 +2,7 @@
 import ./grid { Grid, Offset }
 import ./vector { Vector }
 
-part proofs/hull
+part proofs/hull, proofs/within
 
 // The claims' own geometry, which is exact and shares nothing with the code. The area is positive
 // if the triangle runs counterclockwise.
@@ -131,11 +131,27 @@ fn turn(from: Vector, to: Vector, point: Vector) -> i128 {
 
 // Finds the point's triangle in a fan from the first corner, so that many corners cost little.
 pub fn Boundary.contains(self, point: Vector) -> Bool {
+  claim result == is_within(@corners, point)
+
   hub = @corners[0]
   last = @corners.size - 1
+  prove lean(@corners, 0, point) == twice_area(hub, @corners[1], point)
+  prove lean(@corners, last, point) == twice_area(@corners[last], hub, point)
   if turn(hub, @corners[1], point) < 0 or turn(@corners[last], hub, point) < 0 { return false }
 
-  at = 1 + @corners[2..last].partition_point(corner => turn(hub, corner, point) >= 0)
+  var at = 1, beyond = last
+  while beyond - at > 1 {
+    invariant 1 <= at < beyond <= last
+    invariant twice_area(hub, @corners[at], point) >= 0
+    invariant twice_area(@corners[beyond], hub, point) >= 0
+
+    middle = (at + beyond) / 2
+    proof area_facts(hub, @corners[middle], point)
+    if turn(hub, @corners[middle], point) >= 0 { at = middle } else { beyond = middle }
+  }
+
+  prove lean(@corners, at, point) == twice_area(@corners[at], @corners[at + 1], point)
+  proof if lean(@corners, at, point) >= 0 { fan_is_within(@corners, at, point) }
   turn(@corners[at], @corners[at + 1], point) >= 0
 }
 

@@ -1,5 +1,5 @@
 // Numbers the chosen grid's spots, and accounts for every tree.
-import ./boundary { Boundary, corner_order_is_forgotten }
+import ./boundary { Boundary, corner_order_is_forgotten, is_within }
 import ./candidates { candidate_steps }
 import ./fit { Fit, best_fit }
 import ./grid { Grid, Offset, are_shortest, leads_to }
@@ -91,7 +91,11 @@ pub fn survey(plan: Plan, given: Boundary? = none) -> Survey {
 
   // A tree within the boundary is never written off as outside it.
   claim if succeeds {
-    every tree in result.outside { not result.boundary.contains(tree) }
+    every tree in result.outside { not is_within(result.boundary.corners, tree) }
+  }
+
+  claim if succeeds {
+    every spot in result.planted { is_within(result.boundary.corners, spot.point) }
   }
 
   trees = plan.trees.filter(tree => not is_shut_out(tree, given))
