@@ -2,7 +2,7 @@
 import ./grid { Grid, Offset }
 import ./vector { Vector }
 
-part proofs/hull, proofs/within
+part proofs/hull, proofs/within, proofs/floors
 
 // The claims' own geometry, which is exact and shares nothing with the code. The area is positive
 // if the triangle runs counterclockwise.
@@ -178,7 +178,9 @@ fn Rows.overlap(self, other: Rows) -> Rows {
 
 // An edge that cuts off one end of each of `rows`. A row reaches (base + slope * row) / divisor
 // positions from position 0: forward if the edge `is_far_end`, and otherwise backward.
-data Side { rows: Rows, is_far_end: Bool, base: i128, slope: i128, divisor: i128 }
+data Side { rows: Rows, is_far_end: Bool, base: i128, slope: i128, divisor: Divisor }
+
+type Divisor = i128 where it > 0
 
 // Adds up how many whole positions each of the rows reaches, for those that this side cuts off.
 fn Side.reach(self, rows: Rows) -> i128 {
@@ -254,13 +256,25 @@ fn Area.collect(self, rows: Rows, edit spots: List<Offset>) {
   for positions in first..first + Int(count) { spots.push(Offset { rows: rows.start, positions }) }
 }
 
+spec fn plain_sum_of_floors(terms: Int, base: Int, slope: Int, divisor: Int) -> Int {
+  if terms <= 0 or divisor <= 0 { return 0 }
+  plain_sum_of_floors(terms - 1, base, slope, divisor)
+    + (base + slope * (terms - 1)).floor_div(divisor)
+}
+
 // Adds up floor((base + slope * k) / divisor) for k in 0..terms, in about log(divisor) steps. The
 // whole parts make an arithmetic series. The rest counts the points under a line, which is the same
 // kind of sum with the axes swapped, and with smaller numbers as in Euclid's algorithm.
 fn sum_of_floors(terms: i128, base: i128, slope: i128, divisor: i128) -> i128 {
+  proved require terms >= 0, divisor > 0
+  claim result == plain_sum_of_floors(terms, base, slope, divisor)
+
   whole = base.floor_div(divisor) * terms + slope.floor_div(divisor) * (terms * (terms - 1) / 2)
   rest_of_slope = slope.floor_mod(divisor)
   height = base.floor_mod(divisor) + rest_of_slope * terms
+  prove terms * (terms - 1) / 2 == triangular(terms)
+  proof wholes_split_off(terms, base, slope, divisor)
+  proof axes_swap(terms, base.floor_mod(divisor), rest_of_slope, divisor)
   if height < divisor { return whole }
   whole + sum_of_floors(height / divisor, height % divisor, divisor, rest_of_slope)
 }
