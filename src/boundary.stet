@@ -1,8 +1,8 @@
 // A convex outline, and the spots of a grid within it. A point on the outline counts as within.
-import ./grid { Grid, Offset }
+import ./grid { ExactOffset, Grid, Offset, exact_cross, is_independent }
 import ./vector { Vector }
 
-part proofs/hull, proofs/within, proofs/floors
+part proofs/hull, proofs/within, proofs/floors, proofs/crossings, proofs/area
 
 // The claims' own geometry, which is exact and shares nothing with the code. The area is positive
 // if the triangle runs counterclockwise.
@@ -157,12 +157,16 @@ pub fn Boundary.contains(self, point: Vector) -> Bool {
 
 // Counts without visiting each row, since a candidate grid may have far too many.
 pub fn Boundary.count_spots(self, grid: Grid) -> i128 {
+  proved require is_independent(grid.steps)
+
   area = Area.of(self, grid)
   area.count(area.rows)
 }
 
 // Returns the offsets of the spots, by row and then by position.
 pub fn Boundary.spots(self, grid: Grid) -> List<Offset> {
+  proved require is_independent(grid.steps)
+
   area = Area.of(self, grid)
   var spots = List<Offset>()
   area.collect(area.rows, edit spots)
@@ -193,6 +197,10 @@ fn Side.reach(self, rows: Rows) -> i128 {
 data Area { rows: Rows, sides: List<Side> }
 
 fn Area.of(boundary: Boundary, grid: Grid) -> Area {
+  proved require is_independent(grid.steps)
+  claim is_area_of(result, boundary.corners, grid) and has_widths(result)
+  claim result.rows.start <= result.rows.end
+
   corners = boundary.corners
   along = grid.steps.along
   cell = grid.steps.signed_area()
@@ -202,30 +210,54 @@ fn Area.of(boundary: Boundary, grid: Grid) -> Area {
   bottom = heights.min() else panic("a boundary has corners")
   top = heights.max() else panic("a boundary has corners")
 
+  prove every at in 0..corners.size {
+    heights[at] == corner_height(corners, row_ramp(grid), at)
+  } by {
+    cross_is_height(grid, corners[at])
+  }
+
+  prove has_extent(corners, row_ramp(grid), bottom, top)
+
   var sides = List<Side>()
   for at, corner in corners {
+    invariant stand_for_edges(sides, corners, grid, bottom, at)
+
     next = (at + 1) % corners.size
+    prove next == after(corners, at)
+    proof cross_is_rise(corners, grid, at)
     edge = corners[next].minus(corner)
     rise = along.cross(edge)
+    prove rise == rise_of(corners, grid, at)
     if rise == 0 { continue }
 
     // A row through a corner goes to the edge below that corner, if there is one.
     low = min(heights[at], heights[next])
     high = max(heights[at], heights[next])
-    sides.push(Side {
+    side = Side {
       rows: rows_between(if low == bottom { low } else { low + 1 }, high, cell.abs()),
       is_far_end: rise > 0,
       base: edge.cross(grid.origin.minus(corner)),
       slope: edge.cross(grid.steps.across),
       divisor: rise.abs(),
-    })
+    }
+
+    prove side.base == twice_area(corner, corners[next], grid.origin)
+    proof side_stands_for_edge(sides, side, corners, grid, bottom, at)
+    sides.push(side)
   }
 
-  Area { rows: rows_between(bottom, top, cell.abs()), sides }
+  area = Area { rows: rows_between(bottom, top, cell.abs()), sides }
+  proof area_is_exact(area, corners, grid, bottom, top)
+  area
 }
 
 // The rows whose heights are from `low` to `high`, including both.
 fn rows_between(low: i128, high: i128, cell: i128) -> Rows {
+  proved require cell > 0
+  claim are_between(result, low, high, cell)
+  claim if low <= high { result.start <= result.end }
+
+  proof floors_bound_rows(low, high, cell)
   Rows { start: Int((low - 1).floor_div(cell)) + 1, end: Int(high.floor_div(cell)) + 1 }
 }
 

@@ -1,6 +1,6 @@
 // Chooses the grid that best explains the trees.
 import ./boundary { Boundary }
-import ./grid { Grid, Offset, Steps }
+import ./grid { Grid, Offset, Steps, is_independent }
 import ./vector { Vector }
 
 const unexplained_cost = 2
@@ -27,6 +27,7 @@ fn Fit.beats(self, other: Fit) -> Bool {
 // that explains more trees, and then to the first. Returns none if every fit costs as much as
 // explaining nothing. The trees have to be distinct, and within the `given` boundary if any.
 pub fn best_fit(trees: [Vector], candidates: [Steps], given: Boundary? = none) -> Fit? {
+  proved require every steps in candidates { is_independent(steps) }
   claim if result is some(fit) { candidates.has(fit.grid.steps) }
   claim if result is some(fit) and given is some(boundary) { fit.boundary == boundary }
 
@@ -52,6 +53,8 @@ pub fn best_fit(trees: [Vector], candidates: [Steps], given: Boundary? = none) -
 // `members` are the standing trees that are on the grid. Returns none if they outline no area,
 // since one line of trees is no evidence for a second step.
 fn measure(grid: Grid, members: [Vector], standing: Set<Vector>, given: Boundary?) -> Fit? {
+  proved require is_independent(grid.steps)
+
   if members.size < 3 { return none }
 
   outline = try Boundary.around(

@@ -17,6 +17,9 @@ pub spec fn leads_to(grid: Grid, rows: Int, positions: Int, point: Vector) -> Bo
     and point.y == grid.origin.y + positions * grid.steps.along.y + rows * grid.steps.across.y
 }
 
+// An offset of any size.
+pub spec data ExactOffset { rows: Int, positions: Int }
+
 // Any whole numbers of two steps.
 spec data Mix { of_a: Int, of_b: Int }
 
@@ -30,7 +33,7 @@ spec fn is_same_grid(a: Vector, b: Vector, c: Vector, d: Vector) -> Bool {
 
 spec fn exact_dot(a: Vector, b: Vector) -> Int { a.x * b.x + a.y * b.y }
 
-spec fn exact_cross(a: Vector, b: Vector) -> Int { a.x * b.y - a.y * b.x }
+pub spec fn exact_cross(a: Vector, b: Vector) -> Int { a.x * b.y - a.y * b.x }
 
 spec fn squared_length_of(mix: Mix, a: Vector, b: Vector) -> Int {
   x = mix.of_a * a.x + mix.of_b * b.x

@@ -2,7 +2,7 @@
 import ./boundary { Boundary, corner_order_is_forgotten, is_within }
 import ./candidates { candidate_steps }
 import ./fit { Fit, best_fit }
-import ./grid { Grid, Offset, are_shortest, leads_to }
+import ./grid { Grid, Offset, are_shortest, is_independent, leads_to }
 import ./plan { Plan, order_is_forgotten }
 import ./vector { Vector }
 
@@ -113,6 +113,8 @@ fn is_shut_out(tree: Vector, given: Boundary?) -> Bool {
 // Moves the origin to the lowest row and the lowest position that the boundary holds. On a slanted
 // grid, the spot where those two meet may itself be outside.
 fn from_first_spot(grid: Grid, boundary: Boundary) -> Grid {
+  proved require is_independent(grid.steps)
+
   spots = boundary.spots(grid)
   rows = spots.map(spot => spot.rows).min() else panic("a fit has planted spots")
   positions = spots.map(spot => spot.positions).min() else panic("a fit has planted spots")
@@ -120,6 +122,8 @@ fn from_first_spot(grid: Grid, boundary: Boundary) -> Grid {
 }
 
 fn account_for(trees: [Vector], fit: Fit, given: Boundary?) -> Survey {
+  proved require is_independent(fit.grid.steps)
+
   boundary = fit.boundary
   grid = from_first_spot(fit.grid, boundary)
   var planted = List<Spot>(), strays = List<Vector>(), outside = List<Vector>()
@@ -143,6 +147,8 @@ fn account_for(trees: [Vector], fit: Fit, given: Boundary?) -> Survey {
 }
 
 fn vacancies(trees: [Vector], grid: Grid, boundary: Boundary) -> List<Spot> {
+  proved require is_independent(grid.steps)
+
   standing = Set.of(trees)
   var vacant = List<Spot>()
   for offset in boundary.spots(grid) {
