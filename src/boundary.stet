@@ -1,8 +1,8 @@
 // A convex outline, and the spots of a grid within it. A point on the outline counts as within.
-import ./grid { ExactOffset, Grid, Offset, exact_cross, is_independent }
+import ./grid { ExactOffset, Grid, Offset, exact_cross, is_independent, is_on_grid, leads_to }
 import ./vector { Vector }
 
-part proofs/hull, proofs/within, proofs/floors, proofs/crossings, proofs/area
+part proofs/hull, proofs/within, proofs/floors, proofs/crossings, proofs/area, proofs/listing
 
 // The claims' own geometry, which is exact and shares nothing with the code. The area is positive
 // if the triangle runs counterclockwise.
@@ -36,6 +36,30 @@ spec fn lean(corners: [Vector], edge: Int, point: Vector) -> Int {
 // The point is beyond none of the edges.
 pub spec fn is_within(corners: [Vector], point: Vector) -> Bool {
   every edge in 0..corners.size { lean(corners, edge, point) >= 0 }
+}
+
+// The point is on the grid and within the corners, so it's either planted or vacant.
+pub spec fn is_spot(corners: [Vector], grid: Grid, point: Vector) -> Bool {
+  is_on_grid(grid, point) and is_within(corners, point)
+}
+
+// The offsets lead to every spot and to nothing else, once each, by row and then by position.
+pub spec fn are_spots_within(offsets: [Offset], corners: [Vector], grid: Grid) -> Bool {
+  (every offset in offsets {
+    every point: Vector {
+      if leads_to(grid, offset.rows, offset.positions, point) { is_within(corners, point) }
+    }
+  })
+    and (every point: Vector {
+      if is_spot(corners, grid, point) {
+        any offset in offsets { leads_to(grid, offset.rows, offset.positions, point) }
+      }
+    })
+    and (every j in 0..offsets.size {
+      every i in 0..j {
+        (offsets[i].rows, offsets[i].positions) < (offsets[j].rows, offsets[j].positions)
+      }
+    })
 }
 
 // Each edge has all of the other corners on its inner side.
@@ -166,10 +190,12 @@ pub fn Boundary.count_spots(self, grid: Grid) -> i128 {
 // Returns the offsets of the spots, by row and then by position.
 pub fn Boundary.spots(self, grid: Grid) -> List<Offset> {
   proved require is_independent(grid.steps)
+  claim are_spots_within(result, @corners, grid)
 
   area = Area.of(self, grid)
   var spots = List<Offset>()
   area.collect(area.rows, edit spots)
+  proof listed_spots_are_exact(area, @corners, grid, spots)
   spots
 }
 
@@ -188,6 +214,9 @@ type Divisor = i128 where it > 0
 
 // Adds up how many whole positions each of the rows reaches, for those that this side cuts off.
 fn Side.reach(self, rows: Rows) -> i128 {
+  claim result == side_total(self, rows.start, rows.end)
+
+  proof side_total_is_floors(self, rows.start, rows.end)
   shared = @rows.overlap(rows)
   if shared.end <= shared.start { return 0 }
   sum_of_floors(shared.end - shared.start, @base + @slope * shared.start, @slope, @divisor)
@@ -263,13 +292,25 @@ fn rows_between(low: i128, high: i128, cell: i128) -> Rows {
 
 // A row has position 0, and as many more as it reaches each way. Either reach may be negative.
 fn Area.count(self, rows: Rows) -> i128 {
+  proved require is_part_of(rows, self)
+  claim result == listing(@sides, rows.start, rows.end).size
+
   var count: i128 = rows.end - rows.start
-  for side in @sides { count += side.reach(rows) }
+  for at, side in @sides {
+    invariant count == rows.end - rows.start + sides_total(@sides[..at], rows.start, rows.end)
+
+    count += side.reach(rows)
+  }
+
+  proof listing_has_size(@sides, rows.start, rows.end)
   count
 }
 
 // Halves the rows until one is left, which skips the empty ones that a thin boundary may cross.
 fn Area.collect(self, rows: Rows, edit spots: List<Offset>) {
+  proved require is_part_of(rows, self)
+  claim exact_offsets(spots) == exact_offsets(old spots) + listing(@sides, rows.start, rows.end)
+
   count = @count(rows)
   if count == 0 { return }
 
@@ -277,15 +318,25 @@ fn Area.collect(self, rows: Rows, edit spots: List<Offset>) {
     middle = rows.start + (rows.end - rows.start) / 2
     @collect(Rows { ..rows, end: middle }, edit spots)
     @collect(Rows { ..rows, start: middle }, edit spots)
+    proof listings_join(@sides, rows.start, middle, rows.end)
     return
   }
 
   var first = 0
-  for side in @sides {
+  for at, side in @sides {
+    invariant first == -end_reach(@sides[..at], false, rows.start)
+
+    prove side_total(side, rows.start, rows.end) == side_reach(side, rows.start)
     if not side.is_far_end { first -= Int(side.reach(rows)) }
   }
 
-  for positions in first..first + Int(count) { spots.push(Offset { rows: rows.start, positions }) }
+  prove listing(@sides, rows.start, rows.end) == row_spots(rows.start, first, first + count)
+  for positions in first..first + Int(count) {
+    invariant exact_offsets(spots)
+      == exact_offsets(old spots) + row_spots(rows.start, first, positions)
+
+    spots.push(Offset { rows: rows.start, positions })
+  }
 }
 
 spec fn plain_sum_of_floors(terms: Int, base: Int, slope: Int, divisor: Int) -> Int {

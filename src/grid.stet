@@ -20,6 +20,10 @@ pub spec fn leads_to(grid: Grid, rows: Int, positions: Int, point: Vector) -> Bo
 // An offset of any size.
 pub spec data ExactOffset { rows: Int, positions: Int }
 
+pub spec fn is_on_grid(grid: Grid, point: Vector) -> Bool {
+  any offset: ExactOffset { leads_to(grid, offset.rows, offset.positions, point) }
+}
+
 // Any whole numbers of two steps.
 spec data Mix { of_a: Int, of_b: Int }
 
@@ -137,7 +141,7 @@ pub fn Grid.locate(self, point: Vector) -> Offset? {
         and scaled_positions / area == offset.positions
     }
   } by {
-    cross_products_count_steps(self, offset, point)
+    cross_products_count_steps(self, offset.rows, offset.positions, point)
   }
 
   if scaled_rows % area != 0 or scaled_positions % area != 0 { return none }

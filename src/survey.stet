@@ -1,10 +1,15 @@
 // Numbers the chosen grid's spots, and accounts for every tree.
-import ./boundary { Boundary, corner_order_is_forgotten, is_within }
+import ./boundary { Boundary, are_spots_within, corner_order_is_forgotten, is_spot, is_within }
 import ./candidates { candidate_steps }
 import ./fit { Fit, best_fit }
-import ./grid { Grid, Offset, are_shortest, is_independent, leads_to }
+import ./grid {
+  ExactOffset, Grid, Offset, are_shortest, is_independent, is_on_grid, leads_to, one_offset_leads,
+  spot_is_on_grid,
+}
 import ./plan { Plan, order_is_forgotten }
 import ./vector { Vector }
+
+part proofs/survey
 
 // Rows and positions count from 1, at the grid's origin.
 pub data Spot { row: Int, position: Int, point: Vector }
@@ -32,6 +37,13 @@ spec fn is_numbered_exactly(spot: Spot, grid: Grid) -> Bool {
 
 spec fn is_off_grid(tree: Vector, grid: Grid) -> Bool {
   every offset: Offset { not leads_to(grid, offset.rows, offset.positions, tree) }
+}
+
+spec fn are_vacancies(vacant: [Spot], trees: [Vector], corners: [Vector], grid: Grid) -> Bool {
+  every point: Vector {
+    vacant.count(spot => spot.point == point)
+      == if is_spot(corners, grid, point) and not trees.has(point) { 1 } else { 0 }
+  }
 }
 
 spec fn times_reported(survey: Survey, tree: Vector) -> Int {
@@ -78,6 +90,11 @@ pub fn survey(plan: Plan, given: Boundary? = none) -> Survey {
   // No tree is lost, repeated or made up.
   claim if succeeds {
     every tree: Vector { times_reported(result, tree) == plan.trees.count_of(tree) }
+  }
+
+  // The vacancies are the spots within the boundary that have no tree: all of them, once each.
+  claim if succeeds {
+    are_vacancies(result.vacant, plan.trees, result.boundary.corners, result.grid)
   }
 
   // Nobody is sent to plant where a tree stands, or to fell one that's on the grid.
@@ -148,12 +165,29 @@ fn account_for(trees: [Vector], fit: Fit, given: Boundary?) -> Survey {
 
 fn vacancies(trees: [Vector], grid: Grid, boundary: Boundary) -> List<Spot> {
   proved require is_independent(grid.steps)
+  claim are_vacancies(result, trees, boundary.corners, grid)
+  claim every spot in result {
+    is_numbered_exactly(spot, grid) and not trees.has(spot.point)
+  }
 
   standing = Set.of(trees)
+  offsets = boundary.spots(grid)
   var vacant = List<Spot>()
-  for offset in boundary.spots(grid) {
+  for at, offset in offsets {
+    invariant every point: Vector {
+      vacant.count(spot => spot.point == point)
+        == if trees.has(point) { 0 } else { times_reached(offsets[..at], grid, point) }
+    }
+
     point = grid.spot(offset)
     if not standing.has(point) { vacant.push(numbered(offset, point)) }
+  }
+
+  prove every point: Vector {
+    times_reached(offsets, grid, point)
+      == if is_spot(boundary.corners, grid, point) { 1 } else { 0 }
+  } by {
+    spots_are_reached_once(offsets, boundary.corners, grid, point)
   }
 
   vacant

@@ -2,15 +2,51 @@
 part of grid
 
 // Cramer's rule: each cross product is one count of steps times the area of a cell.
-proof fn cross_products_count_steps(grid: Grid, offset: Offset, point: Vector) {
-  require leads_to(grid, offset.rows, offset.positions, point)
+proof fn cross_products_count_steps(grid: Grid, rows: Int, positions: Int, point: Vector) {
+  require leads_to(grid, rows, positions, point)
 
   spec a = grid.steps.along
   spec b = grid.steps.across
   spec dx = point.x - grid.origin.x
   spec dy = point.y - grid.origin.y
-  claim a.x * dy - a.y * dx == offset.rows * (a.x * b.y - a.y * b.x)
-  claim dx * b.y - dy * b.x == offset.positions * (a.x * b.y - a.y * b.x)
+  claim a.x * dy - a.y * dx == rows * (a.x * b.y - a.y * b.x)
+  claim dx * b.y - dy * b.x == positions * (a.x * b.y - a.y * b.x)
+}
+
+pub proof fn spot_is_on_grid(grid: Grid, offset: ExactOffset, point: Vector) {
+  require leads_to(grid, offset.rows, offset.positions, point)
+
+  claim is_on_grid(grid, point)
+}
+
+pub proof fn one_offset_leads(
+  grid: Grid,
+  rows: Int,
+  positions: Int,
+  other_rows: Int,
+  other_positions: Int,
+  point: Vector,
+) {
+  require is_independent(grid.steps)
+
+  claim if leads_to(grid, rows, positions, point)
+      and leads_to(grid, other_rows, other_positions, point) {
+    rows == other_rows and positions == other_positions
+  }
+
+  if leads_to(grid, rows, positions, point) and leads_to(grid, other_rows, other_positions, point) {
+    cross_products_count_steps(grid, rows, positions, point)
+    cross_products_count_steps(grid, other_rows, other_positions, point)
+    spec cell = exact_cross(grid.steps.along, grid.steps.across)
+    factor_cancels(rows, other_rows, cell)
+    factor_cancels(positions, other_positions, cell)
+  }
+}
+
+proof fn factor_cancels(a: Int, b: Int, factor: Int) {
+  require factor != 0, a * factor == b * factor
+
+  claim a == b
 }
 
 spec fn is_mix(point: Vector, a: Vector, b: Vector, mix: Mix) -> Bool {
