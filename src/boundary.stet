@@ -1,6 +1,9 @@
 // A convex outline, and the spots of a grid within it. A point on the outline counts as within.
-import ./grid { ExactOffset, Grid, Offset, exact_cross, is_independent, is_on_grid, leads_to }
-import ./vector { Vector }
+import ./grid {
+  ExactOffset, Grid, Offset, exact_cross, is_independent, is_on_grid, leads_to, one_offset_leads,
+  spot_is_on_grid,
+}
+import ./vector { Vector, all_points, counted_once, list_counts_points }
 
 part proofs/hull, proofs/within, proofs/floors, proofs/crossings, proofs/area, proofs/listing
 
@@ -41,6 +44,11 @@ pub spec fn is_within(corners: [Vector], point: Vector) -> Bool {
 // The point is on the grid and within the corners, so it's either planted or vacant.
 pub spec fn is_spot(corners: [Vector], grid: Grid, point: Vector) -> Bool {
   is_on_grid(grid, point) and is_within(corners, point)
+}
+
+pub spec fn spot_count(corners: [Vector], grid: Grid) -> Int {
+  opaque
+  all_points().count(point => is_spot(corners, grid, point))
 }
 
 // The offsets lead to every spot and to nothing else, once each, by row and then by position.
@@ -182,8 +190,10 @@ pub fn Boundary.contains(self, point: Vector) -> Bool {
 // Counts without visiting each row, since a candidate grid may have far too many.
 pub fn Boundary.count_spots(self, grid: Grid) -> i128 {
   proved require is_independent(grid.steps)
+  claim result == spot_count(@corners, grid)
 
   area = Area.of(self, grid)
+  proof listing_counts_spots(area, @corners, grid)
   area.count(area.rows)
 }
 

@@ -1,5 +1,5 @@
 // Reads a list of positions, and forgets the order that they came in.
-import ./vector { Vector }
+import ./vector { Vector, counted_once }
 
 // Differences, sums of a few of them, and products of two such sums all fit their types.
 pub const max_coordinate = 999_999_999_999_999
@@ -23,14 +23,6 @@ pub fn Plan.of(positions: [Vector]) -> Plan {
   trees.dedup()
   prove every tree in trees { trees.count_of(tree) == 1 } by { counted_once(trees, tree) }
   Plan { trees }
-}
-
-proof fn counted_once(trees: [Vector], tree: Vector) {
-  require every i in 0..trees.size {
-    every j in 0..i { trees[j] != trees[i] }
-  }
-
-  claim trees.count_of(tree) == if trees.has(tree) { 1 } else { 0 }
 }
 
 pub proof fn order_is_forgotten(a: [Vector], b: [Vector]) {

@@ -1,8 +1,22 @@
 // Whole-number points, and the differences between them. Products are i128s, so nothing is rounded.
 
+part proofs/vector
+
 pub data Vector { x: Int, y: Int }
 
 pub Vector is Ordered  // By x, and then by y.
+
+// Every point that there is, so that a claim can count those that pass a test.
+pub spec fn all_points() -> [Vector] {
+  opaque
+
+  claim every point: Vector { result.count_of(point) == 1 } by {
+    first_points_differ(span() * span(), point)
+    numbering_is_exact(0, point)
+  }
+
+  first_points(span() * span())
+}
 
 pub fn Vector.plus(self, other: Vector) -> Vector { Vector { x: @x + other.x, y: @y + other.y } }
 

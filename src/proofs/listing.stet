@@ -172,3 +172,95 @@ proof fn offset_is_listed(
   prove point_at(grid, offset.rows, offset.positions) == exact(point)
   prove has_spot(area.sides, area.rows, offset) == holds(corners, exact(point))
 }
+
+// A point within the corners fits in a Vector, since they do.
+proof fn held_point_fits(corners: [Vector], point: Point) {
+  require corners.size >= 3, is_convex(corners), holds(corners, point)
+
+  claim exact(nearest_vector(point)) == point
+
+  spec by_x = Ramp { per_x: 1, per_y: 0, at_zero: 0 }
+  spec by_y = Ramp { per_x: 0, per_y: 1, at_zero: 0 }
+  prove every at in 0..corners.size {
+    corner_height(corners, by_x, at) == corners[at].x
+      and corner_height(corners, by_y, at) == corners[at].y
+  }
+
+  height_is_bounded(corners, by_x, Int.min_value(), Int.max_value(), point)
+  height_is_bounded(corners, by_y, Int.min_value(), Int.max_value(), point)
+  prove height(by_x, point) == point.x and height(by_y, point) == point.y
+}
+
+spec fn nearest_vector(point: Point) -> Vector {
+  Vector {
+    x: max(Int.min_value(), min(point.x, Int.max_value())),
+    y: max(Int.min_value(), min(point.y, Int.max_value())),
+  }
+}
+
+spec fn vector_at(grid: Grid, offset: ExactOffset) -> Vector {
+  opaque
+  nearest_vector(point_at(grid, offset.rows, offset.positions))
+}
+
+proof fn listed_offset_leads(area: Area, corners: [Vector], grid: Grid, offset: ExactOffset) {
+  require corners.size >= 3, is_convex(corners), is_area_of(area, corners, grid)
+  require listing(area.sides, area.rows.start, area.rows.end).has(offset)
+
+  claim leads_to(grid, offset.rows, offset.positions, vector_at(grid, offset))
+  claim is_spot(corners, grid, vector_at(grid, offset))
+
+  listing_has(area.sides, area.rows.start, area.rows.end, offset)
+  prove has_spot(area.sides, area.rows, offset)
+  held_point_fits(corners, point_at(grid, offset.rows, offset.positions))
+  prove leads_to(grid, offset.rows, offset.positions, vector_at(grid, offset))
+  offset_is_listed(area, corners, grid, offset, vector_at(grid, offset))
+  spot_is_on_grid(grid, offset, vector_at(grid, offset))
+}
+
+proof fn listing_counts_spots(area: Area, corners: [Vector], grid: Grid) {
+  require corners.size >= 3, is_convex(corners), is_area_of(area, corners, grid)
+  require is_independent(grid.steps)
+
+  spec listed = listing(area.sides, area.rows.start, area.rows.end)
+  claim listed.size == spot_count(corners, grid)
+
+  spec points = listed.map(offset => vector_at(grid, offset))
+  listing_rises(area.sides, area.rows.start, area.rows.end)
+  prove every at in 0..listed.size {
+    leads_to(grid, listed[at].rows, listed[at].positions, points[at])
+      and is_spot(corners, grid, points[at])
+  } by {
+    listed_offset_leads(area, corners, grid, listed[at])
+  }
+
+  prove every i in 0..points.size {
+    every j in 0..i { points[j] != points[i] }
+  } by {
+    one_offset_leads(
+      grid,
+      listed[i].rows,
+      listed[i].positions,
+      listed[j].rows,
+      listed[j].positions,
+      points[i],
+    )
+  }
+
+  prove every point: Vector {
+    points.count_of(point) == if is_spot(corners, grid, point) { 1 } else { 0 }
+  } by {
+    counted_once(points, point)
+    prove every offset: ExactOffset {
+      if leads_to(grid, offset.rows, offset.positions, point) and is_within(corners, point) {
+        points.has(point)
+      }
+    } by {
+      offset_is_listed(area, corners, grid, offset, point)
+      listed_offset_leads(area, corners, grid, offset)
+      prove vector_at(grid, offset) == point
+    }
+  }
+
+  list_counts_points(points, point => is_spot(corners, grid, point))
+}

@@ -1,0 +1,76 @@
+// Lemmas for counting the points that pass a test.
+part of vector
+
+// How many values an Int has.
+spec fn span() -> Int { 1 << 64 }
+
+spec fn nth_point(n: Int) -> Vector {
+  Vector {
+    x: n.floor_div(span()).floor_mod(span()) - span() / 2,
+    y: n.floor_mod(span()) - span() / 2,
+  }
+}
+
+spec fn point_number(point: Vector) -> Int {
+  (point.x + span() / 2) * span() + point.y + span() / 2
+}
+
+proof fn numbering_is_exact(n: Int, point: Vector) {
+  claim 0 <= point_number(point) < span() * span()
+  claim if 0 <= n < span() * span() { (nth_point(n) == point) == (n == point_number(point)) }
+}
+
+spec fn first_points(count: Int) -> [Vector] {
+  opaque
+  if count <= 0 { [] } else { first_points(count - 1) + [nth_point(count - 1)] }
+}
+
+proof fn first_points_differ(count: Int, point: Vector) {
+  require count <= span() * span()
+  decreases count
+
+  claim first_points(count).count_of(point) == if point_number(point) < count { 1 } else { 0 }
+
+  numbering_is_exact(count - 1, point)
+  if count > 0 { first_points_differ(count - 1, point) }
+}
+
+proof fn same_counts_same_size(a: [Vector], b: [Vector]) {
+  require every point: Vector { a.count_of(point) == b.count_of(point) }
+
+  claim a.size == b.size
+
+  prove is_permutation(a, b)
+
+  permutation_size(a, b)
+}
+
+proof fn filter_counts(points: [Vector], passes: fn(Vector) -> Bool, point: Vector) {
+  claim points.filter(passes).count_of(point)
+    == if passes(point) { points.count_of(point) } else { 0 }
+}
+
+// A list of just the points that pass, once each, is as long as their count.
+pub proof fn list_counts_points(points: [Vector], passes: fn(Vector) -> Bool) {
+  require every point: Vector {
+    points.count_of(point) == if passes(point) { 1 } else { 0 }
+  }
+
+  claim points.size == all_points().count(passes)
+
+  prove every point: Vector {
+    points.count_of(point) == all_points().filter(passes).count_of(point)
+  } by {
+    filter_counts(all_points(), passes, point)
+  }
+
+  same_counts_same_size(points, all_points().filter(passes))
+}
+
+pub proof fn counted_once(points: [Vector], point: Vector) {
+  require every i in 0..points.size {
+    every j in 0..i { points[j] != points[i] }
+  }
+
+  claim points.count_of(point) == if points.has(point) { 1 } else { 0 }
+}
