@@ -3,6 +3,7 @@ import ./grid {
   ExactOffset, Grid, Offset, exact_cross, is_independent, is_on_grid, leads_to, one_offset_leads,
   spot_is_on_grid,
 }
+import ./proofs/division { floor_is, floor_shifts }
 import ./vector { Vector, all_points, counted_once, list_counts_points }
 
 part proofs/hull, proofs/within, proofs/floors, proofs/crossings, proofs/area, proofs/listing

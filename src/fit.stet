@@ -1,7 +1,11 @@
 // Chooses the grid that best explains the trees.
-import ./boundary { Boundary }
-import ./grid { Grid, Offset, Steps, is_independent }
-import ./vector { Vector }
+import ./boundary { Boundary, is_one_line, is_outline, is_spot, is_within, spot_count, twice_area }
+import ./grid {
+  Grid, Offset, Steps, is_independent, is_on_grid, leads_to, phase_of, phases_tell_grids,
+}
+import ./vector { Vector, all_points, are_distinct, filter_counts, list_counts_points }
+
+part proofs/fit
 
 const unexplained_cost = 2
 const vacancy_cost = 1
@@ -13,6 +17,61 @@ type Vacancies = i128 where it >= 0
 
 // How well one grid explains the trees.
 pub data Fit { grid: Grid, boundary: Boundary, planted: Size, vacant: Vacancies, unexplained: Size }
+
+// The claims' own account of a grid's charges. It has the numbers from NOTES.md, and none of the
+// constants above.
+pub spec fn vacancy_count(trees: [Vector], corners: [Vector], grid: Grid) -> Int {
+  opaque
+  all_points().count(point => is_spot(corners, grid, point) and not trees.has(point))
+}
+
+pub spec fn unexplained_count(trees: [Vector], corners: [Vector], grid: Grid) -> Int {
+  opaque
+  trees.count(tree => not is_spot(corners, grid, tree))
+}
+
+// The other point is within two rows and two positions of the tree, on its grid.
+spec fn is_near(tree: Vector, steps: Steps, other: Vector) -> Bool {
+  other != tree and any offset: Offset {
+    -2 <= offset.rows <= 2
+      and -2 <= offset.positions <= 2
+      and leads_to(Grid { origin: tree, steps }, offset.rows, offset.positions, other)
+  }
+}
+
+spec fn has_neighbor(tree: Vector, steps: Steps, trees: [Vector]) -> Bool {
+  opaque
+  any other in trees { is_near(tree, steps, other) }
+}
+
+spec fn outlined_trees(trees: [Vector], grid: Grid, given: Boundary?) -> [Vector] {
+  trees.filter(
+    tree => is_on_grid(grid, tree) and (given is not none or has_neighbor(tree, grid.steps, trees))
+  )
+}
+
+// The grid's trees aren't in one line, and the boundary is the given one or else their outline.
+pub spec fn is_judged_within(
+  boundary: Boundary,
+  trees: [Vector],
+  grid: Grid,
+  given: Boundary?,
+) -> Bool {
+  outlined = outlined_trees(trees, grid, given)
+  not is_one_line(outlined)
+    and if given is some(field) {
+      boundary == field
+    } else {
+      is_outline(boundary.corners, outlined)
+    }
+}
+
+pub spec fn is_measured(fit: Fit, trees: [Vector], given: Boundary?) -> Bool {
+  is_judged_within(fit.boundary, trees, fit.grid, given)
+    and fit.vacant == vacancy_count(trees, fit.boundary.corners, fit.grid)
+    and fit.unexplained == unexplained_count(trees, fit.boundary.corners, fit.grid)
+    and fit.planted + fit.unexplained == trees.size
+}
 
 pub fn Fit.cost(self) -> i128 { unexplained_cost * @unexplained + vacancy_cost * @vacant }
 
@@ -27,20 +86,33 @@ fn Fit.beats(self, other: Fit) -> Bool {
 // that explains more trees, and then to the first. Returns none if every fit costs as much as
 // explaining nothing. The trees have to be distinct, and within the `given` boundary if any.
 pub fn best_fit(trees: [Vector], candidates: [Steps], given: Boundary? = none) -> Fit? {
+  proved require are_distinct(trees)
   proved require every steps in candidates { is_independent(steps) }
   claim if result is some(fit) { candidates.has(fit.grid.steps) }
-  claim if result is some(fit) and given is some(boundary) { fit.boundary == boundary }
+  claim if result is some(fit) { is_measured(fit, trees, given) }
 
   standing = Set.of(trees)
   var best: Fit? = none
   for steps in candidates {
-    for _, members in trees.group_by(tree => steps.phase(tree)) {
+    invariant if best is some(fit) {
+      candidates.has(fit.grid.steps) and is_measured(fit, trees, given)
+    }
+
+    groups = split_by_grid(trees, steps)
+    for _phase, members in groups {
+      invariant if best is some(fit) {
+        candidates.has(fit.grid.steps) and is_measured(fit, trees, given)
+      }
+
+      grid = Grid { origin: members[0], steps }
+      proof group_is_grid(members, trees, steps, _phase)
+
       // The trees off this grid may already cost too much.
       if best is some(leader) and unexplained_cost * (trees.size - members.size) > leader.cost() {
         continue
       }
 
-      fit = measure(Grid { origin: members[0], steps }, members, standing, given) else continue
+      fit = measure(grid, members, trees, standing, given) else continue
       if fit.cost() >= unexplained_cost * trees.size { continue }
       if best is some(leader) and not fit.beats(leader) { continue }
       best = fit
@@ -50,28 +122,85 @@ pub fn best_fit(trees: [Vector], candidates: [Steps], given: Boundary? = none) -
   best
 }
 
+// Groups the trees that share a grid with these steps.
+fn split_by_grid(trees: [Vector], steps: Steps) -> Map<(i128, i128), List<Vector>> {
+  require steps.signed_area() != 0
+
+  claim every phase, members in result {
+    members.size > 0 and members == trees.filter(tree => phase_of(steps, tree) == phase)
+  }
+
+  claim every tree in trees { result.keys().any(phase => phase == phase_of(steps, tree)) }
+
+  var groups = Map<(i128, i128), List<Vector>>()
+  for at, tree in trees {
+    invariant every phase, members in groups {
+      members.size > 0 and members == trees[..at].filter(it => phase_of(steps, it) == phase)
+    }
+
+    invariant every it in trees[..at] { groups.keys().any(phase => phase == phase_of(steps, it)) }
+
+    groups.get_or_insert(steps.phase(tree), []).push(tree)
+  }
+
+  groups
+}
+
 // `members` are the standing trees that are on the grid. Returns none if they outline no area,
 // since one line of trees is no evidence for a second step.
-fn measure(grid: Grid, members: [Vector], standing: Set<Vector>, given: Boundary?) -> Fit? {
-  proved require is_independent(grid.steps)
+fn measure(
+  grid: Grid,
+  members: [Vector],
+  trees: [Vector],
+  standing: Set<Vector>,
+  given: Boundary?,
+) -> Fit? {
+  proved require is_independent(grid.steps), are_distinct(trees), are_members(members, trees, grid)
+  proved require every point: Vector { standing.has(point) == trees.has(point) }
+  claim (result is none) == is_one_line(outlined_trees(trees, grid, given))
+  claim if result is some(fit) { fit.grid == grid and is_measured(fit, trees, given) }
 
+  proof filters_compose(
+    trees,
+    tree => is_on_grid(grid, tree),
+    tree => given is not none or has_neighbor(tree, grid.steps, trees),
+  )
+  proof if members.size < 3 { two_are_one_line(outlined_trees(trees, grid, given)) }
   if members.size < 3 { return none }
 
-  outline = try Boundary.around(
-    members.filter(tree => given is not none or not is_remote(tree, grid.steps, standing))
-  )
+  outlined = members.filter(tree => {
+    given is not none or not is_remote(tree, grid.steps, standing)
+  })
+
+  prove every tree in members {
+    (given is not none or not is_remote(tree, grid.steps, standing))
+      == (given is not none or has_neighbor(tree, grid.steps, trees))
+  }
+
+  prove outlined == outlined_trees(trees, grid, given)
+  outline = try Boundary.around(outlined)
   boundary = given else outline
   planted = members.count(tree => boundary.contains(tree))
+  prove planted == members.count(tree => is_within(boundary.corners, tree))
+  prove planted == trees.count(tree => is_spot(boundary.corners, grid, tree))
+  proof counts_add_up(trees, boundary.corners, grid)
   vacant = boundary.count_spots(grid) - planted
-  Fit { grid, boundary, planted, vacant, unexplained: standing.size - planted }
+  Fit { grid, boundary, planted, vacant, unexplained: trees.size - planted }
 }
 
 // A mistyped position may land on the grid by chance, far from the orchard. If the boundary took it
 // in, the right grid would be charged for all of the ground in between.
 fn is_remote(tree: Vector, steps: Steps, standing: Set<Vector>) -> Bool {
-  for rows in -remote_beyond..=remote_beyond {
-    for positions in -remote_beyond..=remote_beyond {
-      other = tree.plus(steps.walk(Offset { rows, positions }))
+  claim result == not any other in standing { is_near(tree, steps, other) }
+
+  spec grid = Grid { origin: tree, steps }
+  for rows in -remote_beyond..remote_beyond + 1 {
+    invariant is_bare_before(grid, standing, rows, -2)
+
+    for positions in -remote_beyond..remote_beyond + 1 {
+      invariant is_bare_before(grid, standing, rows, positions)
+
+      other = Grid { origin: tree, steps }.spot(Offset { rows, positions })
       if other != tree and standing.has(other) { return false }
     }
   }

@@ -1,4 +1,5 @@
 // A slanted grid: two steps, and an origin to take them from.
+import ./proofs/division { floor_shifts }
 import ./vector { Vector }
 
 part proofs/grid
@@ -110,6 +111,10 @@ pub fn Steps.walk(self, offset: Offset) -> Vector {
 
 // Where a point lies within its cell. Two points are on one grid exactly if their phases are equal.
 pub fn Steps.phase(self, point: Vector) -> (i128, i128) {
+  require @signed_area() != 0
+
+  claim result == phase_of(self, point)
+
   area = @signed_area().abs()
   (@along.cross(point).floor_mod(area), point.cross(@across).floor_mod(area))
 }

@@ -1,5 +1,5 @@
 // Reads a list of positions, and forgets the order that they came in.
-import ./vector { Vector, counted_once }
+import ./vector { Vector, are_distinct, counted_once }
 
 // Differences, sums of a few of them, and products of two such sums all fit their types.
 pub const max_coordinate = 999_999_999_999_999
@@ -14,6 +14,7 @@ pub data BadLine { number: Int, problem: Problem }
 // The distinct positions, sorted. All later work starts from this, so none of it can depend on the
 // order of the input.
 pub type Plan { pub readonly trees: List<Vector> }
+  claim are_distinct(@trees)
 
 pub fn Plan.of(positions: [Vector]) -> Plan {
   claim every tree in positions { result.trees.count_of(tree) == 1 }

@@ -7,7 +7,7 @@ import ./grid {
   spot_is_on_grid,
 }
 import ./plan { Plan, order_is_forgotten }
-import ./vector { Vector }
+import ./vector { Vector, filter_counts }
 
 part proofs/survey
 
@@ -44,6 +44,10 @@ spec fn are_vacancies(vacant: [Spot], trees: [Vector], corners: [Vector], grid: 
     vacant.count(spot => spot.point == point)
       == if is_spot(corners, grid, point) and not trees.has(point) { 1 } else { 0 }
   }
+}
+
+spec fn is_searched(tree: Vector, given: Boundary?) -> Bool {
+  if given is some(field) { is_within(field.corners, tree) } else { true }
 }
 
 spec fn times_reported(survey: Survey, tree: Vector) -> Int {
@@ -116,6 +120,11 @@ pub fn survey(plan: Plan, given: Boundary? = none) -> Survey {
   }
 
   trees = plan.trees.filter(tree => not is_shut_out(tree, given))
+  prove trees == plan.trees.filter(tree => is_searched(tree, given))
+  prove every tree in trees { trees.count_of(tree) == 1 } by {
+    filter_counts(plan.trees, it => is_searched(it, given), tree)
+  }
+
   if trees.size < 3 { fail NoGrid.too_few_trees }
   candidates = candidate_steps(trees)
   if candidates.is_empty() { fail NoGrid.one_line }

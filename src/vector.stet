@@ -18,6 +18,10 @@ pub spec fn all_points() -> [Vector] {
   first_points(span() * span())
 }
 
+pub spec fn are_distinct(points: [Vector]) -> Bool {
+  every point in points { points.count_of(point) == 1 }
+}
+
 pub fn Vector.plus(self, other: Vector) -> Vector { Vector { x: @x + other.x, y: @y + other.y } }
 
 pub fn Vector.minus(self, other: Vector) -> Vector { Vector { x: @x - other.x, y: @y - other.y } }

@@ -1,22 +1,6 @@
 // Lemmas for `sum_of_floors`.
 part of boundary
 
-proof fn floor_is(amount: Int, divisor: Int, quotient: Int) {
-  require divisor > 0, quotient * divisor <= amount < quotient * divisor + divisor
-
-  claim amount.floor_div(divisor) == quotient
-  claim amount.floor_mod(divisor) == amount - quotient * divisor
-}
-
-proof fn floor_shifts(amount: Int, divisor: Int, wholes: Int) {
-  require divisor > 0
-
-  claim (amount + wholes * divisor).floor_div(divisor) == amount.floor_div(divisor) + wholes
-  claim (amount + wholes * divisor).floor_mod(divisor) == amount.floor_mod(divisor)
-
-  floor_is(amount + wholes * divisor, divisor, amount.floor_div(divisor) + wholes)
-}
-
 // 0 + 1 + ... + (terms - 1)
 spec fn triangular(terms: Int) -> Int {
   claim if terms >= 0 { 2 * result == terms * (terms - 1) }

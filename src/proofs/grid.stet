@@ -192,3 +192,83 @@ proof fn shorter_leans_less(under: Vector, over: Vector, step: Vector, other: Ve
   sheared_step(under, step, other, count)
   sheared_step(over, step, other, count + 1)  // The same, on the other side.
 }
+
+pub spec fn phase_of(steps: Steps, point: Vector) -> (Int, Int) {
+  opaque
+  area = exact_cross(steps.along, steps.across).abs()
+  if area == 0 { return (0, 0) }
+  (
+    exact_cross(steps.along, point).floor_mod(area),
+    exact_cross(point, steps.across).floor_mod(area),
+  )
+}
+
+// How many times `cell` goes into the difference between two numbers.
+spec fn cells_between(a: Int, b: Int, cell: Int) -> Int {
+  if cell == 0 { return 0 }
+  wholes = b.floor_div(cell.abs()) - a.floor_div(cell.abs())
+  if cell > 0 { wholes } else { -wholes }
+}
+
+proof fn same_rest_is_whole(a: Int, b: Int, cell: Int) {
+  require cell != 0, a.floor_mod(cell.abs()) == b.floor_mod(cell.abs())
+
+  claim b - a == cells_between(a, b, cell) * cell
+}
+
+proof fn whole_keeps_rest(a: Int, b: Int, cell: Int, count: Int) {
+  require cell != 0, b - a == count * cell
+
+  claim a.floor_mod(cell.abs()) == b.floor_mod(cell.abs())
+
+  floor_shifts(a, cell.abs(), if cell > 0 { count } else { -count })
+}
+
+// Cramer's rule, the other way round.
+proof fn cross_products_lead(grid: Grid, rows: Int, positions: Int, point: Vector) {
+  spec a = grid.steps.along
+  spec b = grid.steps.across
+
+  require is_independent(grid.steps)
+  require exact_cross(a, point) - exact_cross(a, grid.origin) == rows * exact_cross(a, b)
+  require exact_cross(point, b) - exact_cross(grid.origin, b) == positions * exact_cross(a, b)
+
+  claim leads_to(grid, rows, positions, point)
+
+  spec cell = exact_cross(a, b)
+  spec scaled_rows = exact_cross(a, point) - exact_cross(a, grid.origin)
+  spec scaled_positions = exact_cross(point, b) - exact_cross(grid.origin, b)
+  prove (point.x - grid.origin.x) * cell == scaled_positions * a.x + scaled_rows * b.x
+  prove (point.y - grid.origin.y) * cell == scaled_positions * a.y + scaled_rows * b.y
+  factor_cancels(point.x - grid.origin.x, positions * a.x + rows * b.x, cell)
+  factor_cancels(point.y - grid.origin.y, positions * a.y + rows * b.y, cell)
+}
+
+pub proof fn phases_tell_grids(steps: Steps, origin: Vector, point: Vector) {
+  require is_independent(steps)
+
+  spec grid = Grid { origin, steps }
+  claim (phase_of(steps, origin) == phase_of(steps, point)) == is_on_grid(grid, point)
+
+  spec a = steps.along
+  spec b = steps.across
+  spec cell = exact_cross(a, b)
+  if phase_of(steps, origin) == phase_of(steps, point) {
+    spec rows = cells_between(exact_cross(a, origin), exact_cross(a, point), cell)
+    spec positions = cells_between(exact_cross(origin, b), exact_cross(point, b), cell)
+    same_rest_is_whole(exact_cross(a, origin), exact_cross(a, point), cell)
+    same_rest_is_whole(exact_cross(origin, b), exact_cross(point, b), cell)
+    cross_products_lead(grid, rows, positions, point)
+    spot_is_on_grid(grid, ExactOffset { rows, positions }, point)
+  }
+
+  prove every offset: ExactOffset {
+    if leads_to(grid, offset.rows, offset.positions, point) {
+      phase_of(steps, origin) == phase_of(steps, point)
+    }
+  } by {
+    cross_products_count_steps(grid, offset.rows, offset.positions, point)
+    whole_keeps_rest(exact_cross(a, origin), exact_cross(a, point), cell, offset.rows)
+    whole_keeps_rest(exact_cross(origin, b), exact_cross(point, b), cell, offset.positions)
+  }
+}

@@ -45,7 +45,7 @@ proof fn same_counts_same_size(a: [Vector], b: [Vector]) {
   permutation_size(a, b)
 }
 
-proof fn filter_counts(points: [Vector], passes: fn(Vector) -> Bool, point: Vector) {
+pub proof fn filter_counts(points: [Vector], passes: fn(Vector) -> Bool, point: Vector) {
   claim points.filter(passes).count_of(point)
     == if passes(point) { points.count_of(point) } else { 0 }
 }
