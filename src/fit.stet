@@ -1,7 +1,11 @@
 // Chooses the grid that best explains the trees.
-import ./boundary { Boundary, is_one_line, is_outline, is_spot, is_within, spot_count, twice_area }
+import ./boundary {
+  Boundary, is_one_line, is_outline, is_spot, is_within, outline_is_smallest, spot_count,
+  twice_area,
+}
 import ./grid {
-  Grid, Offset, Steps, is_independent, is_on_grid, leads_to, phase_of, phases_tell_grids,
+  Grid, Offset, Steps, is_independent, is_on_grid, leads_to, origin_may_move, phase_of,
+  phases_tell_grids,
 }
 import ./vector { Vector, all_points, are_distinct, filter_counts, list_counts_points }
 
@@ -73,6 +77,38 @@ pub spec fn is_measured(fit: Fit, trees: [Vector], given: Boundary?) -> Bool {
     and fit.planted + fit.unexplained == trees.size
 }
 
+// The grid costs at least `cost`, and if it costs just that, it leaves at least `unexplained`.
+pub spec fn is_no_better(
+  grid: Grid,
+  trees: [Vector],
+  given: Boundary?,
+  cost: Int,
+  unexplained: Int,
+) -> Bool {
+  opaque
+  every boundary: Boundary {
+    if is_judged_within(boundary, trees, grid, given) {
+      left = unexplained_count(trees, boundary.corners, grid)
+      (cost, unexplained) <= (2 * left + vacancy_count(trees, boundary.corners, grid), left)
+    }
+  }
+}
+
+// That's so of each candidate, through each of the trees.
+pub spec fn none_is_better(
+  candidates: [Steps],
+  trees: [Vector],
+  given: Boundary?,
+  cost: Int,
+  unexplained: Int,
+) -> Bool {
+  every steps in candidates {
+    every origin in trees {
+      is_no_better(Grid { origin, steps }, trees, given, cost, unexplained)
+    }
+  }
+}
+
 pub fn Fit.cost(self) -> i128 { unexplained_cost * @unexplained + vacancy_cost * @vacant }
 
 // Even scattered trees have a best grid. This one leaves more than a third of them unexplained.
@@ -88,38 +124,90 @@ fn Fit.beats(self, other: Fit) -> Bool {
 pub fn best_fit(trees: [Vector], candidates: [Steps], given: Boundary? = none) -> Fit? {
   proved require are_distinct(trees)
   proved require every steps in candidates { is_independent(steps) }
-  claim if result is some(fit) { candidates.has(fit.grid.steps) }
-  claim if result is some(fit) { is_measured(fit, trees, given) }
+  claim match result {
+    some(fit) => candidates.has(fit.grid.steps)
+      and is_measured(fit, trees, given)
+      and fit.vacant < 2 * fit.planted
+      and none_is_better(
+        candidates,
+        trees,
+        given,
+        2 * fit.unexplained + fit.vacant,
+        fit.unexplained,
+      )
+    none => none_is_better(candidates, trees, given, 2 * trees.size, 0)
+  }
 
   standing = Set.of(trees)
   var best: Fit? = none
-  for steps in candidates {
-    invariant if best is some(fit) {
-      candidates.has(fit.grid.steps) and is_measured(fit, trees, given)
+  for at, steps in candidates {
+    invariant is_leader(best, candidates, trees, given)
+    invariant every earlier in candidates[..at] {
+      every origin in trees {
+        is_settled(Grid { origin, steps: earlier }, best, trees, given)
+      }
     }
 
     groups = split_by_grid(trees, steps)
     for _phase, members in groups {
-      invariant if best is some(fit) {
-        candidates.has(fit.grid.steps) and is_measured(fit, trees, given)
+      invariant is_leader(best, candidates, trees, given)
+      invariant every earlier in candidates[..at] {
+        every origin in trees {
+          is_settled(Grid { origin, steps: earlier }, best, trees, given)
+        }
+      }
+
+      invariant every phase, _ in groups {
+        _rest.has(phase) or is_phase_settled(phase, steps, best, trees, given)
       }
 
       grid = Grid { origin: members[0], steps }
       proof group_is_grid(members, trees, steps, _phase)
-
-      // The trees off this grid may already cost too much.
-      if best is some(leader) and unexplained_cost * (trees.size - members.size) > leader.cost() {
-        continue
-      }
-
-      fit = measure(grid, members, trees, standing, given) else continue
-      if fit.cost() >= unexplained_cost * trees.size { continue }
-      if best is some(leader) and not fit.beats(leader) { continue }
-      best = fit
+      spec before = best
+      challenge(edit best, grid, members, trees, standing, given)
+      proof settled_stays(before, best, trees, given)
+      proof phase_is_settled(_phase, grid, best, trees, given)
     }
+
+    prove every origin in trees { is_settled(Grid { origin, steps }, best, trees, given) }
   }
 
   best
+}
+
+// Makes the grid the `best` if it's better than that, and than explaining nothing.
+fn challenge(
+  edit best: Fit?,
+  grid: Grid,
+  members: [Vector],
+  trees: [Vector],
+  standing: Set<Vector>,
+  given: Boundary?,
+) {
+  proved require is_independent(grid.steps), are_distinct(trees), are_members(members, trees, grid)
+  proved require every point: Vector { standing.has(point) == trees.has(point) }
+  proved require if best is some(leader) { is_worthwhile(leader, trees, given) }
+  claim best == old best
+    or (best is some(fit) and fit.grid == grid and is_worthwhile(fit, trees, given))
+  claim bar(best, trees) <= bar(old best, trees)
+  claim is_settled(grid, best, trees, given)
+
+  // The trees off this grid may already cost too much.
+  if best is some(leader) and unexplained_cost * (trees.size - members.size) > leader.cost() {
+    proof strays_settle(grid, members, best, trees, given)
+    return
+  }
+
+  fit = measure(grid, members, trees, standing, given) else {
+    proof one_line_settles(grid, best, trees, given)
+    return
+  }
+
+  proof measure_settles(fit, best, trees, given)
+  proof measure_settles(fit, fit, trees, given)
+  if fit.cost() >= unexplained_cost * trees.size { return }
+  if best is some(leader) and not fit.beats(leader) { return }
+  best = fit
 }
 
 // Groups the trees that share a grid with these steps.

@@ -77,6 +77,7 @@ proof fn group_is_grid(members: [Vector], trees: [Vector], steps: Steps, phase: 
   require members == trees.filter(tree => phase_of(steps, tree) == phase)
 
   claim are_members(members, trees, Grid { origin: members[0], steps })
+  claim phase_of(steps, members[0]) == phase
 
   prove phase_of(steps, members[0]) == phase
   prove every tree in trees {
@@ -101,6 +102,164 @@ spec fn is_bare_before(grid: Grid, standing: Set<Vector>, rows: Int, positions: 
           and leads_to(grid, offset.rows, offset.positions, other) {
         other == grid.origin
       }
+    }
+  }
+}
+
+spec fn is_worthwhile(fit: Fit, trees: [Vector], given: Boundary?) -> Bool {
+  is_measured(fit, trees, given) and fit.vacant < 2 * fit.planted
+}
+
+spec fn is_leader(best: Fit?, candidates: [Steps], trees: [Vector], given: Boundary?) -> Bool {
+  if best is some(fit) {
+    candidates.has(fit.grid.steps) and is_worthwhile(fit, trees, given)
+  } else {
+    true
+  }
+}
+
+// The cost and the unexplained trees that a grid has to get below to take the lead.
+spec fn bar(best: Fit?, trees: [Vector]) -> (Int, Int) {
+  if best is some(fit) {
+    (2 * fit.unexplained + fit.vacant, fit.unexplained)
+  } else {
+    (2 * trees.size, 0)
+  }
+}
+
+spec fn is_settled(grid: Grid, best: Fit?, trees: [Vector], given: Boundary?) -> Bool {
+  is_no_better(grid, trees, given, bar(best, trees).0, bar(best, trees).1)
+}
+
+spec fn is_phase_settled(
+  phase: (i128, i128),
+  steps: Steps,
+  best: Fit?,
+  trees: [Vector],
+  given: Boundary?,
+) -> Bool {
+  every origin in trees {
+    if phase_of(steps, origin) == phase { is_settled(Grid { origin, steps }, best, trees, given) }
+  }
+}
+
+proof fn settled_stays(before: Fit?, best: Fit?, trees: [Vector], given: Boundary?) {
+  require bar(best, trees) <= bar(before, trees)
+
+  claim every grid: Grid {
+    if is_settled(grid, before, trees, given) { is_settled(grid, best, trees, given) }
+  }
+}
+
+proof fn strays_settle(
+  grid: Grid,
+  members: [Vector],
+  best: Fit?,
+  trees: [Vector],
+  given: Boundary?,
+) {
+  require are_members(members, trees, grid), 2 * (trees.size - members.size) > bar(best, trees).0
+
+  claim is_settled(grid, best, trees, given)
+
+  prove every boundary: Boundary {
+    unexplained_count(trees, boundary.corners, grid) >= trees.size - members.size
+      and vacancy_count(trees, boundary.corners, grid) >= 0
+  } by {
+    strays_are_unexplained(trees, boundary.corners, grid)
+  }
+}
+
+proof fn strays_are_unexplained(trees: [Vector], corners: [Vector], grid: Grid) {
+  claim trees.count(tree => not is_spot(corners, grid, tree))
+      + trees.count(tree => is_on_grid(grid, tree))
+    >= trees.size
+}
+
+proof fn one_line_settles(grid: Grid, best: Fit?, trees: [Vector], given: Boundary?) {
+  require is_one_line(outlined_trees(trees, grid, given))
+
+  claim is_settled(grid, best, trees, given)
+}
+
+// Two outlines of the same trees hold the same spots, so one measurement stands for both.
+proof fn measure_settles(fit: Fit, best: Fit?, trees: [Vector], given: Boundary?) {
+  require is_measured(fit, trees, given)
+
+  claim if bar(best, trees) <= bar(fit, trees) { is_settled(fit.grid, best, trees, given) }
+
+  spec grid = fit.grid
+  spec outlined = outlined_trees(trees, grid, given)
+  prove every boundary: Boundary {
+    if is_judged_within(boundary, trees, grid, given) {
+      fit.vacant == vacancy_count(trees, boundary.corners, grid)
+        and fit.unexplained == unexplained_count(trees, boundary.corners, grid)
+    }
+  } by {
+    if given is none {
+      prove every point: Vector {
+        is_within(boundary.corners, point) == is_within(fit.boundary.corners, point)
+      } by {
+        outline_is_smallest(boundary, outlined, fit.boundary, point)
+        outline_is_smallest(fit.boundary, outlined, boundary, point)
+      }
+
+      same_spots_cost_the_same(trees, boundary.corners, grid, fit.boundary.corners, grid)
+    }
+  }
+}
+
+// Moving the origin to another of the grid's spots changes nothing that it's judged by.
+pub proof fn moved_grid_is_judged_alike(
+  grid: Grid,
+  moved: Grid,
+  boundary: Boundary,
+  trees: [Vector],
+  given: Boundary?,
+) {
+  require is_independent(grid.steps), moved.steps == grid.steps, is_on_grid(grid, moved.origin)
+
+  claim is_judged_within(boundary, trees, moved, given)
+    == is_judged_within(boundary, trees, grid, given)
+  claim vacancy_count(trees, boundary.corners, moved)
+    == vacancy_count(trees, boundary.corners, grid)
+  claim unexplained_count(trees, boundary.corners, moved)
+    == unexplained_count(trees, boundary.corners, grid)
+
+  origin_may_move(grid.steps, grid.origin, moved.origin)
+  prove every point: Vector { is_on_grid(moved, point) == is_on_grid(grid, point) }
+  prove outlined_trees(trees, moved, given) == outlined_trees(trees, grid, given)
+  same_spots_cost_the_same(trees, boundary.corners, moved, boundary.corners, grid)
+}
+
+proof fn phase_is_settled(
+  phase: (i128, i128),
+  grid: Grid,
+  best: Fit?,
+  trees: [Vector],
+  given: Boundary?,
+) {
+  require is_independent(grid.steps), phase_of(grid.steps, grid.origin) == phase
+  require is_settled(grid, best, trees, given)
+
+  claim is_phase_settled(phase, grid.steps, best, trees, given)
+
+  prove every origin in trees {
+    if phase_of(grid.steps, origin) == phase {
+      is_settled(Grid { ..grid, origin }, best, trees, given)
+    }
+  } by {
+    spec moved = Grid { ..grid, origin }
+    phases_tell_grids(grid.steps, grid.origin, origin)
+    prove every boundary: Boundary {
+      is_judged_within(boundary, trees, moved, given)
+          == is_judged_within(boundary, trees, grid, given)
+        and vacancy_count(trees, boundary.corners, moved)
+          == vacancy_count(trees, boundary.corners, grid)
+        and unexplained_count(trees, boundary.corners, moved)
+          == unexplained_count(trees, boundary.corners, grid)
+    } by {
+      moved_grid_is_judged_alike(grid, moved, boundary, trees, given)
     }
   }
 }

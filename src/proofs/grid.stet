@@ -272,3 +272,16 @@ pub proof fn phases_tell_grids(steps: Steps, origin: Vector, point: Vector) {
     whole_keeps_rest(exact_cross(origin, b), exact_cross(point, b), cell, offset.positions)
   }
 }
+
+// Any spot of a grid serves as its origin.
+pub proof fn origin_may_move(steps: Steps, origin: Vector, moved: Vector) {
+  require is_independent(steps), is_on_grid(Grid { origin, steps }, moved)
+
+  claim every point: Vector {
+    is_on_grid(Grid { origin: moved, steps }, point) == is_on_grid(Grid { origin, steps }, point)
+  } by {
+    phases_tell_grids(steps, origin, moved)
+    phases_tell_grids(steps, origin, point)
+    phases_tell_grids(steps, moved, point)
+  }
+}
