@@ -134,10 +134,23 @@ pub fn Grid.locate(self, point: Vector) -> Offset? {
     if leads_to(self, offset.rows, offset.positions, point) { result == offset }
   }
 
+  claim (result is not none) == is_on_grid(self, point)
+
   area = @steps.signed_area()
   relative = point.minus(@origin)
   scaled_rows = @steps.along.cross(relative)
   scaled_positions = relative.cross(@steps.across)
+  prove every offset: ExactOffset {
+    if leads_to(self, offset.rows, offset.positions, point) {
+      scaled_rows % area == 0
+        and scaled_rows / area == offset.rows
+        and scaled_positions % area == 0
+        and scaled_positions / area == offset.positions
+    }
+  } by {
+    cross_products_count_steps(self, offset.rows, offset.positions, point)
+  }
+
   prove every offset: Offset {
     if leads_to(self, offset.rows, offset.positions, point) {
       scaled_rows % area == 0
@@ -151,5 +164,8 @@ pub fn Grid.locate(self, point: Vector) -> Offset? {
 
   if scaled_rows % area != 0 or scaled_positions % area != 0 { return none }
 
-  Offset { rows: Int(scaled_rows / area), positions: Int(scaled_positions / area) }
+  offset = Offset { rows: Int(scaled_rows / area), positions: Int(scaled_positions / area) }
+  proof cross_products_lead(self, offset.rows, offset.positions, point)
+  proof spot_is_on_grid(self, ExactOffset { rows: offset.rows, positions: offset.positions }, point)
+  offset
 }

@@ -1,13 +1,16 @@
 // Numbers the chosen grid's spots, and accounts for every tree.
 import ./boundary { Boundary, are_spots_within, corner_order_is_forgotten, is_spot, is_within }
 import ./candidates { candidate_steps }
-import ./fit { Fit, best_fit }
+import ./fit {
+  Fit, best_fit, is_judged_within, is_measured, moved_grid_is_judged_alike, none_is_better,
+  unexplained_count, vacancy_count,
+}
 import ./grid {
   ExactOffset, Grid, Offset, are_shortest, is_independent, is_on_grid, leads_to, one_offset_leads,
   spot_is_on_grid,
 }
 import ./plan { Plan, order_is_forgotten }
-import ./vector { Vector, filter_counts }
+import ./vector { Vector, all_points, filter_counts, list_counts_points }
 
 part proofs/survey
 
@@ -48,6 +51,19 @@ spec fn are_vacancies(vacant: [Spot], trees: [Vector], corners: [Vector], grid: 
 
 spec fn is_searched(tree: Vector, given: Boundary?) -> Bool {
   if given is some(field) { is_within(field.corners, tree) } else { true }
+}
+
+spec fn searched_trees(trees: [Vector], given: Boundary?) -> [Vector] {
+  trees.filter(tree => is_searched(tree, given))
+}
+
+spec fn is_stray(tree: Vector, grid: Grid, given: Boundary?) -> Bool {
+  is_searched(tree, given) and not is_on_grid(grid, tree)
+}
+
+// The listed trees that count against the grid. Those beyond a given boundary don't.
+spec fn unexplained_listed(survey: Survey, given: Boundary?) -> Int {
+  survey.strays.size + if given is none { survey.outside.size } else { 0 }
 }
 
 spec fn times_reported(survey: Survey, tree: Vector) -> Int {
@@ -119,6 +135,42 @@ pub fn survey(plan: Plan, given: Boundary? = none) -> Survey {
     every spot in result.planted { is_within(result.boundary.corners, spot.point) }
   }
 
+  claim if succeeds {
+    result.strays == plan.trees.filter(tree => is_stray(tree, result.grid, given))
+  }
+
+  // The boundary is the given one, or else the outline of the grid's own trees.
+  spec searched = searched_trees(plan.trees, given)
+  claim if succeeds {
+    is_judged_within(result.boundary, searched, result.grid, given)
+  }
+
+  // What's listed is what any grid is charged for.
+  claim if succeeds {
+    result.vacant.size == vacancy_count(searched, result.boundary.corners, result.grid)
+      and unexplained_listed(result, given)
+        == unexplained_count(searched, result.boundary.corners, result.grid)
+  }
+
+  // Charged for what's listed, the grid is the cheapest that was proposed, and explains the most
+  // trees of any that are as cheap.
+  claim if succeeds {
+    unexplained = unexplained_listed(result, given)
+    candidate_steps(searched).has(result.grid.steps)
+      and none_is_better(
+        candidate_steps(searched),
+        searched,
+        given,
+        2 * unexplained + result.vacant.size,
+        unexplained,
+      )
+  }
+
+  claim if succeeds {
+    result.vacant.size < 2 * result.planted.size
+      and result.is_doubtful == (3 * unexplained_listed(result, given) > searched.size)
+  }
+
   trees = plan.trees.filter(tree => not is_shut_out(tree, given))
   prove trees == plan.trees.filter(tree => is_searched(tree, given))
   prove every tree in trees { trees.count_of(tree) == 1 } by {
@@ -140,24 +192,40 @@ fn is_shut_out(tree: Vector, given: Boundary?) -> Bool {
 // grid, the spot where those two meet may itself be outside.
 fn from_first_spot(grid: Grid, boundary: Boundary) -> Grid {
   proved require is_independent(grid.steps)
+  claim result.steps == grid.steps and is_on_grid(grid, result.origin)
 
   spots = boundary.spots(grid)
   rows = spots.map(spot => spot.rows).min() else panic("a fit has planted spots")
   positions = spots.map(spot => spot.positions).min() else panic("a fit has planted spots")
-  Grid { ..grid, origin: grid.spot(Offset { rows, positions }) }
+  origin = grid.spot(Offset { rows, positions })
+  proof spot_is_on_grid(grid, ExactOffset { rows, positions }, origin)
+  Grid { ..grid, origin }
 }
 
 fn account_for(trees: [Vector], fit: Fit, given: Boundary?) -> Survey {
-  proved require is_independent(fit.grid.steps)
+  spec searched = searched_trees(trees, given)
+  proved require is_independent(fit.grid.steps), is_measured(fit, searched, given)
+  claim is_true_account(result, trees)
+  claim result.grid.steps == fit.grid.steps and result.boundary == fit.boundary
+  claim is_measured(Fit { ..fit, grid: result.grid }, searched, given)
+  claim result.planted.size == fit.planted and result.vacant.size == fit.vacant
+  claim unexplained_listed(result, given) == fit.unexplained
+  claim result.is_doubtful == (2 * fit.unexplained > fit.planted)
+  claim result.strays == trees.filter(tree => is_stray(tree, result.grid, given))
 
   boundary = fit.boundary
   grid = from_first_spot(fit.grid, boundary)
+  proof moved_grid_is_judged_alike(fit.grid, grid, boundary, searched_trees(trees, given), given)
   var planted = List<Spot>(), strays = List<Vector>(), outside = List<Vector>()
   for at, tree in trees {
     invariant every point: Vector {
       planted.count(spot => spot.point == point) + strays.count_of(point) + outside.count_of(point)
         == trees[..at].count_of(point)
     }
+
+    invariant strays == trees[..at].filter(it => is_stray(it, grid, given))
+    invariant planted.size == trees[..at].count(it => is_spot(boundary.corners, grid, it))
+    invariant planted.size + strays.size + outside.size == at
 
     match grid.locate(tree) {
       some(offset) if boundary.contains(tree) => planted.push(numbered(offset, tree))
@@ -169,6 +237,8 @@ fn account_for(trees: [Vector], fit: Fit, given: Boundary?) -> Survey {
 
   planted.sort_by(spot => (spot.row, spot.position))
   vacant = vacancies(trees, grid, boundary)
+  proof vacancies_are_charged(vacant, trees, boundary, grid, given)
+  proof unexplained_are_charged(trees, boundary, grid, given)
   Survey { grid, boundary, planted, vacant, strays, outside, is_doubtful: fit.is_doubtful() }
 }
 

@@ -41,3 +41,84 @@ proof fn spots_are_reached_once(offsets: [Offset], corners: [Vector], grid: Grid
     spot_is_on_grid(grid, ExactOffset { rows: offset.rows, positions: offset.positions }, point)
   }
 }
+
+proof fn points_count_alike(spots: [Spot], point: Vector) {
+  claim spots.map(spot => spot.point).count_of(point) == spots.count(spot => spot.point == point)
+}
+
+proof fn vacancies_are_charged(
+  vacant: [Spot],
+  trees: [Vector],
+  boundary: Boundary,
+  grid: Grid,
+  given: Boundary?,
+) {
+  require are_vacancies(vacant, trees, boundary.corners, grid), given is none or given == boundary
+
+  spec searched = searched_trees(trees, given)
+  claim vacant.size == vacancy_count(searched, boundary.corners, grid)
+
+  spec points = vacant.map(spot => spot.point)
+  prove every point: Vector {
+    points.count_of(point)
+      == if is_spot(boundary.corners, grid, point) and not searched.has(point) { 1 } else { 0 }
+  } by {
+    points_count_alike(vacant, point)
+    prove if is_searched(point, given) { searched.has(point) == trees.has(point) }
+  }
+
+  list_counts_points(
+    points,
+    point => is_spot(boundary.corners, grid, point) and not searched.has(point),
+  )
+}
+
+proof fn unexplained_are_charged(
+  trees: [Vector],
+  boundary: Boundary,
+  grid: Grid,
+  given: Boundary?,
+) {
+  require given is none or given == boundary
+
+  spec searched = searched_trees(trees, given)
+  spec planted = trees.count(tree => is_spot(boundary.corners, grid, tree))
+  claim planted + unexplained_count(searched, boundary.corners, grid) == searched.size
+  claim searched.size
+    == if given is none {
+      trees.size
+    } else {
+      planted + trees.count(tree => is_stray(tree, grid, given))
+    }
+
+  searched_split(trees, boundary, grid, given)
+}
+
+proof fn searched_split(trees: [Vector], boundary: Boundary, grid: Grid, given: Boundary?) {
+  require given is none or given == boundary
+
+  spec searched = searched_trees(trees, given)
+  spec planted = trees.count(tree => is_spot(boundary.corners, grid, tree))
+  claim planted + searched.count(tree => not is_spot(boundary.corners, grid, tree)) == searched.size
+  claim searched.size
+    == if given is none {
+      trees.size
+    } else {
+      planted + trees.count(tree => is_stray(tree, grid, given))
+    }
+}
+
+// The claims of `survey` that hold whichever grid is chosen.
+spec fn is_true_account(survey: Survey, trees: [Vector]) -> Bool {
+  corners = survey.boundary.corners
+  (every spot in survey.planted {
+    is_numbered_exactly(spot, survey.grid) and is_within(corners, spot.point)
+  })
+    and (every spot in survey.vacant {
+      is_numbered_exactly(spot, survey.grid) and not trees.has(spot.point)
+    })
+    and (every tree in survey.outside { not is_within(corners, tree) })
+    and (every tree in survey.strays { is_off_grid(tree, survey.grid) })
+    and (every tree: Vector { times_reported(survey, tree) == trees.count_of(tree) })
+    and are_vacancies(survey.vacant, trees, corners, survey.grid)
+}
