@@ -15,13 +15,32 @@ data Node { point: Vector, axis: Axis }
 // The middle node of a slice splits the rest of it along its axis, and so on within each half.
 pub type Index { nodes: List<Node> }
 
+spec fn has_point(nodes: [Node], point: Vector) -> Bool {
+  nodes.count(node => node.point == point) > 0
+}
+
+pub spec fn Index.has(self, point: Vector) -> Bool { has_point(@nodes, point) }
+
+// The step leads from `center` to another of the nodes.
+spec fn is_step_to(nodes: [Node], center: Vector, step: Vector) -> Bool {
+  any node in nodes {
+    node.point != center and step.x == node.point.x - center.x and step.y == node.point.y - center.y
+  }
+}
+
 pub fn Index.of(points: [Vector]) -> Index {
+  claim every point: Vector { result.has(point) == points.has(point) }
+
   var nodes = points.map(point => Node { point, axis: :x })
   arrange(edit nodes)
   Index { nodes }
 }
 
 fn arrange(edit nodes: [Node]) {
+  claim every point: Vector {
+    nodes.count(node => node.point == point) == (old nodes).count(node => node.point == point)
+  }
+
   if nodes.size < 2 { return }
 
   axis: Axis = if spread(nodes, :x) >= spread(nodes, :y) { :x } else { :y }
@@ -46,6 +65,19 @@ fn spread(nodes: [Node], axis: Axis) -> Int {
 pub fn Index.nearest(self, center: Vector, count: Size) -> List<Vector> {
   require count > 0
 
+  claim every step in result {
+    any point: Vector {
+      @has(point)
+        and point != center
+        and step.x == point.x - center.x
+        and step.y == point.y - center.y
+    }
+  }
+
+  claim if result.is_empty() {
+    every point: Vector { point == center or not @has(point) }
+  }
+
   var found = List<Vector>()
   found.reserve(count + 1)
   search(@nodes, center, count, edit found)
@@ -53,6 +85,12 @@ pub fn Index.nearest(self, center: Vector, count: Size) -> List<Vector> {
 }
 
 fn search(nodes: [Node], center: Vector, count: Size, edit found: List<Vector>) {
+  proved require count > 0
+  claim every step in found { (old found).has(step) or is_step_to(nodes, center, step) }
+  claim if found.is_empty() {
+    (old found).is_empty() and every node in nodes { node.point == center }
+  }
+
   if nodes.is_empty() { return }
 
   middle = nodes.size / 2

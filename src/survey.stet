@@ -1,5 +1,7 @@
 // Numbers the chosen grid's spots, and accounts for every tree.
-import ./boundary { Boundary, are_spots_within, corner_order_is_forgotten, is_spot, is_within }
+import ./boundary {
+  Boundary, are_spots_within, corner_order_is_forgotten, is_one_line, is_spot, is_within,
+}
 import ./candidates { candidate_steps }
 import ./fit {
   Fit, best_fit, is_judged_within, is_measured, moved_grid_is_judged_alike, none_is_better,
@@ -169,6 +171,13 @@ pub fn survey(plan: Plan, given: Boundary? = none) -> Survey {
   claim if succeeds {
     result.vacant.size < 2 * result.planted.size
       and result.is_doubtful == (3 * unexplained_listed(result, given) > searched.size)
+  }
+
+  // It refuses only for the reason that it gives, so any grid that's worth reporting is found.
+  claim (fails :too_few_trees) == (searched.size < 3)
+  claim (fails :one_line) == (searched.size >= 3 and is_one_line(searched))
+  claim if fails :no_pattern {
+    none_is_better(candidate_steps(searched), searched, given, 2 * searched.size, 0)
   }
 
   trees = plan.trees.filter(tree => not is_shut_out(tree, given))

@@ -1,0 +1,93 @@
+// Lemmas for the claims in candidates.stet.
+part of candidates
+
+// The step leads from one of the trees to another.
+spec fn is_difference(step: Vector, trees: [Vector]) -> Bool {
+  opaque
+  (step.x != 0 or step.y != 0) and any from in trees {
+    any to in trees { step.x == to.x - from.x and step.y == to.y - from.y }
+  }
+}
+
+spec fn has_differences(tally: Tally, trees: [Vector]) -> Bool {
+  every step, _ in tally { is_difference(step, trees) }
+}
+
+proof fn is_either_way(step: Vector, from: Vector, to: Vector, trees: [Vector]) {
+  require trees.has(from), trees.has(to), from != to
+  require (step.x == to.x - from.x and step.y == to.y - from.y)
+    or (step.x == from.x - to.x and step.y == from.y - to.y)
+
+  claim is_difference(step, trees)
+}
+
+proof fn is_difference_of_more(step: Vector, some_trees: [Vector], trees: [Vector]) {
+  require is_difference(step, some_trees), every tree in some_trees { trees.has(tree) }
+
+  claim is_difference(step, trees)
+}
+
+spec fn are_level(trees: [Vector], along: Vector) -> Bool {
+  every a in trees {
+    every b in trees { exact_cross(along, a) == exact_cross(along, b) }
+  }
+}
+
+proof fn level_trees_are_one_line(trees: [Vector], along: Vector) {
+  require is_difference(along, trees), are_level(trees, along)
+
+  claim is_one_line(trees)
+
+  prove along.x != 0 or along.y != 0
+  prove every a in trees {
+    every b in trees {
+      every c in trees { twice_area(a, b, c) == 0 }
+    }
+  } by {
+    level_triangle_is_flat(a, b, c, along)
+  }
+}
+
+proof fn level_triangle_is_flat(a: Vector, b: Vector, c: Vector, along: Vector) {
+  require along.x != 0 or along.y != 0
+  require exact_cross(along, a) == exact_cross(along, b),
+    exact_cross(along, a) == exact_cross(along, c)
+
+  claim twice_area(a, b, c) == 0
+
+  prove twice_area(a, b, c) * along.x == 0 and twice_area(a, b, c) * along.y == 0
+}
+
+proof fn one_line_has_one_direction(trees: [Vector], first: Vector, second: Vector) {
+  require is_one_line(trees), is_difference(first, trees), is_difference(second, trees)
+
+  claim exact_cross(first, second) == 0
+
+  prove every a in trees {
+    every b in trees {
+      every c in trees {
+        every d in trees {
+          if first.x == b.x - a.x
+              and first.y == b.y - a.y
+              and second.x == d.x - c.x
+              and second.y == d.y - c.y {
+            exact_cross(first, second) == 0
+          }
+        }
+      }
+    }
+  } by {
+    prove twice_area(a, b, c) == 0 and twice_area(a, b, d) == 0
+    prove exact_cross(first, second) == twice_area(a, b, d) - twice_area(a, b, c)
+  }
+}
+
+spec fn are_parallel(steps: [Vector]) -> Bool {
+  every first in steps {
+    every second in steps { exact_cross(first, second) == 0 }
+  }
+}
+
+spec fn leave_the_line(tally: Tally, along: Vector) -> Bool {
+  every step, _ in tally { exact_cross(along, step) != 0 }
+}
