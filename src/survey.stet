@@ -84,17 +84,20 @@ pub proof fn order_changes_nothing(
 ) {
   require is_permutation(trees, same_trees), is_permutation(corners, same_corners)
 
-  claim if survey(Plan.of(trees), Boundary.around(corners)) returns found {
-    survey(Plan.of(same_trees), Boundary.around(same_corners)) == found
-  }
-
-  claim if survey(Plan.of(trees), Boundary.around(corners)) fails reason {
-    survey(Plan.of(same_trees), Boundary.around(same_corners)) fails same_reason
-      and same_reason == reason
+  claim if Boundary.around(corners) returns given
+      and Boundary.around(same_corners) returns same_given {
+    (if survey(Plan.of(trees), given) returns found {
+      survey(Plan.of(same_trees), same_given) == found
+    })
+      and (if survey(Plan.of(trees), given) fails reason {
+        survey(Plan.of(same_trees), same_given) fails same_reason and same_reason == reason
+      })
   }
 
   order_is_forgotten(trees, same_trees)
   corner_order_is_forgotten(corners, same_corners)
+  prove identical(Plan.of(trees), Plan.of(same_trees))
+  prove identical(Boundary.around(corners), Boundary.around(same_corners))
 }
 
 // Trees outside a `given` boundary have no say in the grid.
