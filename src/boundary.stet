@@ -1,9 +1,7 @@
 // A convex outline, and the spots of a grid within it. A point on the outline counts as within.
 import ./grid {
   ExactOffset, Grid, Offset, exact_cross, is_independent, is_on_grid, leads_to, one_offset_leads,
-  spot_is_on_grid,
 }
-import ./proofs/division { floor_is, floor_shifts }
 import ./vector { Vector, all_points, counted_once, list_counts_points }
 
 part proofs/hull, proofs/within, proofs/floors, proofs/crossings, proofs/area, proofs/listing
@@ -98,7 +96,6 @@ pub fn Boundary.around(points: [Vector]) -> Boundary? {
   sorted = points.sorted()
   lower = half_hull(sorted, proof_only(true))
   upper = half_hull(sorted.reversed(), proof_only(false))
-  prove every point in points { sorted.has(point) }
   prove every point in sorted { points.has(point) }
   proof if sorted.size > 0 {
     halves_close_up(sorted, lower + [sorted[sorted.size - 1]], upper + [sorted[0]], lower + upper)
@@ -106,7 +103,6 @@ pub fn Boundary.around(points: [Vector]) -> Boundary? {
 
   corners = lower + upper
   if corners.size < 3 { return none }
-  prove lean(corners, 0, corners[2]) > 0
   prove points.has(corners[0]) and points.has(corners[1]) and points.has(corners[2])
   Boundary { corners }
 }
@@ -134,24 +130,15 @@ fn half_hull(sorted: [Vector], is_forward: ProofOnly<Bool>) -> List<Vector> {
 
     proof if at > 0 { half_hull_awaits(chain, sorted[..at], point, is_forward) }
     while chain.size >= 2 and turn(chain[chain.size - 2], chain[chain.size - 1], point) <= 0 {
-      invariant if at == 0 {
-        chain.is_empty()
-      } else {
-        awaits(chain, sorted[..at], point, is_forward)
-      }
-
       proof pop_keeps_chain(chain, sorted[..at], point, is_forward)
       _ = chain.pop()
     }
 
     proof if at > 0 { push_keeps_chain(chain, sorted[..at], point, is_forward) }
-    prove sorted[..at + 1] == sorted[..at] + [point]
     chain.push(point)
   }
 
-  spec whole = chain
   _ = chain.pop()
-  prove if sorted.last() is some(last) { whole == chain + [last] }
   chain
 }
 
@@ -168,22 +155,17 @@ pub fn Boundary.contains(self, point: Vector) -> Bool {
 
   hub = @corners[0]
   last = @corners.size - 1
-  prove lean(@corners, 0, point) == twice_area(hub, @corners[1], point)
-  prove lean(@corners, last, point) == twice_area(@corners[last], hub, point)
   if turn(hub, @corners[1], point) < 0 or turn(@corners[last], hub, point) < 0 { return false }
 
   var at = 1, beyond = last
   while beyond - at > 1 {
     invariant 1 <= at < beyond <= last
-    invariant twice_area(hub, @corners[at], point) >= 0
     invariant twice_area(@corners[beyond], hub, point) >= 0
 
     middle = (at + beyond) / 2
-    proof area_facts(hub, @corners[middle], point)
     if turn(hub, @corners[middle], point) >= 0 { at = middle } else { beyond = middle }
   }
 
-  prove lean(@corners, at, point) == twice_area(@corners[at], @corners[at + 1], point)
   proof if lean(@corners, at, point) >= 0 { fan_is_within(@corners, at, point) }
   turn(@corners[at], @corners[at + 1], point) >= 0
 }
@@ -250,11 +232,7 @@ fn Area.of(boundary: Boundary, grid: Grid) -> Area {
   bottom = heights.min() else panic("a boundary has corners")
   top = heights.max() else panic("a boundary has corners")
 
-  prove every at in 0..corners.size {
-    heights[at] == corner_height(corners, row_ramp(grid), at)
-  } by {
-    cross_is_height(grid, corners[at])
-  }
+  prove every at in 0..corners.size { heights[at] == corner_height(corners, row_ramp(grid), at) }
 
   prove has_extent(corners, row_ramp(grid), bottom, top)
 
@@ -297,7 +275,6 @@ fn rows_between(low: i128, high: i128, cell: i128) -> Rows {
   claim are_between(result, low, high, cell)
   claim if low <= high { result.start <= result.end }
 
-  proof floors_bound_rows(low, high, cell)
   Rows { start: Int((low - 1).floor_div(cell)) + 1, end: Int(high.floor_div(cell)) + 1 }
 }
 
@@ -337,11 +314,9 @@ fn Area.collect(self, rows: Rows, edit spots: List<Offset>) {
   for at, side in @sides {
     invariant first == -end_reach(@sides[..at], false, rows.start)
 
-    prove side_total(side, rows.start, rows.end) == side_reach(side, rows.start)
     if not side.is_far_end { first -= Int(side.reach(rows)) }
   }
 
-  prove listing(@sides, rows.start, rows.end) == row_spots(rows.start, first, first + count)
   for positions in first..first + Int(count) {
     invariant exact_offsets(spots)
       == exact_offsets(old spots) + row_spots(rows.start, first, positions)

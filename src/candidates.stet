@@ -17,7 +17,6 @@ pub fn candidate_steps(trees: [Vector]) -> List<Steps> {
   claim result.is_empty() == is_one_line(trees)
 
   var differences = commonest(neighbor_differences(trees), neighbor_steps_tried)
-  prove if differences.is_empty() { is_one_line(trees) }
   along = differences.first() else return []
   row_steps = commonest(row_differences(trees, along), row_steps_tried)
   for at, step in row_steps {
@@ -36,7 +35,6 @@ pub fn candidate_steps(trees: [Vector]) -> List<Steps> {
     one_line_has_one_direction(trees, first, second)
   }
 
-  prove if not row_steps.is_empty() { exact_cross(along, row_steps[0]) != 0 }
   reduced_pairs(differences)
 }
 
@@ -46,8 +44,6 @@ fn reduced_pairs(differences: [Vector]) -> List<Steps> {
 
   var candidates = List<Steps>()
   for at, first in differences {
-    invariant candidates.is_empty() == are_parallel(differences[..at])
-
     for done, second in differences[..at] {
       invariant candidates.is_empty()
         == (are_parallel(differences[..at])
@@ -80,12 +76,7 @@ fn neighbor_differences(trees: [Vector]) -> Tally {
 
   index = nearby.Index.of(trees)
   var tally = Tally()
-  for at, tree in trees {
-    invariant has_differences(tally, trees)
-    invariant if tally.is_empty() and at > 0 {
-      every a in trees { a == trees[0] }
-    }
-
+  for tree in trees {
     spec was_empty = tally.is_empty()
     nearest = index.nearest(tree, neighbors_per_tree)
     for done, difference in nearest {
@@ -109,10 +100,6 @@ fn row_differences(trees: [Vector], along: Vector) -> Tally {
   standing = Set.of(trees)
   in_rows = trees.filter(tree => standing.has(tree.plus(along)) or standing.has(tree.minus(along)))
   tally = line_differences(in_rows, along)
-  prove every step, _ in tally { is_difference(step, trees) } by {
-    is_difference_of_more(step, in_rows, trees)
-  }
-
   if tally.is_empty() { line_differences(trees, along) } else { tally }
 }
 

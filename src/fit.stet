@@ -1,13 +1,12 @@
 // Chooses the grid that best explains the trees.
 import ./boundary {
   Boundary, is_one_line, is_outline, is_spot, is_within, outline_is_smallest, spot_count,
-  twice_area,
 }
 import ./grid {
   Grid, Offset, Steps, is_independent, is_on_grid, leads_to, origin_may_move, phase_of,
   phases_tell_grids,
 }
-import ./vector { Vector, all_points, are_distinct, filter_counts, list_counts_points }
+import ./vector { Vector, all_points, are_distinct, list_counts_points }
 
 part proofs/fit
 
@@ -198,13 +197,9 @@ fn challenge(
     return
   }
 
-  fit = measure(grid, members, trees, standing, given) else {
-    proof one_line_settles(grid, best, trees, given)
-    return
-  }
+  fit = measure(grid, members, trees, standing, given) else return
 
   proof measure_settles(fit, best, trees, given)
-  proof measure_settles(fit, fit, trees, given)
   if fit.cost() >= unexplained_cost * trees.size { return }
   if best is some(leader) and not fit.beats(leader) { return }
   best = fit
@@ -281,14 +276,12 @@ fn measure(
 fn is_remote(tree: Vector, steps: Steps, standing: Set<Vector>) -> Bool {
   claim result == not any other in standing { is_near(tree, steps, other) }
 
-  spec grid = Grid { origin: tree, steps }
+  grid = Grid { origin: tree, steps }
   for rows in -remote_beyond..remote_beyond + 1 {
-    invariant is_bare_before(grid, standing, rows, -2)
-
     for positions in -remote_beyond..remote_beyond + 1 {
       invariant is_bare_before(grid, standing, rows, positions)
 
-      other = Grid { origin: tree, steps }.spot(Offset { rows, positions })
+      other = grid.spot(Offset { rows, positions })
       if other != tree and standing.has(other) { return false }
     }
   }

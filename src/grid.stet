@@ -1,5 +1,4 @@
 // A slanted grid: two steps, and an origin to take them from.
-import ./proofs/division { floor_shifts }
 import ./vector { Vector }
 
 part proofs/grid
@@ -79,7 +78,6 @@ pub fn shortest_steps(a: Vector, b: Vector) -> Steps? {
   proof sheared_step(across, b, along, 0)
   loop {
     invariant is_same_grid(across, along, a, b)
-    invariant exact_cross(along, across) != 0
 
     across = shortened(across, along)
     proof swap_keeps_grid(along, across)
@@ -140,6 +138,8 @@ pub fn Grid.locate(self, point: Vector) -> Offset? {
   relative = point.minus(@origin)
   scaled_rows = @steps.along.cross(relative)
   scaled_positions = relative.cross(@steps.across)
+
+  // By Cramer's rule, each cross product is one count of steps times the area of a cell.
   prove every offset: ExactOffset {
     if leads_to(self, offset.rows, offset.positions, point) {
       scaled_rows % area == 0
@@ -147,25 +147,11 @@ pub fn Grid.locate(self, point: Vector) -> Offset? {
         and scaled_positions % area == 0
         and scaled_positions / area == offset.positions
     }
-  } by {
-    cross_products_count_steps(self, offset.rows, offset.positions, point)
-  }
-
-  prove every offset: Offset {
-    if leads_to(self, offset.rows, offset.positions, point) {
-      scaled_rows % area == 0
-        and scaled_rows / area == offset.rows
-        and scaled_positions % area == 0
-        and scaled_positions / area == offset.positions
-    }
-  } by {
-    cross_products_count_steps(self, offset.rows, offset.positions, point)
   }
 
   if scaled_rows % area != 0 or scaled_positions % area != 0 { return none }
 
   offset = Offset { rows: Int(scaled_rows / area), positions: Int(scaled_positions / area) }
   proof cross_products_lead(self, offset.rows, offset.positions, point)
-  proof spot_is_on_grid(self, ExactOffset { rows: offset.rows, positions: offset.positions }, point)
   offset
 }

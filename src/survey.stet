@@ -7,12 +7,9 @@ import ./fit {
   Fit, best_fit, is_judged_within, is_measured, moved_grid_is_judged_alike, none_is_better,
   unexplained_count, vacancy_count,
 }
-import ./grid {
-  ExactOffset, Grid, Offset, are_shortest, is_independent, is_on_grid, leads_to, one_offset_leads,
-  spot_is_on_grid,
-}
+import ./grid { Grid, Offset, are_shortest, is_independent, is_on_grid, leads_to, one_offset_leads }
 import ./plan { Plan, order_is_forgotten }
-import ./vector { Vector, all_points, filter_counts, list_counts_points }
+import ./vector { Vector, filter_counts, list_counts_points }
 
 part proofs/survey
 
@@ -96,8 +93,6 @@ pub proof fn order_changes_nothing(
 
   order_is_forgotten(trees, same_trees)
   corner_order_is_forgotten(corners, same_corners)
-  prove identical(Plan.of(trees), Plan.of(same_trees))
-  prove identical(Boundary.around(corners), Boundary.around(same_corners))
 }
 
 // Trees outside a `given` boundary have no say in the grid.
@@ -209,9 +204,7 @@ fn from_first_spot(grid: Grid, boundary: Boundary) -> Grid {
   spots = boundary.spots(grid)
   rows = spots.map(spot => spot.rows).min() else panic("a fit has planted spots")
   positions = spots.map(spot => spot.positions).min() else panic("a fit has planted spots")
-  origin = grid.spot(Offset { rows, positions })
-  proof spot_is_on_grid(grid, ExactOffset { rows, positions }, origin)
-  Grid { ..grid, origin }
+  Grid { ..grid, origin: grid.spot(Offset { rows, positions }) }
 }
 
 fn account_for(trees: [Vector], fit: Fit, given: Boundary?) -> Survey {

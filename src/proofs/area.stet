@@ -134,8 +134,6 @@ proof fn side_stands_for_edge(
     }
   } by {
     side_cuts_as_edge(side, corners, grid, bottom, edge, is_far_end, row)
-    prove end_reach(sides, is_far_end, row)
-      == edges_reach(corners, grid, bottom, edge, is_far_end, row)
   }
 }
 
@@ -197,18 +195,6 @@ proof fn within_floor(amount: Int, divisor: Int, count: Int) {
   claim (count * divisor <= amount) == (count <= amount.floor_div(divisor))
 }
 
-proof fn floors_bound_rows(low: Int, high: Int, cell: Int) {
-  require cell > 0
-
-  claim every offset: ExactOffset {
-    (low <= offset.rows * cell <= high)
-      == ((low - 1).floor_div(cell) < offset.rows <= high.floor_div(cell))
-  } by {
-    within_floor(low - 1, cell, offset.rows)
-    within_floor(high, cell, offset.rows)
-  }
-}
-
 proof fn reach_is_room(corners: [Vector], grid: Grid, edge: Int, row: Int, position: Int) {
   require 0 <= edge < corners.size, rise_of(corners, grid, edge) != 0
 
@@ -249,7 +235,6 @@ proof fn row_is_exact(
   spec down = crossing(corners, ramp, level, highest, lowest)
   spec far = if cell_of(grid) > 0 { up } else { down }
   spec near = if cell_of(grid) > 0 { down } else { up }
-  prove crosses(corners, ramp, up, level, true) and crosses(corners, ramp, down, level, false)
   only_edge_reaches(corners, grid, bottom, corners.size, true, row, far)
   only_edge_reaches(corners, grid, bottom, corners.size, false, row, near)
   spot_is_on_row(grid, row, position)
@@ -267,14 +252,6 @@ spec fn corner_at_height(corners: [Vector], ramp: Ramp, level: Int, count: Int) 
   corner_at_height(corners, ramp, level, count - 1)
 }
 
-proof fn ramp_turns(ramp: Ramp, level: Int, point: Point) {
-  claim height(Ramp { ..ramp, at_zero: ramp.at_zero - level }, point) == height(ramp, point) - level
-  claim height(
-    Ramp { per_x: -ramp.per_x, per_y: -ramp.per_y, at_zero: level - ramp.at_zero },
-    point,
-  ) == level - height(ramp, point)
-}
-
 proof fn height_is_bounded(corners: [Vector], ramp: Ramp, bottom: Int, top: Int, point: Point) {
   require corners.size >= 3, is_convex(corners), holds(corners, point)
   require every at in 0..corners.size { bottom <= corner_height(corners, ramp, at) <= top }
@@ -283,18 +260,9 @@ proof fn height_is_bounded(corners: [Vector], ramp: Ramp, bottom: Int, top: Int,
 
   spec above = Ramp { ..ramp, at_zero: ramp.at_zero - bottom }
   spec below = Ramp { per_x: -ramp.per_x, per_y: -ramp.per_y, at_zero: top - ramp.at_zero }
-  prove every at in 0..corners.size {
-    height(above, exact(corners[at])) >= 0 and height(below, exact(corners[at])) >= 0
-  } by {
-    prove bottom <= corner_height(corners, ramp, at) <= top
-    ramp_turns(ramp, bottom, exact(corners[at]))
-    ramp_turns(ramp, top, exact(corners[at]))
-  }
 
   corners_bound_ramp(corners, point, above)
   corners_bound_ramp(corners, point, below)
-  ramp_turns(ramp, bottom, point)
-  ramp_turns(ramp, top, point)
 }
 
 proof fn level_triangle_is_flat(a: Vector, b: Vector, c: Vector, grid: Grid) {
@@ -306,7 +274,6 @@ proof fn level_triangle_is_flat(a: Vector, b: Vector, c: Vector, grid: Grid) {
 
   spec along = Arrow { x: grid.steps.along.x, y: grid.steps.along.y }
   prove wedge(along, arrow(a, b)) == 0 and wedge(along, arrow(a, c)) == 0
-  prove twice_area(a, b, c) * along.x == 0 and twice_area(a, b, c) * along.y == 0
 }
 
 proof fn area_is_exact(area: Area, corners: [Vector], grid: Grid, bottom: Int, top: Int) {
@@ -318,12 +285,7 @@ proof fn area_is_exact(area: Area, corners: [Vector], grid: Grid, bottom: Int, t
   claim is_area_of(area, corners, grid) and has_widths(area)
 
   prove bottom < top by {
-    fan_triangle_has_area(corners, 1)
-    prove every at in 0..3 { bottom <= corner_height(corners, row_ramp(grid), at) <= top }
     if bottom >= top {
-      prove corner_height(corners, row_ramp(grid), 0) == bottom
-      prove corner_height(corners, row_ramp(grid), 1) == bottom
-      prove corner_height(corners, row_ramp(grid), 2) == bottom
       level_triangle_is_flat(corners[0], corners[1], corners[2], grid)
     }
   }
@@ -397,13 +359,6 @@ spec fn is_area_of(area: Area, corners: [Vector], grid: Grid) -> Bool {
     has_spot(area.sides, area.rows, offset)
       == holds(corners, point_at(grid, offset.rows, offset.positions))
   }
-}
-
-// The products that the code works out, as heights and rises.
-proof fn cross_is_height(grid: Grid, point: Vector) {
-  spec along = grid.steps.along
-  spec product = along.x * (point.y - grid.origin.y) - along.y * (point.x - grid.origin.x)
-  claim height(row_ramp(grid), exact(point)) == if cell_of(grid) > 0 { product } else { -product }
 }
 
 proof fn cross_is_rise(corners: [Vector], grid: Grid, edge: Int) {

@@ -21,12 +21,6 @@ proof fn is_either_way(step: Vector, from: Vector, to: Vector, trees: [Vector]) 
   claim is_difference(step, trees)
 }
 
-proof fn is_difference_of_more(step: Vector, some_trees: [Vector], trees: [Vector]) {
-  require is_difference(step, some_trees), every tree in some_trees { trees.has(tree) }
-
-  claim is_difference(step, trees)
-}
-
 spec fn are_level(trees: [Vector], along: Vector) -> Bool {
   every a in trees {
     every b in trees { exact_cross(along, a) == exact_cross(along, b) }
@@ -38,7 +32,6 @@ proof fn level_trees_are_one_line(trees: [Vector], along: Vector) {
 
   claim is_one_line(trees)
 
-  prove along.x != 0 or along.y != 0
   prove every a in trees {
     every b in trees {
       every c in trees { twice_area(a, b, c) == 0 }
@@ -54,8 +47,6 @@ proof fn level_triangle_is_flat(a: Vector, b: Vector, c: Vector, along: Vector) 
     exact_cross(along, a) == exact_cross(along, c)
 
   claim twice_area(a, b, c) == 0
-
-  prove twice_area(a, b, c) * along.x == 0 and twice_area(a, b, c) * along.y == 0
 }
 
 proof fn one_line_has_one_direction(trees: [Vector], first: Vector, second: Vector) {
@@ -78,7 +69,6 @@ proof fn one_line_has_one_direction(trees: [Vector], first: Vector, second: Vect
     }
   } by {
     prove twice_area(a, b, c) == 0 and twice_area(a, b, d) == 0
-    prove exact_cross(first, second) == twice_area(a, b, d) - twice_area(a, b, c)
   }
 }
 

@@ -57,15 +57,6 @@ proof fn rooms_cancel(a: Vector, b: Vector, c: Vector, d: Vector, ramp: Ramp, le
   claim room_at_level(a, b, c, d, ramp, level) + room_at_level(c, d, a, b, ramp, level) == 0
 }
 
-// With two edges' ends written as numbers, so that the prover sees only the signs.
-proof fn blend_has_sign(start: Int, end: Int, level: Int, at_start: Int, at_end: Int) {
-  require min(start, end) <= level <= max(start, end), at_start >= 0, at_end >= 0
-
-  spec blend = (end - level) * at_start + (level - start) * at_end
-  claim if start < end { blend >= 0 and (blend > 0 or level == start or at_end == 0) }
-  claim if start > end { blend <= 0 and (blend < 0 or level == end or at_start == 0) }
-}
-
 spec fn edge_room(corners: [Vector], ramp: Ramp, edge: Int, other: Int, level: Int) -> Int {
   if not (0 <= edge < corners.size and 0 <= other < corners.size) { return 0 }
   room_at_level(
@@ -94,13 +85,6 @@ proof fn edge_has_room(corners: [Vector], ramp: Ramp, edge: Int, other: Int, lev
   spec next = after(corners, edge)
   corner_has_room(corners, other, edge)
   corner_has_room(corners, other, next)
-  blend_has_sign(
-    corner_height(corners, ramp, edge),
-    corner_height(corners, ramp, next),
-    level,
-    room(corners, other, exact(corners[edge])),
-    room(corners, other, exact(corners[next])),
-  )
 }
 
 proof fn one_edge_crosses(
@@ -178,6 +162,8 @@ proof fn two_edges_decide(corners: [Vector], ramp: Ramp, far: Int, near: Int, po
   claim room(corners, far, point) >= 0 or room(corners, near, point) >= 0
 
   edge_decides(corners, ramp, far, near, point)
+
+  // Each other edge goes the same way as one of the two, or is level.
   prove every other in 0..corners.size {
     if room(corners, far, point) >= 0 and room(corners, near, point) >= 0 {
       room(corners, other, point) >= 0

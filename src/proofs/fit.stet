@@ -5,12 +5,6 @@ spec fn are_members(members: [Vector], trees: [Vector], grid: Grid) -> Bool {
   members == trees.filter(tree => is_on_grid(grid, tree))
 }
 
-proof fn count_splits(points: [Vector], passes: fn(Vector) -> Bool, has: fn(Vector) -> Bool) {
-  claim points.count(passes)
-    == points.count(point => passes(point) and has(point))
-      + points.count(point => passes(point) and not has(point))
-}
-
 // Each spot is planted or vacant, and each tree is planted or unexplained.
 proof fn counts_add_up(trees: [Vector], corners: [Vector], grid: Grid) {
   require are_distinct(trees)
@@ -20,18 +14,11 @@ proof fn counts_add_up(trees: [Vector], corners: [Vector], grid: Grid) {
   claim planted + unexplained_count(trees, corners, grid) == trees.size
 
   spec standing = trees.filter(tree => is_spot(corners, grid, tree))
-  prove every point: Vector {
-    standing.count_of(point)
-      == if is_spot(corners, grid, point) and trees.has(point) { 1 } else { 0 }
-  } by {
-    filter_counts(trees, tree => is_spot(corners, grid, tree), point)
-  }
 
   list_counts_points(standing, point => is_spot(corners, grid, point) and trees.has(point))
-  count_splits(all_points(), point => is_spot(corners, grid, point), point => trees.has(point))
 }
 
-pub proof fn same_spots_cost_the_same(
+proof fn same_spots_cost_the_same(
   trees: [Vector],
   corners: [Vector],
   grid: Grid,
@@ -45,31 +32,12 @@ pub proof fn same_spots_cost_the_same(
   claim vacancy_count(trees, corners, grid) == vacancy_count(trees, other_corners, other_grid)
   claim unexplained_count(trees, corners, grid)
     == unexplained_count(trees, other_corners, other_grid)
-
-  count_same(
-    all_points(),
-    point => is_spot(corners, grid, point) and not trees.has(point),
-    point => is_spot(other_corners, other_grid, point) and not trees.has(point),
-  )
-  count_same(
-    trees,
-    tree => not is_spot(corners, grid, tree),
-    tree => not is_spot(other_corners, other_grid, tree),
-  )
 }
 
 proof fn two_are_one_line(points: [Vector]) {
   require points.size < 3
 
   claim is_one_line(points)
-
-  prove every a in points {
-    every b in points {
-      every c in points { twice_area(a, b, c) == 0 }
-    }
-  } by {
-    prove a == b or b == c or a == c
-  }
 }
 
 proof fn group_is_grid(members: [Vector], trees: [Vector], steps: Steps, phase: (i128, i128)) {
@@ -79,7 +47,6 @@ proof fn group_is_grid(members: [Vector], trees: [Vector], steps: Steps, phase: 
   claim are_members(members, trees, Grid { origin: members[0], steps })
   claim phase_of(steps, members[0]) == phase
 
-  prove phase_of(steps, members[0]) == phase
   prove every tree in trees {
     (phase_of(steps, tree) == phase) == is_on_grid(Grid { origin: members[0], steps }, tree)
   } by {
@@ -165,21 +132,7 @@ proof fn strays_settle(
   prove every boundary: Boundary {
     unexplained_count(trees, boundary.corners, grid) >= trees.size - members.size
       and vacancy_count(trees, boundary.corners, grid) >= 0
-  } by {
-    strays_are_unexplained(trees, boundary.corners, grid)
   }
-}
-
-proof fn strays_are_unexplained(trees: [Vector], corners: [Vector], grid: Grid) {
-  claim trees.count(tree => not is_spot(corners, grid, tree))
-      + trees.count(tree => is_on_grid(grid, tree))
-    >= trees.size
-}
-
-proof fn one_line_settles(grid: Grid, best: Fit?, trees: [Vector], given: Boundary?) {
-  require is_one_line(outlined_trees(trees, grid, given))
-
-  claim is_settled(grid, best, trees, given)
 }
 
 // Two outlines of the same trees hold the same spots, so one measurement stands for both.
@@ -201,6 +154,8 @@ proof fn measure_settles(fit: Fit, best: Fit?, trees: [Vector], given: Boundary?
         is_within(boundary.corners, point) == is_within(fit.boundary.corners, point)
       } by {
         outline_is_smallest(boundary, outlined, fit.boundary, point)
+
+        // The same, the other way round.
         outline_is_smallest(fit.boundary, outlined, boundary, point)
       }
 

@@ -1,6 +1,13 @@
 // Lemmas for `sum_of_floors`.
 part of boundary
 
+proof fn floor_shifts(amount: Int, divisor: Int, wholes: Int) {
+  require divisor > 0
+
+  claim (amount + wholes * divisor).floor_div(divisor) == amount.floor_div(divisor) + wholes
+  claim (amount + wholes * divisor).floor_mod(divisor) == amount.floor_mod(divisor)
+}
+
 // 0 + 1 + ... + (terms - 1)
 spec fn triangular(terms: Int) -> Int {
   claim if terms >= 0 { 2 * result == terms * (terms - 1) }
@@ -23,9 +30,7 @@ proof fn wholes_split_off(terms: Int, base: Int, slope: Int, divisor: Int) {
     spec k = terms - 1
     spec wholes = base.floor_div(divisor) + slope.floor_div(divisor) * k
     wholes_split_off(k, base, slope, divisor)
-    prove base + slope * k == base_left + slope_left * k + wholes * divisor
     floor_shifts(base_left + slope_left * k, divisor, wholes)
-    prove triangular(terms) == triangular(k) + k
   }
 }
 
@@ -41,9 +46,6 @@ proof fn level_splits_off(top: Int, slope: Int, divisor: Int) {
   claim by_levels(top, slope, divisor)
     == by_levels(top - divisor, slope, divisor) + (top - divisor).floor_div(slope)
   claim top.floor_div(divisor) == (top - divisor).floor_div(divisor) + 1
-
-  floor_shifts(top, divisor, -1)
-  prove top.floor_mod(divisor) + divisor * (top.floor_div(divisor) - 1) == top - divisor
 }
 
 // One more column adds a point to each level that it reaches.
@@ -58,15 +60,6 @@ proof fn column_adds_levels(top: Int, slope: Int, divisor: Int) {
     level_splits_off(top, slope, divisor)
     level_splits_off(top + slope, slope, divisor)
     column_adds_levels(top - divisor, slope, divisor)
-    floor_shifts(top - divisor, slope, 1)
-  } else if top + slope >= divisor {
-    floor_is(top, divisor, 0)
-    level_splits_off(top + slope, slope, divisor)
-    floor_is(top + slope - divisor, divisor, 0)
-    floor_is(top + slope - divisor, slope, 0)
-  } else {
-    floor_is(top, divisor, 0)
-    floor_is(top + slope, divisor, 0)
   }
 }
 
@@ -78,7 +71,6 @@ proof fn axes_swap(terms: Int, base: Int, slope: Int, divisor: Int) {
   claim plain_sum_of_floors(terms, base, slope, divisor)
     == by_levels(base + slope * terms, slope, divisor)
 
-  floor_is(base, divisor, 0)
   if terms > 0 {
     axes_swap(terms - 1, base, slope, divisor)
     if slope > 0 {

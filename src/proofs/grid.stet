@@ -1,18 +1,6 @@
 // Lemmas for the claims in grid.stet.
 part of grid
 
-// Cramer's rule: each cross product is one count of steps times the area of a cell.
-proof fn cross_products_count_steps(grid: Grid, rows: Int, positions: Int, point: Vector) {
-  require leads_to(grid, rows, positions, point)
-
-  spec a = grid.steps.along
-  spec b = grid.steps.across
-  spec dx = point.x - grid.origin.x
-  spec dy = point.y - grid.origin.y
-  claim a.x * dy - a.y * dx == rows * (a.x * b.y - a.y * b.x)
-  claim dx * b.y - dy * b.x == positions * (a.x * b.y - a.y * b.x)
-}
-
 pub proof fn spot_is_on_grid(grid: Grid, offset: ExactOffset, point: Vector) {
   require leads_to(grid, offset.rows, offset.positions, point)
 
@@ -35,11 +23,9 @@ pub proof fn one_offset_leads(
   }
 
   if leads_to(grid, rows, positions, point) and leads_to(grid, other_rows, other_positions, point) {
-    cross_products_count_steps(grid, rows, positions, point)
-    cross_products_count_steps(grid, other_rows, other_positions, point)
     spec cell = exact_cross(grid.steps.along, grid.steps.across)
     factor_cancels(rows, other_rows, cell)
-    factor_cancels(positions, other_positions, cell)
+    factor_cancels(positions, other_positions, cell)  // The same, for the other count.
   }
 }
 
@@ -220,11 +206,9 @@ proof fn whole_keeps_rest(a: Int, b: Int, cell: Int, count: Int) {
   require cell != 0, b - a == count * cell
 
   claim a.floor_mod(cell.abs()) == b.floor_mod(cell.abs())
-
-  floor_shifts(a, cell.abs(), if cell > 0 { count } else { -count })
 }
 
-// Cramer's rule, the other way round.
+// Cramer's rule: each cross product is one count of steps times the area of a cell.
 proof fn cross_products_lead(grid: Grid, rows: Int, positions: Int, point: Vector) {
   spec a = grid.steps.along
   spec b = grid.steps.across
@@ -234,14 +218,6 @@ proof fn cross_products_lead(grid: Grid, rows: Int, positions: Int, point: Vecto
   require exact_cross(point, b) - exact_cross(grid.origin, b) == positions * exact_cross(a, b)
 
   claim leads_to(grid, rows, positions, point)
-
-  spec cell = exact_cross(a, b)
-  spec scaled_rows = exact_cross(a, point) - exact_cross(a, grid.origin)
-  spec scaled_positions = exact_cross(point, b) - exact_cross(grid.origin, b)
-  prove (point.x - grid.origin.x) * cell == scaled_positions * a.x + scaled_rows * b.x
-  prove (point.y - grid.origin.y) * cell == scaled_positions * a.y + scaled_rows * b.y
-  factor_cancels(point.x - grid.origin.x, positions * a.x + rows * b.x, cell)
-  factor_cancels(point.y - grid.origin.y, positions * a.y + rows * b.y, cell)
 }
 
 pub proof fn phases_tell_grids(steps: Steps, origin: Vector, point: Vector) {
@@ -257,9 +233,8 @@ pub proof fn phases_tell_grids(steps: Steps, origin: Vector, point: Vector) {
     spec rows = cells_between(exact_cross(a, origin), exact_cross(a, point), cell)
     spec positions = cells_between(exact_cross(origin, b), exact_cross(point, b), cell)
     same_rest_is_whole(exact_cross(a, origin), exact_cross(a, point), cell)
-    same_rest_is_whole(exact_cross(origin, b), exact_cross(point, b), cell)
+    same_rest_is_whole(exact_cross(origin, b), exact_cross(point, b), cell)  // And for positions.
     cross_products_lead(grid, rows, positions, point)
-    spot_is_on_grid(grid, ExactOffset { rows, positions }, point)
   }
 
   prove every offset: ExactOffset {
@@ -267,7 +242,6 @@ pub proof fn phases_tell_grids(steps: Steps, origin: Vector, point: Vector) {
       phase_of(steps, origin) == phase_of(steps, point)
     }
   } by {
-    cross_products_count_steps(grid, offset.rows, offset.positions, point)
     whole_keeps_rest(exact_cross(a, origin), exact_cross(a, point), cell, offset.rows)
     whole_keeps_rest(exact_cross(origin, b), exact_cross(point, b), cell, offset.positions)
   }
@@ -281,7 +255,5 @@ pub proof fn origin_may_move(steps: Steps, origin: Vector, moved: Vector) {
     is_on_grid(Grid { origin: moved, steps }, point) == is_on_grid(Grid { origin, steps }, point)
   } by {
     phases_tell_grids(steps, origin, moved)
-    phases_tell_grids(steps, origin, point)
-    phases_tell_grids(steps, moved, point)
   }
 }

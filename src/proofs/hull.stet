@@ -69,13 +69,6 @@ proof fn left_is_transitive(u: Arrow, v: Arrow, w: Arrow, is_forward: Bool) {
   prove wedge(u, w) * v.x == wedge(u, v) * w.x + wedge(v, w) * u.x
 }
 
-proof fn area_facts(a: Vector, b: Vector, c: Vector) {
-  claim twice_area(a, b, c) == wedge(arrow(a, b), arrow(a, c))
-  claim twice_area(b, c, a) == twice_area(a, b, c) and twice_area(c, a, b) == twice_area(a, b, c)
-  claim twice_area(b, a, c) == -twice_area(a, b, c)
-  claim if a == b or b == c or a == c { twice_area(a, b, c) == 0 }
-}
-
 proof fn keeps_turning(a: Vector, b: Vector, c: Vector, d: Vector, is_forward: Bool) {
   require is_not_past(a, b, is_forward),
     is_not_past(b, c, is_forward),
@@ -84,10 +77,8 @@ proof fn keeps_turning(a: Vector, b: Vector, c: Vector, d: Vector, is_forward: B
 
   claim twice_area(a, b, d) > 0 and twice_area(a, c, d) > 0
 
-  area_facts(a, b, c)
   left_is_transitive(arrow(a, b), arrow(b, c), arrow(c, d), is_forward)
   prove twice_area(a, b, d) == twice_area(a, b, c) + wedge(arrow(a, b), arrow(c, d))
-  prove twice_area(a, c, d) == twice_area(b, c, d) + wedge(arrow(a, b), arrow(c, d))
 }
 
 proof fn shortcut_clears(
@@ -119,7 +110,6 @@ proof fn left_turn_clears(
 
   claim twice_area(top, next, point) >= 0
 
-  area_facts(below, top, next)
   left_is_transitive(arrow(point, top), arrow(below, top), arrow(top, next), is_forward)
 }
 
@@ -136,8 +126,6 @@ proof fn half_hull_awaits(chain: [Vector], points: [Vector], next: Vector, is_fo
   require every point in points { is_not_past(point, next, is_forward) }
 
   claim awaits(chain, points, next, is_forward)
-
-  area_facts(chain[chain.size - 1], next, chain[chain.size - 1])
 }
 
 proof fn pop_keeps_chain(chain: [Vector], points: [Vector], next: Vector, is_forward: Bool) {
@@ -173,6 +161,7 @@ proof fn push_keeps_turning(chain: [Vector], next: Vector, is_forward: Bool) {
     }
   }
 
+  // Any two earlier corners turn left to the last one, and so on to the next.
   prove every j in 0..last {
     every i in 0..j { twice_area(chain[i], chain[j], next) > 0 }
   } by {
@@ -188,14 +177,11 @@ proof fn push_keeps_chain(chain: [Vector], points: [Vector], next: Vector, is_fo
 
   spec top = chain[chain.size - 1]
   if chain.size >= 2 { push_keeps_turning(chain, next, is_forward) }
-  area_facts(top, next, next)
   prove every point in points { twice_area(top, next, point) >= 0 } by {
     if chain.size >= 2 and is_not_past(point, top, is_forward) {
       left_turn_clears(chain[chain.size - 2], top, next, point, is_forward)
     }
   }
-
-  prove turns_left(chain + [next])
 }
 
 // A corner of the other half stands clear of the line between the ends, and so of this half's
@@ -238,8 +224,6 @@ proof fn own_corner_is_clear(chain: [Vector], edge: Int, at: Int) {
 
   spec area = twice_area(chain[edge], chain[edge + 1], chain[at])
   claim if at == edge or at == edge + 1 { area == 0 } else { area > 0 }
-
-  area_facts(chain[edge], chain[edge + 1], chain[at])
 }
 
 proof fn other_corner_is_clear(
@@ -253,10 +237,6 @@ proof fn other_corner_is_clear(
 
   claim twice_area(near[edge], near[edge + 1], far[at]) > 0
 
-  own_corner_is_clear(near, edge, 0)
-  own_corner_is_clear(near, edge, near.size - 1)
-  area_facts(near[edge], near[edge + 1], near[0])
-  area_facts(near[edge], near[edge + 1], far[0])
   far_corner_is_clear(near[edge], near[edge + 1], near[0], far[at], far[0], is_forward)
 }
 
@@ -273,7 +253,6 @@ proof fn halves_are_convex(lower: [Vector], upper: [Vector], corners: [Vector]) 
     }
   } by {
     if edge < split {
-      prove corners[edge] == lower[edge] and corners[after(corners, edge)] == lower[edge + 1]
       if at <= split {
         own_corner_is_clear(lower, edge, at)
       } else {
@@ -281,12 +260,9 @@ proof fn halves_are_convex(lower: [Vector], upper: [Vector], corners: [Vector]) 
       }
     } else {
       prove corners[edge] == upper[edge - split]
-      prove corners[after(corners, edge)] == upper[edge - split + 1]
       if at >= split {
-        own_corner_is_clear(upper, edge - split, at - split)
-      } else if at == 0 {
-        own_corner_is_clear(upper, edge - split, upper.size - 1)
-      } else {
+        own_corner_is_clear(upper, edge - split, at - split)  // The same, for the upper half.
+      } else if at > 0 {
         other_corner_is_clear(upper, lower, edge - split, at, false)
       }
     }
@@ -300,7 +276,6 @@ proof fn line_holds_all(from: Vector, to: Vector, a: Vector, b: Vector, c: Vecto
   claim twice_area(a, b, c) == 0
 
   spec line = arrow(from, to)
-  prove wedge(line, arrow(a, b)) == 0 and wedge(line, arrow(a, c)) == 0
   prove twice_area(a, b, c) * line.x == 0 and twice_area(a, b, c) * line.y == 0
 }
 
@@ -318,16 +293,6 @@ proof fn one_line_holds(points: [Vector], from: Vector, to: Vector) {
   }
 }
 
-// A chain that ends where it began has no corner between.
-proof fn closed_chain_is_short(chain: [Vector], is_forward: Bool) {
-  require chain.size > 0, is_in_order(chain, is_forward), turns_left(chain)
-  require chain[0] == chain[chain.size - 1]
-
-  claim chain.size <= 2
-
-  if chain.size > 2 { area_facts(chain[0], chain[1], chain[0]) }
-}
-
 proof fn halves_close_up(sorted: [Vector], lower: [Vector], upper: [Vector], corners: [Vector]) {
   require is_in_order(sorted, true)
   require is_half_hull(lower, sorted, true), is_half_hull(upper, sorted.reversed(), false)
@@ -341,33 +306,14 @@ proof fn halves_close_up(sorted: [Vector], lower: [Vector], upper: [Vector], cor
 
   spec first = sorted[0]
   spec last = sorted[sorted.size - 1]
-  prove upper[0] == last and upper[upper.size - 1] == first
-  prove every point in sorted { sorted.reversed().has(point) }
   if first == last {
-    closed_chain_is_short(lower, true)
-    closed_chain_is_short(upper, false)
-    prove every point in sorted { point == first }
-    area_facts(first, first, first)
+    prove every point in sorted { point == first }  // There's only one point, however often.
   } else if corners.size < 3 {
-    prove every point in sorted { twice_area(first, last, point) == 0 } by {
-      prove twice_area(lower[0], lower[1], point) >= 0
-        and twice_area(upper[0], upper[1], point) >= 0
-      area_facts(first, last, point)
-    }
-
     one_line_holds(sorted, first, last)
   } else {
     halves_are_convex(lower, upper, corners)
-    spec split = lower.size - 1
     prove every point in sorted {
       every edge in 0..corners.size { lean(corners, edge, point) >= 0 }
-    } by {
-      if edge < split {
-        prove corners[edge] == lower[edge] and corners[after(corners, edge)] == lower[edge + 1]
-      } else {
-        prove corners[edge] == upper[edge - split]
-        prove corners[after(corners, edge)] == upper[edge - split + 1]
-      }
     }
   }
 }

@@ -81,11 +81,7 @@ proof fn side_total_is_floors(side: Side, start: Int, end: Int) {
     side.divisor,
   )
 
-  if start < end {
-    side_total_is_floors(side, start, end - 1)
-    prove side.base + side.slope * first + side.slope * (end - first - 1)
-      == side.base + side.slope * (end - 1)
-  }
+  if start < end { side_total_is_floors(side, start, end - 1) }
 }
 
 spec fn sides_total(sides: [Side], start: Int, end: Int) -> Int {
@@ -112,7 +108,6 @@ proof fn listing_has_size(sides: [Side], start: Int, end: Int) {
   if start < end {
     listing_has_size(sides, start, end - 1)
     row_adds_reaches(sides, start, end - 1)
-    prove width(sides, end - 1) >= 0
   }
 }
 
@@ -132,7 +127,6 @@ proof fn listed_spots_are_exact(area: Area, corners: [Vector], grid: Grid, offse
 
   spec listed = listing(area.sides, area.rows.start, area.rows.end)
   listing_rises(area.sides, area.rows.start, area.rows.end)
-  prove every at in 0..offsets.size { listed[at] == exact_offset(offsets[at]) }
   prove every at in 0..offsets.size {
     every point: Vector {
       if leads_to(grid, offsets[at].rows, offsets[at].positions, point) {
@@ -150,8 +144,6 @@ proof fn listed_spots_are_exact(area: Area, corners: [Vector], grid: Grid, offse
   } by {
     prove every walk: ExactOffset {
       if leads_to(grid, walk.rows, walk.positions, point) { listed.has(walk) }
-    } by {
-      offset_is_listed(area, corners, grid, walk, point)
     }
   }
 }
@@ -169,8 +161,6 @@ proof fn offset_is_listed(
 
   listing_has(area.sides, area.rows.start, area.rows.end, offset)
   holds_is_within(corners, point)
-  prove point_at(grid, offset.rows, offset.positions) == exact(point)
-  prove has_spot(area.sides, area.rows, offset) == holds(corners, exact(point))
 }
 
 // A point within the corners fits in a Vector, since they do.
@@ -181,14 +171,9 @@ proof fn held_point_fits(corners: [Vector], point: Point) {
 
   spec by_x = Ramp { per_x: 1, per_y: 0, at_zero: 0 }
   spec by_y = Ramp { per_x: 0, per_y: 1, at_zero: 0 }
-  prove every at in 0..corners.size {
-    corner_height(corners, by_x, at) == corners[at].x
-      and corner_height(corners, by_y, at) == corners[at].y
-  }
 
   height_is_bounded(corners, by_x, Int.min_value(), Int.max_value(), point)
   height_is_bounded(corners, by_y, Int.min_value(), Int.max_value(), point)
-  prove height(by_x, point) == point.x and height(by_y, point) == point.y
 }
 
 spec fn nearest_vector(point: Point) -> Vector {
@@ -211,11 +196,7 @@ proof fn listed_offset_leads(area: Area, corners: [Vector], grid: Grid, offset: 
   claim is_spot(corners, grid, vector_at(grid, offset))
 
   listing_has(area.sides, area.rows.start, area.rows.end, offset)
-  prove has_spot(area.sides, area.rows, offset)
   held_point_fits(corners, point_at(grid, offset.rows, offset.positions))
-  prove leads_to(grid, offset.rows, offset.positions, vector_at(grid, offset))
-  offset_is_listed(area, corners, grid, offset, vector_at(grid, offset))
-  spot_is_on_grid(grid, offset, vector_at(grid, offset))
 }
 
 proof fn listing_counts_spots(area: Area, corners: [Vector], grid: Grid) {
@@ -257,8 +238,6 @@ proof fn listing_counts_spots(area: Area, corners: [Vector], grid: Grid) {
       }
     } by {
       offset_is_listed(area, corners, grid, offset, point)
-      listed_offset_leads(area, corners, grid, offset)
-      prove vector_at(grid, offset) == point
     }
   }
 

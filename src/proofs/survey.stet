@@ -34,16 +34,6 @@ proof fn spots_are_reached_once(offsets: [Offset], corners: [Vector], grid: Grid
   claim times_reached(offsets, grid, point) == if is_spot(corners, grid, point) { 1 } else { 0 }
 
   reached_at_most_once(offsets, grid, point)
-  count_range(offsets, offset => leads_to(grid, offset.rows, offset.positions, point))
-  prove every offset in offsets {
-    if leads_to(grid, offset.rows, offset.positions, point) { is_spot(corners, grid, point) }
-  } by {
-    spot_is_on_grid(grid, ExactOffset { rows: offset.rows, positions: offset.positions }, point)
-  }
-}
-
-proof fn points_count_alike(spots: [Spot], point: Vector) {
-  claim spots.map(spot => spot.point).count_of(point) == spots.count(spot => spot.point == point)
 }
 
 proof fn vacancies_are_charged(
@@ -59,13 +49,6 @@ proof fn vacancies_are_charged(
   claim vacant.size == vacancy_count(searched, boundary.corners, grid)
 
   spec points = vacant.map(spot => spot.point)
-  prove every point: Vector {
-    points.count_of(point)
-      == if is_spot(boundary.corners, grid, point) and not searched.has(point) { 1 } else { 0 }
-  } by {
-    points_count_alike(vacant, point)
-    prove if is_searched(point, given) { searched.has(point) == trees.has(point) }
-  }
 
   list_counts_points(
     points,
@@ -84,22 +67,6 @@ proof fn unexplained_are_charged(
   spec searched = searched_trees(trees, given)
   spec planted = trees.count(tree => is_spot(boundary.corners, grid, tree))
   claim planted + unexplained_count(searched, boundary.corners, grid) == searched.size
-  claim searched.size
-    == if given is none {
-      trees.size
-    } else {
-      planted + trees.count(tree => is_stray(tree, grid, given))
-    }
-
-  searched_split(trees, boundary, grid, given)
-}
-
-proof fn searched_split(trees: [Vector], boundary: Boundary, grid: Grid, given: Boundary?) {
-  require given is none or given == boundary
-
-  spec searched = searched_trees(trees, given)
-  spec planted = trees.count(tree => is_spot(boundary.corners, grid, tree))
-  claim planted + searched.count(tree => not is_spot(boundary.corners, grid, tree)) == searched.size
   claim searched.size
     == if given is none {
       trees.size

@@ -31,7 +31,6 @@ proof fn first_points_differ(count: Int, point: Vector) {
 
   claim first_points(count).count_of(point) == if point_number(point) < count { 1 } else { 0 }
 
-  numbering_is_exact(count - 1, point)
   if count > 0 { first_points_differ(count - 1, point) }
 }
 
@@ -41,8 +40,6 @@ proof fn same_counts_same_size(a: [Vector], b: [Vector]) {
   claim a.size == b.size
 
   prove is_permutation(a, b)
-
-  permutation_size(a, b)
 }
 
 pub proof fn filter_counts(points: [Vector], passes: fn(Vector) -> Bool, point: Vector) {
@@ -57,12 +54,6 @@ pub proof fn list_counts_points(points: [Vector], passes: fn(Vector) -> Bool) {
   }
 
   claim points.size == all_points().count(passes)
-
-  prove every point: Vector {
-    points.count_of(point) == all_points().filter(passes).count_of(point)
-  } by {
-    filter_counts(all_points(), passes, point)
-  }
 
   same_counts_same_size(points, all_points().filter(passes))
 }

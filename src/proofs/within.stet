@@ -23,10 +23,6 @@ proof fn left_of_is_area(from: Vector, to: Vector, point: Vector) {
   claim height(left_of(from, to), exact(point)) == twice_area(from, to, point)
 }
 
-proof fn left_of_turns_round(from: Vector, to: Vector, point: Point) {
-  claim height(left_of(to, from), point) == -height(left_of(from, to), point)
-}
-
 // These are `lean` and `is_within`, for any Point.
 spec fn room(corners: [Vector], edge: Int, point: Point) -> Int {
   if not (0 <= edge < corners.size) { return 0 }
@@ -39,12 +35,6 @@ spec fn holds(corners: [Vector], point: Point) -> Bool {
 
 proof fn holds_is_within(corners: [Vector], point: Vector) {
   claim holds(corners, exact(point)) == is_within(corners, point)
-
-  prove every edge in 0..corners.size {
-    room(corners, edge, exact(point)) == lean(corners, edge, point)
-  } by {
-    left_of_is_area(corners[edge], corners[after(corners, edge)], point)
-  }
 }
 
 proof fn corner_has_room(corners: [Vector], edge: Int, at: Int) {
@@ -53,9 +43,6 @@ proof fn corner_has_room(corners: [Vector], edge: Int, at: Int) {
   spec found = room(corners, edge, exact(corners[at]))
   claim found == lean(corners, edge, corners[at])
   claim if at == edge or at == after(corners, edge) { found == 0 } else { found > 0 }
-
-  left_of_is_area(corners[edge], corners[after(corners, edge)], corners[at])
-  area_facts(corners[edge], corners[after(corners, edge)], corners[at])
 }
 
 spec fn is_in_triangle(a: Vector, b: Vector, c: Vector, point: Point) -> Bool {
@@ -85,9 +72,6 @@ proof fn fan_triangle_has_area(corners: [Vector], at: Int) {
   require is_convex(corners), 1 <= at < corners.size - 1
 
   claim twice_area(corners[0], corners[at], corners[at + 1]) > 0
-
-  corner_has_room(corners, at, 0)
-  area_facts(corners[0], corners[at], corners[at + 1])
 }
 
 // A point in one triangle of the fan from the first corner is within the whole boundary.
@@ -102,16 +86,14 @@ proof fn fan_is_within(corners: [Vector], at: Int, point: Vector) {
   fan_triangle_has_area(corners, at)
   left_of_is_area(corners[0], corners[at], point)
   left_of_is_area(corners[at], corners[at + 1], point)
-  left_of_is_area(corners[at + 1], corners[0], point)
+  left_of_is_area(corners[at + 1], corners[0], point)  // And its third side.
   prove every edge in 0..corners.size { room(corners, edge, exact(point)) >= 0 } by {
     corner_has_room(corners, edge, 0)
     corner_has_room(corners, edge, at)
-    corner_has_room(corners, edge, at + 1)
+    corner_has_room(corners, edge, at + 1)  // So all three corners are inside the edge.
     spec ramp = left_of(corners[edge], corners[after(corners, edge)])
     triangle_stays_up(corners[0], corners[at], corners[at + 1], exact(point), ramp)
   }
-
-  holds_is_within(corners, point)
 }
 
 // Goes round the fan until it comes to the point's triangle.
@@ -123,11 +105,7 @@ proof fn fan_stays_up(corners: [Vector], at: Int, point: Point, ramp: Ramp) {
 
   claim height(ramp, point) >= 0
 
-  prove room(corners, at, point) >= 0 and room(corners, at + 1, point) >= 0
-
-  left_of_turns_round(corners[0], corners[at + 1], point)
   if height(left_of(corners[at + 1], corners[0]), point) >= 0 {
-    fan_triangle_has_area(corners, at)
     triangle_stays_up(corners[0], corners[at], corners[at + 1], point, ramp)
   } else {
     fan_stays_up(corners, at + 1, point, ramp)
@@ -140,8 +118,6 @@ proof fn corners_bound_ramp(corners: [Vector], point: Point, ramp: Ramp) {
   require every corner in corners { height(ramp, exact(corner)) >= 0 }
 
   claim height(ramp, point) >= 0
-
-  prove room(corners, 0, point) >= 0
 
   fan_stays_up(corners, 1, point, ramp)
 }
@@ -158,15 +134,12 @@ pub proof fn outline_is_smallest(
   claim if is_within(outline.corners, point) { is_within(other.corners, point) }
 
   spec corners = other.corners
-  holds_is_within(outline.corners, point)
-  holds_is_within(corners, point)
   prove every edge in 0..corners.size {
     if is_within(outline.corners, point) { room(corners, edge, exact(point)) >= 0 }
   } by {
     spec ramp = left_of(corners[edge], corners[after(corners, edge)])
     prove every corner in outline.corners { height(ramp, exact(corner)) >= 0 } by {
       prove lean(corners, edge, corner) >= 0
-      left_of_is_area(corners[edge], corners[after(corners, edge)], corner)
     }
 
     corners_bound_ramp(outline.corners, exact(point), ramp)
