@@ -46,19 +46,41 @@ two long rows take about 20 seconds, and scattered at random about 40 seconds an
    take the cheapest.
 
 ## What's proved, and what's only tested
-Proved, for every survey that finishes:
+The proofs run from the lists of positions and corners to the survey that's printed. They hold for
+coordinates of any size, on every run that finishes. Most are claims on `survey` in src/survey.stet,
+and their lemmas are in src/proofs/.
+
+Proved:
 - Each planted or vacant spot is exactly where its row and position say, and no stray is on the grid.
-- Every tree is in the survey exactly once, and none is made up.
-- No vacancy has a tree on it.
-- Reducing two steps keeps their grid, and that grid has no shorter pair.
-- The same positions in any other order give the same survey.
+- Every tree is in the survey exactly once, and none is made up. Planted trees are within the
+  boundary, and outside ones are beyond it.
+- The boundary is the convex outline of the given corners, or else of the grid's own trees, leaving
+  out any that has no other within two rows and two positions.
+- Every spot of the grid that's within the boundary and has no tree is listed as vacant, once.
+  Nothing else is.
+- The survey's two steps aren't parallel, and their grid has no shorter pair. Reducing two steps
+  keeps their grid.
+- The grid has one of the proposed pairs of steps. At 2 for each unexplained tree and 1 for each
+  vacancy that the survey lists, it costs no more than any proposed pair does from any tree. None
+  that's as cheap explains more trees. A grid whose outlined trees are in one line isn't a rival.
+- A plan is refused only if it has fewer than three trees to search, they're all in one line, or no
+  proposed grid costs less than explaining nothing. The reason that's given is the true one.
+- The grid is marked as doubtful exactly if over a third of the searched trees are unexplained.
+- The same positions and corners in any other order give the same survey, or the same refusal.
 
 Only tested:
-- The boundary: which trees are within it, and that its vacancies are all listed and none beyond it.
-  Both are compared with a slow, plain model, as is the choice of the cheapest proposed grid.
+- Which pairs of steps are proposed, with the 8, the 12 and the 4 above. The proofs say only that
+  some pair is, unless the trees are in one line.
+- Which grid wins if two cost the same and explain as many trees, which way the steps point, that
+  rows and positions begin at 1, and the order of the lists and of the corners.
+- Reading the input, printing the survey and its warnings, and the exit codes.
 - That the orchard's real grid is among those proposed, and wins. This is a heuristic. It's tried on
   orchards with a quarter of their trees gone and a tenth moved. In a small one that has lost half,
   a coarser grid is sometimes cheaper.
-- Reading the input, and printing the survey.
 
-Overflow is checked at run time, and tested with coordinates at the ends of their range.
+The whole survey, each refusal and the printed report are also compared with a slow, plain model in
+src/model.tests, which sees only the input. It takes coordinates from -9 to 9, and its surveys are
+also enlarged and moved to the ends of the range. test/large.sh runs a million spots.
+
+It isn't proved that a run finishes. Overflow is checked at run time, where it would stop the
+program before it printed a report, and is tested with coordinates at the ends of their range.
