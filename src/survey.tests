@@ -177,3 +177,10 @@ test "an orchard may span the whole range" {
   expect found.grid.steps == Steps { along: at(far, 0), across: at(0, far) }
   expect found.planted.size == 9
 }
+
+test "two strays side by side don't hide one hedge from the next" {
+  strays = [at(103, 27), at(113, 27)]
+  found = survey(Plan.of(block(at(0, 0), at(10, 0), at(0, 80), 2, 40) + strays))
+  expect found.grid.steps == Steps { along: at(10, 0), across: at(0, 80) }
+  expect found.planted.size == 80 and found.strays == strays
+}
