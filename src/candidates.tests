@@ -37,3 +37,27 @@ test "8 neighbors are counted, and 12 differences and 4 row steps are kept" {
   trees = Set.of(List.filled_by(60, _ => at(rng.below(19), rng.below(40)))).keys()
   expect candidate_steps(trees) == model.candidates(trees)
 }
+
+// Strays that stand a step apart, like a short row of their own.
+data Run { x: Along, y: Between, size: RunSize }
+
+type Along = Int where 0 <= it <= 400
+type Between = Int where 1 <= it <= 199
+type RunSize = Int where 1 <= it <= 4
+type Hedges = Int where 2 <= it <= 4
+
+test "no short runs of strays between hedges hide the step from one hedge to the next" (
+  hedges: Hedges,
+  shift: Small,
+  runs: List<Run>,
+  seed: u32,
+) {
+  (along, across) = (at(10, 0), at(shift, 200))
+  var rng = random.new(seed)
+  var trees = block(at(0, 0), along, across, hedges, 60).filter(_ => rng.below(5) > 0)
+  for n, run in runs.first_items(6) {
+    trees += block(at(run.x, n % (hedges - 1) * 200 + run.y), along, across, 1, run.size)
+  }
+
+  expect candidate_steps(Set.of(trees).keys()).has(model.shortest_pair(along, across))
+}
