@@ -40,7 +40,8 @@ two long rows take about 20 seconds, and scattered at random about 40 seconds an
 
 ## How the grid is chosen
 1. Count the differences from each tree to its 8 nearest neighbors, and keep the 12 commonest. Add
-   the 4 commonest from one row to the next, in case the rows are far apart.
+   the 4 commonest from one row to the next, in case the rows are far apart. That looks past
+   any shorter lines of strays between them.
 2. Reduce each pair of those to the shortest two steps that give the same grid.
 3. Try each from every origin. Charge 2 for a tree that it doesn't explain and 1 for a vacancy, and
    take the cheapest.

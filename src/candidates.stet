@@ -91,18 +91,20 @@ fn neighbor_differences(trees: [Vector]) -> Tally {
 }
 
 // In a hedgerow planting, all of a tree's nearest neighbors are in its own row. So this also counts
-// the difference from each tree to the nearest one in the next line that runs `along`.
+// differences between the lines of trees that run `along`.
 fn row_differences(trees: [Vector], along: Vector) -> Tally {
   claim has_differences(result, trees) and leave_the_line(result, along)
   claim if result.is_empty() { are_level(trees, along) }
 
-  // Lone strays between two rows would hide the rows from each other.
+  // A lone tree is no sign of a row.
   standing = Set.of(trees)
   in_rows = trees.filter(tree => standing.has(tree.plus(along)) or standing.has(tree.minus(along)))
   tally = line_differences(in_rows, along)
   if tally.is_empty() { line_differences(trees, along) } else { tally }
 }
 
+// Each line looks to either side for the next that has at least as many trees. So a row sees past
+// any shorter lines of strays to the next row, or else that row sees it.
 fn line_differences(trees: [Vector], along: Vector) -> Tally {
   claim has_differences(result, trees) and leave_the_line(result, along)
   claim if result.is_empty() { are_level(trees, along) }
@@ -118,29 +120,57 @@ fn line_differences(trees: [Vector], along: Vector) -> Tally {
     every tree in line { along.cross(tree) == along.cross(line[0]) }
   }
 
-  prove every at in 1..lines.size { along.cross(lines[at - 1][0]) != along.cross(lines[at][0]) }
+  proof runs_rise(in_order, tree => along.cross(tree))
   prove if lines.size <= 1 { are_level(trees, along) }
   var tally = Tally()
-  for at in 1..lines.size {
+  for at, line in lines {
     invariant has_differences(tally, trees) and leave_the_line(tally, along)
-    invariant at == 1 or not tally.is_empty()
+    invariant if tally.is_empty() {
+      at == 0 or lines.size == 1 or (at == 1 and lines[1].size < lines[0].size)
+    }
 
-    next = lines[at]
-    for done, tree in lines[at - 1] {
-      invariant has_differences(tally, trees) and leave_the_line(tally, along)
-      invariant done == 0 or not tally.is_empty()
+    if lines[..at].last_where(other => other.size >= line.size) is some(previous) {
+      count_differences(edit tally, line, previous, along, proof_only(trees))
+    }
 
-      ahead = next.partition_point(other => along.dot(other) < along.dot(tree))
-      beside = next[max(ahead - 1, 0)..min(ahead + 1, next.size)]
-      nearest = beside.min_by(other => other.minus(tree).rank()) else panic("a line has a tree")
-      prove next.has(nearest)
-      prove exact_cross(along, tree) != exact_cross(along, nearest)
-      step = nearest.minus(tree).forward()
-      proof is_either_way(step, tree, nearest, trees)
-      prove exact_cross(along, step) != 0
-      tally.increment(step)
+    if lines[at + 1..].first_where(other => other.size >= line.size) is some(next) {
+      count_differences(edit tally, line, next, along, proof_only(trees))
     }
   }
 
   tally
+}
+
+// Counts the difference from each tree of one line to the nearest in another. Both run `along`.
+fn count_differences(
+  edit tally: Tally,
+  from: [Vector],
+  to: [Vector],
+  along: Vector,
+  trees: ProofOnly<[Vector]>,
+) {
+  proved require has_differences(tally, trees) and leave_the_line(tally, along)
+  proved require every tree in from {
+    every other in to {
+      trees.has(tree) and trees.has(other) and exact_cross(along, tree) != exact_cross(along, other)
+    }
+  }
+
+  claim has_differences(tally, trees) and leave_the_line(tally, along)
+  claim from.is_empty() or not tally.is_empty()
+
+  for done, tree in from {
+    invariant has_differences(tally, trees) and leave_the_line(tally, along)
+    invariant done == 0 or not tally.is_empty()
+
+    ahead = to.partition_point(other => along.dot(other) < along.dot(tree))
+    beside = to[max(ahead - 1, 0)..min(ahead + 1, to.size)]
+    nearest = beside.min_by(other => other.minus(tree).rank()) else panic("a line has a tree")
+    prove to.has(nearest)
+    prove exact_cross(along, tree) != exact_cross(along, nearest)
+    step = nearest.minus(tree).forward()
+    proof is_either_way(step, tree, nearest, trees)
+    prove exact_cross(along, step) != 0
+    tally.increment(step)
+  }
 }

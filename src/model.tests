@@ -120,13 +120,23 @@ fn commonest(seen: [Vector], count: Size) -> List<Vector> {
     .first_items(count)
 }
 
-// From each tree to the nearest one in the next line to the left of `along`.
+// From each tree to the nearest one in the next line that's as full as its own, on either side.
 fn line_to_line(trees: [Vector], along: Vector) -> List<Vector> {
-  trees.flat_map(tree => {
-    beyond = trees.filter(other => twice_area(zero, along, other) > twice_area(zero, along, tree))
-    next = beyond.map(other => twice_area(zero, along, other)).min()
-    nearest(tree, beyond.filter(other => twice_area(zero, along, other) == next), 1)
-  })
+  var seen = List<Vector>()
+  for tree in trees {
+    fuller = trees.filter(other => line_size(trees, along, other) >= line_size(trees, along, tree))
+    levels = fuller.map(other => twice_area(zero, along, other))
+    own = twice_area(zero, along, tree)
+    for next in [levels.filter(it => it < own).max(), levels.filter(it => it > own).min()] {
+      seen += nearest(tree, trees.filter(other => twice_area(zero, along, other) == next), 1)
+    }
+  }
+
+  seen
+}
+
+fn line_size(trees: [Vector], along: Vector, tree: Vector) -> Int {
+  trees.count(other => twice_area(zero, along, other) == twice_area(zero, along, tree))
 }
 
 // The first two stages of "How the grid is chosen" in README.md, with its numbers.

@@ -81,3 +81,25 @@ spec fn are_parallel(steps: [Vector]) -> Bool {
 spec fn leave_the_line(tally: Tally, along: Vector) -> Bool {
   every step, _ in tally { exact_cross(along, step) != 0 }
 }
+
+// Each run of a sorted list is at a higher level than all of those before it.
+proof fn runs_rise(points: [Vector], level: fn(Vector) -> i128) {
+  require every j in 0..points.size {
+    every i in 0..j { level(points[i]) <= level(points[j]) }
+  }
+
+  decreases points.size
+
+  spec runs = points.chunks_by(level)
+  claim every j in 0..runs.size {
+    every i in 0..j { level(runs[i][0]) < level(runs[j][0]) }
+  }
+
+  if points.size > 0 {
+    spec rest = points[runs[0].size..]
+    prove identical(runs, [runs[0]] + rest.chunks_by(level))
+    prove every point in rest { level(runs[0][0]) < level(point) }
+    prove every run in rest.chunks_by(level) { rest.has(run[0]) }
+    runs_rise(rest, level)
+  }
+}
