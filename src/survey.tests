@@ -184,3 +184,12 @@ test "two strays side by side don't hide one hedge from the next" {
   expect found.grid.steps == Steps { along: at(10, 0), across: at(0, 80) }
   expect found.planted.size == 80 and found.strays == strays
 }
+
+test "two mistyped trees side by side don't change the grid" {
+  orchard = block(at(0, 0), at(10, 0), at(0, 10), 10, 10)
+  mistyped = [at(30, 900), at(40, 900)]
+  found = survey(Plan.of(orchard + mistyped))
+  expect found.grid.steps == Steps { along: at(10, 0), across: at(0, 10) }
+  expect found.planted.map(spot => spot.point) == orchard
+  expect found.vacant.is_empty() and found.outside == mistyped
+}
