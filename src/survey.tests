@@ -193,3 +193,39 @@ test "two mistyped trees side by side don't change the grid" {
   expect found.planted.map(spot => spot.point) == orchard
   expect found.vacant.is_empty() and found.outside == mistyped
 }
+
+// A small block on the orchard's own grid, some rows or positions away from it.
+data Outlier { distance: Far, aside: i8, is_in_rows: Bool, is_before: Bool, size: (Few, Few) }
+
+type Far = Int where 60 <= it <= 100_000
+type Few = Int where 1 <= it <= 3
+type Digit = Int where 0 <= it <= 9
+
+fn Outlier.trees(self, steps: Steps) -> List<Vector> {
+  away = if @is_before { -@distance } else { @distance }
+  (rows, positions) = if @is_in_rows { (away, Int(@aside)) } else { (Int(@aside), away) }
+  block(steps.walk(Offset { rows, positions }), steps.along, steps.across, @size.0, @size.1)
+}
+
+test "trees far from an orchard change nothing in its survey, even if they're on its grid" (
+  a: (Small, Small),
+  b: (Small, Small),
+  gone: List<(Digit, Digit)>,
+  has_lane: Bool,
+  outliers: List<Outlier>,
+) {
+  steps = shortest_steps(at(a.0, a.1), at(b.0, b.1)) else return
+  var orchard = List<Vector>()
+  for rows in 0..10 {
+    for positions in 0..10 {
+      is_gone = gone.first_items(6).has((rows, positions)) or (has_lane and rows is 4 | 5)
+      if not is_gone { orchard.push(steps.walk(Offset { rows, positions })) }
+    }
+  }
+
+  alone = survey(Plan.of(orchard))
+  expect alone.grid.steps == steps and alone.planted.size == orchard.size
+
+  far = Plan.of(outliers.first_items(3).flat_map(outlier => outlier.trees(steps))).trees
+  expect survey(Plan.of(orchard + far)) == Survey { ..alone, outside: far }
+}
