@@ -3,7 +3,8 @@
 ## Open questions about the spec
 - **Where does the boundary come from?** The spec speaks of one, but the plan is only a list of
   trees. The user may give its corners. Otherwise each candidate grid is judged within the outline
-  of its own trees, so that a stray beyond the last row doesn't invent vacancies.
+  of its own trees, so that a few beyond the last row don't invent vacancies. The price is that a
+  last row beyond three empty ones is `outside`, and those three aren't vacant.
 - **May the boundary have notches?** It's taken as convex. The missing part of an L-shaped field is
   partly reported as vacant.
 - **What do a vacancy and a stray cost?** The spec gives no weights. An unexplained tree costs 2 and
@@ -31,6 +32,10 @@
 - With no given boundary, a tree on the grid doesn't stretch the outline unless another is within two
   rows and two positions of it. Beyond the outline it's `outside`, and is charged as unexplained.
   A tree off the grid is a `stray` wherever it stands, unless it's beyond a given boundary.
+- Trees on the grid that are that near each other make a patch. The outline begins with the largest
+  patch that isn't one line, takes in the others from the nearest, and stops where that's cheapest.
+  So far patches are `outside` if they'd bring over two vacancies for each of their trees. Of two
+  patches of one size, the larger is the one whose first tree, by x and then y, comes first.
 - Of two grids that cost the same, the one that explains more trees wins, and then the one from the
   commoner differences, and then the one whose first tree, by x and then y, comes first.
 - A grid needs three trees that aren't in one line, and fewer than two vacancies for each planted

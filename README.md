@@ -28,9 +28,10 @@ begins a comment. With no file, or with `-`, it's read from standard input.
 A spot is at origin + (position − 1) × position step + (row − 1) × row step. A **stray** is off the
 grid, by however little. An **outside** tree is beyond the boundary.
 
-By default the boundary is the convex outline of the grid's own trees, so it can't show that a corner
-tree or a whole outer row is gone. To find those, list the field's corners in a file of the same
-form, in any order. Trees beyond them are left out of the search.
+By default the boundary is the convex outline of the grid's own trees, without any that lie far from
+the rest. So it can't show that a corner tree or a whole outer row is gone. To find those, list the
+field's corners in a file of the same form, in any order. Trees beyond them are left out of the
+search.
 
     tmp/main examples/pears.txt --boundary examples/pears-field.txt | grep ^vacant
 
@@ -55,23 +56,27 @@ Proved:
 - Each planted or vacant spot is exactly where its row and position say, and no stray is on the grid.
 - Every tree is in the survey exactly once, and none is made up. Planted trees are within the
   boundary, and outside ones are beyond it.
-- The boundary is the convex outline of the given corners, or else of the grid's own trees, leaving
-  out any that has no other within two rows and two positions.
+- The boundary is the convex outline of the given corners, or else of some of the grid's own trees.
+  It leaves out a tree that has another within two rows and two positions only if that's cheaper
+  than the whole outline, which is that of all such trees.
 - Every spot of the grid that's within the boundary and has no tree is listed as vacant, once.
   Nothing else is.
 - The survey's two steps aren't parallel, and their grid has no shorter pair. Reducing two steps
   keeps their grid.
 - The grid has one of the proposed pairs of steps. At 2 for each unexplained tree and 1 for each
-  vacancy that the survey lists, it costs no more than any proposed pair does from any tree. None
-  that's as cheap explains more trees. A grid whose outlined trees are in one line isn't a rival.
+  vacancy that the survey lists, it costs no more than any proposed pair does from any tree, within
+  the given boundary or else that grid's whole outline. None that's as cheap explains more trees. A
+  grid whose outlined trees are in one line isn't a rival.
 - A plan is refused only if it has fewer than three trees to search, they're all in one line, or no
-  proposed grid costs less than explaining nothing. The reason that's given is the true one.
+  proposed grid, judged in that way, costs less than explaining nothing. The reason that's given is
+  the true one.
 - The grid is marked as doubtful exactly if over a third of the searched trees are unexplained.
 - The same positions and corners in any other order give the same survey, or the same refusal.
 
 Only tested:
 - Which pairs of steps are proposed, with the 8, the 12 and the 4 above. The proofs say only that
   some pair is, unless the trees are in one line.
+- Which far patches of trees an outline leaves out, and that no rival is cheaper without its own.
 - Which grid wins if two cost the same and explain as many trees, which way the steps point, that
   rows and positions begin at 1, and the order of the lists and of the corners.
 - Reading the input, printing the survey and its warnings, and the exit codes.

@@ -6,15 +6,16 @@ import ./grid {
   Grid, Offset, Steps, is_independent, is_on_grid, leads_to, origin_may_move, phase_of,
   phases_tell_grids,
 }
+import ./patches { main_outline }
 import ./vector { Vector, all_points, are_distinct, list_counts_points }
 
 part proofs/fit
 
-const unexplained_cost = 2
-const vacancy_cost = 1
+pub const unexplained_cost = 2
+pub const vacancy_cost = 1
 
 // A tree with no other within this many of each step doesn't stretch the boundary out to itself.
-const remote_beyond = 2
+pub const remote_beyond = 2
 
 type Vacancies = i128 where it >= 0
 
@@ -69,8 +70,24 @@ pub spec fn is_judged_within(
     }
 }
 
+// The same, except that with no given boundary it may be the outline of just some of those trees.
+pub spec fn may_be_reported_within(
+  boundary: Boundary,
+  trees: [Vector],
+  grid: Grid,
+  given: Boundary?,
+) -> Bool {
+  outlined = outlined_trees(trees, grid, given)
+  not is_one_line(outlined)
+    and if given is some(field) {
+      boundary == field
+    } else {
+      every corner in boundary.corners { outlined.has(corner) }
+    }
+}
+
 pub spec fn is_measured(fit: Fit, trees: [Vector], given: Boundary?) -> Bool {
-  is_judged_within(fit.boundary, trees, fit.grid, given)
+  may_be_reported_within(fit.boundary, trees, fit.grid, given)
     and fit.vacant == vacancy_count(trees, fit.boundary.corners, fit.grid)
     and fit.unexplained == unexplained_count(trees, fit.boundary.corners, fit.grid)
     and fit.planted + fit.unexplained == trees.size
@@ -199,7 +216,7 @@ fn challenge(
 
   fit = measure(grid, members, trees, standing, given) else return
 
-  proof measure_settles(fit, best, trees, given)
+  proof if bar(best, trees) <= bar(fit, trees) { settled_stays(fit, best, trees, given) }
   if fit.cost() >= unexplained_cost * trees.size { return }
   if best is some(leader) and not fit.beats(leader) { return }
   best = fit
@@ -241,7 +258,9 @@ fn measure(
   proved require is_independent(grid.steps), are_distinct(trees), are_members(members, trees, grid)
   proved require every point: Vector { standing.has(point) == trees.has(point) }
   claim (result is none) == is_one_line(outlined_trees(trees, grid, given))
-  claim if result is some(fit) { fit.grid == grid and is_measured(fit, trees, given) }
+  claim if result is some(fit) {
+    fit.grid == grid and is_measured(fit, trees, given) and is_settled(grid, fit, trees, given)
+  }
 
   proof filters_compose(
     trees,
@@ -262,7 +281,23 @@ fn measure(
 
   prove outlined == outlined_trees(trees, grid, given)
   outline = try Boundary.around(outlined)
-  boundary = given else outline
+  whole = fit_within(given else outline, grid, members, trees)
+  proof measure_settles(whole, trees, given)
+  if given is not none or whole.vacant == 0 { return whole }
+
+  // Several mistyped trees may be neighbors, or another planting may share the grid.
+  main = fit_within(main_outline(outlined, grid) else return whole, grid, members, trees)
+  proof if main.beats(whole) { settled_stays(whole, main, trees, given) }
+  if main.beats(whole) { main } else { whole }
+}
+
+fn fit_within(take boundary: Boundary, grid: Grid, members: [Vector], trees: [Vector]) -> Fit {
+  proved require is_independent(grid.steps), are_distinct(trees), are_members(members, trees, grid)
+  claim result.grid == grid and result.boundary == old boundary
+  claim result.vacant == vacancy_count(trees, result.boundary.corners, grid)
+  claim result.unexplained == unexplained_count(trees, result.boundary.corners, grid)
+  claim result.planted + result.unexplained == trees.size
+
   planted = members.count(tree => boundary.contains(tree))
   prove planted == members.count(tree => is_within(boundary.corners, tree))
   prove planted == trees.count(tree => is_spot(boundary.corners, grid, tree))

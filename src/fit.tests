@@ -39,7 +39,27 @@ test "a tree two steps beyond the orchard is part of it" {
 test "a grid that's two thirds vacant explains nothing" {
   pairs = [at(0, 0), at(10, 0), at(0, 50), at(10, 50)]
   expect best_fit(pairs, [square]) is none
-  expect best_fit(pairs + [at(0, 20)], [square])?.counts() == (5, 7, 0)
+  expect best_fit(pairs, [square], Boundary.around(pairs)) is none
+  expect best_fit(pairs + [at(0, 20)], [square], Boundary.around(pairs))?.counts() == (5, 7, 0)
+}
+
+test "a patch is part of the orchard if it brings at most two vacancies for each of its trees" {
+  expect fit_of(square_block(7).filter(tree => tree.y != 40 and tree.y != 50)).counts()
+    == (35, 14, 0)
+  expect fit_of(square_block(9).filter(tree => tree.y < 50 or tree.y == 80)).counts() == (45, 0, 9)
+}
+
+test "a near patch is taken in, even at no saving, though a larger one far away is left out" {
+  // The 15 trees that are used bring three empty rows of 10.
+  near = block(at(0, 130), square.along, square.across, 2, 10)
+  far = block(at(5000, 0), square.along, square.across, 5, 5)
+  expect fit_of(square_block(10) + near[..15] + far).counts() == (115, 30, 25)
+}
+
+test "of two like blocks far apart on one grid, the one further left is the orchard" {
+  fit = fit_of(square_block(4) + block(at(1000, -50), square.along, square.across, 4, 4))
+  expect fit.grid.steps == square and fit.counts() == (16, 0, 16)
+  expect fit.boundary == Boundary.around(square_block(4))
 }
 
 test "of two grids that cost the same, the one that explains more trees wins" {

@@ -34,6 +34,58 @@ pub fn count_steps(origin: Vector, a: Vector, b: Vector, point: Vector) -> (Int,
   if i * a.x + j * b.x == dx and i * a.y + j * b.y == dy { (i, j) } else { none }
 }
 
+fn are_near(tree: Vector, a: Vector, b: Vector, other: Vector) -> Bool {
+  other != tree and count_steps(tree, a, b, other) is some((i, j)) and max(i.abs(), j.abs()) <= 2
+}
+
+// The groups of trees that a chain of near ones connects, from the largest.
+fn patches_of(trees: [Vector], a: Vector, b: Vector) -> List<List<Vector>> {
+  var patches = List<List<Vector>>()
+  for tree in trees {
+    joined = patches.filter(patch => patch.any(other => are_near(tree, a, b, other)))
+    patches.retain(patch => not joined.has(patch))
+    patches.push((joined.flat_map(patch => patch) + [tree]).sorted())
+  }
+
+  patches.sorted_by(patch => (-patch.size, patch[0]))
+}
+
+// The cheapest of the largest patch with none, some or all of the others, from the nearest.
+fn main_part(trees: [Vector], a: Vector, b: Vector) -> List<Vector> {
+  patches = patches_of(trees, a, b)
+  largest = patches.first_where(patch => not fences(patch).is_empty()) else return copy trees
+  others = patches
+    .filter(patch => patch != largest)
+    .sorted_by(patch => spots_within(fences(largest + patch), largest[0], a, b).size)
+
+  var parts: List<List<Vector>> = [largest]
+  for patch in others { parts.push(parts[parts.size - 1] + patch) }
+  parts.sorted_by(kept => {
+    vacancies = spots_within(fences(kept), largest[0], a, b).size - kept.size
+    (vacancies + 2 * (trees.size - kept.size), -kept.size)
+  })[0]
+}
+
+fn spots_within(outline: [(Vector, Vector)], origin: Vector, a: Vector, b: Vector) -> List<Vector> {
+  var spots = List<Vector>()
+  for x in -9..=9 {
+    for y in -9..=9 {
+      point = Vector { x, y }
+      if count_steps(origin, a, b, point) is not none and is_within(outline, point) {
+        spots.push(point)
+      }
+    }
+  }
+
+  spots
+}
+
+// What a grid with these spots costs, and how many trees it leaves unexplained.
+fn charges(trees: [Vector], spots: [Vector]) -> (Int, Int) {
+  unexplained = trees.count(tree => not spots.has(tree))
+  (2 * unexplained + spots.count(spot => not trees.has(spot)), unexplained)
+}
+
 // The fences that a grid is judged within, or none if its trees outline no area.
 fn outline_of(
   trees: [Vector],
@@ -43,14 +95,15 @@ fn outline_of(
   given: [(Vector, Vector)],
 ) -> List<(Vector, Vector)>? {
   members = trees.filter(tree => count_steps(origin, a, b, tree) is not none)
-  own_outline = fences(members.filter(tree => members.any(other => {
-    other != tree and count_steps(tree, a, b, other) is some((i, j)) and max(i.abs(), j.abs()) <= 2
-  })))
+  if fences(members).is_empty() { return none }
+  if not given.is_empty() { return copy given }
 
-  outline = if given.is_empty() { own_outline } else { copy given }
-  if outline.is_empty() or fences(members).is_empty() { return none }
+  outlined = members.filter(tree => members.any(other => are_near(tree, a, b, other)))
+  if fences(outlined).is_empty() { return none }
 
-  outline
+  [fences(outlined), fences(main_part(outlined, a, b))].sorted_by(
+    outline => charges(trees, spots_within(outline, origin, a, b))
+  )[0]
 }
 
 // What a grid is charged, if its trees outline an area. Coordinates have to be from -9 to 9.
@@ -62,18 +115,7 @@ pub fn cost(
   b: Vector,
   given: [(Vector, Vector)],
 ) -> Int? {
-  outline = try outline_of(trees, origin, a, b, given)
-  var total = 0
-  for x in -9..=9 {
-    for y in -9..=9 {
-      point = Vector { x, y }
-      is_spot = count_steps(origin, a, b, point) is not none and is_within(outline, point)
-      if is_spot and not trees.has(point) { total += 1 }
-      if trees.has(point) and not is_spot { total += 2 }
-    }
-  }
-
-  total
+  charges(trees, spots_within(try outline_of(trees, origin, a, b, given), origin, a, b)).0
 }
 
 // The shortest first, then the one that reaches further right, and then further up.

@@ -4,7 +4,7 @@ import ./boundary {
 }
 import ./candidates { candidate_steps }
 import ./fit {
-  Fit, best_fit, is_judged_within, is_measured, moved_grid_is_judged_alike, none_is_better,
+  Fit, best_fit, is_measured, may_be_reported_within, moved_grid_is_judged_alike, none_is_better,
   unexplained_count, vacancy_count,
 }
 import ./grid { Grid, Offset, are_shortest, is_independent, is_on_grid, leads_to, one_offset_leads }
@@ -139,10 +139,11 @@ pub fn survey(plan: Plan, given: Boundary? = none) -> Survey {
     result.strays == plan.trees.filter(tree => is_stray(tree, result.grid, given))
   }
 
-  // The boundary is the given one, or else the outline of the grid's own trees.
+  // The boundary is the given one, or else an outline of the grid's own trees. By the claim about
+  // cost below, it leaves some of them out only if that's cheaper.
   spec searched = searched_trees(plan.trees, given)
   claim if succeeds {
-    is_judged_within(result.boundary, searched, result.grid, given)
+    may_be_reported_within(result.boundary, searched, result.grid, given)
   }
 
   // What's listed is what any grid is charged for.

@@ -136,10 +136,10 @@ proof fn strays_settle(
 }
 
 // Two outlines of the same trees hold the same spots, so one measurement stands for both.
-proof fn measure_settles(fit: Fit, best: Fit?, trees: [Vector], given: Boundary?) {
-  require is_measured(fit, trees, given)
+proof fn measure_settles(fit: Fit, trees: [Vector], given: Boundary?) {
+  require is_measured(fit, trees, given), is_judged_within(fit.boundary, trees, fit.grid, given)
 
-  claim if bar(best, trees) <= bar(fit, trees) { is_settled(fit.grid, best, trees, given) }
+  claim is_settled(fit.grid, fit, trees, given)
 
   spec grid = fit.grid
   spec outlined = outlined_trees(trees, grid, given)
@@ -176,6 +176,8 @@ pub proof fn moved_grid_is_judged_alike(
 
   claim is_judged_within(boundary, trees, moved, given)
     == is_judged_within(boundary, trees, grid, given)
+  claim may_be_reported_within(boundary, trees, moved, given)
+    == may_be_reported_within(boundary, trees, grid, given)
   claim vacancy_count(trees, boundary.corners, moved)
     == vacancy_count(trees, boundary.corners, grid)
   claim unexplained_count(trees, boundary.corners, moved)
