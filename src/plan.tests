@@ -3,6 +3,10 @@ import ./samples { Small, at, points }
 expect parse_positions("") == []
 expect parse_positions("1 2\n-3\t+4\n5 , -6") == [at(1, 2), at(-3, 4), at(5, -6)]
 expect parse_positions("\u{feff}# pears\r\n\r\n 7,8 # by the gate, leaning\r\n") == [at(7, 8)]
+
+expect parse_positions("0 0\n1 0 # by the gate\r1 1\r2 1\r")
+  == [at(0, 0), at(1, 0), at(1, 1), at(2, 1)]
+
 expect parse_positions("999999999999999 -999999999999999") == [at(max_coordinate, -max_coordinate)]
 
 test "a line that isn't a position is refused by its number" {
