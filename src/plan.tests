@@ -33,4 +33,20 @@ test "written positions are read back" (pairs: List<(Small, Small)>, separator: 
   expect parse_positions(lines.join("\n")) == points(pairs)
 }
 
+table Ending | text: Str {
+  unix       | "\n"
+  windows    | "\r\n"
+  old_mac    | "\r"
+}
+
+test "every line is read and counted, however it ends" (lines: List<(Small, Small, Bool, Ending)>) {
+  var input = ""
+  for (x, y, has_comment, ending) in lines {
+    input += "{x} {y}{if has_comment { " # 1 2" } else { "" }}{ending.text}"
+  }
+
+  expect parse_positions(input) == lines.map(line => at(line.0, line.1))
+  expect parse_positions("{input}pear") fails BadLine { number, .. } and number == lines.size + 1
+}
+
 expect Plan.of([at(2, 0), at(1, 5), at(2, 0), at(1, -5)]).trees == [at(1, -5), at(1, 5), at(2, 0)]
