@@ -23,6 +23,7 @@
 6. Reordering the input never changes the chosen grid or the numbering.
 
 ## Other rules
+- A line of input ends in LF, CR LF or CR.
 - A position that's listed more than once is one tree, and gets a warning.
 - Rows run along the shorter step. If the steps are as long, they run along the one that reaches
   further right, and then further up. Each step points so that its longer component is positive.

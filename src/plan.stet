@@ -32,10 +32,12 @@ pub proof fn order_is_forgotten(a: [Vector], b: [Vector]) {
   claim Plan.of(a) == Plan.of(b)
 }
 
-// Each line has a position, as "X Y" or "X,Y", or is blank. A # begins a comment.
+// Each line has a position, as "X Y" or "X,Y", or is blank. A # begins a comment. A line ends in
+// LF, CR LF or CR.
 pub fn parse_positions(input: [u8]) -> List<Vector> {
+  text = (input.strip_prefix("\u{feff}") else input).replace("\r\n", "\n").replace("\r", "\n")
   var positions = List<Vector>(), number = 0
-  for line in (input.strip_prefix("\u{feff}") else input).split('\n') {
+  for line in text.split('\n') {
     number += 1
     content = line.cut('#').0.trim()
     if content.is_empty() { continue }

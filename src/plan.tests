@@ -21,7 +21,9 @@ test "a coordinate that's too large is refused" {
 
 test "any bytes are read or refused" (input: List<u8>) {
   positions = parse_positions(input) catch bad {
-    expect 1 <= bad.number <= input.count(byte => byte == '\n') + 1
+    expect 1
+      <= bad.number
+      <= input.count(byte => byte is '\n' | '\r') - input.utf8_lossy().count("\r\n") + 1
     return
   }
 
