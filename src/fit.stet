@@ -93,6 +93,12 @@ pub spec fn is_measured(fit: Fit, trees: [Vector], given: Boundary?) -> Bool {
     and fit.planted + fit.unexplained == trees.size
 }
 
+pub spec fn are_within(trees: [Vector], given: Boundary?) -> Bool {
+  every tree in trees {
+    if given is some(field) { is_within(field.corners, tree) } else { true }
+  }
+}
+
 // The grid costs at least `cost`, and if it costs just that, it leaves at least `unexplained`.
 pub spec fn is_no_better(
   grid: Grid,
@@ -138,7 +144,7 @@ fn Fit.beats(self, other: Fit) -> Bool {
 // that explains more trees, and then to the first. Returns none if every fit costs as much as
 // explaining nothing. The trees have to be distinct, and within the `given` boundary if any.
 pub fn best_fit(trees: [Vector], candidates: [Steps], given: Boundary? = none) -> Fit? {
-  proved require are_distinct(trees)
+  proved require are_distinct(trees), are_within(trees, given)
   proved require every steps in candidates { is_independent(steps) }
   claim match result {
     some(fit) => candidates.has(fit.grid.steps)
@@ -202,6 +208,7 @@ fn challenge(
 ) {
   proved require is_independent(grid.steps), are_distinct(trees), are_members(members, trees, grid)
   proved require every point: Vector { standing.has(point) == trees.has(point) }
+  proved require are_within(trees, given)
   proved require if best is some(leader) { is_worthwhile(leader, trees, given) }
   claim best == old best
     or (best is some(fit) and fit.grid == grid and is_worthwhile(fit, trees, given))
@@ -211,6 +218,16 @@ fn challenge(
   // The trees off this grid may already cost too much.
   if best is some(leader) and unexplained_cost * (trees.size - members.size) > leader.cost() {
     proof strays_settle(grid, members, best, trees, given)
+    return
+  }
+
+  // A given boundary may have many corners, which makes counting its spots slow. It holds at least
+  // those in the members' outline, whose vacancies may already cost more than the members save.
+  if given is not none
+      and Boundary.around(members) is some(outline)
+      and vacancy_cost * (outline.count_spots(grid) - members.size)
+        >= unexplained_cost * members.size {
+    proof vacancies_settle(grid, members, outline, best, trees, given)
     return
   }
 

@@ -135,6 +135,34 @@ proof fn strays_settle(
   }
 }
 
+proof fn vacancies_settle(
+  grid: Grid,
+  members: [Vector],
+  outline: Boundary,
+  best: Fit?,
+  trees: [Vector],
+  given: Boundary?,
+) {
+  require are_distinct(trees), are_members(members, trees, grid)
+  require given is not none, are_within(trees, given), is_outline(outline.corners, members)
+  require spot_count(outline.corners, grid) >= 3 * members.size
+  require bar(best, trees) <= (2 * trees.size, 0)
+
+  claim is_settled(grid, best, trees, given)
+
+  if given is some(field) {
+    prove every point: Vector {
+      if is_spot(outline.corners, grid, point) { is_spot(field.corners, grid, point) }
+    } by {
+      outline_is_smallest(outline, members, field, point)
+    }
+
+    prove spot_count(outline.corners, grid) <= spot_count(field.corners, grid)
+    prove trees.count(tree => is_spot(field.corners, grid, tree)) == members.size
+    counts_add_up(trees, field.corners, grid)
+  }
+}
+
 // Two outlines of the same trees hold the same spots, so one measurement stands for both.
 proof fn measure_settles(fit: Fit, trees: [Vector], given: Boundary?) {
   require is_measured(fit, trees, given), is_judged_within(fit.boundary, trees, fit.grid, given)
