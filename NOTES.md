@@ -6,11 +6,18 @@
   of its own trees, so that a few beyond the last row don't invent vacancies. The price is that a
   last row beyond three empty ones is `outside`, and those three aren't vacant.
 - **May the boundary have notches?** It's taken as convex. The missing part of an L-shaped field is
-  partly reported as vacant.
+  partly reported as vacant, with no warning, even if all six corners are given. If its arms are
+  thin, a wrong grid wins, with the warning. Notches would need the corners to be listed in order.
+- **Should a mostly empty field be surveyed?** A perfect block that fills a third of the given
+  boundary or less is refused, with "no grid explains these trees". It could be reported instead,
+  with all of its vacancies.
+- **Is one tree enough for a second row?** One row and one tree beside it are reported as a grid that
+  explains them all, with no warning, and its rows may run across the real one. It could be refused.
 - **What do a vacancy and a stray cost?** The spec gives no weights. An unexplained tree costs 2 and
   a vacancy 1, since old orchards lose more trees than they gain. With equal weights, a grid of
   every second row would win once half of the trees had died. With these it takes two thirds on
-  average, though in a small orchard it can happen by chance at about half.
+  average, though in a small orchard it can happen by chance at about half. The
+  coarser grid usually comes with the warning, but not always.
 - **How large may a coordinate be?** The spec gives no range. Up to 15 digits are accepted, which
   keeps all of the arithmetic exact.
 

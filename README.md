@@ -31,13 +31,16 @@ grid, by however little. An **outside** tree is beyond the boundary.
 By default the boundary is the convex outline of the grid's own trees, without any that lie far from
 the rest. So it can't show that a corner tree or a whole outer row is gone. To find those, list the
 field's corners in a file of the same form, in any order. Trees beyond them are left out of the
-search.
+search. That boundary is convex too, so the inner corner of an L is ignored: survey each arm of such
+a field by itself.
 
     tmp/main examples/pears.txt --boundary examples/pears-field.txt | grep ^vacant
 
 The exit code is 0 for a report, 1 if no grid was found, 2 for bad input or options, and 3 if the
-report couldn't be written. A million trees on a grid take about 5 seconds and 330 MB. As many in
-two long rows take about 20 seconds, and scattered at random about 40 seconds and 800 MB.
+report couldn't be written. If its reader stops early, as `head` does, it ends quietly with 141.
+
+A million trees on a grid take about 5 seconds and 350 MB. As many in two long rows take about 30
+seconds, and scattered at random up to 90 seconds and 800 MB.
 
 ## How the grid is chosen
 1. Count the differences from each tree to its 8 nearest neighbors, and keep the 12 commonest. Add
@@ -82,7 +85,8 @@ Only tested:
 - Reading the input, printing the survey and its warnings, and the exit codes.
 - That the orchard's real grid is among those proposed, and wins. This is a heuristic. It's tried on
   orchards with a quarter of their trees gone and a tenth moved. In a small one that has lost half,
-  a coarser grid is sometimes cheaper.
+  a coarser grid is sometimes cheaper. It's also tried with runs of strays between hedges, and with
+  small groups of trees far away on the same grid.
 
 The whole survey, each refusal and the printed report are also compared with a slow, plain model in
 src/model.tests, which sees only the input. It takes coordinates from -9 to 9, and its surveys are

@@ -36,6 +36,12 @@ if [ -c /dev/full ]; then
   grep -qF 'the report is incomplete' errors
 fi
 
+# A reader that stops early ends the program quietly, as it does other commands.
+head -n 100000 plan > part
+{ code=0; "$PROGRAM" part 2> errors || code=$?; echo "$code" > code; } | head -n 1 > /dev/null
+[ "$(cat code)" = 141 ]
+[ ! -s errors ]
+
 # A round field of 20,000 corners, with trees at random. The time mustn't be corners times trees.
 awk 'BEGIN {
   for (n = 0; n < 20000; n++) {
