@@ -191,7 +191,10 @@ pub fn best_fit(trees: [Vector], candidates: [Steps], given: Boundary? = none) -
       proof phase_is_settled(_phase, grid, best, trees, given)
     }
 
-    prove every origin in trees { is_settled(Grid { origin, steps }, best, trees, given) }
+    prove every origin in trees { is_settled(Grid { origin, steps }, best, trees, given) } by {
+      prove groups.has(phase_of(steps, origin))
+      prove is_phase_settled(phase_of(steps, origin), steps, best, trees, given)
+    }
   }
 
   best
