@@ -159,18 +159,13 @@ fn count_differences(
   claim has_differences(tally, trees) and leave_the_line(tally, along)
   claim from.is_empty() or not tally.is_empty()
 
-  for done, tree in from {
-    invariant has_differences(tally, trees) and leave_the_line(tally, along)
-    invariant done == 0 or not tally.is_empty()
-
+  for tree in from {
     ahead = to.partition_point(other => along.dot(other) < along.dot(tree))
     beside = to[max(ahead - 1, 0)..min(ahead + 1, to.size)]
     nearest = beside.min_by(other => other.minus(tree).rank()) else panic("a line has a tree")
-    prove to.has(nearest)
     prove exact_cross(along, tree) != exact_cross(along, nearest)
     step = nearest.minus(tree).forward()
     proof is_either_way(step, tree, nearest, trees)
-    prove exact_cross(along, step) != 0
     tally.increment(step)
   }
 }

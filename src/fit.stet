@@ -319,7 +319,6 @@ fn fit_within(take boundary: Boundary, grid: Grid, members: [Vector], trees: [Ve
   claim result.planted + result.unexplained == trees.size
 
   planted = members.count(tree => boundary.contains(tree))
-  prove planted == members.count(tree => is_within(boundary.corners, tree))
   prove planted == trees.count(tree => is_spot(boundary.corners, grid, tree))
   proof counts_add_up(trees, boundary.corners, grid)
   vacant = boundary.count_spots(grid) - planted

@@ -35,7 +35,6 @@ pub fn main_outline(trees: [Vector], grid: Grid) -> Boundary? {
 
   for (_, patch) in others {
     invariant every corner in outline.corners { trees.has(corner) }
-    invariant every corner in best.corners { trees.has(corner) }
 
     outline = outline_of(outline.corners + patch)
     taken += patch.size

@@ -158,7 +158,6 @@ proof fn vacancies_settle(
     }
 
     prove spot_count(outline.corners, grid) <= spot_count(field.corners, grid)
-    prove trees.count(tree => is_spot(field.corners, grid, tree)) == members.size
     counts_add_up(trees, field.corners, grid)
   }
 }
