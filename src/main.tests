@@ -123,6 +123,52 @@ test "a grid that leaves over a third of the trees unexplained comes with a warn
   })
 }
 
+fn inner_corner_warning(ignored: Str) -> Text {
+  "orchard: warning: the boundary is made convex, which ignores {ignored}\n"
+}
+
+test "an L-shaped field's inner corner is ignored with a warning" with scenarios {
+  with_tool(() => {
+    write_file("field.txt", "0 0\n30 0\n30 10\n10 10\n10 30\n0 30\n")
+    trees = "0 0\n10 0\n20 0\n30 0\n0 10\n10 10\n20 10\n30 10\n0 20\n10 20\n0 30\n10 30\n"
+    stdout = """
+      origin:        (0, 0)
+      position step: (10, 0)
+      row step:      (0, 10)
+      boundary:      (0, 0) (30, 0) (30, 10) (10, 30) (0, 30)
+      totals:        12 planted, 1 vacant, 0 stray, 0 outside
+
+      status   row  position   x   y
+      planted    1         1   0   0
+      planted    1         2  10   0
+      planted    1         3  20   0
+      planted    1         4  30   0
+      planted    2         1   0  10
+      planted    2         2  10  10
+      planted    2         3  20  10
+      planted    2         4  30  10
+      planted    3         1   0  20
+      planted    3         2  10  20
+      planted    4         1   0  30
+      planted    4         2  10  30
+      vacant     3         3  20  20
+
+      """
+    stderr = inner_corner_warning("1 inner corner; the first is (10, 10)")
+    expect run_command("--boundary field.txt", input: trees) == CommandResult { stdout, stderr }
+  })
+}
+
+test "each inner corner counts once, those on an edge don't, and no grid is needed" with scenarios {
+  with_tool(() => {
+    write_file("field.txt", "0 0\n15 0\n30 0\n30 30\n20 30\n20 10\n10 10\n10 30\n0 30\n20 10\n")
+    stderr = inner_corner_warning("2 inner corners; the first is (10, 10)")
+      + "orchard: the trees are all in one line, so there's no step from row to row\n"
+    expect run_command("--boundary field.txt", input: "0 0\n10 0\n20 0\n")
+      == CommandResult { exit_code: 1, stderr }
+  })
+}
+
 fn written(points: [Vector]) -> Text { points.map(point => "{point.x} {point.y}\n").join("") }
 
 fn bracketed(points: [Vector]) -> Text { points.map(point => "({point.x}, {point.y})").join(" ") }
