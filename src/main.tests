@@ -1,7 +1,8 @@
 // These tests run the real main on a simulated machine.
+import random
 import server/scenarios { CommandResult, run_command, write_file }
 import ./model { Findings }
-import ./samples { Orchard, Small, points }
+import ./samples { Orchard, Small, at, points }
 
 const pears: [u8] = embed "../examples/pears.txt"
 
@@ -199,30 +200,76 @@ fn lines_of(found: Findings) -> List<Text> {
   lines
 }
 
+// The warnings that come before any grid is sought.
+fn input_warnings(trees: [Vector], field: [Vector]) -> Text {
+  var warnings = ""
+  inner = model.inner_corners(field)
+  if inner.first() is some(first) {
+    count = if inner.size == 1 { "1 inner corner" } else { "{inner.size} inner corners" }
+    warnings += inner_corner_warning("{count}; the first is {bracketed([first])}")
+  }
+
+  repeats = trees.size - Set.of(trees).size
+  if repeats > 0 {
+    count = if repeats == 1 { "1 repeated position" } else { "{repeats} repeated positions" }
+    warnings += "orchard: warning: ignored {count}\n"
+  }
+
+  warnings
+}
+
+fn grid_warnings(found: Findings) -> Text {
+  var warnings = ""
+  if found.is_doubtful {
+    warnings += "orchard: warning: even the best grid leaves over a third of the trees unexplained\n"
+  }
+
+  warnings
+}
+
+// Checks all that a run prints. With no corners, there's no given boundary.
+fn expect_model_output(trees: [Vector], field: [Vector]) {
+  write_file("field.txt", written(field))
+  result = run_command(if field.is_empty() { "" } else { "-b field.txt" }, input: written(trees))
+  if not field.is_empty() and model.fences(field).is_empty() {
+    expect result == refusal(2, "the boundary needs three corners that aren't in one line")
+    return
+  }
+
+  warnings = input_warnings(trees, field)
+  match model.outcome(trees, field) {
+    :found(found) => {
+      expect result.exit_code == 0
+      expect result.stdout.lines().map(line => line.words().list().join(" ")) == lines_of(found)
+      expect result.stderr == warnings + grid_warnings(found)
+    }
+    :refused(reason) => {
+      expect result
+        == CommandResult { exit_code: 1, stderr: "{warnings}orchard: {reason.message}\n" }
+    }
+  }
+}
+
 test "what's printed is the model's survey" (orchard: Orchard, corners: [(Small, Small); 6])
     with scenarios {
   with_tool(() => {
-    trees = orchard.trees()
-    write_file("field.txt", written(points(corners)))
-    for field in [List<Vector>(), points(corners)] {
-      result =
-        run_command(if field.is_empty() { "" } else { "-b field.txt" }, input: written(trees))
-      if not field.is_empty() and model.fences(field).is_empty() {
-        expect result == refusal(2, "the boundary needs three corners that aren't in one line")
-        continue
-      }
+    expect_model_output(orchard.trees(), [])
+    expect_model_output(orchard.trees(), points(corners))
+  })
+}
 
-      match model.outcome(trees, field) {
-        :found(found) => {
-          expect result.exit_code == 0
-          expect result.stdout.lines().map(line => line.words().list().join(" ")) == lines_of(found)
-          expect result.stderr.contains("over a third") == found.is_doubtful
-        }
-        :refused(reason) => {
-          expect result.exit_code == 1 and result.stdout == ""
-          expect result.stderr.ends_with("orchard: {reason.message}\n")
-        }
-      }
-    }
+// With so few values, corners are often repeated or on an edge.
+type Tiny = Int where -2 <= it <= 2
+
+test "the corners that are ignored are the model's, in any order" (
+  pairs: List<(Tiny, Tiny)>,
+  seed: u32,
+) with scenarios {
+  with_tool(() => {
+    trees = [at(0, 0), at(1, 0), at(0, 1), at(1, 1)]
+    var field = pairs.map(((x, y)) => at(x, y)), rng = random.new(seed)
+    expect_model_output(trees, field)
+    rng.shuffle(edit field)
+    expect_model_output(trees, field)
   })
 }

@@ -26,6 +26,12 @@ pub fn is_within(fences: [(Vector, Vector)], point: Vector) -> Bool {
   fences.all(((a, b)) => twice_area(a, b, point) >= 0)
 }
 
+// The field's corners that touch none of its fences, once each, by x and then y.
+pub fn inner_corners(field: [Vector]) -> List<Vector> {
+  around = fences(field)
+  Set.of(field).keys().sorted().filter(corner => around.all(((a, b)) => twice_area(a, b, corner) > 0))
+}
+
 // Tries to reach `point` from `origin`, by Cramer's rule. Returns how many of `a` and `b` it takes.
 pub fn count_steps(origin: Vector, a: Vector, b: Vector, point: Vector) -> (Int, Int)? {
   (dx, dy) = (point.x - origin.x, point.y - origin.y)
