@@ -5,9 +5,6 @@
   trees. The user may give its corners. Otherwise each candidate grid is judged within the outline
   of its own trees, so that a few beyond the last row don't invent vacancies. The price is that a
   last row beyond three empty ones is `outside`, and those three aren't vacant.
-- **May the boundary have notches?** It's taken as convex. The missing part of an L-shaped field is
-  partly reported as vacant, with no warning, even if all six corners are given. If its arms are
-  thin, a wrong grid wins, with the warning. Notches would need the corners to be listed in order.
 - **Should a mostly empty field be surveyed?** A perfect block that fills a third of the given
   boundary or less is refused, with "no grid explains these trees". It could be reported instead,
   with all of its vacancies.
@@ -27,7 +24,10 @@
 3. The vacancies are exactly the grid's spots within the boundary that have no tree.
 4. The two steps are the shortest pair that gives the grid, and shortening never changes the grid.
 5. No grid that was tried costs less than the chosen one, counting vacancies as well as strays.
-6. Reordering the input never changes the chosen grid or the numbering.
+6. Reordering the trees or the corners changes neither the report nor any message about the grid or
+   the boundary.
+7. The warning of inner corners is given exactly if a listed corner is strictly inside the boundary.
+   It doesn't change the report.
 
 ## Other rules
 - A line of input ends in LF, CR LF or CR.
@@ -37,6 +37,8 @@
 - Row 1 and position 1 are the lowest that the boundary holds. An empty row keeps its number, and a
   position means the same in every row, so a row may begin above 1, and the origin may be outside.
 - A spot or a tree on the boundary's edge is within it.
+- The warning of inner corners counts distinct ones, and names the first by x and then y. It comes as
+  soon as the boundary is read, so even if the plan is then refused.
 - With no given boundary, a tree on the grid doesn't stretch the outline unless another is within two
   rows and two positions of it. Beyond the outline it's `outside`, and is charged as unexplained.
   A tree off the grid is a `stray` wherever it stands, unless it's beyond a given boundary.

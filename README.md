@@ -31,8 +31,8 @@ grid, by however little. An **outside** tree is beyond the boundary.
 By default the boundary is the convex outline of the grid's own trees, without any that lie far from
 the rest. So it can't show that a corner tree or a whole outer row is gone. To find those, list the
 field's corners in a file of the same form, in any order. Trees beyond them are left out of the
-search. That boundary is convex too, so the inner corner of an L is ignored: survey each arm of such
-a field by itself.
+search. That boundary is convex too, so the inner corner of an L is ignored, with a warning, and
+spots in the notch may be listed as vacant. Survey each arm of such a field by itself.
 
     tmp/main examples/pears.txt --boundary examples/pears-field.txt | grep ^vacant
 
@@ -62,6 +62,8 @@ Proved:
 - The boundary is the convex outline of the given corners, or else of some of the grid's own trees.
   It leaves out a tree that has another within two rows and two positions only if that's cheaper
   than the whole outline, which is that of all such trees.
+- The inner corners that are found are just the given corners that are strictly inside the boundary,
+  once each, and the first is the least by x and then y.
 - Every spot of the grid that's within the boundary and has no tree is listed as vacant, once.
   Nothing else is.
 - The survey's two steps aren't parallel, and their grid has no shorter pair. Reducing two steps
@@ -74,7 +76,8 @@ Proved:
   proposed grid, judged in that way, costs less than explaining nothing. The reason that's given is
   the true one.
 - The grid is marked as doubtful exactly if over a third of the searched trees are unexplained.
-- The same positions and corners in any other order give the same survey, or the same refusal.
+- The same positions and corners in any other order give the same survey, or the same refusal, and
+  the same inner corners.
 
 Only tested:
 - Which pairs of steps are proposed, with the 8, the 12 and the 4 above. The proofs say only that

@@ -40,6 +40,11 @@ pub spec fn is_within(corners: [Vector], point: Vector) -> Bool {
   every edge in 0..corners.size { lean(corners, edge, point) >= 0 }
 }
 
+// The point is within the corners, and on none of the edges.
+pub spec fn is_strictly_within(corners: [Vector], point: Vector) -> Bool {
+  every edge in 0..corners.size { lean(corners, edge, point) > 0 }
+}
+
 // The point is on the grid and within the corners, so it's either planted or vacant.
 pub spec fn is_spot(corners: [Vector], grid: Grid, point: Vector) -> Bool {
   is_on_grid(grid, point) and is_within(corners, point)
@@ -111,6 +116,9 @@ pub proof fn corner_order_is_forgotten(a: [Vector], b: [Vector]) {
   require is_permutation(a, b)
 
   claim Boundary.around(a) == Boundary.around(b)
+  claim if Boundary.around(a) is some(boundary) {
+    boundary.inner_corners(a) == boundary.inner_corners(b)
+  }
 
   prove a.sorted() == b.sorted()
 }
@@ -149,13 +157,42 @@ fn turn(from: Vector, to: Vector, point: Vector) -> i128 {
   to.minus(from).cross(point.minus(from))
 }
 
-// Finds the point's triangle in a fan from the first corner, so that many corners cost little.
 pub fn Boundary.contains(self, point: Vector) -> Bool {
   claim result == is_within(@corners, point)
 
+  @clearance(point) >= 0
+}
+
+// Returns the listed corners that are strictly inside the boundary, once each, by x and then y.
+pub fn Boundary.inner_corners(self, listed: [Vector]) -> List<Vector> {
+  claim every point: Vector {
+    result.count_of(point)
+      == if listed.has(point) and is_strictly_within(@corners, point) { 1 } else { 0 }
+  }
+
+  claim every corner in result { result[0] <= corner }
+
+  var distinct = listed.sorted()
+  distinct.dedup()
+  prove every point: Vector {
+    distinct.count_of(point) == if listed.has(point) { 1 } else { 0 }
+  } by {
+    counted_once(distinct, point)
+  }
+
+  distinct.filter(corner => @clearance(corner) > 0)
+}
+
+// Positive inside the boundary, 0 on its edge and negative beyond it. Finds the point's triangle in
+// a fan from the first corner, so that many corners cost little.
+fn Boundary.clearance(self, point: Vector) -> i128 {
+  claim (result >= 0) == is_within(@corners, point)
+  claim (result > 0) == is_strictly_within(@corners, point)
+
   hub = @corners[0]
   last = @corners.size - 1
-  if turn(hub, @corners[1], point) < 0 or turn(@corners[last], hub, point) < 0 { return false }
+  beside_hub = min(turn(hub, @corners[1], point), turn(@corners[last], hub, point))
+  if beside_hub < 0 { return beside_hub }
 
   var at = 1, beyond = last
   while beyond - at > 1 {
@@ -167,7 +204,8 @@ pub fn Boundary.contains(self, point: Vector) -> Bool {
   }
 
   proof if lean(@corners, at, point) >= 0 { fan_is_within(@corners, at, point) }
-  turn(@corners[at], @corners[at + 1], point) >= 0
+  proof if beside_hub > 0 and lean(@corners, at, point) > 0 { fan_is_clear(@corners, at, point) }
+  min(beside_hub, turn(@corners[at], @corners[at + 1], point))
 }
 
 // Counts without visiting each row, since a candidate grid may have far too many.

@@ -6,7 +6,7 @@ import io
 import system
 import ./boundary { Boundary }
 import ./plan { BadLine, Plan, parse_positions }
-import ./report { report }
+import ./report { pair, report }
 import ./survey { survey }
 import ./vector { Vector }
 
@@ -38,10 +38,19 @@ fn read_positions(path: Path?, what: Str) -> List<Vector> {
 }
 
 fn read_boundary(file: cli.File) -> Boundary {
-  Boundary.around(read_positions(file.path(), "boundary")) else {
+  listed = read_positions(file.path(), "boundary")
+  boundary = Boundary.around(listed) else {
     message = "the boundary needs three corners that aren't in one line"
     fail Failure { exit_code: bad_input, message }
   }
+
+  inner = boundary.inner_corners(listed)
+  if inner.first() is some(first) {
+    ignored = inner.size.with_noun("inner corner")
+    warn("the boundary is made convex, which ignores {ignored}; the first is {pair(first)}")
+  }
+
+  boundary
 }
 
 fn warn(message: Str) { io.print_error("orchard: warning: {message}") }

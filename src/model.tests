@@ -29,7 +29,10 @@ pub fn is_within(fences: [(Vector, Vector)], point: Vector) -> Bool {
 // The field's corners that touch none of its fences, once each, by x and then y.
 pub fn inner_corners(field: [Vector]) -> List<Vector> {
   around = fences(field)
-  Set.of(field).keys().sorted().filter(corner => around.all(((a, b)) => twice_area(a, b, corner) > 0))
+  Set.of(field)
+    .keys()
+    .sorted()
+    .filter(corner => around.all(((a, b)) => twice_area(a, b, corner) > 0))
 }
 
 // Tries to reach `point` from `origin`, by Cramer's rule. Returns how many of `a` and `b` it takes.

@@ -16,7 +16,7 @@ fn summary(survey: Survey) -> Text {
     """
 }
 
-fn pair(vector: Vector) -> Text { "({vector.x}, {vector.y})" }
+pub fn pair(vector: Vector) -> Text { "({vector.x}, {vector.y})" }
 
 fn totals(survey: Survey) -> Text {
   spots = "{survey.planted.size} planted, {survey.vacant.size} vacant"

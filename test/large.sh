@@ -59,3 +59,10 @@ code=0
 timeout 60 "$PROGRAM" scattered --boundary round 2> errors || code=$?
 [ "$code" = 1 ]
 grep -qF 'no grid explains these trees' errors
+
+# Nor may it be corners times inner corners.
+head -n 400000 plan | cat round - > notched
+code=0
+timeout 60 "$PROGRAM" --boundary notched < /dev/null 2> errors || code=$?
+[ "$code" = 1 ]
+grep -qF 'ignores 400,000 inner corners; the first is' errors

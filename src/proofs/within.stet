@@ -96,6 +96,40 @@ proof fn fan_is_within(corners: [Vector], at: Int, point: Vector) {
   }
 }
 
+proof fn triangle_stays_clear(a: Vector, b: Vector, c: Vector, point: Point, ramp: Ramp) {
+  require is_in_triangle(a, b, c, point), height(left_of(b, c), point) > 0
+  require height(ramp, exact(a)) > 0, height(ramp, exact(b)) >= 0, height(ramp, exact(c)) >= 0
+
+  claim height(ramp, point) > 0
+
+  triangle_blends(a, b, c, point, ramp)
+}
+
+// A point that's short of its triangle's far side has some of the first corner in its blend. So it
+// can only be on an edge that this corner is on.
+proof fn fan_is_clear(corners: [Vector], at: Int, point: Vector) {
+  require is_convex(corners), 1 <= at < corners.size - 1
+  require twice_area(corners[0], corners[at], point) >= 0
+  require twice_area(corners[at], corners[at + 1], point) > 0
+  require twice_area(corners[at + 1], corners[0], point) >= 0
+  require lean(corners, 0, point) > 0, lean(corners, corners.size - 1, point) > 0
+
+  claim is_strictly_within(corners, point)
+
+  fan_triangle_has_area(corners, at)
+  left_of_is_area(corners[0], corners[at], point)
+  left_of_is_area(corners[at], corners[at + 1], point)
+  left_of_is_area(corners[at + 1], corners[0], point)
+  prove every edge in 1..corners.size - 1 { lean(corners, edge, point) > 0 } by {
+    corner_has_room(corners, edge, 0)
+    corner_has_room(corners, edge, at)
+    corner_has_room(corners, edge, at + 1)
+    spec ramp = left_of(corners[edge], corners[edge + 1])
+    triangle_stays_clear(corners[0], corners[at], corners[at + 1], exact(point), ramp)
+    left_of_is_area(corners[edge], corners[edge + 1], point)
+  }
+}
+
 // Goes round the fan until it comes to the point's triangle.
 proof fn fan_stays_up(corners: [Vector], at: Int, point: Point, ramp: Ramp) {
   require is_convex(corners), 1 <= at < corners.size - 1, holds(corners, point)
