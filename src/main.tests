@@ -2,7 +2,7 @@
 import random
 import server/scenarios { CommandResult, run_command, write_file }
 import ./model { Findings }
-import ./samples { Orchard, Small, at, points }
+import ./samples { Orchard, Small, at, block, points }
 
 const pears: [u8] = embed "../examples/pears.txt"
 
@@ -271,5 +271,72 @@ test "the corners that are ignored are the model's, in any order" (
     expect_model_output(trees, field)
     rng.shuffle(edit field)
     expect_model_output(trees, field)
+  })
+}
+
+test "a far block is outside an orchard of three smaller pieces" with scenarios {
+  with_tool(() => {
+    orchard = block(at(0, 0), at(10, 0), at(0, 10), 13, 3).filter(tree => tree.y / 10 % 5 < 3)
+    far = block(at(1000, 0), at(10, 0), at(0, 10), 2, 5)
+    stdout = """
+      origin:        (0, 0)
+      position step: (10, 0)
+      row step:      (0, 10)
+      boundary:      (0, 0) (20, 0) (20, 120) (0, 120)
+      totals:        27 planted, 12 vacant, 0 stray, 10 outside
+
+      status   row  position     x    y
+      planted    1         1     0    0
+      planted    1         2    10    0
+      planted    1         3    20    0
+      planted    2         1     0   10
+      planted    2         2    10   10
+      planted    2         3    20   10
+      planted    3         1     0   20
+      planted    3         2    10   20
+      planted    3         3    20   20
+      planted    6         1     0   50
+      planted    6         2    10   50
+      planted    6         3    20   50
+      planted    7         1     0   60
+      planted    7         2    10   60
+      planted    7         3    20   60
+      planted    8         1     0   70
+      planted    8         2    10   70
+      planted    8         3    20   70
+      planted   11         1     0  100
+      planted   11         2    10  100
+      planted   11         3    20  100
+      planted   12         1     0  110
+      planted   12         2    10  110
+      planted   12         3    20  110
+      planted   13         1     0  120
+      planted   13         2    10  120
+      planted   13         3    20  120
+      vacant     4         1     0   30
+      vacant     4         2    10   30
+      vacant     4         3    20   30
+      vacant     5         1     0   40
+      vacant     5         2    10   40
+      vacant     5         3    20   40
+      vacant     9         1     0   80
+      vacant     9         2    10   80
+      vacant     9         3    20   80
+      vacant    10         1     0   90
+      vacant    10         2    10   90
+      vacant    10         3    20   90
+      outside    -         -  1000    0
+      outside    -         -  1000   10
+      outside    -         -  1010    0
+      outside    -         -  1010   10
+      outside    -         -  1020    0
+      outside    -         -  1020   10
+      outside    -         -  1030    0
+      outside    -         -  1030   10
+      outside    -         -  1040    0
+      outside    -         -  1040   10
+
+      """
+    expect run_command("", input: written(orchard + far)) == CommandResult { stdout }
   })
 }

@@ -229,3 +229,25 @@ test "trees far from an orchard change nothing in its survey, even if they're on
   far = Plan.of(outliers.first_items(3).flat_map(outlier => outlier.trees(steps))).trees
   expect survey(Plan.of(orchard + far)) == Survey { ..alone, outside: far }
 }
+
+test "a far block that's larger than each piece of an orchard with lanes doesn't change its grid" {
+  (along, across) = (at(400, 0), at(0, 600))
+  orchard = block(at(0, 0), along, across, 18, 20)
+    .filter(tree => tree.y / 600 + 1 is not 4 | 5 | 9 | 10 | 14 | 15)
+  alone = survey(Plan.of(orchard))
+  expect alone.grid.steps == Steps { along, across }
+  expect alone.planted.size == 240 and alone.vacant.size == 120
+
+  far = block(at(400_000, 0), along, across, each(7, 8), each(7, 8)).sorted()
+  expect survey(Plan.of(orchard + far)) == Survey { ..alone, outside: far }
+}
+
+// Joining the first piece to the pair takes in fewer spots than joining it to the last pieces.
+test "a far pair beside a long orchard with lanes doesn't cut it short" {
+  orchard = block(at(0, 0), at(10, 0), at(0, 10), 58, 20).filter(tree => tree.y / 10 % 6 < 4)
+  alone = survey(Plan.of(orchard))
+  expect alone.planted.size == 800 and alone.vacant.size == 360
+
+  far = [at(1500, 0), at(1510, 0)]
+  expect survey(Plan.of(orchard + far)) == Survey { ..alone, outside: far }
+}
