@@ -251,3 +251,49 @@ test "a far pair beside a long orchard with lanes doesn't cut it short" {
   far = [at(1500, 0), at(1510, 0)]
   expect survey(Plan.of(orchard + far)) == Survey { ..alone, outside: far }
 }
+
+// Like pieces of an orchard, with lanes of two empty rows or positions between them.
+data Pieces { in_rows: Several, in_positions: Few, rows: Wide, positions: Wide }
+
+type Several = Int where 3 <= it <= 8
+type Wide = Int where 4 <= it <= 5
+
+fn Pieces.trees(self, steps: Steps) -> List<Vector> {
+  along = steps.along.times(@positions + 2)
+  across = steps.across.times(@rows + 2)
+  block(at(0, 0), along, across, @in_rows, @in_positions)
+    .flat_map(corner => block(corner, steps.along, steps.across, @rows, @positions))
+}
+
+// A block in one of the lots around the orchard's. It may be larger than each of the pieces, but
+// it's never the cheaper planting.
+data Neighbor { lot: (Small, Small), inset: (Digit, Digit), size: (Modest, Modest) }
+
+type Modest = Int where 1 <= it <= 6
+type LotSide = Int where 150 <= it <= 100_000
+
+fn Neighbor.trees(self, steps: Steps, side: Int) -> List<Vector> {
+  offset = Offset { rows: @lot.0 * side + @inset.0, positions: @lot.1 * side + @inset.1 }
+  block(steps.walk(offset), steps.along, steps.across, @size.0, @size.1)
+}
+
+test "any number of far blocks change nothing in the survey of an orchard with lanes" (
+  a: (Small, Small),
+  b: (Small, Small),
+  pieces: Pieces,
+  side: LotSide,
+  neighbors: List<Neighbor>,
+) {
+  steps = shortest_steps(at(a.0, a.1), at(b.0, b.1)) else return
+  orchard = pieces.trees(steps)
+  alone = survey(Plan.of(orchard))
+  expect alone.grid.steps == steps and alone.planted.size == orchard.size
+
+  var far = List<Vector>(), lots = Set.of([(0, 0)])
+  for neighbor in neighbors {
+    if lots.add((neighbor.lot.0, neighbor.lot.1)) { far += neighbor.trees(steps, side) }
+  }
+
+  is_doubtful = 2 * far.size > orchard.size
+  expect survey(Plan.of(orchard + far)) == Survey { ..alone, outside: far.sorted(), is_doubtful }
+}
