@@ -46,6 +46,11 @@
   patch that isn't one line, takes in the others from the nearest, and stops where that's cheapest.
   So far patches are `outside` if they'd bring over two vacancies for each of their trees. Of two
   patches of one size, the larger is the one whose first tree, by x and then y, comes first.
+- A lane is a run of rows, or of positions, that no patch reaches. The patches are parted at each
+  lane that's over half as wide as the widest, and so is each part in turn. Each part gets an outline
+  in the same way, and the best of those is used if it costs less, or as much with more trees
+  explained. Parts are compared by the trees of the patches that they took in, and a tie goes to the
+  one that took more, and then to the one whose first corner, by x and then y, comes first.
 - Of two grids that cost the same, the one that explains more trees wins, and then the one from the
   commoner differences, and then the one whose first tree, by x and then y, comes first.
 - A grid needs three trees that aren't in one line, and fewer than two vacancies for each planted

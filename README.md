@@ -50,6 +50,16 @@ seconds, and scattered at random up to 90 seconds and 800 MB.
 3. Try each from every origin. Charge 2 for a tree that it doesn't explain and 1 for a vacancy, and
    take the cheapest.
 
+With no given boundary, trees far away on the orchard's own grid are left outside if that's cheaper.
+To find the orchard among them, the plan is parted at its widest lanes of empty rows or positions,
+again and again. If the orchard has lanes of its own, far trees can still mislead it in these plans,
+where `--boundary` will shut them out:
+- No straight lane, at least twice as wide as the orchard's own, parts them from it. A hedge that
+  runs round two sides of the orchard is an example.
+- They're almost as cheap as the orchard, and it has lone trees in its lanes, which aren't counted
+  when parts are compared.
+- They're so many that their differences crowd a rare step of the orchard's out of stage 1.
+
 ## What's proved, and what's only tested
 The proofs run from the lists of positions and corners to the survey that's printed. They hold for
 coordinates of any size, on every run that finishes. Most are claims on `survey` in src/survey.stet,
@@ -89,11 +99,11 @@ Only tested:
 - That the orchard's real grid is among those proposed, and wins. This is a heuristic. It's tried on
   orchards with a quarter of their trees gone and a tenth moved. In a small one that has lost half,
   a coarser grid is sometimes cheaper. It's also tried with runs of strays between hedges, and with
-  small groups of trees far away on the same grid.
+  blocks of trees far away on the same grid, which may be larger than each piece between its lanes.
 
 The whole survey, each refusal and the printed report are also compared with a slow, plain model in
 src/model.tests, which sees only the input. It takes coordinates from -9 to 9, and its surveys are
-also enlarged and moved to the ends of the range. test/large.sh runs a million spots.
+also enlarged and moved to the ends of the range. The scripts in test/ run a million spots.
 
 It isn't proved that a run finishes. Overflow is checked at run time, where it would stop the
 program before it printed a report, and is tested with coordinates at the ends of their range.

@@ -6,7 +6,7 @@ import ./grid {
   Grid, Offset, Steps, is_independent, is_on_grid, leads_to, origin_may_move, phase_of,
   phases_tell_grids,
 }
-import ./patches { main_outline }
+import ./patches { main_outlines }
 import ./vector { Vector, all_points, are_distinct, list_counts_points }
 
 part proofs/fit
@@ -306,9 +306,17 @@ fn measure(
   if given is not none or whole.vacant == 0 { return whole }
 
   // Several mistyped trees may be neighbors, or another planting may share the grid.
-  main = fit_within(main_outline(outlined, grid) else return whole, grid, members, trees)
-  proof if main.beats(whole) { settled_stays(whole, main, trees, given) }
-  if main.beats(whole) { main } else { whole }
+  var best = whole
+  for main in main_outlines(outlined, grid) {
+    invariant best.grid == grid and is_measured(best, trees, given)
+    invariant is_settled(grid, best, trees, given)
+
+    fit = fit_within(main, grid, members, trees)
+    proof if fit.beats(best) { settled_stays(best, fit, trees, given) }
+    if fit.beats(best) { best = fit }
+  }
+
+  best
 }
 
 fn fit_within(take boundary: Boundary, grid: Grid, members: [Vector], trees: [Vector]) -> Fit {

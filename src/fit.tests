@@ -62,6 +62,14 @@ test "of two like blocks far apart on one grid, the one further left is the orch
   expect fit.boundary == Boundary.around(square_block(4))
 }
 
+test "a far block is the orchard only if it's cheaper than the pieces together" {
+  pieces = block(at(0, 0), square.along, square.across, 10, 4).filter(tree => tree.y / 10 % 6 < 4)
+  expect fit_of(pieces + block(at(1000, 0), square.along, square.across, 4, 7)).counts()
+    == (32, 8, 28)
+  expect fit_of(pieces + block(at(1000, 0), square.along, square.across, 5, 6)).counts()
+    == (30, 0, 32)
+}
+
 test "of two grids that cost the same, the one that explains more trees wins" {
   // The middle row has one tree of three, which is either a stray or leaves two vacancies.
   trees = square_block(3).filter(tree => tree.y != 10 or tree.x == 10)

@@ -60,19 +60,59 @@ fn patches_of(trees: [Vector], a: Vector, b: Vector) -> List<List<Vector>> {
 }
 
 // The cheapest of the largest patch with none, some or all of the others, from the nearest.
-fn main_part(trees: [Vector], a: Vector, b: Vector) -> List<Vector> {
+fn grown(trees: [Vector], a: Vector, b: Vector) -> List<Vector>? {
   patches = patches_of(trees, a, b)
-  largest = patches.first_where(patch => not fences(patch).is_empty()) else return copy trees
+  largest = try patches.first_where(patch => not fences(patch).is_empty())
   others = patches
     .filter(patch => patch != largest)
     .sorted_by(patch => spots_within(fences(largest + patch), largest[0], a, b).size)
 
   var parts: List<List<Vector>> = [largest]
   for patch in others { parts.push(parts[parts.size - 1] + patch) }
-  parts.sorted_by(kept => {
-    vacancies = spots_within(fences(kept), largest[0], a, b).size - kept.size
-    (vacancies + 2 * (trees.size - kept.size), -kept.size)
-  })[0]
+  cheapest(parts, a, b)
+}
+
+// Only the trees that are kept count as planted. Each of the others costs 2.
+fn cheapest(choices: [List<Vector>], a: Vector, b: Vector) -> List<Vector>? {
+  choices.min_by(kept => {
+    vacancies = spots_within(fences(kept), kept[0], a, b).size - kept.size
+    (vacancies - 2 * kept.size, -kept.size, corners_of(fences(kept)))
+  })
+}
+
+// The runs of rows that no patch reaches, each as the row after it and its width. Rows run along
+// `a`.
+fn lanes(trees: [Vector], a: Vector, b: Vector) -> List<(Int, Int)> {
+  var reached = List<Int>()
+  for patch in patches_of(trees, a, b) {
+    rows = patch.map(tree => row_of(trees[0], a, b, tree)).sorted()
+    for row in rows[0]..=rows[rows.size - 1] { reached.push(row) }
+  }
+
+  reached.filter_map(row => {
+    before = try reached.filter(it => it < row).max()
+    if row - before > 1 { (row, row - before - 1) } else { none }
+  })
+}
+
+fn row_of(origin: Vector, a: Vector, b: Vector, tree: Vector) -> Int {
+  count_steps(origin, a, b, tree)?.1 else panic("it's on the grid")
+}
+
+// The trees, the parts that their widest lanes divide them into, the parts of those, and so on.
+fn parts_of(trees: [Vector], a: Vector, b: Vector) -> List<List<Vector>> {
+  (of_rows, of_positions) = (lanes(trees, a, b), lanes(trees, b, a))
+  widest = (of_rows + of_positions).map(lane => lane.1).max() else return [copy trees]
+  parts = trees.group_by(
+    tree => (
+      of_rows.count(((next, width)) => 2 * width > widest and next <= row_of(trees[0], a, b, tree)),
+      of_positions.count(
+        ((next, width)) => 2 * width > widest and next <= row_of(trees[0], b, a, tree)
+      ),
+    )
+  )
+
+  parts.values().flat_map(part => parts_of(part, a, b)) + [copy trees]
 }
 
 fn spots_within(outline: [(Vector, Vector)], origin: Vector, a: Vector, b: Vector) -> List<Vector> {
@@ -110,9 +150,10 @@ fn outline_of(
   outlined = members.filter(tree => members.any(other => are_near(tree, a, b, other)))
   if fences(outlined).is_empty() { return none }
 
-  [fences(outlined), fences(main_part(outlined, a, b))].sorted_by(
-    outline => charges(trees, spots_within(outline, origin, a, b))
-  )[0]
+  best_part = cheapest(parts_of(outlined, a, b).filter_map(part => grown(part, a, b)), a, b)
+  [outlined, grown(outlined, a, b) else outlined, best_part else outlined]
+    .map(kept => fences(kept))
+    .sorted_by(outline => charges(trees, spots_within(outline, origin, a, b)))[0]
 }
 
 // What a grid is charged, if its trees outline an area. Coordinates have to be from -9 to 9.

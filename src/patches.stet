@@ -4,52 +4,145 @@ import ./fit { remote_beyond, unexplained_cost, vacancy_cost }
 import ./grid { Grid, Offset, Steps, is_independent }
 import ./vector { Vector }
 
-type Patch = List<Vector>
+// Some rows or positions, including both ends.
+data Span { low: Int, high: Int }
 
-// Begins with the largest patch that isn't one line, takes in the others from the nearest, and
-// stops where that's cheapest. Returns none if there's no such patch, or if it takes them all in.
-// The trees have to be on the grid.
-pub fn main_outline(trees: [Vector], grid: Grid) -> Boundary? {
+fn Span.of(numbers: [Int]) -> Span {
+  low = numbers.min() else panic("a patch has trees")
+  high = numbers.max() else panic("a patch has trees")
+  Span { low, high }
+}
+
+fn Span.width(self) -> Int { @high - @low + 1 }
+
+// A patch that's one line has its two ends as corners.
+data Patch { size: Int, corners: List<Vector>, rows: Span, positions: Span }
+
+fn Patch.of(trees: [Vector], grid: Grid) -> Patch {
   proved require is_independent(grid.steps)
-  claim if result is some(main) {
+  claim every corner in result.corners { trees.has(corner) }
+
+  corners = Boundary.around(trees)?.corners else [trees.min(), trees.max()].filter_map(end => end)
+  offsets = corners.map(corner => grid.locate(corner) else panic("a patch is on its grid"))
+  rows = Span.of(offsets.map(offset => offset.rows))
+  positions = Span.of(offsets.map(offset => offset.positions))
+  Patch { size: trees.size, corners, rows, positions }
+}
+
+spec fn are_among(patches: [Patch], trees: [Vector]) -> Bool {
+  every patch in patches {
+    every corner in patch.corners { trees.has(corner) }
+  }
+}
+
+// An outline of some patches, and how much less it costs than leaving their trees unexplained. Only
+// the trees that were taken in count as planted, though the outline may hold others.
+data Trial { outline: Boundary, taken: Int, saving: i128 }
+
+fn Trial.of(take outline: Boundary, taken: Int, grid: Grid) -> Trial {
+  proved require is_independent(grid.steps)
+
+  saving = unexplained_cost * taken - vacancy_cost * (outline.count_spots(grid) - taken)
+  Trial { outline, taken, saving }
+}
+
+fn Trial.beats(self, other: Trial) -> Bool {
+  (-@saving, -@taken, @outline.corners) < (-other.saving, -other.taken, other.outline.corners)
+}
+
+// Proposes the outline that grows among all of the patches. A far block can mislead that, so
+// they're also parted at their widest lanes, again and again, and each part grows an outline by
+// itself. The best of those is proposed too. The trees have to be on the grid.
+pub fn main_outlines(trees: [Vector], grid: Grid) -> List<Boundary> {
+  proved require is_independent(grid.steps)
+  claim every main in result {
     every corner in main.corners { trees.has(corner) }
   }
 
-  var patches = split_into_patches(trees, grid.steps)
-  if patches.size < 2 { return none }
+  groups = split_into_patches(trees, grid.steps)
+  if groups.size < 2 { return [] }
 
+  var patches = groups.map(group => Patch.of(group, grid))
   patches.sort_by(patch => -patch.size)
-  largest = patches.remove(try patches.find_where(patch => Boundary.around(patch) is not none))
-  var outline = outline_of(largest)
+  first = grow(patches, grid, proof_only(trees)) else return []
 
-  // The nearest patch is the one that would widen the outline least.
-  var others =
-    patches.map(patch => (outline_of(copy outline.corners + patch).count_spots(grid), patch))
-  others.sort_by(other => other.0)
+  var best = first, parts = split_at_lanes(patches)
+  while parts.pop() is some(part) {
+    invariant every it in parts { are_among(it, trees) }
+    invariant every corner in best.outline.corners { trees.has(corner) }
 
-  var taken = largest.size, best = outline, best_taken = taken
-  var least = estimated_cost(outline, grid, taken, trees.size)
-  prove every other in others {
-    every tree in other.1 { trees.has(tree) }
+    // Even with no vacancies, it may have too few trees to save as much.
+    if unexplained_cost * part.sum(patch => patch.size) < best.saving { continue }
+    trial = grow(part, grid, proof_only(trees)) else continue
+    if trial.beats(best) { best = trial }
+    parts += split_at_lanes(part)
   }
 
-  for (_, patch) in others {
-    invariant every corner in outline.corners { trees.has(corner) }
-
-    outline = outline_of(outline.corners + patch)
-    taken += patch.size
-    cost = estimated_cost(outline, grid, taken, trees.size)
-    if cost <= least { (least, best, best_taken) = (cost, outline, taken) }
-  }
-
-  if best_taken == trees.size { none } else { best }
+  if best == first { [first.outline] } else { [first.outline, best.outline] }
 }
 
-// Only the trees that were taken in count as planted, though the outline may hold others.
-fn estimated_cost(outline: Boundary, grid: Grid, taken: Int, total: Int) -> i128 {
-  proved require is_independent(grid.steps)
+// Begins with the largest patch that isn't one line, if there is one. Takes in the others from the
+// nearest, and stops where that's cheapest. The patches have to be in order from the largest.
+fn grow(patches: [Patch], grid: Grid, trees: ProofOnly<[Vector]>) -> Trial? {
+  proved require is_independent(grid.steps), are_among(patches, trees)
+  claim if result is some(best) {
+    every corner in best.outline.corners { trees.has(corner) }
+  }
 
-  vacancy_cost * (outline.count_spots(grid) - taken) + unexplained_cost * (total - taken)
+  start = try patches.find_where(patch => patch.corners.size >= 3)
+  var trial = Trial.of(outline_of(patches[start].corners), patches[start].size, grid), best = trial
+
+  // The nearest patch is the one that would widen the outline least.
+  var others = List<(i128, Int)>()
+  for at, patch in patches {
+    if at == start { continue }
+    others.push((outline_of(copy trial.outline.corners + patch.corners).count_spots(grid), at))
+  }
+
+  others.sort()
+  for (_, at) in others {
+    invariant every corner in trial.outline.corners { trees.has(corner) }
+    invariant every corner in best.outline.corners { trees.has(corner) }
+
+    outline = outline_of(trial.outline.corners + patches[at].corners)
+    trial = Trial.of(outline, trial.taken + patches[at].size, grid)
+    if trial.beats(best) { best = trial }
+  }
+
+  best
+}
+
+// Parts the patches at each lane that's over half as wide as the widest, and keeps their order.
+// Returns no parts if there's no lane.
+fn split_at_lanes(patches: [Patch]) -> List<List<Patch>> {
+  claim every part in result {
+    every patch in part { patches.has(patch) }
+  }
+
+  var rows = lanes_between(patches.map(patch => patch.rows))
+  var positions = lanes_between(patches.map(patch => patch.positions))
+  widest = (rows + positions).map(lane => lane.width()).max() else return []
+  rows.retain(lane => 2 * lane.width() > widest)
+  positions.retain(lane => 2 * lane.width() > widest)
+  patches
+    .group_by(patch => (lanes_before(rows, patch.rows), lanes_before(positions, patch.positions)))
+    .values()
+}
+
+// The gaps that none of the spans reaches into, from the lowest.
+fn lanes_between(take spans: List<Span>) -> List<Span> {
+  spans.sort_by(span => span.low)
+  var lanes = List<Span>(), reached = spans.first()?.high else return []
+  for span in spans {
+    if span.low > reached + 1 { lanes.push(Span { low: reached + 1, high: span.low - 1 }) }
+    reached = max(reached, span.high)
+  }
+
+  lanes
+}
+
+fn lanes_before(lanes: [Span], span: Span) -> Int {
+  lanes.partition_point(lane => lane.high < span.low)
 }
 
 // The points include the largest patch's corners.
@@ -60,16 +153,16 @@ fn outline_of(points: [Vector]) -> Boundary {
 }
 
 // Trees that aren't remote from each other share a patch. The patches are in order of their first.
-fn split_into_patches(trees: [Vector], steps: Steps) -> List<Patch> {
+fn split_into_patches(trees: [Vector], steps: Steps) -> List<List<Vector>> {
   claim every patch in result {
     every tree in patch { trees.has(tree) }
   }
 
-  var left = Set.of(trees), patches = List<Patch>()
+  var left = Set.of(trees), patches = List<List<Vector>>()
   for first in trees {
     if not left.swap_remove(first) { continue }
 
-    var patch: Patch = [first], done = 0
+    var patch: List<Vector> = [first], done = 0
     while done < patch.size {
       grid = Grid { origin: patch[done], steps }
       for rows in -remote_beyond..=remote_beyond {

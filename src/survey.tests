@@ -75,6 +75,13 @@ test "a damaged orchard gets the model's survey or refusal" (orchard: Orchard, f
   expect outcome(trees, corners_of(field)) == model.outcome(trees, corners_of(field))
 }
 
+test "small blocks on one grid get the model's survey" (blocks: [(Small, Small, Few, Few); 5]) {
+  trees = blocks
+    .flat_map(((x, y, rows, positions)) => block(at(x, y), at(1, 0), at(0, 1), rows, positions))
+    .filter(tree => max(tree.x, tree.y) <= 9)
+  expect outcome(trees, []) == model.outcome(trees, [])
+}
+
 // These meet each refusal, and most of them have grids that tie.
 test "every plan on a patch of nine points gets the model's survey or refusal" {
   patch = [at(0, 0), at(1, 0), at(2, 0), at(0, 1), at(1, 1), at(2, 2), at(0, 3), at(4, 1), at(9, 9)]
