@@ -340,3 +340,86 @@ test "a far block is outside an orchard of three smaller pieces" with scenarios 
     expect run_command("", input: written(orchard + far)) == CommandResult { stdout }
   })
 }
+
+fn one_tree_warning(tree: Str) -> Text {
+  "orchard: warning: the grid rests on one tree, {tree}, as the other planted trees are in one line\n"
+}
+
+test "a grid that rests on one tree beside a row comes with a warning" with scenarios {
+  with_tool(() => {
+    trees = block(at(0, 0), at(400, 0), at(0, 0), 1, 30)
+      .map(tree => if tree.x == 4400 { at(4400, 3) } else { tree })
+    result = run_command("", input: written(trees))
+    expect result.exit_code == 0 and result.stdout.contains("30 planted, 1 vacant, 0 stray")
+    expect result.stderr == one_tree_warning("(4400, 3)")
+  })
+}
+
+test "the tree that a grid rests on is still reported as planted" with scenarios {
+  with_tool(() => {
+    stdout = """
+      origin:        (0, 0)
+      position step: (0, 3)
+      row step:      (10, 0)
+      boundary:      (0, 0) (50, 0) (20, 3)
+      totals:        6 planted, 1 vacant, 0 stray, 0 outside
+
+      status   row  position   x  y
+      planted    1         1   0  0
+      planted    2         1  10  0
+      planted    3         2  20  3
+      planted    4         1  30  0
+      planted    5         1  40  0
+      planted    6         1  50  0
+      vacant     3         1  20  0
+
+      """
+    expect run_command("", input: "0 0\n10 0\n20 3\n30 0\n40 0\n50 0\n")
+      == CommandResult { stdout, stderr: one_tree_warning("(20, 3)") }
+  })
+}
+
+test "a stray is no second tree for a grid to rest on" with scenarios {
+  with_tool(() => {
+    stdout = """
+      origin:        (0, 0)
+      position step: (3, 4)
+      row step:      (7, -4)
+      boundary:      (0, 0) (37, -4) (50, 0)
+      totals:        7 planted, 0 vacant, 1 stray, 0 outside
+
+      status   row  position   x   y
+      planted    1         1   0   0
+      planted    2         2  10   0
+      planted    3         3  20   0
+      planted    4         4  30   0
+      planted    5         4  37  -4
+      planted    5         5  40   0
+      planted    6         6  50   0
+      stray      -         -  20  15
+
+      """
+    expect run_command("", input: "0 0\n10 0\n20 0\n30 0\n40 0\n50 0\n20 15\n37 -4\n")
+      == CommandResult { stdout, stderr: one_tree_warning("(37, -4)") }
+  })
+}
+
+test "a grid of three trees rests on the first by x and then y" with scenarios {
+  with_tool(() => {
+    stdout = """
+      origin:        (0, 0)
+      position step: (10, 0)
+      row step:      (0, 15)
+      boundary:      (0, 0) (10, 0) (0, 15)
+      totals:        3 planted, 0 vacant, 0 stray, 0 outside
+
+      status   row  position   x   y
+      planted    1         1   0   0
+      planted    1         2  10   0
+      planted    2         1   0  15
+
+      """
+    expect run_command("", input: "10 0\n0 15\n0 0\n")
+      == CommandResult { stdout, stderr: one_tree_warning("(0, 0)") }
+  })
+}
