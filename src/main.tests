@@ -224,6 +224,7 @@ fn grid_warnings(found: Findings) -> Text {
     warnings += "orchard: warning: even the best grid leaves over a third of the trees unexplained\n"
   }
 
+  if model.sole_support(found) is some(tree) { warnings += one_tree_warning(bracketed([tree])) }
   warnings
 }
 
@@ -421,5 +422,35 @@ test "a grid of three trees rests on the first by x and then y" with scenarios {
       """
     expect run_command("", input: "10 0\n0 15\n0 0\n")
       == CommandResult { stdout, stderr: one_tree_warning("(0, 0)") }
+  })
+}
+
+test "a row with a few trees beside it gets the model's warnings, in any order" (
+  step: (Tiny, Tiny),
+  places: List<Tiny>,
+  beside: List<(Small, Small)>,
+  corners: [(Small, Small); 6]?,
+  seed: u32,
+) with scenarios {
+  with_tool(() => {
+    row = places.map(place => at(place * step.0, place * step.1))
+    var trees = row + points(beside.first_items(3)), rng = random.new(seed)
+    field = if corners is some(pairs) { points(pairs) } else { List<Vector>() }
+    expect_model_output(trees, field)
+    rng.shuffle(edit trees)
+    expect_model_output(trees, field)
+  })
+}
+
+test "a grid may both rest on one tree and leave over a third unexplained" with scenarios {
+  with_tool(() => {
+    result = run_command(
+      "",
+      input: "0 0\n100 0\n200 0\n300 0\n100 100\n1013 4100\n-7100 2903\n3707 -8309\n",
+    )
+    expect result.exit_code == 0 and result.stdout.contains("5 planted, 0 vacant, 3 stray")
+    expect result.stderr
+      == "orchard: warning: even the best grid leaves over a third of the trees unexplained\n"
+        + one_tree_warning("(100, 100)")
   })
 }

@@ -346,3 +346,9 @@ pub fn outcome(positions: [Vector], field: [Vector]) -> Outcome {
   found.is_doubtful = 3 * (searched.size - found.planted.size) > searched.size
   :found(found)
 }
+
+// The first planted tree, by x and then y, without which the others are in one line.
+pub fn sole_support(found: Findings) -> Vector? {
+  trees = found.planted.map(spot => spot.point).sorted()
+  trees.first_where(tree => fences(trees.filter(other => other != tree)).is_empty())
+}
