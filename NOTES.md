@@ -8,8 +8,6 @@
 - **Should a mostly empty field be surveyed?** A perfect block that fills a third of the given
   boundary or less is refused, with "no grid explains these trees". It could be reported instead,
   with all of its vacancies.
-- **Is one tree enough for a second row?** One row and one tree beside it are reported as a grid that
-  explains them all, with no warning, and its rows may run across the real one. It could be refused.
 - **What do a vacancy and a stray cost?** The spec gives no weights. An unexplained tree costs 2 and
   a vacancy 1, since old orchards lose more trees than they gain. With equal weights, a grid of
   every second row would win once half of the trees had died. With these it takes two thirds on
@@ -28,6 +26,8 @@
    the boundary.
 7. The warning of inner corners is given exactly if a listed corner is strictly inside the boundary.
    It doesn't change the report.
+8. The warning that the grid rests on one tree is given exactly if all of the planted trees but one
+   are in one line. It doesn't change the report.
 
 ## Other rules
 - A line of input ends in LF, CR LF or CR.
@@ -56,4 +56,7 @@
 - A grid needs three trees that aren't in one line, and fewer than two vacancies for each planted
   spot. If none has both, there's no report.
 - If the best grid leaves over a third of the searched trees unexplained, the report comes with a
-  warning. Warnings go to standard error, and don't change the exit code.
+  warning.
+- If just three trees are planted, the grid is said to rest on the first by x and then y.
+- Warnings go to standard error, and don't change the exit code. Each that applies is given, in this
+  order: inner corners, repeated positions, unexplained trees, and the one tree.

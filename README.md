@@ -36,6 +36,9 @@ spots in the notch may be listed as vacant. Survey each arm of such a field by i
 
     tmp/main examples/pears.txt --boundary examples/pears-field.txt | grep ^vacant
 
+If all of the planted trees but one are in one line, the grid rests on that one, and a warning names
+it. It may be the last of a second row, or just a tree that's out of line.
+
 The exit code is 0 for a report, 1 if no grid was found, 2 for bad input or options, and 3 if the
 report couldn't be written. If its reader stops early, as `head` does, it ends quietly with 141.
 
@@ -86,6 +89,8 @@ Proved:
   proposed grid, judged in that way, costs less than explaining nothing. The reason that's given is
   the true one.
 - The grid is marked as doubtful exactly if over a third of the searched trees are unexplained.
+- A planted tree is named as the one that the grid rests on exactly if the other planted trees are
+  in one line. If that's so of several, it's the first by x and then y.
 - The same positions and corners in any other order give the same survey, or the same refusal, and
   the same inner corners.
 

@@ -157,6 +157,23 @@ fn turn(from: Vector, to: Vector, point: Vector) -> i128 {
   to.minus(from).cross(point.minus(from))
 }
 
+// Returns three of the points that aren't in one line, if there are any. It needs no sort.
+pub fn find_triangle(points: [Vector]) -> (Vector, Vector, Vector)? {
+  claim (result is none) == is_one_line(points)
+  claim if result is some((a, b, c)) {
+    points.has(a) and points.has(b) and points.has(c) and twice_area(a, b, c) != 0
+  }
+
+  a = try points.first()
+  b = try points.first_where(point => point != a)
+  c = points.first_where(point => turn(a, b, point) != 0) else {
+    proof one_line_holds(points, a, b)
+    return none
+  }
+
+  (a, b, c)
+}
+
 pub fn Boundary.contains(self, point: Vector) -> Bool {
   claim result == is_within(@corners, point)
 

@@ -72,6 +72,10 @@ fn run(options: Options) {
     warn("even the best grid leaves over a third of the trees unexplained")
   }
 
+  if found.sole_support() is some(tree) {
+    warn("the grid rests on one tree, {pair(tree)}, as the other planted trees are in one line")
+  }
+
   io.with_stdout(add => add(report(found))) catch e {
     fail Failure { exit_code: lost_output, message: "the report is incomplete: {e}" }
   }

@@ -1,6 +1,7 @@
 // Numbers the chosen grid's spots, and accounts for every tree.
 import ./boundary {
-  Boundary, are_spots_within, corner_order_is_forgotten, is_one_line, is_spot, is_within,
+  Boundary, are_spots_within, corner_order_is_forgotten, find_triangle, is_one_line, is_spot,
+  is_within,
 }
 import ./candidates { candidate_steps }
 import ./fit {
@@ -31,6 +32,26 @@ pub table NoGrid | message: Str {
   too_few_trees  | "a grid needs at least three trees within the boundary"
   one_line       | "the trees are all in one line, so there's no step from row to row"
   no_pattern     | "no grid explains these trees"
+}
+
+// Without this tree, the planted ones would be in one line.
+spec fn rests_on(planted: [Vector], tree: Vector) -> Bool {
+  planted.has(tree) and is_one_line(planted.filter(other => other != tree))
+}
+
+// Returns the planted tree that the grid rests on, if there is one. Of several, it's the first by x
+// and then y.
+pub fn Survey.sole_support(self) -> Vector? {
+  spec planted = @planted.map(spot => spot.point)
+  claim if result is some(tree) { rests_on(planted, tree) }
+  claim every tree in planted {
+    if rests_on(planted, tree) { result is some(named) and named <= tree }
+  }
+
+  // Any other tree would leave these three standing.
+  trees = @planted.map(spot => spot.point)
+  (a, b, c) = find_triangle(trees) else panic("a grid's planted trees aren't in one line")
+  [a, b, c].filter(tree => find_triangle(trees.filter(other => other != tree)) is none).min()
 }
 
 spec fn is_numbered_exactly(spot: Spot, grid: Grid) -> Bool {
