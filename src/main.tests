@@ -454,3 +454,15 @@ test "a grid may both rest on one tree and leave over a third unexplained" with 
         + one_tree_warning("(100, 100)")
   })
 }
+
+const boundary_refusal =
+  "no grid explains these trees and fills over a third of the boundary; try a closer one, or none"
+
+test "a perfect block in too large a field is refused for its boundary" with scenarios {
+  with_tool(() => {
+    trees = written(block(at(0, 0), at(10, 0), at(0, 10), 3, 3))
+    write_file("field.txt", "-100 -100\n100 -100\n100 100\n-100 100\n")
+    expect run_command("--boundary field.txt", input: trees) == refusal(1, boundary_refusal)
+    expect run_command("", input: trees).exit_code == 0
+  })
+}
