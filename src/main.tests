@@ -3,6 +3,7 @@ import random
 import server/scenarios { CommandResult, run_command, write_file }
 import ./model { Findings }
 import ./samples { Orchard, Small, at, block, points }
+import ./survey { NoGrid }
 
 const pears: [u8] = embed "../examples/pears.txt"
 
@@ -228,6 +229,14 @@ fn grid_warnings(found: Findings) -> Text {
   warnings
 }
 
+fn refusal_words(reason: NoGrid, field: [Vector]) -> Str {
+  match reason {
+    :too_few_trees => "a grid needs at least three trees within the boundary"
+    :one_line => "the trees are all in one line, so there's no step from row to row"
+    else => if field.is_empty() { "no grid explains these trees" } else { boundary_refusal }
+  }
+}
+
 // Checks all that a run prints. With no corners, there's no given boundary.
 fn expect_model_output(trees: [Vector], field: [Vector]) {
   write_file("field.txt", written(field))
@@ -245,8 +254,10 @@ fn expect_model_output(trees: [Vector], field: [Vector]) {
       expect result.stderr == warnings + grid_warnings(found)
     }
     :refused(reason) => {
-      expect result
-        == CommandResult { exit_code: 1, stderr: "{warnings}orchard: {reason.message}\n" }
+      expect result == CommandResult {
+        exit_code: 1,
+        stderr: "{warnings}orchard: {refusal_words(reason, field)}\n",
+      }
     }
   }
 }
@@ -464,5 +475,15 @@ test "a perfect block in too large a field is refused for its boundary" with sce
     write_file("field.txt", "-100 -100\n100 -100\n100 100\n-100 100\n")
     expect run_command("--boundary field.txt", input: trees) == refusal(1, boundary_refusal)
     expect run_command("", input: trees).exit_code == 0
+  })
+}
+
+test "a few trees in a wide field get the model's survey, or the right words of refusal" (
+  pairs: List<(Small, Small)>,
+) with scenarios {
+  with_tool(() => {
+    trees = points(pairs.first_items(6))
+    expect_model_output(trees, [])
+    expect_model_output(trees, [at(-9, -9), at(9, -9), at(9, 9), at(-9, 9)])
   })
 }
