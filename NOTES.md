@@ -5,9 +5,6 @@
   trees. The user may give its corners. Otherwise each candidate grid is judged within the outline
   of its own trees, so that a few beyond the last row don't invent vacancies. The price is that a
   last row beyond three empty ones is `outside`, and those three aren't vacant.
-- **Should a mostly empty field be surveyed?** A perfect block that fills a third of the given
-  boundary or less is refused, with "no grid explains these trees". It could be reported instead,
-  with all of its vacancies.
 - **What do a vacancy and a stray cost?** The spec gives no weights. An unexplained tree costs 2 and
   a vacancy 1, since old orchards lose more trees than they gain. With equal weights, a grid of
   every second row would win once half of the trees had died. With these it takes two thirds on
@@ -54,7 +51,8 @@
 - Of two grids that cost the same, the one that explains more trees wins, and then the one from the
   commoner differences, and then the one whose first tree, by x and then y, comes first.
 - A grid needs three trees that aren't in one line, and fewer than two vacancies for each planted
-  spot. If none has both, there's no report.
+  spot. If none has both, there's no report. With a given boundary, the refusal suggests a closer
+  one or none, unless there are under three trees within it or they're all in one line.
 - If the best grid leaves over a third of the searched trees unexplained, the report comes with a
   warning.
 - If just three trees are planted, the grid is said to rest on the first by x and then y.

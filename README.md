@@ -36,6 +36,10 @@ spots in the notch may be listed as vacant. Survey each arm of such a field by i
 
     tmp/main examples/pears.txt --boundary examples/pears-field.txt | grep ^vacant
 
+Keep the boundary close. Where over half of the spots are empty, whether from losses or from a
+generous boundary, a coarser grid may win, and not always with a warning. If no grid fills over a
+third of the boundary, the plan is refused.
+
 If all of the planted trees but one are in one line, the grid rests on that one, and a warning names
 it. It may be the last of a second row, or just a tree that's out of line.
 

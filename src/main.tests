@@ -229,11 +229,12 @@ fn grid_warnings(found: Findings) -> Text {
   warnings
 }
 
-fn refusal_words(reason: NoGrid, field: [Vector]) -> Str {
+fn refusal_words(reason: NoGrid) -> Str {
   match reason {
     :too_few_trees => "a grid needs at least three trees within the boundary"
     :one_line => "the trees are all in one line, so there's no step from row to row"
-    else => if field.is_empty() { "no grid explains these trees" } else { boundary_refusal }
+    :no_pattern => "no grid explains these trees"
+    :sparse_field => boundary_refusal
   }
 }
 
@@ -254,10 +255,8 @@ fn expect_model_output(trees: [Vector], field: [Vector]) {
       expect result.stderr == warnings + grid_warnings(found)
     }
     :refused(reason) => {
-      expect result == CommandResult {
-        exit_code: 1,
-        stderr: "{warnings}orchard: {refusal_words(reason, field)}\n",
-      }
+      expect result
+        == CommandResult { exit_code: 1, stderr: "{warnings}orchard: {refusal_words(reason)}\n" }
     }
   }
 }

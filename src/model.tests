@@ -306,7 +306,9 @@ pub fn outcome(positions: [Vector], field: [Vector]) -> Outcome {
   searched = trees.filter(tree => is_within(given, tree))
   if searched.size < 3 { return :refused(:too_few_trees) }
   if fences(searched).is_empty() { return :refused(:one_line) }
-  Grid { origin, steps } = chosen_grid(searched, given) else return :refused(:no_pattern)
+  Grid { origin, steps } = chosen_grid(searched, given)
+    else return :refused(if given.is_empty() { :no_pattern } else { :sparse_field })
+
   Steps { along, across } = steps
   outline = outline_of(searched, origin, along, across, given) else panic("it was chosen")
 

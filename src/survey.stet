@@ -32,6 +32,7 @@ pub table NoGrid | message: Str {
   too_few_trees  | "a grid needs at least three trees within the boundary"
   one_line       | "the trees are all in one line, so there's no step from row to row"
   no_pattern     | "no grid explains these trees"
+  sparse_field   | "no grid explains these trees and fills over a third of the boundary; try a closer one, or none"
 }
 
 // Without this tree, the planted ones would be in one line.
@@ -196,8 +197,9 @@ pub fn survey(plan: Plan, given: Boundary? = none) -> Survey {
   // It refuses only for the reason that it gives, so any grid that's worth reporting is found.
   claim (fails :too_few_trees) == (searched.size < 3)
   claim (fails :one_line) == (searched.size >= 3 and is_one_line(searched))
-  claim if fails :no_pattern {
+  claim if fails :no_pattern or fails :sparse_field {
     none_is_better(candidate_steps(searched), searched, given, 2 * searched.size, 0)
+      and (fails :sparse_field) == (given is not none)
   }
 
   trees = plan.trees.filter(tree => not is_shut_out(tree, given))
@@ -209,7 +211,10 @@ pub fn survey(plan: Plan, given: Boundary? = none) -> Survey {
   if trees.size < 3 { fail NoGrid.too_few_trees }
   candidates = candidate_steps(trees)
   if candidates.is_empty() { fail NoGrid.one_line }
-  fit = best_fit(trees, candidates, given) else fail NoGrid.no_pattern
+  fit = best_fit(trees, candidates, given) else {
+    fail if given is none { NoGrid.no_pattern } else { NoGrid.sparse_field }
+  }
+
   account_for(plan.trees, fit, given)
 }
 

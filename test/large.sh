@@ -58,7 +58,7 @@ awk 'BEGIN {
 code=0
 timeout 60 "$PROGRAM" scattered --boundary round 2> errors || code=$?
 [ "$code" = 1 ]
-grep -qF 'no grid explains these trees' errors
+grep -qF 'no grid explains these trees and fills over a third of the boundary' errors
 
 # Nor may it be corners times inner corners.
 head -n 400000 plan | cat round - > notched
