@@ -1,17 +1,7 @@
 # Notes
 
 ## Open questions about the spec
-- **Where does the boundary come from?** The spec speaks of one, but the plan is only a list of
-  trees. The user may give its corners. Otherwise each candidate grid is judged within the outline
-  of its own trees, so that a few beyond the last row don't invent vacancies. The price is that a
-  last row beyond three empty ones is `outside`, and those three aren't vacant.
-- **What do a vacancy and a stray cost?** The spec gives no weights. An unexplained tree costs 2 and
-  a vacancy 1, since old orchards lose more trees than they gain. With equal weights, a grid of
-  every second row would win once half of the trees had died. With these it takes two thirds on
-  average, though in a small orchard it can happen by chance at about half. The
-  coarser grid usually comes with the warning, but not always.
-- **How large may a coordinate be?** The spec gives no range. Up to 15 digits are accepted, which
-  keeps all of the arithmetic exact.
+None.
 
 ## Rules that must always hold
 1. A tree gets a row and a position only if it stands exactly that many whole steps from the origin.
@@ -36,6 +26,8 @@
 - A spot or a tree on the boundary's edge is within it.
 - The warning of inner corners counts distinct ones, and names the first by x and then y. It comes as
   soon as the boundary is read, so even if the plan is then refused.
+- With no given boundary, each grid is judged within the outline of its own trees. So a last row
+  beyond three empty ones is `outside`, and those three aren't vacant.
 - With no given boundary, a tree on the grid doesn't stretch the outline unless another is within two
   rows and two positions of it. Beyond the outline it's `outside`, and is charged as unexplained.
   A tree off the grid is a `stray` wherever it stands, unless it's beyond a given boundary.
