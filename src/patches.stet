@@ -69,7 +69,6 @@ pub fn main_outlines(trees: [Vector], grid: Grid) -> List<Boundary> {
   var best = first, parts = split_at_lanes(patches)
   while parts.pop() is some(part) {
     invariant every it in parts { are_among(it, trees) }
-    invariant every corner in best.outline.corners { trees.has(corner) }
 
     // Even with no vacancies, it may have too few trees to save as much.
     if unexplained_cost * part.sum(patch => patch.size) < best.saving { continue }
@@ -102,7 +101,6 @@ fn grow(patches: [Patch], grid: Grid, trees: ProofOnly<[Vector]>) -> Trial? {
   others.sort()
   for (_, at) in others {
     invariant every corner in trial.outline.corners { trees.has(corner) }
-    invariant every corner in best.outline.corners { trees.has(corner) }
 
     outline = outline_of(trial.outline.corners + patches[at].corners)
     trial = Trial.of(outline, trial.taken + patches[at].size, grid)

@@ -116,17 +116,13 @@ proof fn fan_is_clear(corners: [Vector], at: Int, point: Vector) {
 
   claim is_strictly_within(corners, point)
 
-  fan_triangle_has_area(corners, at)
   left_of_is_area(corners[0], corners[at], point)
-  left_of_is_area(corners[at], corners[at + 1], point)
-  left_of_is_area(corners[at + 1], corners[0], point)
   prove every edge in 1..corners.size - 1 { lean(corners, edge, point) > 0 } by {
     corner_has_room(corners, edge, 0)
     corner_has_room(corners, edge, at)
-    corner_has_room(corners, edge, at + 1)
+    corner_has_room(corners, edge, at + 1)  // So none of the three corners is beyond the edge.
     spec ramp = left_of(corners[edge], corners[edge + 1])
     triangle_stays_clear(corners[0], corners[at], corners[at + 1], exact(point), ramp)
-    left_of_is_area(corners[edge], corners[edge + 1], point)
   }
 }
 
