@@ -47,7 +47,7 @@ The exit code is 0 for a report, 1 if no grid was found, 2 for bad input or opti
 report couldn't be written. If its reader stops early, as `head` does, it ends quietly with 141.
 
 A million trees on a grid take about 5 seconds and 350 MB. As many in two long rows take about 30
-seconds, and scattered at random up to 90 seconds and 800 MB.
+seconds, and scattered at random or in many far blocks up to 90 seconds and 800 MB.
 
 ## How the grid is chosen
 1. Count the differences from each tree to its 8 nearest neighbors, and keep the 12 commonest. Add
@@ -58,13 +58,14 @@ seconds, and scattered at random up to 90 seconds and 800 MB.
    take the cheapest.
 
 With no given boundary, trees far away on the orchard's own grid are left outside if that's cheaper.
-To find the orchard among them, the plan is parted at its widest lanes of empty rows or positions,
-again and again. If the orchard has lanes of its own, far trees can still mislead it in these plans,
-where `--boundary` will shut them out:
+Of several plantings far apart, the one that's cheapest to report is taken as the orchard. To find
+it, the plan is parted at its widest lanes of empty rows or positions, again and again. If the
+orchard has lanes of its own, far trees can still mislead the search in these plans, where
+`--boundary` will shut them out:
 - No straight lane, at least twice as wide as the orchard's own, parts them from it. A hedge that
   runs round two sides of the orchard is an example.
-- They're almost as cheap as the orchard, and it has lone trees in its lanes, which aren't counted
-  when parts are compared.
+- Reporting them instead would cost only a little more, and the orchard has lone trees in its lanes,
+  which aren't counted when parts are compared.
 - They're so many that their differences crowd a rare step of the orchard's out of stage 1.
 
 ## What's proved, and what's only tested
