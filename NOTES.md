@@ -5,14 +5,16 @@ None.
 
 ## Rules that must always hold
 1. A tree gets a row and a position only if it stands exactly that many whole steps from the origin.
-2. Every tree is reported exactly once, as planted or as unexplained.
-3. The vacancies are exactly the grid's spots within the boundary that have no tree.
+2. Every tree is reported exactly once, as planted or as unexplained. With `--field`, it's outside
+   exactly if it isn't in the field.
+3. The vacancies are exactly the grid's spots within the boundary, or in the field, that have no tree.
 4. The two steps are the shortest pair that gives the grid, and shortening never changes the grid.
 5. No grid that was tried costs less than the chosen one, counting vacancies as well as strays.
-6. Reordering the trees or the corners changes neither the report nor any message about the grid or
-   the boundary.
-7. The warning of inner corners is given exactly if a listed corner is strictly inside the boundary.
-   It doesn't change the report.
+   With `--field`, each is charged for just the vacancies in the field.
+6. Reordering the trees, the corners of a `--boundary` or the rings of a `--field`, or reversing a
+   ring or starting it elsewhere, changes neither the report nor any message, but for line numbers.
+7. The warning of inner corners is given exactly if a listed corner is strictly inside a
+   `--boundary`. It doesn't change the report.
 8. The warning that the grid rests on one tree is given exactly if all of the planted trees but one
    are in one line. It doesn't change the report.
 
@@ -24,6 +26,18 @@ None.
 - Row 1 and position 1 are the lowest that the boundary holds. An empty row keeps its number, and a
   position means the same in every row, so a row may begin above 1, and the origin may be outside.
 - A spot or a tree on the boundary's edge is within it.
+- A field counts as a given boundary in all of these rules, and messages about the grid call it that.
+  It has no warning of inner corners.
+- In a field's file, a line of only spaces or tabs is blank. A corner that's repeated at once, or the
+  first repeated at the end, counts once.
+- A field's `boundary:` lines come before its `hole:` lines, and each kind is in order of its first
+  corner. A ring is printed counterclockwise from its first corner by x and then y, without the
+  corners where its edge runs straight on.
+- A field is refused before the plan is read, for the first of these: `--boundary` is given too, a bad
+  line, no ring or a ring that's all in one line, and edges that cross, touch or overlap.
+- Of several rings that are in one line, the refusal names the first corner by x and then y. Of
+  several pairs of edges that meet, it names the first, with each edge written from its lesser end.
+  An edge runs between two listed corners, even if the next runs straight on.
 - The warning of inner corners counts distinct ones, and names the first by x and then y. It comes as
   soon as the boundary is read, so even if the plan is then refused.
 - With no given boundary, each grid is judged within the outline of its own trees. So a last row
