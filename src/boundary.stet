@@ -1,10 +1,17 @@
 // A convex outline, and the spots of a grid within it. A point on the outline counts as within.
+import ./area {
+  Area, Side, are_between, end_reach, exact_offsets, has_offset, has_row, has_spot, has_widths,
+  listing, listing_has, listing_rises, rows_between, side_reach, width, within_floor,
+}
 import ./grid {
   ExactOffset, Grid, Offset, exact_cross, is_independent, is_on_grid, leads_to, one_offset_leads,
+  point_at, vector_at,
 }
-import ./vector { Vector, all_points, counted_once, list_counts_points }
+import ./vector {
+  Point, Vector, all_points, counted_once, exact, list_counts_points, nearest_vector,
+}
 
-part proofs/hull, proofs/within, proofs/floors, proofs/crossings, proofs/area, proofs/listing
+part proofs/hull, proofs/within, proofs/crossings, proofs/sides
 
 // The claims' own geometry, which is exact and shares nothing with the code. The area is positive
 // if the triangle runs counterclockwise.
@@ -230,7 +237,7 @@ pub fn Boundary.count_spots(self, grid: Grid) -> i128 {
   proved require is_independent(grid.steps)
   claim result == spot_count(@corners, grid)
 
-  area = Area.of(self, grid)
+  area = @area(grid)
   proof listing_counts_spots(area, @corners, grid)
   area.count(area.rows)
 }
@@ -240,45 +247,20 @@ pub fn Boundary.spots(self, grid: Grid) -> List<Offset> {
   proved require is_independent(grid.steps)
   claim are_spots_within(result, @corners, grid)
 
-  area = Area.of(self, grid)
+  area = @area(grid)
   var spots = List<Offset>()
   area.collect(area.rows, edit spots)
   proof listed_spots_are_exact(area, @corners, grid, spots)
   spots
 }
 
-// The rows from `start` up to, but not including, `end`.
-data Rows { start: Int, end: Int }
-
-fn Rows.overlap(self, other: Rows) -> Rows {
-  Rows { start: max(@start, other.start), end: min(@end, other.end) }
-}
-
-// An edge that cuts off one end of each of `rows`. A row reaches (base + slope * row) / divisor
-// positions from position 0: forward if the edge `is_far_end`, and otherwise backward.
-data Side { rows: Rows, is_far_end: Bool, base: i128, slope: i128, divisor: Divisor }
-
-type Divisor = i128 where it > 0
-
-// Adds up how many whole positions each of the rows reaches, for those that this side cuts off.
-fn Side.reach(self, rows: Rows) -> i128 {
-  claim result == side_total(self, rows.start, rows.end)
-
-  proof side_total_is_floors(self, rows.start, rows.end)
-  shared = @rows.overlap(rows)
-  if shared.end <= shared.start { return 0 }
-  sum_of_floors(shared.end - shared.start, @base + @slope * shared.start, @slope, @divisor)
-}
-
-// A boundary in terms of one grid's rows. Each row has just one side at each of its ends.
-data Area { rows: Rows, sides: List<Side> }
-
-fn Area.of(boundary: Boundary, grid: Grid) -> Area {
+// The boundary in terms of the grid's rows.
+fn Boundary.area(self, grid: Grid) -> Area {
   proved require is_independent(grid.steps)
-  claim is_area_of(result, boundary.corners, grid) and has_widths(result)
+  claim is_area_of(result, @corners, grid) and has_widths(result)
   claim result.rows.start <= result.rows.end
 
-  corners = boundary.corners
+  corners = @corners
   along = grid.steps.along
   cell = grid.steps.signed_area()
 
@@ -322,83 +304,4 @@ fn Area.of(boundary: Boundary, grid: Grid) -> Area {
   area = Area { rows: rows_between(bottom, top, cell.abs()), sides }
   proof area_is_exact(area, corners, grid, bottom, top)
   area
-}
-
-// The rows whose heights are from `low` to `high`, including both.
-fn rows_between(low: i128, high: i128, cell: i128) -> Rows {
-  proved require cell > 0
-  claim are_between(result, low, high, cell)
-  claim if low <= high { result.start <= result.end }
-
-  Rows { start: Int((low - 1).floor_div(cell)) + 1, end: Int(high.floor_div(cell)) + 1 }
-}
-
-// A row has position 0, and as many more as it reaches each way. Either reach may be negative.
-fn Area.count(self, rows: Rows) -> i128 {
-  proved require is_part_of(rows, self)
-  claim result == listing(@sides, rows.start, rows.end).size
-
-  var count: i128 = rows.end - rows.start
-  for at, side in @sides {
-    invariant count == rows.end - rows.start + sides_total(@sides[..at], rows.start, rows.end)
-
-    count += side.reach(rows)
-  }
-
-  proof listing_has_size(@sides, rows.start, rows.end)
-  count
-}
-
-// Halves the rows until one is left, which skips the empty ones that a thin boundary may cross.
-fn Area.collect(self, rows: Rows, edit spots: List<Offset>) {
-  proved require is_part_of(rows, self)
-  claim exact_offsets(spots) == exact_offsets(old spots) + listing(@sides, rows.start, rows.end)
-
-  count = @count(rows)
-  if count == 0 { return }
-
-  if rows.end - rows.start > 1 {
-    middle = rows.start + (rows.end - rows.start) / 2
-    @collect(Rows { ..rows, end: middle }, edit spots)
-    @collect(Rows { ..rows, start: middle }, edit spots)
-    proof listings_join(@sides, rows.start, middle, rows.end)
-    return
-  }
-
-  var first = 0
-  for at, side in @sides {
-    invariant first == -end_reach(@sides[..at], false, rows.start)
-
-    if not side.is_far_end { first -= Int(side.reach(rows)) }
-  }
-
-  for positions in first..first + Int(count) {
-    invariant exact_offsets(spots)
-      == exact_offsets(old spots) + row_spots(rows.start, first, positions)
-
-    spots.push(Offset { rows: rows.start, positions })
-  }
-}
-
-spec fn plain_sum_of_floors(terms: Int, base: Int, slope: Int, divisor: Int) -> Int {
-  if terms <= 0 or divisor <= 0 { return 0 }
-  plain_sum_of_floors(terms - 1, base, slope, divisor)
-    + (base + slope * (terms - 1)).floor_div(divisor)
-}
-
-// Adds up floor((base + slope * k) / divisor) for k in 0..terms, in about log(divisor) steps. The
-// whole parts make an arithmetic series. The rest counts the points under a line, which is the same
-// kind of sum with the axes swapped, and with smaller numbers as in Euclid's algorithm.
-fn sum_of_floors(terms: i128, base: i128, slope: i128, divisor: i128) -> i128 {
-  proved require terms >= 0, divisor > 0
-  claim result == plain_sum_of_floors(terms, base, slope, divisor)
-
-  whole = base.floor_div(divisor) * terms + slope.floor_div(divisor) * (terms * (terms - 1) / 2)
-  rest_of_slope = slope.floor_mod(divisor)
-  height = base.floor_mod(divisor) + rest_of_slope * terms
-  prove terms * (terms - 1) / 2 == triangular(terms)
-  proof wholes_split_off(terms, base, slope, divisor)
-  proof axes_swap(terms, base.floor_mod(divisor), rest_of_slope, divisor)
-  if height < divisor { return whole }
-  whole + sum_of_floors(height / divisor, height % divisor, divisor, rest_of_slope)
 }

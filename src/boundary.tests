@@ -50,10 +50,3 @@ test "a long, thin boundary's few spots are found without visiting its rows" {
   expect sliver?.spots(unit_grid).map(offset => unit_grid.spot(offset))
     == [at(0, 0), at(0, 1), at(1, far - 1), at(1, far)]
 }
-
-test "a sum of floors equals the plain sum" (terms: u8, base: i16, slope: i16, below: u8) {
-  divisor = Int(below) + 1
-  var expected = 0
-  for k in 0..Int(terms) { expected += (Int(base) + Int(slope) * k).floor_div(divisor) }
-  expect sum_of_floors(terms, base, slope, divisor) == expected
-}

@@ -1,5 +1,5 @@
 // A slanted grid: two steps, and an origin to take them from.
-import ./vector { Vector }
+import ./vector { Point, Vector, nearest_vector }
 
 part proofs/grid
 

@@ -1,5 +1,5 @@
 // Lemmas for `sum_of_floors`.
-part of boundary
+part of area
 
 proof fn floor_shifts(amount: Int, divisor: Int, wholes: Int) {
   require divisor > 0
@@ -77,4 +77,10 @@ proof fn axes_swap(terms: Int, base: Int, slope: Int, divisor: Int) {
       column_adds_levels(base + slope * (terms - 1), slope, divisor)
     }
   }
+}
+
+pub proof fn within_floor(amount: Int, divisor: Int, count: Int) {
+  require divisor > 0
+
+  claim (count * divisor <= amount) == (count <= amount.floor_div(divisor))
 }

@@ -257,3 +257,16 @@ pub proof fn origin_may_move(steps: Steps, origin: Vector, moved: Vector) {
     phases_tell_grids(steps, origin, moved)
   }
 }
+
+pub spec fn point_at(grid: Grid, row: Int, position: Int) -> Point {
+  opaque
+  Point {
+    x: grid.origin.x + position * grid.steps.along.x + row * grid.steps.across.x,
+    y: grid.origin.y + position * grid.steps.along.y + row * grid.steps.across.y,
+  }
+}
+
+pub spec fn vector_at(grid: Grid, offset: ExactOffset) -> Vector {
+  opaque
+  nearest_vector(point_at(grid, offset.rows, offset.positions))
+}

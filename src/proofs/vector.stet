@@ -65,3 +65,15 @@ pub proof fn counted_once(points: [Vector], point: Vector) {
 
   claim points.count_of(point) == if points.has(point) { 1 } else { 0 }
 }
+
+// A point that needn't fit in a Vector, as a spot far along a row may not.
+pub spec data Point { x: Int, y: Int }
+
+pub spec fn exact(point: Vector) -> Point { Point { x: point.x, y: point.y } }
+
+pub spec fn nearest_vector(point: Point) -> Vector {
+  Vector {
+    x: max(Int.min_value(), min(point.x, Int.max_value())),
+    y: max(Int.min_value(), min(point.y, Int.max_value())),
+  }
+}

@@ -1,11 +1,6 @@
 // Lemmas about the points within a convex boundary: each is a blend of three of its corners.
 part of boundary
 
-// A point that needn't fit in a Vector, as a spot far along a row may not.
-spec data Point { x: Int, y: Int }
-
-spec fn exact(point: Vector) -> Point { Point { x: point.x, y: point.y } }
-
 // A measure that rises evenly across the plane, such as how far a point is inside an edge.
 spec data Ramp { per_x: Int, per_y: Int, at_zero: Int }
 

@@ -1,4 +1,4 @@
-// Lemmas for `Area.of`: the sides that cut off a row are the two edges that cross it.
+// Lemmas for `Boundary.area`: the sides that cut off a row are the two edges that cross it.
 part of boundary
 
 spec fn cell_of(grid: Grid) -> Int { exact_cross(grid.steps.along, grid.steps.across) }
@@ -189,12 +189,6 @@ proof fn only_edge_reaches(
   }
 }
 
-proof fn within_floor(amount: Int, divisor: Int, count: Int) {
-  require divisor > 0
-
-  claim (count * divisor <= amount) == (count <= amount.floor_div(divisor))
-}
-
 proof fn reach_is_room(corners: [Vector], grid: Grid, edge: Int, row: Int, position: Int) {
   require 0 <= edge < corners.size, rise_of(corners, grid, edge) != 0
 
@@ -309,51 +303,6 @@ proof fn area_is_exact(area: Area, corners: [Vector], grid: Grid, bottom: Int, t
   }
 }
 
-spec fn point_at(grid: Grid, row: Int, position: Int) -> Point {
-  opaque
-  Point {
-    x: grid.origin.x + position * grid.steps.along.x + row * grid.steps.across.x,
-    y: grid.origin.y + position * grid.steps.along.y + row * grid.steps.across.y,
-  }
-}
-
-spec fn has_row(rows: Rows, row: Int) -> Bool { rows.start <= row < rows.end }
-
-spec fn has_offset(rows: Rows, offset: ExactOffset) -> Bool { has_row(rows, offset.rows) }
-
-spec fn are_between(rows: Rows, low: Int, high: Int, cell: Int) -> Bool {
-  every offset: ExactOffset {
-    has_offset(rows, offset) == (low <= offset.rows * cell <= high)
-  }
-}
-
-spec fn floor_of(amount: Int, divisor: Int) -> Int {
-  if divisor > 0 { amount.floor_div(divisor) } else { 0 }
-}
-
-spec fn side_reach(side: Side, row: Int) -> Int {
-  if has_row(side.rows, row) { floor_of(side.base + side.slope * row, side.divisor) } else { 0 }
-}
-
-spec fn end_reach(sides: [Side], is_far_end: Bool, row: Int) -> Int {
-  sides.sum(side => if side.is_far_end == is_far_end { side_reach(side, row) } else { 0 })
-}
-
-spec fn width(sides: [Side], row: Int) -> Int {
-  1 + end_reach(sides, true, row) + end_reach(sides, false, row)
-}
-
-spec fn has_widths(area: Area) -> Bool {
-  every row in area.rows.start..area.rows.end { width(area.sides, row) >= 0 }
-}
-
-spec fn has_spot(sides: [Side], rows: Rows, offset: ExactOffset) -> Bool {
-  has_offset(rows, offset)
-    and -end_reach(sides, false, offset.rows)
-      <= offset.positions
-      <= end_reach(sides, true, offset.rows)
-}
-
 spec fn is_area_of(area: Area, corners: [Vector], grid: Grid) -> Bool {
   every offset: ExactOffset {
     has_spot(area.sides, area.rows, offset)
@@ -368,4 +317,117 @@ proof fn cross_is_rise(corners: [Vector], grid: Grid, edge: Int) {
   spec to = corners[after(corners, edge)]
   claim rise_of(corners, grid, edge)
     == grid.steps.along.x * (to.y - from.y) - grid.steps.along.y * (to.x - from.x)
+}
+
+proof fn listed_spots_are_exact(area: Area, corners: [Vector], grid: Grid, offsets: [Offset]) {
+  require is_area_of(area, corners, grid)
+  require exact_offsets(offsets) == listing(area.sides, area.rows.start, area.rows.end)
+
+  claim are_spots_within(offsets, corners, grid)
+
+  spec listed = listing(area.sides, area.rows.start, area.rows.end)
+  listing_rises(area.sides, area.rows.start, area.rows.end)
+  prove every at in 0..offsets.size {
+    every point: Vector {
+      if leads_to(grid, offsets[at].rows, offsets[at].positions, point) {
+        is_within(corners, point)
+      }
+    }
+  } by {
+    offset_is_listed(area, corners, grid, listed[at], point)
+  }
+
+  prove every point: Vector {
+    if is_spot(corners, grid, point) {
+      any offset in offsets { leads_to(grid, offset.rows, offset.positions, point) }
+    }
+  } by {
+    prove every walk: ExactOffset {
+      if leads_to(grid, walk.rows, walk.positions, point) { listed.has(walk) }
+    }
+  }
+}
+
+proof fn offset_is_listed(
+  area: Area,
+  corners: [Vector],
+  grid: Grid,
+  offset: ExactOffset,
+  point: Vector,
+) {
+  require is_area_of(area, corners, grid), leads_to(grid, offset.rows, offset.positions, point)
+
+  claim listing(area.sides, area.rows.start, area.rows.end).has(offset) == is_within(corners, point)
+
+  listing_has(area.sides, area.rows.start, area.rows.end, offset)
+  holds_is_within(corners, point)
+}
+
+// A point within the corners fits in a Vector, since they do.
+proof fn held_point_fits(corners: [Vector], point: Point) {
+  require corners.size >= 3, is_convex(corners), holds(corners, point)
+
+  claim exact(nearest_vector(point)) == point
+
+  spec by_x = Ramp { per_x: 1, per_y: 0, at_zero: 0 }
+  spec by_y = Ramp { per_x: 0, per_y: 1, at_zero: 0 }
+
+  height_is_bounded(corners, by_x, Int.min_value(), Int.max_value(), point)
+  height_is_bounded(corners, by_y, Int.min_value(), Int.max_value(), point)
+}
+
+proof fn listed_offset_leads(area: Area, corners: [Vector], grid: Grid, offset: ExactOffset) {
+  require corners.size >= 3, is_convex(corners), is_area_of(area, corners, grid)
+  require listing(area.sides, area.rows.start, area.rows.end).has(offset)
+
+  claim leads_to(grid, offset.rows, offset.positions, vector_at(grid, offset))
+  claim is_spot(corners, grid, vector_at(grid, offset))
+
+  listing_has(area.sides, area.rows.start, area.rows.end, offset)
+  held_point_fits(corners, point_at(grid, offset.rows, offset.positions))
+}
+
+proof fn listing_counts_spots(area: Area, corners: [Vector], grid: Grid) {
+  require corners.size >= 3, is_convex(corners), is_area_of(area, corners, grid)
+  require is_independent(grid.steps)
+
+  spec listed = listing(area.sides, area.rows.start, area.rows.end)
+  claim listed.size == spot_count(corners, grid)
+
+  spec points = listed.map(offset => vector_at(grid, offset))
+  listing_rises(area.sides, area.rows.start, area.rows.end)
+  prove every at in 0..listed.size {
+    leads_to(grid, listed[at].rows, listed[at].positions, points[at])
+      and is_spot(corners, grid, points[at])
+  } by {
+    listed_offset_leads(area, corners, grid, listed[at])
+  }
+
+  prove every i in 0..points.size {
+    every j in 0..i { points[j] != points[i] }
+  } by {
+    one_offset_leads(
+      grid,
+      listed[i].rows,
+      listed[i].positions,
+      listed[j].rows,
+      listed[j].positions,
+      points[i],
+    )
+  }
+
+  prove every point: Vector {
+    points.count_of(point) == if is_spot(corners, grid, point) { 1 } else { 0 }
+  } by {
+    counted_once(points, point)
+    prove every offset: ExactOffset {
+      if leads_to(grid, offset.rows, offset.positions, point) and is_within(corners, point) {
+        points.has(point)
+      }
+    } by {
+      offset_is_listed(area, corners, grid, offset, point)
+    }
+  }
+
+  list_counts_points(points, point => is_spot(corners, grid, point))
 }
