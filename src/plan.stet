@@ -1,4 +1,4 @@
-// Reads a list of positions, and forgets the order that they came in.
+// Reads lists of positions, and forgets the order that a plan's came in.
 import ./vector { Vector, are_distinct, counted_once }
 
 // Differences, sums of a few of them, and products of two such sums all fit their types.
@@ -32,19 +32,26 @@ pub proof fn order_is_forgotten(a: [Vector], b: [Vector]) {
   claim Plan.of(a) == Plan.of(b)
 }
 
-// Each line has a position, as "X Y" or "X,Y", or is blank. A # begins a comment. A line ends in
-// LF, CR LF or CR.
-pub fn parse_positions(input: [u8]) -> List<Vector> {
+pub fn parse_positions(input: [u8]) -> List<Vector> { parse_rings(input).flat_map(ring => ring) }
+
+// Each line has a position, as "X Y" or "X,Y", or is blank, which ends a ring. A # begins a
+// comment. A line ends in LF, CR LF or CR.
+pub fn parse_rings(input: [u8]) -> List<List<Vector>> {
   text = (input.strip_prefix("\u{feff}") else input).replace("\r\n", "\n").replace("\r", "\n")
-  var positions = List<Vector>(), number = 0
+  var rings = List<List<Vector>>(), ring = List<Vector>(), number = 0
   for line in text.split('\n') {
     number += 1
-    content = line.cut('#').0.trim()
-    if content.is_empty() { continue }
-    positions.push(parse_position(content) catch problem { fail BadLine { number, problem } })
+    (before_comment, comment) = line.cut('#')
+    content = before_comment.trim()
+    if not content.is_empty() {
+      ring.push(parse_position(content) catch problem { fail BadLine { number, problem } })
+    } else if comment is none and not ring.is_empty() {
+      rings.push(replace(edit ring, []))
+    }
   }
 
-  positions
+  if not ring.is_empty() { rings.push(ring) }
+  rings
 }
 
 fn parse_position(content: [u8]) -> Vector {

@@ -51,4 +51,31 @@ test "every line is read and counted, however it ends" (lines: List<(Small, Smal
   expect parse_positions("{input}pear") fails BadLine { number, .. } and number == lines.size + 1
 }
 
+expect parse_rings("\n# nothing yet\n\n") == []
+expect parse_rings("0 0\n# the gate\n1 0 # a post\n\n2 2") == [[at(0, 0), at(1, 0)], [at(2, 2)]]
+expect parse_rings("0 0\n\n# the pond\n1 o") fails BadLine { number: 4, problem: :not_a_position }
+
+table Filler | text: Str | is_blank: Bool {
+  empty      | ""        | true
+  spaces     | " \t"     | true
+  comment    | "# 1 2"   | false
+  indented   | "  #"     | false
+}
+
+test "only blank lines part rings, however lines end" (
+  lines: List<(Small, Small, List<Filler>)>,
+  ending: Ending,
+) {
+  var input = "", expected = List<List<Vector>>()
+  for (x, y, fillers) in lines {
+    for filler in fillers { input += "{filler.text}{ending.text}" }
+    input += "{x} {y}{ending.text}"
+    if expected.is_empty() or fillers.any(filler => filler.is_blank) { expected.push([]) }
+    expected[expected.size - 1].push(at(x, y))
+  }
+
+  expect parse_rings(input) == expected
+  expect parse_positions(input) == lines.map(line => at(line.0, line.1))
+}
+
 expect Plan.of([at(2, 0), at(1, 5), at(2, 0), at(1, -5)]).trees == [at(1, -5), at(1, 5), at(2, 0)]
