@@ -158,7 +158,7 @@ fn half_hull(sorted: [Vector], is_forward: ProofOnly<Bool>) -> List<Vector> {
 }
 
 // Positive if `point` is to the left of the line from `from` to `to`, and 0 if it's on the line.
-fn turn(from: Vector, to: Vector, point: Vector) -> i128 {
+pub fn turn(from: Vector, to: Vector, point: Vector) -> i128 {
   claim result == twice_area(from, to, point)
 
   to.minus(from).cross(point.minus(from))

@@ -1,4 +1,5 @@
 // Helpers that the tests share.
+import random
 import ./vector { Vector }
 
 pub type Small = Int where -9 <= it <= 9
@@ -55,4 +56,25 @@ pub fn Orchard.trees(self) -> List<Vector> {
   }
 
   trees
+}
+
+pub fn box(left: Int, bottom: Int, right: Int, top: Int) -> List<Vector> {
+  [at(left, bottom), at(right, bottom), at(right, top), at(left, top)]
+}
+
+// The same rings in another order, each from any corner and either way round. Some corners are
+// repeated.
+pub fn relisted(rings: [List<Vector>], seed: u32) -> List<List<Vector>> {
+  var rng = random.new(seed), others = List<List<Vector>>()
+  for ring in rings {
+    var corners =
+      ring.flat_map(corner => List.filled(if rng.below(6) == 0 { 2 } else { 1 }, corner))
+    var other = corners.split_off(rng.below(corners.size))
+    other += corners
+    if rng.below(2) == 0 { other.reverse() }
+    others.push(other)
+  }
+
+  rng.shuffle(edit others)
+  others
 }

@@ -1,0 +1,74 @@
+// The rings that outline a field, and the reasons to refuse them.
+import ./boundary { find_triangle, turn }
+import ./vector { Vector }
+
+pub data Edge { from: Vector, to: Vector }
+
+pub Edge is Ordered
+
+// Returns an edge from each corner to the next, and from the last to the first.
+pub fn edges_of(ring: [Vector]) -> List<Edge> {
+  List.filled_by(ring.size, at => Edge { from: ring[at], to: ring[(at + 1) % ring.size] })
+}
+
+pub fn Edge.reversed(self) -> Edge { Edge { from: @to, to: @from } }
+
+// Positive if the point is to the left of the edge's line, and 0 if it's on that line.
+pub fn Edge.side_of(self, point: Vector) -> i128 { turn(@from, @to, point) }
+
+fn Edge.has(self, point: Vector) -> Bool {
+  @side_of(point) == 0 and @from.minus(point).dot(@to.minus(point)) <= 0
+}
+
+// A flat ring is named by its first corner by x and then y. Edges run from their lesser ends.
+pub type BadRings = no_ring | flat(Vector) | edges_meet(Edge, Edge)
+
+// Fails unless the rings outline a field. The reason doesn't depend on how they're listed.
+pub fn check_rings(rings: [List<Vector>]) {
+  if rings.is_empty() { fail BadRings.no_ring }
+  flat = rings.filter(ring => find_triangle(ring) is none)
+  if flat.flat_map(ring => ring).min() is some(corner) { fail BadRings.flat(corner) }
+
+  links = links_of(rings).sorted_by(link => link.edge)
+  for at, link in links {
+    for other in links[at + 1..] {
+      if other.edge.from.x > link.edge.to.x { break }
+      if link.clashes_with(other) { fail BadRings.edges_meet(link.edge, other.edge) }
+    }
+  }
+}
+
+// An edge, from its lesser end, with its own number and that of the next edge in its ring.
+data Link { edge: Edge, number: Int, next: Int }
+
+fn links_of(rings: [List<Vector>]) -> List<Link> {
+  var links = List<Link>()
+  for ring in rings {
+    first = links.size
+    edges = edges_of(ring).filter(edge => edge.from != edge.to)
+    for at, edge in edges {
+      links.push(Link {
+        edge: if edge.from < edge.to { edge } else { edge.reversed() },
+        number: first + at,
+        next: first + (at + 1) % edges.size,
+      })
+    }
+  }
+
+  links
+}
+
+// Where an edge joins the next, each has one of the other's ends. If there's a third, they overlap.
+fn Link.clashes_with(self, other: Link) -> Bool {
+  are_joined = @next == other.number or other.next == @number
+  ends_touching = @edge.ends_on(other.edge) + other.edge.ends_on(@edge)
+  ends_touching > (if are_joined { 2 } else { 0 })
+    or (@edge.straddles(other.edge) and other.edge.straddles(@edge))
+}
+
+fn Edge.ends_on(self, other: Edge) -> Int { [@from, @to].count(end => other.has(end)) }
+
+// This edge has an end on each side of the other's line.
+fn Edge.straddles(self, other: Edge) -> Bool {
+  other.side_of(@from).sign() * other.side_of(@to).sign() < 0
+}
