@@ -59,3 +59,46 @@ pub fn flaw(listed: [List<Vector>]) -> BadRings? {
   (first, second) = try pairs.min()
   :edges_meet(first, second)
 }
+
+// Which quarter of the plane round `center` the point is in, counterclockwise.
+fn quarter(center: Vector, point: Vector) -> Int {
+  (x, y) = (point.x - center.x, point.y - center.y)
+  if x > 0 and y >= 0 { 0 } else if x <= 0 and y > 0 { 1 } else if x < 0 and y <= 0 { 2 } else { 3 }
+}
+
+// Whether the ring goes round a point that isn't on it.
+fn surrounds(ring: [Vector], point: Vector) -> Bool {
+  var quarter_turns = 0
+  for at, a in ring {
+    b = corner(ring, at + 1)
+    quarter_turns += match (quarter(point, b) - quarter(point, a)).floor_mod(4) {
+      0 => 0
+      1 => 1
+      2 => 2 * twice_area(point, a, b).sign()
+      else => -1
+    }
+  }
+
+  quarter_turns != 0
+}
+
+// A ring is a parcel if it's inside no other, or the nearest ring round it is a hole.
+fn is_parcel(ring: [Vector], rings: [List<Vector>]) -> Bool {
+  nearest = innermost(rings.filter(other => other != ring), ring[0]) else return true
+  not is_parcel(nearest, rings)
+}
+
+// Of rings inside one another, the innermost begins furthest right.
+fn innermost(rings: [List<Vector>], point: Vector) -> List<Vector>? {
+  rings.filter(ring => surrounds(ring, point)).max_by(ring => ring.sorted()[0])
+}
+
+pub fn is_in_field(rings: [List<Vector>], point: Vector) -> Bool {
+  for ring in rings {
+    for at, a in ring {
+      if is_on_edge(a, corner(ring, at + 1), point) { return true }
+    }
+  }
+
+  innermost(rings, point) is some(ring) and is_parcel(ring, rings)
+}

@@ -1,5 +1,5 @@
 import ./ring_model
-import ./samples { at, box, relisted }
+import ./samples { Small, at, box, relisted, rings_from }
 
 fn flaw(rings: [List<Vector>]) -> BadRings? {
   check_rings(rings) catch reason { return reason }
@@ -64,4 +64,14 @@ test "rings of five corners on nine points get the model's verdict" {
       expect flaw([ring + [last]]) == ring_model.flaw([ring + [last]])
     }
   }
+}
+
+test "a sound field is accepted, and one with a corner moved gets the model's verdict" (
+  seed: u32,
+  moved: (Small, Small),
+) {
+  var rings = relisted(rings_from(seed), seed)
+  expect flaw(rings) is none
+  rings[0][0] = at(moved.0, moved.1)
+  expect flaw(rings) == ring_model.flaw(rings)
 }

@@ -1,5 +1,6 @@
 // Helpers that the tests share.
 import random
+import ./ring_model
 import ./vector { Vector }
 
 pub type Small = Int where -9 <= it <= 9
@@ -60,6 +61,38 @@ pub fn Orchard.trees(self) -> List<Vector> {
 
 pub fn box(left: Int, bottom: Int, right: Int, top: Int) -> List<Vector> {
   [at(left, bottom), at(right, bottom), at(right, top), at(left, top)]
+}
+
+// The rings of a field from -9 to 9, which often has notches, holes, islands and several parcels.
+// It begins with boxes inside one another, and takes each random change that the model allows.
+pub fn rings_from(seed: u32) -> List<List<Vector>> {
+  var rng = random.new(seed), rings = List<List<Vector>>(), reach = 9 - rng.below(3)
+  for _ in 0..1 + rng.below(3) {
+    rings.push(box(-reach, -reach, reach - rng.below(2), reach))
+    reach -= 2 + rng.below(2)
+  }
+
+  for _ in 0..rng.below(30) {
+    var changed = copy rings
+    number = rng.below(rings.size)
+    place = rng.below(rings[number].size)
+    anywhere = at(rng.below(19) - 9, rng.below(19) - 9)
+    match rng.below(6) {
+      0 => changed.push([anywhere, nudged(anywhere, edit rng), nudged(anywhere, edit rng)])
+      1 => changed[number].insert(place, anywhere)
+      2 => changed[number].remove(place)
+      3 => changed[number][place] = nudged(rings[number][place], edit rng)
+      else => changed[number].insert(place, nudged(rings[number][place], edit rng))
+    }
+
+    if ring_model.flaw(changed) is none { rings = changed }
+  }
+
+  rings
+}
+
+fn nudged(point: Vector, edit rng: random.Rng) -> Vector {
+  at((point.x + rng.below(9) - 4).clamp(-9, 9), (point.y + rng.below(9) - 4).clamp(-9, 9))
 }
 
 // The same rings in another order, each from any corner and either way round. Some corners are
