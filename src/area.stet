@@ -17,7 +17,7 @@ pub data Side { rows: Rows, is_far_end: Bool, base: i128, slope: i128, divisor: 
 pub type Divisor = i128 where it > 0
 
 // Adds up how many whole positions each of the rows reaches, for those that this side cuts off.
-fn Side.reach(self, rows: Rows) -> i128 {
+pub fn Side.reach(self, rows: Rows) -> i128 {
   claim result == side_total(self, rows.start, rows.end)
 
   proof side_total_is_floors(self, rows.start, rows.end)
