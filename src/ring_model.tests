@@ -102,3 +102,22 @@ pub fn is_in_field(rings: [List<Vector>], point: Vector) -> Bool {
 
   innermost(rings, point) is some(ring) and is_parcel(ring, rings)
 }
+
+// As the report has it. A ring that runs counterclockwise has a positive area.
+fn printed(listed: [Vector]) -> List<Vector> {
+  var ring = without_repeats(listed)
+  places = List.filled_by(ring.size, at => at)
+  if places.sum(at => twice_area(ring[0], ring[at], corner(ring, at + 1))) < 0 { ring.reverse() }
+  while ring[0] != ring.sorted()[0] { ring.push(ring.remove(0)) }
+  places
+    .filter(at => not is_on_edge(corner(ring, at - 1), corner(ring, at + 1), ring[at]))
+    .map(at => ring[at])
+}
+
+pub fn parcels(rings: [List<Vector>]) -> List<List<Vector>> {
+  rings.filter(ring => is_parcel(ring, rings)).map(ring => printed(ring)).sorted_by(it => it[0])
+}
+
+pub fn holes(rings: [List<Vector>]) -> List<List<Vector>> {
+  rings.filter(ring => not is_parcel(ring, rings)).map(ring => printed(ring)).sorted_by(it => it[0])
+}

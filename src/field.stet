@@ -1,0 +1,61 @@
+// A field of any shape: its parcels, without their holes. Every edge belongs to it.
+import ./bands { Band, bands_of, is_in_bands }
+import ./boundary { turn }
+import ./pieces { CutField }
+import ./rings { Edge, check_rings, edges_of }
+import ./vector { Vector }
+
+const east = Vector { x: 1, y: 0 }
+
+// The edges are as they were listed. The parcels and the holes are tidied, and are in order of
+// their first corners.
+pub type Field {
+  pub readonly edges: List<Edge>,
+  pub readonly parcels: List<List<Vector>>,
+  pub readonly holes: List<List<Vector>>,
+  bands: List<Band>,
+}
+
+pub fn Field.of(rings: [List<Vector>]) -> Field {
+  check_rings(rings)
+  edges = rings.flat_map(ring => edges_of(ring))
+  outlines = rings.map(ring => tidied(ring)).sorted()
+  var parcels = List<List<Vector>>(), holes = List<List<Vector>>()
+  for outline in outlines {
+    if is_hole(outline, edges) { holes.push(outline) } else { parcels.push(outline) }
+  }
+
+  Field { edges, parcels, holes, bands: bands_of(edges, east) }
+}
+
+pub fn Field.contains(self, point: Vector) -> Bool { is_in_bands(@bands, east, point) }
+
+pub fn Field.cut(self, along: Vector) -> CutField { CutField.of(@edges, along) }
+
+// Returns the corners where the ring turns, counterclockwise from the first by x and then y.
+fn tidied(ring: [Vector]) -> List<Vector> {
+  edges = edges_of(ring).filter(edge => edge.from != edge.to)
+  var corners = List<Vector>()
+  for at, edge in edges {
+    if edge.side_of(edges[(at + 1) % edges.size].to) != 0 { corners.push(edge.to) }
+  }
+
+  first = corners.find_min_by(corner => corner) else panic("a ring isn't in one line")
+  var outline = copy corners[first..] + corners[..first]
+
+  // The first corner sticks out, so the ring turns there the same way as it does overall.
+  if turn(outline[outline.size - 1], outline[0], outline[1]) < 0 { outline[1..].reverse() }
+  outline
+}
+
+// A hole is inside an odd number of rings, so a line west from its first corner crosses an odd
+// number of edges. None of those is its own, since it has nothing further west.
+fn is_hole(outline: [Vector], edges: [Edge]) -> Bool {
+  first = outline[0]
+  crossed = edges.count(edge => {
+    rising = if edge.from.y <= edge.to.y { edge } else { edge.reversed() }
+    rising.from.y <= first.y < rising.to.y and rising.side_of(first) < 0
+  })
+
+  crossed % 2 == 1
+}
