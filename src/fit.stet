@@ -1,12 +1,11 @@
 // Chooses the grid that best explains the trees.
-import ./boundary {
-  Boundary, is_one_line, is_outline, is_spot, is_within, outline_is_smallest, spot_count,
-}
+import ./boundary { Boundary, is_one_line, is_outline, is_spot, outline_is_smallest, spot_count }
 import ./grid {
   Grid, Offset, Steps, is_independent, is_on_grid, leads_to, origin_may_move, phase_of,
   phases_tell_grids,
 }
 import ./patches { main_outlines }
+import ./region { Region, is_in, is_spot_in, spot_count_in }
 import ./vector { Vector, all_points, are_distinct, list_counts_points }
 
 part proofs/fit
@@ -20,18 +19,18 @@ pub const remote_beyond = 2
 type Vacancies = i128 where it >= 0
 
 // How well one grid explains the trees.
-pub data Fit { grid: Grid, boundary: Boundary, planted: Size, vacant: Vacancies, unexplained: Size }
+pub data Fit { grid: Grid, boundary: Region, planted: Size, vacant: Vacancies, unexplained: Size }
 
 // The claims' own account of a grid's charges. It has the numbers from NOTES.md, and none of the
 // constants above.
-pub spec fn vacancy_count(trees: [Vector], corners: [Vector], grid: Grid) -> Int {
+pub spec fn vacancy_count(trees: [Vector], region: Region, grid: Grid) -> Int {
   opaque
-  all_points().count(point => is_spot(corners, grid, point) and not trees.has(point))
+  all_points().count(point => is_spot_in(region, grid, point) and not trees.has(point))
 }
 
-pub spec fn unexplained_count(trees: [Vector], corners: [Vector], grid: Grid) -> Int {
+pub spec fn unexplained_count(trees: [Vector], region: Region, grid: Grid) -> Int {
   opaque
-  trees.count(tree => not is_spot(corners, grid, tree))
+  trees.count(tree => not is_spot_in(region, grid, tree))
 }
 
 // The other point is within two rows and two positions of the tree, on its grid.
@@ -48,7 +47,7 @@ spec fn has_neighbor(tree: Vector, steps: Steps, trees: [Vector]) -> Bool {
   any other in trees { is_near(tree, steps, other) }
 }
 
-spec fn outlined_trees(trees: [Vector], grid: Grid, given: Boundary?) -> [Vector] {
+spec fn outlined_trees(trees: [Vector], grid: Grid, given: Region?) -> [Vector] {
   trees.filter(
     tree => is_on_grid(grid, tree) and (given is not none or has_neighbor(tree, grid.steps, trees))
   )
@@ -56,46 +55,46 @@ spec fn outlined_trees(trees: [Vector], grid: Grid, given: Boundary?) -> [Vector
 
 // The grid's trees aren't in one line, and the boundary is the given one or else their outline.
 pub spec fn is_judged_within(
-  boundary: Boundary,
+  boundary: Region,
   trees: [Vector],
   grid: Grid,
-  given: Boundary?,
+  given: Region?,
 ) -> Bool {
   outlined = outlined_trees(trees, grid, given)
   not is_one_line(outlined)
     and if given is some(field) {
       boundary == field
     } else {
-      is_outline(boundary.corners, outlined)
+      boundary is :convex(outline) and is_outline(outline.corners, outlined)
     }
 }
 
 // The same, except that with no given boundary it may be the outline of just some of those trees.
 pub spec fn may_be_reported_within(
-  boundary: Boundary,
+  boundary: Region,
   trees: [Vector],
   grid: Grid,
-  given: Boundary?,
+  given: Region?,
 ) -> Bool {
   outlined = outlined_trees(trees, grid, given)
   not is_one_line(outlined)
     and if given is some(field) {
       boundary == field
     } else {
-      every corner in boundary.corners { outlined.has(corner) }
+      boundary is :convex(outline) and every corner in outline.corners { outlined.has(corner) }
     }
 }
 
-pub spec fn is_measured(fit: Fit, trees: [Vector], given: Boundary?) -> Bool {
+pub spec fn is_measured(fit: Fit, trees: [Vector], given: Region?) -> Bool {
   may_be_reported_within(fit.boundary, trees, fit.grid, given)
-    and fit.vacant == vacancy_count(trees, fit.boundary.corners, fit.grid)
-    and fit.unexplained == unexplained_count(trees, fit.boundary.corners, fit.grid)
+    and fit.vacant == vacancy_count(trees, fit.boundary, fit.grid)
+    and fit.unexplained == unexplained_count(trees, fit.boundary, fit.grid)
     and fit.planted + fit.unexplained == trees.size
 }
 
-pub spec fn are_within(trees: [Vector], given: Boundary?) -> Bool {
+pub spec fn are_within(trees: [Vector], given: Region?) -> Bool {
   every tree in trees {
-    if given is some(field) { is_within(field.corners, tree) } else { true }
+    if given is some(field) { is_in(field, tree) } else { true }
   }
 }
 
@@ -103,15 +102,15 @@ pub spec fn are_within(trees: [Vector], given: Boundary?) -> Bool {
 pub spec fn is_no_better(
   grid: Grid,
   trees: [Vector],
-  given: Boundary?,
+  given: Region?,
   cost: Int,
   unexplained: Int,
 ) -> Bool {
   opaque
-  every boundary: Boundary {
+  every boundary: Region {
     if is_judged_within(boundary, trees, grid, given) {
-      left = unexplained_count(trees, boundary.corners, grid)
-      (cost, unexplained) <= (2 * left + vacancy_count(trees, boundary.corners, grid), left)
+      left = unexplained_count(trees, boundary, grid)
+      (cost, unexplained) <= (2 * left + vacancy_count(trees, boundary, grid), left)
     }
   }
 }
@@ -120,7 +119,7 @@ pub spec fn is_no_better(
 pub spec fn none_is_better(
   candidates: [Steps],
   trees: [Vector],
-  given: Boundary?,
+  given: Region?,
   cost: Int,
   unexplained: Int,
 ) -> Bool {
@@ -143,7 +142,7 @@ fn Fit.beats(self, other: Fit) -> Bool {
 // Tries each pair of steps from every origin, and returns the cheapest fit. A tie goes to the one
 // that explains more trees, and then to the first. Returns none if every fit costs as much as
 // explaining nothing. The trees have to be distinct, and within the `given` boundary if any.
-pub fn best_fit(trees: [Vector], candidates: [Steps], given: Boundary? = none) -> Fit? {
+pub fn best_fit(trees: [Vector], candidates: [Steps], given: Region? = none) -> Fit? {
   proved require are_distinct(trees), are_within(trees, given)
   proved require every steps in candidates { is_independent(steps) }
   claim match result {
@@ -207,7 +206,7 @@ fn challenge(
   members: [Vector],
   trees: [Vector],
   standing: Set<Vector>,
-  given: Boundary?,
+  given: Region?,
 ) {
   proved require is_independent(grid.steps), are_distinct(trees), are_members(members, trees, grid)
   proved require every point: Vector { standing.has(point) == trees.has(point) }
@@ -224,9 +223,10 @@ fn challenge(
     return
   }
 
-  // A given boundary may have many corners, which makes counting its spots slow. It holds at least
-  // those in the members' outline, whose vacancies may already cost more than the members save.
-  if given is not none
+  // A given convex boundary may have many corners, which makes counting its spots slow. It holds at
+  // least those in the members' outline, whose vacancies may already cost more than the members
+  // save.
+  if given is some(:convex(_))
       and Boundary.around(members) is some(outline)
       and vacancy_cost * (outline.count_spots(grid) - members.size)
         >= unexplained_cost * members.size {
@@ -273,7 +273,7 @@ fn measure(
   members: [Vector],
   trees: [Vector],
   standing: Set<Vector>,
-  given: Boundary?,
+  given: Region?,
 ) -> Fit? {
   proved require is_independent(grid.steps), are_distinct(trees), are_members(members, trees, grid)
   proved require every point: Vector { standing.has(point) == trees.has(point) }
@@ -301,7 +301,7 @@ fn measure(
 
   prove outlined == outlined_trees(trees, grid, given)
   outline = try Boundary.around(outlined)
-  whole = fit_within(given else outline, grid, members, trees)
+  whole = fit_within(given else :convex(outline), grid, members, trees)
   proof measure_settles(whole, trees, given)
   if given is not none or whole.vacant == 0 { return whole }
 
@@ -311,7 +311,7 @@ fn measure(
     invariant best.grid == grid and is_measured(best, trees, given)
     invariant is_settled(grid, best, trees, given)
 
-    fit = fit_within(main, grid, members, trees)
+    fit = fit_within(:convex(main), grid, members, trees)
     proof if fit.beats(best) { settled_stays(best, fit, trees, given) }
     if fit.beats(best) { best = fit }
   }
@@ -319,16 +319,16 @@ fn measure(
   best
 }
 
-fn fit_within(take boundary: Boundary, grid: Grid, members: [Vector], trees: [Vector]) -> Fit {
+fn fit_within(take boundary: Region, grid: Grid, members: [Vector], trees: [Vector]) -> Fit {
   proved require is_independent(grid.steps), are_distinct(trees), are_members(members, trees, grid)
   claim result.grid == grid and result.boundary == old boundary
-  claim result.vacant == vacancy_count(trees, result.boundary.corners, grid)
-  claim result.unexplained == unexplained_count(trees, result.boundary.corners, grid)
+  claim result.vacant == vacancy_count(trees, result.boundary, grid)
+  claim result.unexplained == unexplained_count(trees, result.boundary, grid)
   claim result.planted + result.unexplained == trees.size
 
   planted = members.count(tree => boundary.contains(tree))
-  prove planted == trees.count(tree => is_spot(boundary.corners, grid, tree))
-  proof counts_add_up(trees, boundary.corners, grid)
+  prove planted == trees.count(tree => is_spot_in(boundary, grid, tree))
+  proof counts_add_up(trees, boundary, grid)
   vacant = boundary.count_spots(grid) - planted
   Fit { grid, boundary, planted, vacant, unexplained: trees.size - planted }
 }

@@ -3,7 +3,7 @@ import ./candidates { candidate_steps }
 import ./grid { shortest_steps }
 import ./model
 import ./plan { Plan }
-import ./samples { Small, at, block, points }
+import ./samples { Small, at, block, convex, points }
 
 fn fit_of(positions: [Vector]) -> Fit {
   trees = Plan.of(positions).trees
@@ -39,8 +39,8 @@ test "a tree two steps beyond the orchard is part of it" {
 test "a grid that's two thirds vacant explains nothing" {
   pairs = [at(0, 0), at(10, 0), at(0, 50), at(10, 50)]
   expect best_fit(pairs, [square]) is none
-  expect best_fit(pairs, [square], Boundary.around(pairs)) is none
-  expect best_fit(pairs + [at(0, 20)], [square], Boundary.around(pairs))?.counts() == (5, 7, 0)
+  expect best_fit(pairs, [square], convex(pairs)) is none
+  expect best_fit(pairs + [at(0, 20)], [square], convex(pairs))?.counts() == (5, 7, 0)
 }
 
 test "a patch is part of the orchard if it brings at most two vacancies for each of its trees" {
@@ -59,7 +59,7 @@ test "a near patch is taken in, even at no saving, though a larger one far away 
 test "of two like blocks far apart on one grid, the one further left is the orchard" {
   fit = fit_of(square_block(4) + block(at(1000, -50), square.along, square.across, 4, 4))
   expect fit.grid.steps == square and fit.counts() == (16, 0, 16)
-  expect fit.boundary == Boundary.around(square_block(4))
+  expect fit.boundary == convex(square_block(4))
 }
 
 test "a far block is the orchard only if it's cheaper than the pieces together" {
@@ -107,25 +107,26 @@ test "no proposed grid costs less, by the model" (
 
   field = if corners is some(pairs) { points(pairs) } else { List<Vector>() }
   fences = model.fences(field)
+  given = model.fenced(fences)
   trees = Plan.of(positions).trees.filter(tree => model.is_within(fences, tree))
   candidates = candidate_steps(trees)
   var least = 2 * trees.size
   for steps in candidates {
     for origin in trees {
-      if model.cost(trees, origin, steps.along, steps.across, fences) is some(cost) {
+      if model.cost(trees, origin, steps.along, steps.across, given) is some(cost) {
         least = min(least, cost)
       }
     }
   }
 
-  fit = best_fit(trees, candidates, Boundary.around(field)) else {
+  fit = best_fit(trees, candidates, convex(field)) else {
     expect least == 2 * trees.size
     return
   }
 
   expect fit.cost() == least and least < 2 * trees.size
   Grid { origin, steps } = fit.grid
-  expect model.cost(trees, origin, steps.along, steps.across, fences) == least
+  expect model.cost(trees, origin, steps.along, steps.across, given) == least
 }
 
 // A block of 120 spots. On average a quarter of the trees are gone, and a tenth have been moved.

@@ -6,6 +6,7 @@ import io
 import system
 import ./boundary { Boundary }
 import ./plan { BadLine, Plan, parse_positions }
+import ./region { Region }
 import ./report { pair, report }
 import ./survey { survey }
 import ./vector { Vector }
@@ -56,7 +57,7 @@ fn read_boundary(file: cli.File) -> Boundary {
 fn warn(message: Str) { io.print_error("orchard: warning: {message}") }
 
 fn run(options: Options) {
-  given: Boundary? = if options.boundary is some(file) { read_boundary(file) } else { none }
+  given: Region? = if options.boundary is some(file) { :convex(read_boundary(file)) } else { none }
   positions = read_positions(options.plan?.path(), "plan")
   plan = Plan.of(positions)
   repeats = positions.size - plan.trees.size

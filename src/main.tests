@@ -177,12 +177,16 @@ fn bracketed(points: [Vector]) -> Text { points.map(point => "({point.x}, {point
 
 // The report's lines, with one space between words.
 fn lines_of(found: Findings) -> List<Text> {
-  Findings { grid, corners, planted, vacant, strays, outside, .. } = found
+  Findings { grid, parcels, holes, planted, vacant, strays, outside, .. } = found
   var lines: List<Text> = [
     "origin: {bracketed([grid.origin])}",
     "position step: {bracketed([grid.steps.along])}",
     "row step: {bracketed([grid.steps.across])}",
-    "boundary: {bracketed(corners)}",
+  ]
+
+  for ring in parcels { lines.push("boundary: {bracketed(ring)}") }
+  for ring in holes { lines.push("hole: {bracketed(ring)}") }
+  lines += [
     "totals: {planted.size} planted, {vacant.size} vacant, {strays.size} stray, {outside.size} outside",
     "",
     "status row position x y",

@@ -1,5 +1,6 @@
 // A slow, plain version of the rules, for small numbers. It calls none of the program's functions.
 import ./grid { Grid, Steps }
+import ./ring_model
 import ./survey { NoGrid, Spot }
 import ./vector { Vector }
 
@@ -24,6 +25,20 @@ pub fn fences(points: [Vector]) -> List<(Vector, Vector)> {
 
 pub fn is_within(fences: [(Vector, Vector)], point: Vector) -> Bool {
   fences.all(((a, b)) => twice_area(a, b, point) >= 0)
+}
+
+// The points from -9 to 9 that are within some fences or in a field, and the rings to report.
+pub data Ground { points: Set<Vector>, parcels: List<List<Vector>>, holes: List<List<Vector>> = [] }
+
+fn small_points() -> List<Vector> {
+  List.filled_by(19 * 19, n => Vector { x: n / 19 - 9, y: n % 19 - 9 })
+}
+
+// Returns none if there are no fences.
+pub fn fenced(fences: [(Vector, Vector)]) -> Ground? {
+  if fences.is_empty() { return none }
+  points = Set.of(small_points().filter(point => is_within(fences, point)))
+  Ground { points, parcels: [corners_of(fences)] }
 }
 
 // The field's corners that touch none of its fences, once each, by x and then y.
@@ -135,37 +150,27 @@ fn charges(trees: [Vector], spots: [Vector]) -> (Int, Int) {
   (2 * unexplained + spots.count(spot => not trees.has(spot)), unexplained)
 }
 
-// The fences that a grid is judged within, or none if its trees outline no area.
-fn outline_of(
-  trees: [Vector],
-  origin: Vector,
-  a: Vector,
-  b: Vector,
-  given: [(Vector, Vector)],
-) -> List<(Vector, Vector)>? {
+// The ground that a grid is judged within, or none if its trees outline no area.
+fn outline_of(trees: [Vector], origin: Vector, a: Vector, b: Vector, given: Ground?) -> Ground? {
   members = trees.filter(tree => count_steps(origin, a, b, tree) is not none)
   if fences(members).is_empty() { return none }
-  if not given.is_empty() { return copy given }
+  if given is not none { return given }
 
   outlined = members.filter(tree => members.any(other => are_near(tree, a, b, other)))
   if fences(outlined).is_empty() { return none }
 
   best_part = cheapest(parts_of(outlined, a, b).filter_map(part => grown(part, a, b)), a, b)
-  [outlined, grown(outlined, a, b) else outlined, best_part else outlined]
-    .map(kept => fences(kept))
-    .sorted_by(outline => charges(trees, spots_within(outline, origin, a, b)))[0]
+  outlines = [outlined, grown(outlined, a, b) else outlined, best_part else outlined].map(
+    kept => fences(kept)
+  )
+  fenced(outlines.sorted_by(outline => charges(trees, spots_within(outline, origin, a, b)))[0])
 }
 
 // What a grid is charged, if its trees outline an area. Coordinates have to be from -9 to 9.
-// `given` is the fences of the user's boundary, and is empty if there's none.
-pub fn cost(
-  trees: [Vector],
-  origin: Vector,
-  a: Vector,
-  b: Vector,
-  given: [(Vector, Vector)],
-) -> Int? {
-  charges(trees, spots_within(try outline_of(trees, origin, a, b, given), origin, a, b)).0
+pub fn cost(trees: [Vector], origin: Vector, a: Vector, b: Vector, given: Ground?) -> Int? {
+  ground = try outline_of(trees, origin, a, b, given)
+  spots = ground.points.keys().filter(point => count_steps(origin, a, b, point) is not none)
+  charges(trees, spots).0
 }
 
 // The shortest first, then the one that reaches further right, and then further up.
@@ -256,7 +261,7 @@ pub fn candidates(trees: [Vector]) -> List<Steps> {
 
 // The cheapest grid, then the one that explains most, and then the first. It has to cost less than
 // explaining nothing. The trees have to be sorted.
-fn chosen_grid(trees: [Vector], given: [(Vector, Vector)]) -> Grid? {
+fn chosen_grid(trees: [Vector], given: Ground?) -> Grid? {
   var tried = List<(Int, Int, Grid)>()
   for steps in candidates(trees) {
     Steps { along, across } = steps
@@ -265,7 +270,7 @@ fn chosen_grid(trees: [Vector], given: [(Vector, Vector)]) -> Grid? {
       if origin != members[0] { continue }
       total = cost(trees, origin, along, across, given) else continue
       outline = outline_of(trees, origin, along, across, given) else panic("it has a cost")
-      explained = members.count(tree => is_within(outline, tree))
+      explained = members.count(tree => outline.points.has(tree))
       if total < 2 * trees.size { tried.push((total, explained, Grid { origin, steps })) }
     }
   }
@@ -288,7 +293,8 @@ fn corners_of(fences: [(Vector, Vector)]) -> List<Vector> {
 // A survey, with its boundary as plain corners.
 pub data Findings {
   grid: Grid,
-  corners: List<Vector>,
+  parcels: List<List<Vector>>,
+  holes: List<List<Vector>>,
   planted: List<Spot> = [],
   vacant: List<Spot> = [],
   strays: List<Vector> = [],
@@ -301,13 +307,27 @@ pub type Outcome = found(Findings) | refused(NoGrid)
 // The whole survey, from the input alone. Coordinates have to be from -9 to 9. A `field` that
 // encloses nothing counts as no boundary.
 pub fn outcome(positions: [Vector], field: [Vector]) -> Outcome {
+  outcome_on(positions, fenced(fences(field)))
+}
+
+// The same, for rings that have no flaw.
+pub fn field_outcome(positions: [Vector], rings: [List<Vector>]) -> Outcome {
+  points = Set.of(small_points().filter(point => ring_model.is_in_field(rings, point)))
+  outcome_on(positions, Ground {
+    points,
+    parcels: ring_model.parcels(rings),
+    holes: ring_model.holes(rings),
+  })
+}
+
+fn outcome_on(positions: [Vector], given: Ground?) -> Outcome {
   trees = Set.of(positions).keys().sorted()
-  given = fences(field)
-  searched = trees.filter(tree => is_within(given, tree))
+  searched =
+    trees.filter(tree => if given is some(ground) { ground.points.has(tree) } else { true })
   if searched.size < 3 { return :refused(:too_few_trees) }
   if fences(searched).is_empty() { return :refused(:one_line) }
   Grid { origin, steps } = chosen_grid(searched, given)
-    else return :refused(if given.is_empty() { :no_pattern } else { :sparse_field })
+    else return :refused(if given is none { :no_pattern } else { :sparse_field })
 
   Steps { along, across } = steps
   outline = outline_of(searched, origin, along, across, given) else panic("it was chosen")
@@ -317,7 +337,7 @@ pub fn outcome(positions: [Vector], field: [Vector]) -> Outcome {
     for y in -9..=9 {
       point = Vector { x, y }
       (position, row) = count_steps(origin, along, across, point) else continue
-      if is_within(outline, point) { spots.push(Spot { row, position, point }) }
+      if outline.points.has(point) { spots.push(Spot { row, position, point }) }
     }
   }
 
@@ -329,7 +349,12 @@ pub fn outcome(positions: [Vector], field: [Vector]) -> Outcome {
     y: origin.y + low_position * along.y + low_row * across.y,
   }
 
-  var found = Findings { grid: Grid { origin: first, steps }, corners: corners_of(outline) }
+  var found = Findings {
+    grid: Grid { origin: first, steps },
+    parcels: outline.parcels,
+    holes: outline.holes,
+  }
+
   for spot in spots {
     numbered = Spot {
       ..spot,

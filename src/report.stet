@@ -1,5 +1,6 @@
 // Writes a survey as a summary and a table.
 import unicode
+import ./region { Region }
 import ./survey { Spot, Survey }
 import ./vector { Vector }
 
@@ -10,10 +11,22 @@ fn summary(survey: Survey) -> Text {
     origin:        {pair(survey.grid.origin)}
     position step: {pair(survey.grid.steps.along)}
     row step:      {pair(survey.grid.steps.across)}
-    boundary:      {survey.boundary.corners.map(corner => pair(corner)).join(" ")}
+    {ring_lines(survey.boundary).join("\n")}
     totals:        {totals(survey)}
 
     """
+}
+
+fn ring_lines(region: Region) -> List<Text> {
+  match region {
+    :convex(boundary) => [ring_line("boundary:", boundary.corners)]
+    :field(field) => field.parcels.map(ring => ring_line("boundary:", ring))
+      + field.holes.map(ring => ring_line("hole:", ring))
+  }
+}
+
+fn ring_line(label: Str, corners: [Vector]) -> Text {
+  "{label.pad_end(14)} {corners.map(corner => pair(corner)).join(" ")}"
 }
 
 pub fn pair(vector: Vector) -> Text { "({vector.x}, {vector.y})" }

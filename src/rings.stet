@@ -1,10 +1,40 @@
 // The rings that outline a field, and the reasons to refuse them.
 import ./boundary { find_triangle, turn }
-import ./vector { Vector }
+import ./vector { Point, Vector }
 
 pub data Edge { from: Vector, to: Vector }
 
 pub Edge is Ordered
+
+// The claims' own geometry, which is exact and shares nothing with the code. This is positive if
+// the point is to the left of the edge's line.
+pub spec fn side(edge: Edge, point: Point) -> Int {
+  opaque
+  (edge.to.x - edge.from.x) * (point.y - edge.from.y)
+    - (edge.to.y - edge.from.y) * (point.x - edge.from.x)
+}
+
+// The point is on the edge's line, and its ends aren't both the same way from it.
+pub spec fn lies_on(edge: Edge, point: Point) -> Bool {
+  opaque
+  side(edge, point) == 0
+    and (edge.from.x - point.x) * (edge.to.x - point.x)
+        + (edge.from.y - point.y) * (edge.to.y - point.y)
+      <= 0
+}
+
+// A line due east from the point crosses the edge. A corner on that line counts as south of it.
+pub spec fn is_to_the_east(edge: Edge, point: Point) -> Bool {
+  (edge.from.y <= point.y < edge.to.y and side(edge, point) > 0)
+    or (edge.to.y <= point.y < edge.from.y and side(edge, point) < 0)
+}
+
+// The point is on an edge, or else inside an odd number of rings: in a parcel, but not its holes.
+pub spec fn is_in_field(edges: [Edge], point: Point) -> Bool {
+  opaque
+  edges.any(edge => lies_on(edge, point))
+    or edges.count(edge => is_to_the_east(edge, point)) % 2 == 1
+}
 
 // Returns an edge from each corner to the next, and from the last to the first.
 pub fn edges_of(ring: [Vector]) -> List<Edge> {

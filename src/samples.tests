@@ -1,5 +1,7 @@
 // Helpers that the tests share.
 import random
+import ./boundary { Boundary }
+import ./region { Region }
 import ./ring_model
 import ./vector { Vector }
 
@@ -58,6 +60,22 @@ pub fn Orchard.trees(self) -> List<Vector> {
 
   trees
 }
+
+// The same orchard, but as far as -9 and 9 each way, with its losses repeating. Its steps are at
+// least 2 long, so that the model has few enough trees.
+pub fn Orchard.trees_throughout(self) -> List<Vector> {
+  steps = [at(@along.0, @along.1), at(@across.0, @across.1)].map(
+    step => if step.squared_length() < 4 { step.times(3) } else { step }
+  )
+  var trees = points(@strays.first_items(6))
+  for n, tree in block(steps[0].plus(steps[1]).times(-5), steps[0], steps[1], 11, 11) {
+    if max(tree.x.abs(), tree.y.abs()) <= 9 and (@gone >> (n % 32)) & 1 == 0 { trees.push(tree) }
+  }
+
+  trees
+}
+
+pub fn convex(corners: [Vector]) -> Region? { Region.convex(try Boundary.around(corners)) }
 
 pub fn box(left: Int, bottom: Int, right: Int, top: Int) -> List<Vector> {
   [at(left, bottom), at(right, bottom), at(right, top), at(left, top)]

@@ -1,15 +1,13 @@
 // Numbers the chosen grid's spots, and accounts for every tree.
-import ./boundary {
-  Boundary, are_spots_within, corner_order_is_forgotten, find_triangle, is_one_line, is_spot,
-  is_within,
-}
+import ./boundary { find_triangle, is_one_line }
 import ./candidates { candidate_steps }
 import ./fit {
   Fit, best_fit, is_measured, may_be_reported_within, moved_grid_is_judged_alike, none_is_better,
   unexplained_count, vacancy_count,
 }
-import ./grid { Grid, Offset, are_shortest, is_independent, is_on_grid, leads_to, one_offset_leads }
+import ./grid { Grid, Offset, are_shortest, is_independent, is_on_grid, leads_to }
 import ./plan { Plan, order_is_forgotten }
+import ./region { Region, is_in, is_spot_in, times_reached }
 import ./vector { Vector, filter_counts, list_counts_points }
 
 part proofs/survey
@@ -20,7 +18,7 @@ pub data Spot { row: Int, position: Int, point: Vector }
 // The spots are in order of row and then position, and the other trees in order of x and then y.
 pub data Survey {
   grid: Grid,
-  boundary: Boundary,
+  boundary: Region,
   planted: List<Spot>,
   vacant: List<Spot>,
   strays: List<Vector>,
@@ -63,27 +61,27 @@ spec fn is_off_grid(tree: Vector, grid: Grid) -> Bool {
   every offset: Offset { not leads_to(grid, offset.rows, offset.positions, tree) }
 }
 
-spec fn are_vacancies(vacant: [Spot], trees: [Vector], corners: [Vector], grid: Grid) -> Bool {
+spec fn are_vacancies(vacant: [Spot], trees: [Vector], region: Region, grid: Grid) -> Bool {
   every point: Vector {
     vacant.count(spot => spot.point == point)
-      == if is_spot(corners, grid, point) and not trees.has(point) { 1 } else { 0 }
+      == if is_spot_in(region, grid, point) and not trees.has(point) { 1 } else { 0 }
   }
 }
 
-spec fn is_searched(tree: Vector, given: Boundary?) -> Bool {
-  if given is some(field) { is_within(field.corners, tree) } else { true }
+spec fn is_searched(tree: Vector, given: Region?) -> Bool {
+  if given is some(field) { is_in(field, tree) } else { true }
 }
 
-spec fn searched_trees(trees: [Vector], given: Boundary?) -> [Vector] {
+spec fn searched_trees(trees: [Vector], given: Region?) -> [Vector] {
   trees.filter(tree => is_searched(tree, given))
 }
 
-spec fn is_stray(tree: Vector, grid: Grid, given: Boundary?) -> Bool {
+spec fn is_stray(tree: Vector, grid: Grid, given: Region?) -> Bool {
   is_searched(tree, given) and not is_on_grid(grid, tree)
 }
 
 // The listed trees that count against the grid. Those beyond a given boundary don't.
-spec fn unexplained_listed(survey: Survey, given: Boundary?) -> Int {
+spec fn unexplained_listed(survey: Survey, given: Region?) -> Int {
   survey.strays.size + if given is none { survey.outside.size } else { 0 }
 }
 
@@ -93,32 +91,24 @@ spec fn times_reported(survey: Survey, tree: Vector) -> Int {
     + survey.outside.count_of(tree)
 }
 
-// Neither the trees' order nor the corners' changes the survey, or the reason for refusing it. With
-// no corners, there's no given boundary.
-pub proof fn order_changes_nothing(
-  trees: [Vector],
-  same_trees: [Vector],
-  corners: [Vector],
-  same_corners: [Vector],
-) {
-  require is_permutation(trees, same_trees), is_permutation(corners, same_corners)
+// The trees' order doesn't change the survey, or the reason for refusing it. Nor does the order of
+// a convex boundary's corners, since by `corner_order_is_forgotten` they give the same boundary.
+pub proof fn order_changes_nothing(trees: [Vector], same_trees: [Vector], given: Region?) {
+  require is_permutation(trees, same_trees)
 
-  claim if Boundary.around(corners) returns given
-      and Boundary.around(same_corners) returns same_given {
-    (if survey(Plan.of(trees), given) returns found {
-      survey(Plan.of(same_trees), same_given) == found
-    })
-      and (if survey(Plan.of(trees), given) fails reason {
-        survey(Plan.of(same_trees), same_given) fails same_reason and same_reason == reason
-      })
+  claim if survey(Plan.of(trees), given) returns found {
+    survey(Plan.of(same_trees), given) == found
+  }
+
+  claim if survey(Plan.of(trees), given) fails reason {
+    survey(Plan.of(same_trees), given) fails same_reason and same_reason == reason
   }
 
   order_is_forgotten(trees, same_trees)
-  corner_order_is_forgotten(corners, same_corners)
 }
 
 // Trees outside a `given` boundary have no say in the grid.
-pub fn survey(plan: Plan, given: Boundary? = none) -> Survey {
+pub fn survey(plan: Plan, given: Region? = none) -> Survey {
   claim if succeeds { are_shortest(result.grid.steps) }
 
   claim if succeeds {
@@ -136,7 +126,7 @@ pub fn survey(plan: Plan, given: Boundary? = none) -> Survey {
 
   // The vacancies are the spots within the boundary that have no tree: all of them, once each.
   claim if succeeds {
-    are_vacancies(result.vacant, plan.trees, result.boundary.corners, result.grid)
+    are_vacancies(result.vacant, plan.trees, result.boundary, result.grid)
   }
 
   // Nobody is sent to plant where a tree stands, or to fell one that's on the grid.
@@ -150,11 +140,17 @@ pub fn survey(plan: Plan, given: Boundary? = none) -> Survey {
 
   // A tree within the boundary is never written off as outside it.
   claim if succeeds {
-    every tree in result.outside { not is_within(result.boundary.corners, tree) }
+    every tree in result.outside { not is_in(result.boundary, tree) }
   }
 
   claim if succeeds {
-    every spot in result.planted { is_within(result.boundary.corners, spot.point) }
+    every spot in result.planted { is_in(result.boundary, spot.point) }
+  }
+
+  // A tree is outside a given boundary or field exactly if it isn't in it, even if it's on the
+  // grid.
+  claim if succeeds and given is some(region) {
+    every tree in plan.trees { result.outside.has(tree) == not is_in(region, tree) }
   }
 
   claim if succeeds {
@@ -170,9 +166,9 @@ pub fn survey(plan: Plan, given: Boundary? = none) -> Survey {
 
   // What's listed is what any grid is charged for.
   claim if succeeds {
-    result.vacant.size == vacancy_count(searched, result.boundary.corners, result.grid)
+    result.vacant.size == vacancy_count(searched, result.boundary, result.grid)
       and unexplained_listed(result, given)
-        == unexplained_count(searched, result.boundary.corners, result.grid)
+        == unexplained_count(searched, result.boundary, result.grid)
   }
 
   // Charged for what's listed, the grid is the cheapest that was proposed, and explains the most
@@ -218,13 +214,13 @@ pub fn survey(plan: Plan, given: Boundary? = none) -> Survey {
   account_for(plan.trees, fit, given)
 }
 
-fn is_shut_out(tree: Vector, given: Boundary?) -> Bool {
+fn is_shut_out(tree: Vector, given: Region?) -> Bool {
   given is some(boundary) and not boundary.contains(tree)
 }
 
 // Moves the origin to the lowest row and the lowest position that the boundary holds. On a slanted
 // grid, the spot where those two meet may itself be outside.
-fn from_first_spot(grid: Grid, boundary: Boundary) -> Grid {
+fn from_first_spot(grid: Grid, boundary: Region) -> Grid {
   proved require is_independent(grid.steps)
   claim result.steps == grid.steps and is_on_grid(grid, result.origin)
 
@@ -234,7 +230,7 @@ fn from_first_spot(grid: Grid, boundary: Boundary) -> Grid {
   Grid { ..grid, origin: grid.spot(Offset { rows, positions }) }
 }
 
-fn account_for(trees: [Vector], fit: Fit, given: Boundary?) -> Survey {
+fn account_for(trees: [Vector], fit: Fit, given: Region?) -> Survey {
   spec searched = searched_trees(trees, given)
   proved require is_independent(fit.grid.steps), is_measured(fit, searched, given)
   claim is_true_account(result, trees)
@@ -256,7 +252,7 @@ fn account_for(trees: [Vector], fit: Fit, given: Boundary?) -> Survey {
     }
 
     invariant strays == trees[..at].filter(it => is_stray(it, grid, given))
-    invariant planted.size == trees[..at].count(it => is_spot(boundary.corners, grid, it))
+    invariant planted.size == trees[..at].count(it => is_spot_in(boundary, grid, it))
     invariant planted.size + strays.size + outside.size == at
 
     match grid.locate(tree) {
@@ -274,9 +270,9 @@ fn account_for(trees: [Vector], fit: Fit, given: Boundary?) -> Survey {
   Survey { grid, boundary, planted, vacant, strays, outside, is_doubtful: fit.is_doubtful() }
 }
 
-fn vacancies(trees: [Vector], grid: Grid, boundary: Boundary) -> List<Spot> {
+fn vacancies(trees: [Vector], grid: Grid, boundary: Region) -> List<Spot> {
   proved require is_independent(grid.steps)
-  claim are_vacancies(result, trees, boundary.corners, grid)
+  claim are_vacancies(result, trees, boundary, grid)
   claim every spot in result {
     is_numbered_exactly(spot, grid) and not trees.has(spot.point)
   }
@@ -292,13 +288,6 @@ fn vacancies(trees: [Vector], grid: Grid, boundary: Boundary) -> List<Spot> {
 
     point = grid.spot(offset)
     if not standing.has(point) { vacant.push(numbered(offset, point)) }
-  }
-
-  prove every point: Vector {
-    times_reached(offsets, grid, point)
-      == if is_spot(boundary.corners, grid, point) { 1 } else { 0 }
-  } by {
-    spots_are_reached_once(offsets, boundary.corners, grid, point)
   }
 
   vacant

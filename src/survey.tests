@@ -1,8 +1,9 @@
 import random
+import ./field { Field }
 import ./grid { Steps, shortest_steps }
 import ./model { Findings, Outcome }
 import ./plan { max_coordinate }
-import ./samples { Orchard, Small, at, block, points }
+import ./samples { Orchard, Small, at, block, convex, points, relisted, rings_from }
 
 expect survey(Plan.of([at(0, 0), at(1, 1), at(1, 1)])) fails :too_few_trees
 expect survey(Plan.of([at(0, 0), at(1, 1), at(5, 5)])) fails :one_line
@@ -39,38 +40,39 @@ test "a full block is explained completely, on any grid" (
   expect found.planted.size == rows * positions and found.vacant.is_empty()
 }
 
-fn outcome(positions: [Vector], field: [Vector]) -> Outcome {
-  found = survey(Plan.of(positions), Boundary.around(field)) catch reason {
-    return :refused(reason)
-  }
+fn outcome(positions: [Vector], field: [Vector]) -> Outcome { outcome_in(positions, convex(field)) }
 
-  Survey { grid, boundary, planted, vacant, strays, outside, is_doubtful } = found
-  :found(Findings {
-    grid,
-    corners: boundary.corners,
-    planted,
-    vacant,
-    strays,
-    outside,
-    is_doubtful,
-  })
+fn field_outcome(positions: [Vector], rings: [List<Vector>]) -> Outcome {
+  outcome_in(positions, :field(Field.of(rings)))
 }
 
-type Field = [(Small, Small); 6]?
+fn outcome_in(positions: [Vector], given: Region?) -> Outcome {
+  found = survey(Plan.of(positions), given) catch reason { return :refused(reason) }
 
-fn corners_of(field: Field) -> List<Vector> {
+  Survey { grid, boundary, planted, vacant, strays, outside, is_doubtful } = found
+  (parcels, holes) = match boundary {
+    :convex(outline) => (List.filled(1, outline.corners), List<List<Vector>>())
+    :field(field) => (field.parcels, field.holes)
+  }
+
+  :found(Findings { grid, parcels, holes, planted, vacant, strays, outside, is_doubtful })
+}
+
+type Corners = [(Small, Small); 6]?
+
+fn corners_of(field: Corners) -> List<Vector> {
   if field is some(pairs) { points(pairs) } else { [] }
 }
 
 test "scattered trees get the model's survey or refusal" (
   pairs: List<(Small, Small)>,
-  field: Field,
+  field: Corners,
 ) {
   expect outcome(points(pairs), corners_of(field))
     == model.outcome(points(pairs), corners_of(field))
 }
 
-test "a damaged orchard gets the model's survey or refusal" (orchard: Orchard, field: Field) {
+test "a damaged orchard gets the model's survey or refusal" (orchard: Orchard, field: Corners) {
   trees = orchard.trees()
   expect outcome(trees, corners_of(field)) == model.outcome(trees, corners_of(field))
 }
@@ -110,6 +112,10 @@ fn Zoom.point(self, point: Vector) -> Vector {
 
 fn Zoom.points(self, points: [Vector]) -> List<Vector> { points.map(point => @point(point)) }
 
+fn Zoom.rings(self, rings: [List<Vector>]) -> List<List<Vector>> {
+  rings.map(ring => @points(ring))
+}
+
 fn Zoom.outcome(self, small: Outcome) -> Outcome {
   :found(found) = small else return small
   Grid { origin, steps } = found.grid
@@ -118,7 +124,8 @@ fn Zoom.outcome(self, small: Outcome) -> Outcome {
       origin: @point(origin),
       steps: Steps { along: @step(steps.along), across: @step(steps.across) },
     },
-    corners: @points(found.corners),
+    parcels: @rings(found.parcels),
+    holes: @rings(found.holes),
     planted: found.planted.map(spot => Spot { ..spot, point: @point(spot.point) }),
     vacant: found.vacant.map(spot => Spot { ..spot, point: @point(spot.point) }),
     strays: @points(found.strays),
@@ -129,7 +136,7 @@ fn Zoom.outcome(self, small: Outcome) -> Outcome {
 
 test "an orchard of any scale at the end of the range gets the model's survey" (
   orchard: Orchard,
-  field: Field,
+  field: Corners,
   zoom: Zoom,
 ) {
   trees = orchard.trees()
@@ -137,9 +144,42 @@ test "an orchard of any scale at the end of the range gets the model's survey" (
     == zoom.outcome(model.outcome(trees, corners_of(field)))
 }
 
+test "an orchard in a field gets the model's survey, at any scale and however it's listed" (
+  orchard: Orchard,
+  seed: u32,
+  zoom: Zoom,
+) {
+  var trees = orchard.trees_throughout(), rng = random.new(seed)
+  rings = rings_from(seed)
+  expected = model.field_outcome(trees, rings)
+  expect field_outcome(trees, rings) == expected
+
+  rng.shuffle(edit trees)
+  expect field_outcome(zoom.points(trees), zoom.rings(relisted(rings, seed)))
+    == zoom.outcome(expected)
+}
+
+test "scattered trees in a field get the model's survey or refusal" (
+  pairs: List<(Small, Small)>,
+  seed: u32,
+) {
+  rings = rings_from(seed)
+  expect field_outcome(points(pairs), rings) == model.field_outcome(points(pairs), rings)
+}
+
+test "a convex ring gives just what that boundary gives" (
+  orchard: Orchard,
+  pairs: [(Small, Small); 6],
+  seed: u32,
+) {
+  some(:convex(outline)) = convex(points(pairs)) else return
+  expect field_outcome(orchard.trees(), relisted([outline.corners], seed))
+    == outcome(orchard.trees(), points(pairs))
+}
+
 test "shuffling the plan and the corners changes nothing" (
   pairs: List<(Small, Small)>,
-  field: Field,
+  field: Corners,
   seed: u32,
 ) {
   var trees = points(pairs), corners = corners_of(field), rng = random.new(seed)
@@ -149,23 +189,23 @@ test "shuffling the plan and the corners changes nothing" (
   expect outcome(trees, corners) == expected
 }
 
-table Region | center: Int {
-  low        | 9 - max_coordinate
-  third      | max_coordinate / 3
-  middle     | 0
-  high       | max_coordinate - 9
+table Cluster | center: Int {
+  low         | 9 - max_coordinate
+  third       | max_coordinate / 3
+  middle      | 0
+  high        | max_coordinate - 9
 }
 
-fn clustered(picks: [(Region, Small, Region, Small)]) -> List<Vector> {
+fn clustered(picks: [(Cluster, Small, Cluster, Small)]) -> List<Vector> {
   picks.map(((x, dx, y, dy)) => at(x.center + dx, y.center + dy))
 }
 
 test "clusters at the ends of the range are surveyed or refused" (
-  picks: List<(Region, Small, Region, Small)>,
-  corners: List<(Region, Small, Region, Small)>,
+  picks: List<(Cluster, Small, Cluster, Small)>,
+  corners: List<(Cluster, Small, Cluster, Small)>,
 ) {
   plan = Plan.of(clustered(picks))
-  found = survey(plan, Boundary.around(clustered(corners))) catch _ { return }
+  found = survey(plan, convex(clustered(corners))) catch _ { return }
   expect found.planted.size + found.strays.size + found.outside.size == plan.trees.size
   expect found.vacant.size < 2 * found.planted.size
 }
@@ -173,7 +213,7 @@ test "clusters at the ends of the range are surveyed or refused" (
 test "a larger orchard beyond the given boundary has no say in the grid" {
   ours = block(at(0, 0), at(4, 0), at(0, 5), 3, 3)
   theirs = block(at(12, 0), at(3, 1), at(-1, 7), 4, 20)
-  found = survey(Plan.of(ours + theirs), Boundary.around(ours))
+  found = survey(Plan.of(ours + theirs), convex(ours))
   expect found.planted.map(spot => spot.point) == ours
   expect found.outside == theirs.sorted()
 }

@@ -6,32 +6,31 @@ spec fn are_members(members: [Vector], trees: [Vector], grid: Grid) -> Bool {
 }
 
 // Each spot is planted or vacant, and each tree is planted or unexplained.
-proof fn counts_add_up(trees: [Vector], corners: [Vector], grid: Grid) {
+proof fn counts_add_up(trees: [Vector], region: Region, grid: Grid) {
   require are_distinct(trees)
 
-  spec planted = trees.count(tree => is_spot(corners, grid, tree))
-  claim planted + vacancy_count(trees, corners, grid) == spot_count(corners, grid)
-  claim planted + unexplained_count(trees, corners, grid) == trees.size
+  spec planted = trees.count(tree => is_spot_in(region, grid, tree))
+  claim planted + vacancy_count(trees, region, grid) == spot_count_in(region, grid)
+  claim planted + unexplained_count(trees, region, grid) == trees.size
 
-  spec standing = trees.filter(tree => is_spot(corners, grid, tree))
+  spec standing = trees.filter(tree => is_spot_in(region, grid, tree))
 
-  list_counts_points(standing, point => is_spot(corners, grid, point) and trees.has(point))
+  list_counts_points(standing, point => is_spot_in(region, grid, point) and trees.has(point))
 }
 
 proof fn same_spots_cost_the_same(
   trees: [Vector],
-  corners: [Vector],
+  region: Region,
   grid: Grid,
-  other_corners: [Vector],
+  other_region: Region,
   other_grid: Grid,
 ) {
   require every point: Vector {
-    is_spot(corners, grid, point) == is_spot(other_corners, other_grid, point)
+    is_spot_in(region, grid, point) == is_spot_in(other_region, other_grid, point)
   }
 
-  claim vacancy_count(trees, corners, grid) == vacancy_count(trees, other_corners, other_grid)
-  claim unexplained_count(trees, corners, grid)
-    == unexplained_count(trees, other_corners, other_grid)
+  claim vacancy_count(trees, region, grid) == vacancy_count(trees, other_region, other_grid)
+  claim unexplained_count(trees, region, grid) == unexplained_count(trees, other_region, other_grid)
 }
 
 proof fn two_are_one_line(points: [Vector]) {
@@ -73,11 +72,11 @@ spec fn is_bare_before(grid: Grid, standing: Set<Vector>, rows: Int, positions: 
   }
 }
 
-spec fn is_worthwhile(fit: Fit, trees: [Vector], given: Boundary?) -> Bool {
+spec fn is_worthwhile(fit: Fit, trees: [Vector], given: Region?) -> Bool {
   is_measured(fit, trees, given) and fit.vacant < 2 * fit.planted
 }
 
-spec fn is_leader(best: Fit?, candidates: [Steps], trees: [Vector], given: Boundary?) -> Bool {
+spec fn is_leader(best: Fit?, candidates: [Steps], trees: [Vector], given: Region?) -> Bool {
   if best is some(fit) {
     candidates.has(fit.grid.steps) and is_worthwhile(fit, trees, given)
   } else {
@@ -94,7 +93,7 @@ spec fn bar(best: Fit?, trees: [Vector]) -> (Int, Int) {
   }
 }
 
-spec fn is_settled(grid: Grid, best: Fit?, trees: [Vector], given: Boundary?) -> Bool {
+spec fn is_settled(grid: Grid, best: Fit?, trees: [Vector], given: Region?) -> Bool {
   is_no_better(grid, trees, given, bar(best, trees).0, bar(best, trees).1)
 }
 
@@ -103,14 +102,14 @@ spec fn is_phase_settled(
   steps: Steps,
   best: Fit?,
   trees: [Vector],
-  given: Boundary?,
+  given: Region?,
 ) -> Bool {
   every origin in trees {
     if phase_of(steps, origin) == phase { is_settled(Grid { origin, steps }, best, trees, given) }
   }
 }
 
-proof fn settled_stays(before: Fit?, best: Fit?, trees: [Vector], given: Boundary?) {
+proof fn settled_stays(before: Fit?, best: Fit?, trees: [Vector], given: Region?) {
   require bar(best, trees) <= bar(before, trees)
 
   claim every grid: Grid {
@@ -118,20 +117,14 @@ proof fn settled_stays(before: Fit?, best: Fit?, trees: [Vector], given: Boundar
   }
 }
 
-proof fn strays_settle(
-  grid: Grid,
-  members: [Vector],
-  best: Fit?,
-  trees: [Vector],
-  given: Boundary?,
-) {
+proof fn strays_settle(grid: Grid, members: [Vector], best: Fit?, trees: [Vector], given: Region?) {
   require are_members(members, trees, grid), 2 * (trees.size - members.size) > bar(best, trees).0
 
   claim is_settled(grid, best, trees, given)
 
-  prove every boundary: Boundary {
-    unexplained_count(trees, boundary.corners, grid) >= trees.size - members.size
-      and vacancy_count(trees, boundary.corners, grid) >= 0
+  prove every boundary: Region {
+    unexplained_count(trees, boundary, grid) >= trees.size - members.size
+      and vacancy_count(trees, boundary, grid) >= 0
   }
 }
 
@@ -141,52 +134,50 @@ proof fn vacancies_settle(
   outline: Boundary,
   best: Fit?,
   trees: [Vector],
-  given: Boundary?,
+  given: Region?,
 ) {
   require are_distinct(trees), are_members(members, trees, grid)
-  require given is not none, are_within(trees, given), is_outline(outline.corners, members)
+  require given is some(:convex(_)), are_within(trees, given), is_outline(outline.corners, members)
   require spot_count(outline.corners, grid) >= 3 * members.size
   require bar(best, trees) <= (2 * trees.size, 0)
 
   claim is_settled(grid, best, trees, given)
 
-  if given is some(field) {
+  if given is some(field) and field is :convex(boundary) {
     prove every point: Vector {
-      if is_spot(outline.corners, grid, point) { is_spot(field.corners, grid, point) }
+      if is_spot(outline.corners, grid, point) { is_spot_in(field, grid, point) }
     } by {
-      outline_is_smallest(outline, members, field, point)
+      outline_is_smallest(outline, members, boundary, point)
     }
 
-    prove spot_count(outline.corners, grid) <= spot_count(field.corners, grid)
-    counts_add_up(trees, field.corners, grid)
+    prove spot_count(outline.corners, grid) <= spot_count_in(field, grid)
+    counts_add_up(trees, field, grid)
   }
 }
 
 // Two outlines of the same trees hold the same spots, so one measurement stands for both.
-proof fn measure_settles(fit: Fit, trees: [Vector], given: Boundary?) {
+proof fn measure_settles(fit: Fit, trees: [Vector], given: Region?) {
   require is_measured(fit, trees, given), is_judged_within(fit.boundary, trees, fit.grid, given)
 
   claim is_settled(fit.grid, fit, trees, given)
 
   spec grid = fit.grid
   spec outlined = outlined_trees(trees, grid, given)
-  prove every boundary: Boundary {
+  prove every boundary: Region {
     if is_judged_within(boundary, trees, grid, given) {
-      fit.vacant == vacancy_count(trees, boundary.corners, grid)
-        and fit.unexplained == unexplained_count(trees, boundary.corners, grid)
+      fit.vacant == vacancy_count(trees, boundary, grid)
+        and fit.unexplained == unexplained_count(trees, boundary, grid)
     }
   } by {
-    if given is none {
-      prove every point: Vector {
-        is_within(boundary.corners, point) == is_within(fit.boundary.corners, point)
-      } by {
-        outline_is_smallest(boundary, outlined, fit.boundary, point)
+    if given is none and boundary is :convex(outline) and fit.boundary is :convex(measured) {
+      prove every point: Vector { is_in(boundary, point) == is_in(fit.boundary, point) } by {
+        outline_is_smallest(outline, outlined, measured, point)
 
         // The same, the other way round.
-        outline_is_smallest(fit.boundary, outlined, boundary, point)
+        outline_is_smallest(measured, outlined, outline, point)
       }
 
-      same_spots_cost_the_same(trees, boundary.corners, grid, fit.boundary.corners, grid)
+      same_spots_cost_the_same(trees, boundary, grid, fit.boundary, grid)
     }
   }
 }
@@ -195,9 +186,9 @@ proof fn measure_settles(fit: Fit, trees: [Vector], given: Boundary?) {
 pub proof fn moved_grid_is_judged_alike(
   grid: Grid,
   moved: Grid,
-  boundary: Boundary,
+  boundary: Region,
   trees: [Vector],
-  given: Boundary?,
+  given: Region?,
 ) {
   require is_independent(grid.steps), moved.steps == grid.steps, is_on_grid(grid, moved.origin)
 
@@ -205,15 +196,13 @@ pub proof fn moved_grid_is_judged_alike(
     == is_judged_within(boundary, trees, grid, given)
   claim may_be_reported_within(boundary, trees, moved, given)
     == may_be_reported_within(boundary, trees, grid, given)
-  claim vacancy_count(trees, boundary.corners, moved)
-    == vacancy_count(trees, boundary.corners, grid)
-  claim unexplained_count(trees, boundary.corners, moved)
-    == unexplained_count(trees, boundary.corners, grid)
+  claim vacancy_count(trees, boundary, moved) == vacancy_count(trees, boundary, grid)
+  claim unexplained_count(trees, boundary, moved) == unexplained_count(trees, boundary, grid)
 
   origin_may_move(grid.steps, grid.origin, moved.origin)
   prove every point: Vector { is_on_grid(moved, point) == is_on_grid(grid, point) }
   prove outlined_trees(trees, moved, given) == outlined_trees(trees, grid, given)
-  same_spots_cost_the_same(trees, boundary.corners, moved, boundary.corners, grid)
+  same_spots_cost_the_same(trees, boundary, moved, boundary, grid)
 }
 
 proof fn phase_is_settled(
@@ -221,7 +210,7 @@ proof fn phase_is_settled(
   grid: Grid,
   best: Fit?,
   trees: [Vector],
-  given: Boundary?,
+  given: Region?,
 ) {
   require is_independent(grid.steps), phase_of(grid.steps, grid.origin) == phase
   require is_settled(grid, best, trees, given)
@@ -235,13 +224,11 @@ proof fn phase_is_settled(
   } by {
     spec moved = Grid { ..grid, origin }
     phases_tell_grids(grid.steps, grid.origin, origin)
-    prove every boundary: Boundary {
+    prove every boundary: Region {
       is_judged_within(boundary, trees, moved, given)
           == is_judged_within(boundary, trees, grid, given)
-        and vacancy_count(trees, boundary.corners, moved)
-          == vacancy_count(trees, boundary.corners, grid)
-        and unexplained_count(trees, boundary.corners, moved)
-          == unexplained_count(trees, boundary.corners, grid)
+        and vacancy_count(trees, boundary, moved) == vacancy_count(trees, boundary, grid)
+        and unexplained_count(trees, boundary, moved) == unexplained_count(trees, boundary, grid)
     } by {
       moved_grid_is_judged_alike(grid, moved, boundary, trees, given)
     }
