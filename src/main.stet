@@ -1,24 +1,28 @@
-// orchard [PLAN] [--boundary FILE]
+// orchard [PLAN] [--boundary FILE | --field FILE]
 //
 // Reads the plan, has it surveyed and prints the report. Only this module does input and output.
 import cli
 import io
 import system
 import ./boundary { Boundary }
-import ./plan { BadLine, Plan, parse_positions }
+import ./field { Field }
+import ./plan { BadLine, Plan, parse_positions, parse_rings }
 import ./region { Region }
 import ./report { pair, report }
+import ./rings { Edge }
 import ./survey { survey }
-import ./vector { Vector }
 
 // Finds the grid behind an orchard's planting plan, and lists its planted spots, its vacant spots
 // and the trees that it doesn't explain.
 data Options {
   plan: cli.FileOrDash?,  // one tree on each line, as "X Y" or "X,Y" (default: standard input)
   boundary: cli.File?,    // the field's corners, in the same form (default: the planting's outline)
-}
+  field: cli.File?,       // the outlines of its parcels and holes, in order, parted by blank lines
+} where boundary is none or field is none, "give --boundary or --field, not both"
 
-Options is cli.Cli { plan as "PLAN", boundary as "-b --boundary FILE" }
+Options is cli.Cli {
+  plan as "PLAN", boundary as "-b --boundary FILE", field as "-f --field FILE"
+}
 
 data Failure { exit_code: u8, message: Text }
 
@@ -27,8 +31,8 @@ const bad_input = u8(2)
 const lost_output = u8(3)
 
 // Reads standard input if there's no path.
-fn read_positions(path: Path?, what: Str) -> List<Vector> {
-  parse_positions(io.reader_or_stdin(path).read_all()) catch e {
+fn read_input<T: Owned>(path: Path?, what: Str, parse: fn([u8]) -> T fails BadLine) -> T {
+  parse(io.reader_or_stdin(path).read_all()) catch e {
     message = match e {
       io.Error(error) => "{error}"
       BadLine(line) => "line {line.number} of the {what}: {line.problem.message}"
@@ -39,7 +43,7 @@ fn read_positions(path: Path?, what: Str) -> List<Vector> {
 }
 
 fn read_boundary(file: cli.File) -> Boundary {
-  listed = read_positions(file.path(), "boundary")
+  listed = read_input(file.path(), "boundary", parse_positions)
   boundary = Boundary.around(listed) else {
     message = "the boundary needs three corners that aren't in one line"
     fail Failure { exit_code: bad_input, message }
@@ -54,11 +58,32 @@ fn read_boundary(file: cli.File) -> Boundary {
   boundary
 }
 
+fn read_field(file: cli.File) -> Field {
+  rings = read_input(file.path(), "field", parse_rings)
+  Field.of(rings) catch flaw {
+    message = match flaw {
+      :no_ring => "the field needs a ring with three corners that aren't in one line"
+      :flat(corner) =>
+        "the field's ring at {pair(corner)} needs three corners that aren't in one line"
+      :edges_meet(a, b) => "the field's edges {ends(a)} and {ends(b)} cross or touch"
+    }
+
+    fail Failure { exit_code: bad_input, message }
+  }
+}
+
+fn ends(edge: Edge) -> Text { "from {pair(edge.from)} to {pair(edge.to)}" }
+
+fn read_region(options: Options) -> Region? {
+  if options.boundary is some(file) { return :convex(read_boundary(file)) }
+  :field(read_field(try options.field))
+}
+
 fn warn(message: Str) { io.print_error("orchard: warning: {message}") }
 
 fn run(options: Options) {
-  given: Region? = if options.boundary is some(file) { :convex(read_boundary(file)) } else { none }
-  positions = read_positions(options.plan?.path(), "plan")
+  given = read_region(options)
+  positions = read_input(options.plan?.path(), "plan", parse_positions)
   plan = Plan.of(positions)
   repeats = positions.size - plan.trees.size
   if repeats > 0 {
