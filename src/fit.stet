@@ -1,10 +1,13 @@
 // Chooses the grid that best explains the trees.
-import ./boundary { Boundary, is_one_line, is_outline, is_spot, outline_is_smallest, spot_count }
+import ./boundary {
+  Boundary, find_triangle, is_one_line, is_outline, is_spot, outline_is_smallest, spot_count,
+}
 import ./grid {
   Grid, Offset, Steps, is_independent, is_on_grid, leads_to, origin_may_move, phase_of,
   phases_tell_grids,
 }
 import ./patches { main_outlines }
+import ./pieces { CutField }
 import ./region { Region, is_in, is_spot_in, spot_count_in }
 import ./vector { Vector, all_points, are_distinct, list_counts_points }
 
@@ -169,6 +172,7 @@ pub fn best_fit(trees: [Vector], candidates: [Steps], given: Region? = none) -> 
       }
     }
 
+    cut: CutField? = if given is some(:field(field)) { field.cut(steps.along) } else { none }
     groups = split_by_grid(trees, steps)
     for _phase, members in groups {
       invariant is_leader(best, candidates, trees, given)
@@ -185,7 +189,7 @@ pub fn best_fit(trees: [Vector], candidates: [Steps], given: Region? = none) -> 
       grid = Grid { origin: members[0], steps }
       proof group_is_grid(members, trees, steps, _phase)
       spec before = best
-      challenge(edit best, grid, members, trees, standing, given)
+      challenge(edit best, grid, members, trees, standing, given, cut)
       proof settled_stays(before, best, trees, given)
       proof phase_is_settled(_phase, grid, best, trees, given)
     }
@@ -199,7 +203,8 @@ pub fn best_fit(trees: [Vector], candidates: [Steps], given: Region? = none) -> 
   best
 }
 
-// Makes the grid the `best` if it's better than that, and than explaining nothing.
+// Makes the grid the `best` if it's better than that, and than explaining nothing. A given field
+// comes with its `cut` along the grid's rows.
 fn challenge(
   edit best: Fit?,
   grid: Grid,
@@ -207,6 +212,7 @@ fn challenge(
   trees: [Vector],
   standing: Set<Vector>,
   given: Region?,
+  cut: CutField?,
 ) {
   proved require is_independent(grid.steps), are_distinct(trees), are_members(members, trees, grid)
   proved require every point: Vector { standing.has(point) == trees.has(point) }
@@ -234,12 +240,28 @@ fn challenge(
     return
   }
 
+  // A field needn't hold that outline, so its own spots are counted, but only until there are too
+  // many. Most of a scattered plan's grids have one line of trees, and need no count at all.
+  if cut is some(field)
+      and find_triangle(members) is not none
+      and field.has_spots(grid, losing_spots(best, members.size, trees.size)) {
+    return
+  }
+
   fit = measure(grid, members, trees, standing, given) else return
 
   proof if bar(best, trees) <= bar(fit, trees) { settled_stays(fit, best, trees, given) }
   if fit.cost() >= unexplained_cost * trees.size { return }
   if best is some(leader) and not fit.beats(leader) { return }
   best = fit
+}
+
+// With this many spots or more, a grid that has `planted` of the trees can't take the lead.
+fn losing_spots(best: Fit?, planted: Size, trees: Size) -> i128 {
+  leader = best else return planted + unexplained_cost * planted / vacancy_cost
+  unexplained = trees - planted
+  tying = planted + (leader.cost() - unexplained_cost * unexplained) / vacancy_cost
+  if unexplained < leader.unexplained { tying + 1 } else { tying }
 }
 
 // Groups the trees that share a grid with these steps.

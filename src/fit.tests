@@ -1,9 +1,10 @@
 import random
 import ./candidates { candidate_steps }
+import ./field { Field }
 import ./grid { shortest_steps }
 import ./model
 import ./plan { Plan }
-import ./samples { Small, at, block, convex, points }
+import ./samples { Small, at, block, box, convex, points }
 
 fn fit_of(positions: [Vector]) -> Fit {
   trees = Plan.of(positions).trees
@@ -79,6 +80,28 @@ test "of two grids that cost the same, the one that explains more trees wins" {
 
   expect best_fit(trees, [coarse, square])?.grid.steps == square
   expect best_fit(trees, [square, coarse])?.grid.steps == square
+}
+
+test "in a field too, a tie goes to the grid that explains more trees, and then to the first" {
+  field = Region.field(Field.of([box(0, 0, 20, 20)]))
+  trees = square_block(3).filter(tree => tree.y != 10 or tree.x == 10)
+  coarse = Steps { along: at(10, 0), across: at(0, 20) }
+  expect best_fit(trees, [coarse, square], field)?.grid.steps == square
+  expect best_fit(trees, [square, coarse], field)?.grid.steps == square
+
+  corners = box(0, 0, 20, 20)
+  turned = Steps { along: at(0, 10), across: at(20, 0) }
+  expect best_fit(corners, [coarse, turned], field)?.grid.steps == coarse
+  expect best_fit(corners, [turned, coarse], field)?.grid.steps == turned
+}
+
+test "a grid is charged for just the spots in the field" {
+  trees = box(0, 0, 10, 50)
+  expect best_fit(trees, [square], :field(Field.of([box(0, 0, 10, 50)]))) is none
+
+  // This takes out one spot, at (10, 20).
+  notched = [at(0, 0), at(10, 0), at(10, 10), at(9, 20), at(10, 30), at(10, 50), at(0, 50)]
+  expect best_fit(trees, [square], :field(Field.of([notched])))?.counts() == (4, 7, 0)
 }
 
 test "of two grids that also explain as many trees, the first that's proposed wins" {
