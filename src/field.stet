@@ -1,6 +1,7 @@
 // A field of any shape: its parcels, without their holes. Every edge belongs to it.
 import ./bands { Band, bands_of, is_in_bands }
 import ./boundary { turn }
+import ./grid { Grid }
 import ./pieces { CutField }
 import ./rings { Edge, check_rings, edges_of }
 import ./vector { Vector }
@@ -31,6 +32,22 @@ pub fn Field.of(rings: [List<Vector>]) -> Field {
 pub fn Field.contains(self, point: Vector) -> Bool { is_in_bands(@bands, east, point) }
 
 pub fn Field.cut(self, along: Vector) -> CutField { CutField.of(@edges, along) }
+
+// Whether the field has this many spots in a line from the grid's origin, without a break. On a
+// narrow track that follows the grid, they're far quicker to find this way than by a count. It
+// doesn't look for more spots than there are edges, since a count is quicker then.
+pub fn Field.has_line_of_spots(self, grid: Grid, count: i128) -> Bool {
+  count <= @edges.size
+    and [grid.steps.along, grid.steps.across].any(step => @has_line(grid.origin, step, Int(count)))
+}
+
+fn Field.has_line(self, start: Vector, step: Vector, count: Int) -> Bool {
+  for taken in 0..count {
+    if not @contains(start.plus(step.times(taken))) { return false }
+  }
+
+  true
+}
 
 // Returns the corners where the ring turns, counterclockwise from the first by x and then y.
 fn tidied(ring: [Vector]) -> List<Vector> {

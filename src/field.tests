@@ -1,3 +1,4 @@
+import ./grid { Steps }
 import ./ring_model
 import ./samples { at, box, relisted, rings_from }
 
@@ -41,4 +42,13 @@ test "a field has the model's parcels, holes and points, however it's listed" (s
       expect field.contains(at(x, y)) == ring_model.is_in_field(rings, at(x, y))
     }
   }
+}
+
+test "a line of spots runs along either step, and ends at the field's edge or a hole" {
+  field = Field.of([box(0, 0, 60, 40), box(25, 1, 35, 39)])
+  steps = Steps { along: at(10, 0), across: at(0, 10) }
+  longest = each((at(0, 0), 7), (at(0, 10), 4), (at(0, 40), 7), (at(0, 30), 3), (at(30, 10), 0))
+  grid = Grid { origin: longest.0, steps }
+  expect field.has_line_of_spots(grid, longest.1)
+  expect not field.has_line_of_spots(grid, longest.1 + 1)
 }

@@ -242,10 +242,15 @@ fn challenge(
 
   // A field needn't hold that outline, so its own spots are counted, but only until there are too
   // many. Most of a scattered plan's grids have one line of trees, and need no count at all.
-  if cut is some(field)
-      and find_triangle(members) is not none
-      and field.has_spots(grid, losing_spots(best, members.size, trees.size)) {
-    return
+  if given is some(:field(field))
+      and cut is some(pieces)
+      and find_triangle(members) is some((a, b, c)) {
+    losing = losing_spots(best, members.size, trees.size)
+    if [a, b, c].any(tree => field.has_line_of_spots(Grid { ..grid, origin: tree }, losing)) {
+      return
+    }
+
+    if pieces.has_spots(grid, losing) { return }
   }
 
   fit = measure(grid, members, trees, standing, given) else return
