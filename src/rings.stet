@@ -1,6 +1,8 @@
 // The rings that outline a field, and the reasons to refuse them.
 import ./boundary { find_triangle, turn }
-import ./vector { Point, Vector }
+import ./vector { Point, Vector, exact, nearest_vector }
+
+part proofs/rings
 
 pub data Edge { from: Vector, to: Vector }
 
@@ -36,15 +38,33 @@ pub spec fn is_in_field(edges: [Edge], point: Point) -> Bool {
     or edges.count(edge => is_to_the_east(edge, point)) % 2 == 1
 }
 
-// Returns an edge from each corner to the next, and from the last to the first.
+// An edge from each corner to the next, and from the last to the first.
+pub spec fn edges_round(ring: [Vector]) -> List<Edge> {
+  first = ring.first() else return []
+  range_list(0, ring.size)
+    .map(at => Edge { from: ring.get(at) else first, to: ring.get(at + 1) else first })
+}
+
+// As many edges begin at each corner as end there.
+pub spec fn are_closed(edges: [Edge]) -> Bool {
+  opaque
+  is_permutation(edges.map(edge => edge.from), edges.map(edge => edge.to))
+}
+
 pub fn edges_of(ring: [Vector]) -> List<Edge> {
+  claim result == edges_round(ring)
+
   List.filled_by(ring.size, at => Edge { from: ring[at], to: ring[(at + 1) % ring.size] })
 }
 
 pub fn Edge.reversed(self) -> Edge { Edge { from: @to, to: @from } }
 
 // Positive if the point is to the left of the edge's line, and 0 if it's on that line.
-pub fn Edge.side_of(self, point: Vector) -> i128 { turn(@from, @to, point) }
+pub fn Edge.side_of(self, point: Vector) -> i128 {
+  claim result == side(self, exact(point))
+
+  turn(@from, @to, point)
+}
 
 fn Edge.has(self, point: Vector) -> Bool {
   @side_of(point) == 0 and @from.minus(point).dot(@to.minus(point)) <= 0
