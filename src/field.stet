@@ -1,10 +1,12 @@
 // A field of any shape: its parcels, without their holes. Every edge belongs to it.
-import ./bands { Band, bands_of, is_in_bands }
+import ./bands { Band, are_bands, bands_of, is_in_bands }
 import ./boundary { turn }
 import ./grid { Grid }
 import ./pieces { CutField }
-import ./rings { Edge, check_rings, edges_of }
-import ./vector { Vector }
+import ./rings {
+  Edge, are_closed, check_rings, edges_of, edges_round, is_direction, is_in_field, rings_are_closed,
+}
+import ./vector { Vector, exact }
 
 const east = Vector { x: 1, y: 0 }
 
@@ -16,10 +18,15 @@ pub type Field {
   pub readonly holes: List<List<Vector>>,
   bands: List<Band>,
 }
+  claim are_closed(@edges) and are_bands(@bands, @edges, east)
 
 pub fn Field.of(rings: [List<Vector>]) -> Field {
+  claim if succeeds { result.edges == rings.flat_map(ring => edges_round(ring)) }
+
   check_rings(rings)
   edges = rings.flat_map(ring => edges_of(ring))
+  prove edges == rings.flat_map(ring => edges_round(ring))
+  proof rings_are_closed(rings)
   outlines = rings.map(ring => tidied(ring)).sorted()
   var parcels = List<List<Vector>>(), holes = List<List<Vector>>()
   for outline in outlines {
@@ -29,9 +36,17 @@ pub fn Field.of(rings: [List<Vector>]) -> Field {
   Field { edges, parcels, holes, bands: bands_of(edges, east) }
 }
 
-pub fn Field.contains(self, point: Vector) -> Bool { is_in_bands(@bands, east, point) }
+pub fn Field.contains(self, point: Vector) -> Bool {
+  claim result == is_in_field(@edges, exact(point))
 
-pub fn Field.cut(self, along: Vector) -> CutField { CutField.of(@edges, along) }
+  is_in_bands(@bands, east, point)
+}
+
+pub fn Field.cut(self, along: Vector) -> CutField {
+  proved require is_direction(along)
+
+  CutField.of(@edges, along)
+}
 
 // Whether the field has this many spots in a line from the grid's origin, without a break. On a
 // narrow track that follows the grid, they're far quicker to find this way than by a count. It

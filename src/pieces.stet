@@ -3,7 +3,7 @@
 import ./area { Area, Rows, Side, rows_between }
 import ./bands { Band, Strip, Tip, bands_of }
 import ./grid { Grid, Offset }
-import ./rings { Edge }
+import ./rings { Edge, are_closed, is_direction }
 import ./vector { Vector }
 
 // A field that's cut along one step. It serves every grid whose rows run along that step.
@@ -11,6 +11,8 @@ pub type CutField { pub readonly along: Vector, bands: List<Band> }
 
 // The thickest bands come first, so that a count reaches its limit soon.
 pub fn CutField.of(edges: [Edge], along: Vector) -> CutField {
+  proved require are_closed(edges), is_direction(along)
+
   var bands = bands_of(edges, along)
   bands.sort_by(band => band.low - band.end)
   CutField { along, bands }

@@ -99,7 +99,7 @@ spec fn seen_from(point: Point, corner: Vector) -> Point {
 }
 
 // How the signs of two products follow from those of their factors.
-proof fn signs_multiply(a: Int, b: Int) {
+pub proof fn signs_multiply(a: Int, b: Int) {
   claim (a * b > 0) == ((a > 0 and b > 0) or (a < 0 and b < 0))
   claim (a * b == 0) == (a == 0 or b == 0)
 }
