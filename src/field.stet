@@ -44,6 +44,7 @@ pub fn Field.contains(self, point: Vector) -> Bool {
 
 pub fn Field.cut(self, along: Vector) -> CutField {
   proved require is_direction(along)
+  claim result.edges == @edges and result.along == along
 
   CutField.of(@edges, along)
 }

@@ -24,6 +24,10 @@ pub spec fn is_on_grid(grid: Grid, point: Vector) -> Bool {
   any offset: ExactOffset { leads_to(grid, offset.rows, offset.positions, point) }
 }
 
+pub spec fn times_reached(offsets: [Offset], grid: Grid, point: Vector) -> Int {
+  offsets.count(offset => leads_to(grid, offset.rows, offset.positions, point))
+}
+
 // Any whole numbers of two steps.
 spec data Mix { of_a: Int, of_b: Int }
 

@@ -1,7 +1,9 @@
 // The ground that a grid is judged within.
 import ./boundary { Boundary, are_spots_within, is_spot, is_within }
 import ./field { Field }
-import ./grid { Grid, Offset, is_independent, is_on_grid, leads_to, one_offset_leads }
+import ./grid {
+  Grid, Offset, is_independent, is_on_grid, leads_to, one_offset_leads, times_reached,
+}
 import ./rings { is_in_field }
 import ./vector { Vector, all_points, exact }
 
@@ -24,10 +26,6 @@ pub spec fn is_spot_in(region: Region, grid: Grid, point: Vector) -> Bool {
 pub spec fn spot_count_in(region: Region, grid: Grid) -> Int {
   opaque
   all_points().count(point => is_spot_in(region, grid, point))
-}
-
-pub spec fn times_reached(offsets: [Offset], grid: Grid, point: Vector) -> Int {
-  offsets.count(offset => leads_to(grid, offset.rows, offset.positions, point))
 }
 
 pub fn Region.contains(self, point: Vector) -> Bool {

@@ -5,9 +5,9 @@ import ./fit {
   Fit, best_fit, is_measured, may_be_reported_within, moved_grid_is_judged_alike, none_is_better,
   unexplained_count, vacancy_count,
 }
-import ./grid { Grid, Offset, are_shortest, is_independent, is_on_grid, leads_to }
+import ./grid { Grid, Offset, are_shortest, is_independent, is_on_grid, leads_to, times_reached }
 import ./plan { Plan, order_is_forgotten }
-import ./region { Region, is_in, is_spot_in, times_reached }
+import ./region { Region, is_in, is_spot_in }
 import ./vector { Vector, filter_counts, list_counts_points }
 
 part proofs/survey
