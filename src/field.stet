@@ -1,8 +1,8 @@
 // A field of any shape: its parcels, without their holes. Every edge belongs to it.
 import ./bands { Band, are_bands, bands_of, is_in_bands }
 import ./boundary { turn }
-import ./grid { Grid }
-import ./pieces { CutField }
+import ./grid { Grid, Offset, is_independent, is_on_grid, origin_may_move }
+import ./pieces { CutField, field_spot_count, in_line, is_field_offset, line_counts_spots, place }
 import ./rings {
   Edge, are_closed, check_rings, edges_of, edges_round, is_direction, is_in_field, rings_are_closed,
 }
@@ -49,19 +49,39 @@ pub fn Field.cut(self, along: Vector) -> CutField {
   CutField.of(@edges, along)
 }
 
-// Whether the field has this many spots in a line from the grid's origin, without a break. On a
-// narrow track that follows the grid, they're far quicker to find this way than by a count. It
-// doesn't look for more spots than there are edges, since a count is quicker then.
-pub fn Field.has_line_of_spots(self, grid: Grid, count: i128) -> Bool {
+// Whether the field has this many spots in a line from one of them, without a break. On a narrow
+// track that follows the grid, they're far quicker to find this way than by a count. It doesn't
+// look for more spots than there are edges, since a count is quicker then.
+pub fn Field.has_line_of_spots(self, grid: Grid, start: Vector, count: i128) -> Bool {
+  proved require is_independent(grid.steps), is_on_grid(grid, start)
+  claim if result { field_spot_count(@edges, grid) >= count }
+
+  moved = Grid { ..grid, origin: start }
+  proof origin_may_move(grid.steps, grid.origin, start)
+  prove field_spot_count(@edges, moved) == field_spot_count(@edges, grid)
   count <= @edges.size
-    and [grid.steps.along, grid.steps.across].any(step => @has_line(grid.origin, step, Int(count)))
+    and (@has_line(moved, true, Int(count)) or @has_line(moved, false, Int(count)))
 }
 
-fn Field.has_line(self, start: Vector, step: Vector, count: Int) -> Bool {
+fn Field.has_line(self, grid: Grid, is_row: Bool, count: Int) -> Bool {
+  proved require is_independent(grid.steps)
+  claim if result { field_spot_count(@edges, grid) >= count }
+
   for taken in 0..count {
-    if not @contains(start.plus(step.times(taken))) { return false }
+    invariant every earlier in 0..taken { is_field_offset(@edges, grid, in_line(is_row, earlier)) }
+
+    offset = if is_row {
+      Offset { rows: 0, positions: taken }
+    } else {
+      Offset { rows: taken, positions: 0 }
+    }
+
+    spot = grid.spot(offset)
+    prove exact(spot) == place(grid, in_line(is_row, taken))
+    if not @contains(spot) { return false }
   }
 
+  proof line_counts_spots(@edges, grid, is_row, count)
   true
 }
 

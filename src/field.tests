@@ -48,7 +48,7 @@ test "a line of spots runs along either step, and ends at the field's edge or a 
   field = Field.of([box(0, 0, 60, 40), box(25, 1, 35, 39)])
   steps = Steps { along: at(10, 0), across: at(0, 10) }
   longest = each((at(0, 0), 7), (at(0, 10), 4), (at(0, 40), 7), (at(0, 30), 3), (at(30, 10), 0))
-  grid = Grid { origin: longest.0, steps }
-  expect field.has_line_of_spots(grid, longest.1)
-  expect not field.has_line_of_spots(grid, longest.1 + 1)
+  grid = Grid { origin: at(0, 0), steps }
+  expect field.has_line_of_spots(grid, longest.0, longest.1)
+  expect not field.has_line_of_spots(grid, longest.0, longest.1 + 1)
 }

@@ -2,12 +2,13 @@
 import ./boundary {
   Boundary, find_triangle, is_one_line, is_outline, is_spot, outline_is_smallest, spot_count,
 }
+import ./field { Field }
 import ./grid {
   Grid, Offset, Steps, is_independent, is_on_grid, leads_to, origin_may_move, phase_of,
   phases_tell_grids,
 }
 import ./patches { main_outlines }
-import ./pieces { CutField }
+import ./pieces { CutField, field_spot_count }
 import ./region { Region, is_in, is_spot_in, spot_count_in }
 import ./vector { Vector, all_points, are_distinct, list_counts_points }
 
@@ -218,6 +219,10 @@ fn challenge(
   proved require every point: Vector { standing.has(point) == trees.has(point) }
   proved require are_within(trees, given)
   proved require if best is some(leader) { is_worthwhile(leader, trees, given) }
+  proved require if given is some(:field(field)) and cut is some(pieces) {
+    is_cut_for(pieces, field, grid)
+  }
+
   claim best == old best
     or (best is some(fit) and fit.grid == grid and is_worthwhile(fit, trees, given))
   claim bar(best, trees) <= bar(old best, trees)
@@ -240,17 +245,18 @@ fn challenge(
     return
   }
 
-  // A field needn't hold that outline, so its own spots are counted, but only until there are too
-  // many. Most of a scattered plan's grids have one line of trees, and need no count at all.
+  // A field needn't hold that outline, so its own spots are counted, until there are too many.
   if given is some(:field(field))
       and cut is some(pieces)
-      and find_triangle(members) is some((a, b, c)) {
-    losing = losing_spots(best, members.size, trees.size)
-    if [a, b, c].any(tree => field.has_line_of_spots(Grid { ..grid, origin: tree }, losing)) {
-      return
-    }
-
-    if pieces.has_spots(grid, losing) { return }
+      and is_seen_to_have(
+        field,
+        pieces,
+        grid,
+        members,
+        losing_spots(best, members.size, trees.size),
+      ) {
+    proof field_settles(grid, members, field, best, trees)
+    return
   }
 
   fit = measure(grid, members, trees, standing, given) else return
@@ -263,10 +269,29 @@ fn challenge(
 
 // With this many spots or more, a grid that has `planted` of the trees can't take the lead.
 fn losing_spots(best: Fit?, planted: Size, trees: Size) -> i128 {
+  claim cannot_lead(result, best, planted, trees)
+
   leader = best else return planted + unexplained_cost * planted / vacancy_cost
   unexplained = trees - planted
   tying = planted + (leader.cost() - unexplained_cost * unexplained) / vacancy_cost
   if unexplained < leader.unexplained { tying + 1 } else { tying }
+}
+
+// Returns true only if the field has at least `count` of the grid's spots. It doesn't look if the
+// members are in one line, as those of most of a scattered plan's grids are.
+fn is_seen_to_have(
+  field: Field,
+  cut: CutField,
+  grid: Grid,
+  members: [Vector],
+  count: i128,
+) -> Bool {
+  proved require is_independent(grid.steps), is_cut_for(cut, field, grid)
+  proved require every tree in members { is_on_grid(grid, tree) }
+  claim if result { field_spot_count(field.edges, grid) >= count }
+
+  (a, b, c) = find_triangle(members) else return false
+  [a, b, c].any(tree => field.has_line_of_spots(grid, tree, count)) or cut.has_spots(grid, count)
 }
 
 // Groups the trees that share a grid with these steps.

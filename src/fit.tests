@@ -1,6 +1,5 @@
 import random
 import ./candidates { candidate_steps }
-import ./field { Field }
 import ./grid { shortest_steps }
 import ./model
 import ./plan { Plan }

@@ -155,6 +155,32 @@ proof fn vacancies_settle(
   }
 }
 
+spec fn is_cut_for(cut: CutField, field: Field, grid: Grid) -> Bool {
+  cut.edges == field.edges and cut.along == grid.steps.along
+}
+
+spec fn cannot_lead(spots: Int, best: Fit?, planted: Int, trees: Int) -> Bool {
+  left = trees - planted
+  if best is some(fit) {
+    (2 * fit.unexplained + fit.vacant, fit.unexplained) <= (2 * left + spots - planted, left)
+  } else {
+    spots >= 3 * planted
+  }
+}
+
+proof fn field_settles(grid: Grid, members: [Vector], field: Field, best: Fit?, trees: [Vector]) {
+  spec region = Region.field(field)
+
+  require are_distinct(trees), are_members(members, trees, grid), are_within(trees, region)
+  require cannot_lead(field_spot_count(field.edges, grid), best, members.size, trees.size)
+
+  claim is_settled(grid, best, trees, region)
+
+  prove spot_count_in(region, grid) == field_spot_count(field.edges, grid)
+  prove trees.count(tree => is_spot_in(region, grid, tree)) == members.size
+  counts_add_up(trees, region, grid)
+}
+
 // Two outlines of the same trees hold the same spots, so one measurement stands for both.
 proof fn measure_settles(fit: Fit, trees: [Vector], given: Region?) {
   require is_measured(fit, trees, given), is_judged_within(fit.boundary, trees, fit.grid, given)

@@ -9,7 +9,7 @@ pub spec fn place(grid: Grid, offset: ExactOffset) -> Point {
   point_at(grid, offset.rows, offset.positions)
 }
 
-spec fn is_field_offset(edges: [Edge], grid: Grid, offset: ExactOffset) -> Bool {
+pub spec fn is_field_offset(edges: [Edge], grid: Grid, offset: ExactOffset) -> Bool {
   is_in_field(edges, place(grid, offset))
 }
 
@@ -386,7 +386,7 @@ proof fn band_is_added(
 }
 
 // The list has only the field's spots, once each, and if it's whole, all of them.
-pub spec fn lists_spots(listed: [ExactOffset], edges: [Edge], grid: Grid, is_whole: Bool) -> Bool {
+spec fn lists_spots(listed: [ExactOffset], edges: [Edge], grid: Grid, is_whole: Bool) -> Bool {
   opaque
   every offset: ExactOffset {
     listed.count_of(offset) <= one_if(is_field_offset(edges, grid, offset))
@@ -424,7 +424,7 @@ proof fn point_is_listed(
   prove if not is_on_grid(grid, point) { times == 0 }
 }
 
-pub proof fn list_counts_spots(listed: [ExactOffset], edges: [Edge], grid: Grid, is_whole: Bool) {
+proof fn list_counts_spots(listed: [ExactOffset], edges: [Edge], grid: Grid, is_whole: Bool) {
   require are_closed(edges), is_independent(grid.steps), lists_spots(listed, edges, grid, is_whole)
 
   claim listed.size <= field_spot_count(edges, grid)
@@ -454,4 +454,24 @@ pub proof fn list_counts_spots(listed: [ExactOffset], edges: [Edge], grid: Grid,
   list_counts_points(points, point => points.count_of(point) > 0)
   prove all_points().count(point => points.count_of(point) > 0)
     <= all_points().count(point => is_field_spot(edges, grid, point))
+}
+
+pub spec fn in_line(is_row: Bool, steps: Int) -> ExactOffset {
+  ExactOffset { rows: if is_row { 0 } else { steps }, positions: if is_row { steps } else { 0 } }
+}
+
+pub proof fn line_counts_spots(edges: [Edge], grid: Grid, is_row: Bool, count: Int) {
+  require are_closed(edges), is_independent(grid.steps)
+  require every steps in 0..count { is_field_offset(edges, grid, in_line(is_row, steps)) }
+
+  claim field_spot_count(edges, grid) >= count
+
+  spec listed = range_list(0, count).map(steps => in_line(is_row, steps))
+  prove every offset: ExactOffset {
+    listed.count_of(offset) <= one_if(is_field_offset(edges, grid, offset))
+  } by {
+    passes_once(listed, it => it == offset)
+  }
+
+  list_counts_spots(listed, edges, grid, false)
 }
