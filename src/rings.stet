@@ -45,6 +45,41 @@ pub spec fn edges_round(ring: [Vector]) -> List<Edge> {
     .map(at => Edge { from: ring.get(at) else first, to: ring.get(at + 1) else first })
 }
 
+pub spec fn is_in_rings(rings: [List<Vector>], point: Point) -> Bool {
+  is_in_field(rings.flat_map(ring => edges_round(ring)), point)
+}
+
+// The rings' order doesn't change which points are in the field.
+pub proof fn ring_order_keeps_field(
+  rings: [List<Vector>],
+  same_rings: [List<Vector>],
+  point: Point,
+) {
+  require is_permutation(rings, same_rings)
+
+  claim is_in_rings(same_rings, point) == is_in_rings(rings, point)
+
+  field_adds_rings(rings, point)
+  field_adds_rings(same_rings, point)
+  permutation_sum(rings, same_rings, ring => times_on(ring, point))
+  permutation_sum(rings, same_rings, ring => times_east(ring, point))
+}
+
+// Nor does reversing one of them, or starting it at another corner.
+pub proof fn ring_start_keeps_field(rings: [List<Vector>], at: Int, start: Int, point: Point) {
+  require 0 <= at < rings.size and 0 <= start < rings[at].size
+
+  spec ring = rings[at]
+  claim is_in_rings(rings.with_item_at(at, ring.reversed()), point) == is_in_rings(rings, point)
+  claim is_in_rings(rings.with_item_at(at, ring[start..] + ring[..start]), point)
+    == is_in_rings(rings, point)
+
+  ring_reverses(ring, point)
+  ring_may_be_replaced(rings, at, ring.reversed(), point)
+  ring_turns(ring, start)
+  ring_may_be_replaced(rings, at, ring[start..] + ring[..start], point)
+}
+
 // As many edges begin at each corner as end there.
 pub spec fn are_closed(edges: [Edge]) -> Bool {
   opaque

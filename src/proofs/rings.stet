@@ -257,3 +257,80 @@ pub proof fn field_point_fits(edges: [Edge], point: Point) {
   field_has_extent(edges, Vector { x: 1, y: 0 }, point)
   field_has_extent(edges, Vector { x: 0, y: 1 }, point)
 }
+
+spec fn times_on(ring: [Vector], point: Point) -> Int {
+  edges_round(ring).count(edge => lies_on(edge, point))
+}
+
+spec fn times_east(ring: [Vector], point: Point) -> Int {
+  edges_round(ring).count(edge => is_to_the_east(edge, point))
+}
+
+proof fn counts_add_by_ring(rings: [List<Vector>], passes: fn(Edge) -> Bool) {
+  claim rings.flat_map(ring => edges_round(ring)).count(passes)
+    == rings.sum(ring => edges_round(ring).count(passes))
+}
+
+proof fn field_adds_rings(rings: [List<Vector>], point: Point) {
+  claim is_in_rings(rings, point)
+    == (rings.sum(ring => times_on(ring, point)) > 0
+      or rings.sum(ring => times_east(ring, point)) % 2 == 1)
+
+  counts_add_by_ring(rings, edge => lies_on(edge, point))
+  counts_add_by_ring(rings, edge => is_to_the_east(edge, point))
+}
+
+spec fn count_alike(ring: [Vector], other: [Vector], point: Point) -> Bool {
+  times_on(other, point) == times_on(ring, point)
+    and times_east(other, point) == times_east(ring, point)
+}
+
+proof fn ring_may_be_replaced(rings: [List<Vector>], at: Int, other: List<Vector>, point: Point) {
+  require 0 <= at < rings.size and count_alike(rings[at], other, point)
+
+  claim is_in_rings(rings.with_item_at(at, other), point) == is_in_rings(rings, point)
+
+  field_adds_rings(rings, point)
+  field_adds_rings(rings.with_item_at(at, other), point)
+}
+
+proof fn ring_turns(ring: [Vector], start: Int) {
+  require 0 <= start < ring.size
+
+  spec edges = edges_round(ring)
+  spec turned = ring[start..] + ring[..start]
+  claim every point: Point { count_alike(ring, turned, point) }
+
+  prove edges.size == ring.size and edges_round(turned).size == ring.size
+  prove every at in 0..ring.size {
+    edges_round(turned)[at]
+      == edges[if at + start < ring.size { at + start } else { at + start - ring.size }]
+  }
+
+  prove edges_round(turned) == edges[start..] + edges[..start]
+  prove edges == edges[..start] + edges[start..]
+}
+
+proof fn ring_reverses(ring: [Vector], point: Point) {
+  require ring.size > 0
+
+  claim count_alike(ring, ring.reversed(), point)
+
+  spec last = ring.size - 1
+  spec back = edges_round(ring).map(edge => Edge { from: edge.to, to: edge.from })
+  prove back.size == ring.size and edges_round(ring.reversed()).size == ring.size
+  prove every at in 0..ring.size {
+    edges_round(ring.reversed())[at] == back[if at < last { last - 1 - at } else { last }]
+  }
+
+  prove edges_round(ring.reversed()) == back[..last].reversed() + back[last..]
+  prove back == back[..last] + back[last..]
+  prove every edge: Edge {
+    lies_on(Edge { from: edge.to, to: edge.from }, point) == lies_on(edge, point)
+      and is_to_the_east(Edge { from: edge.to, to: edge.from }, point)
+        == is_to_the_east(edge, point)
+  }
+
+  prove back.count(edge => lies_on(edge, point)) == times_on(ring, point)
+  prove back.count(edge => is_to_the_east(edge, point)) == times_east(ring, point)
+}
