@@ -110,7 +110,7 @@ pub type BadRings = no_ring | flat(Vector) | edges_meet(Edge, Edge)
 
 // Fails unless the rings outline a field. The reason doesn't depend on how they're listed.
 pub fn check_rings(rings: [List<Vector>]) {
-  if rings.is_empty() { fail BadRings.no_ring }
+  if rings.is_empty() or rings.any(ring => ring.is_empty()) { fail BadRings.no_ring }
   flat = rings.filter(ring => find_triangle(ring) is none)
   if flat.flat_map(ring => ring).min() is some(corner) { fail BadRings.flat(corner) }
 

@@ -11,6 +11,7 @@ fn meeting(a: Vector, b: Vector, c: Vector, d: Vector) -> BadRings {
 }
 
 expect flaw([]) == :no_ring
+expect flaw([box(0, 0, 9, 9), []]) == :no_ring
 expect flaw([[at(3, 3)]]) == :flat(at(3, 3))
 expect flaw([box(0, 0, 9, 9), box(2, 2, 7, 7), box(4, 4, 5, 5), box(10, 0, 11, 1)]) is none
 

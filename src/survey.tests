@@ -210,6 +210,46 @@ test "clusters at the ends of the range are surveyed or refused" (
   expect found.vacant.size < 2 * found.planted.size
 }
 
+test "fields of slivers between the ends of the range are surveyed or refused" (
+  picks: List<(Cluster, Small, Cluster, Small)>,
+  corners: List<(Cluster, Small, Cluster, Small)>,
+) {
+  // Each corner is put in the first place where the ring stays sound.
+  var ring = List<Vector>()
+  for corner in clustered(corners.first_items(12)) {
+    for place in 0..=ring.size {
+      longer = copy ring[..place] + [corner] + ring[place..]
+      if longer.size < 3 or is_sound(longer) {
+        ring = longer
+        break
+      }
+    }
+  }
+
+  if not is_sound(ring) { return }
+  plan = Plan.of(clustered(picks) + ring)
+  found = survey(plan, :field(Field.of([ring]))) catch _ { return }
+  expect found.planted.size + found.strays.size + found.outside.size == plan.trees.size
+  expect found.vacant.size < 2 * found.planted.size
+  expect ring.all(corner => not found.outside.has(corner))
+}
+
+fn is_sound(ring: List<Vector>) -> Bool {
+  _ = Field.of([ring]) catch _ { return false }
+  true
+}
+
+// The comparisons above would show little if most of their fields were plain, or were refused.
+test "the drawn fields often have holes and several parcels, and get reports" {
+  orchard = Orchard { along: (2, 0), across: (1, 3), gone: 0x1010, strays: [] }
+  found = List
+    .filled_by(40, seed => field_outcome(orchard.trees_throughout(), rings_from(u32(seed))))
+    .filter_map(outcome => if outcome is :found(findings) { findings } else { none })
+  expect found.size >= 30
+  expect found.count(it => not it.holes.is_empty()) >= 15
+  expect found.count(it => it.parcels.size > 1) >= 10
+}
+
 test "a larger orchard beyond the given boundary has no say in the grid" {
   ours = block(at(0, 0), at(4, 0), at(0, 5), 3, 3)
   theirs = block(at(12, 0), at(3, 1), at(-1, 7), 4, 20)
