@@ -32,11 +32,57 @@ By default the boundary is the convex outline of the grid's own trees, without a
 the rest. So it can't show that a corner tree or a whole outer row is gone. To find those, list the
 field's corners in a file of the same form, in any order. Trees beyond them are left out of the
 search. That boundary is convex too, so the inner corner of an L is ignored, with a warning, and
-spots in the notch may be listed as vacant. Survey each arm of such a field by itself.
+spots in the notch may be listed as vacant.
 
     tmp/main examples/pears.txt --boundary examples/pears-field.txt | grep ^vacant
 
-Keep the boundary close. Where over half of the spots are empty, whether from losses or from a
+For a field with notches, ponds or several parcels, give its true outlines with `--field` (`-f`)
+instead. That file lists rings, with blank lines between them. A ring is the corners of an outline
+in order, either way round. Here's an L with a pond:
+
+```
+# An L, with its corners in order.
+-2 -2
+27 -2
+27 14
+12 14
+12 26
+-2 26
+
+# The pond.
+3 4
+12 4
+12 8
+3 8
+```
+
+    tmp/main examples/apples.txt --field examples/apples-field.txt
+
+```
+origin:        (0, 0)
+position step: (5, 0)
+row step:      (0, 6)
+boundary:      (-2, -2) (27, -2) (27, 14) (12, 14) (12, 26) (-2, 26)
+hole:          (3, 4) (12, 4) (12, 8) (3, 8)
+totals:        21 planted, 1 vacant, 0 stray, 1 outside
+
+status   row  position   x   y
+...
+planted    2         1   0   6
+planted    2         4  15   6
+...
+vacant     2         5  20   6
+outside    -         -  10   6
+```
+
+A ring that's inside no other is a parcel, a ring inside a parcel is a hole, a ring inside a hole is
+a parcel again, and so on. The field is the parcels without their holes, and every edge belongs to
+it. It's used as a given boundary is, so a tree in a hole or a notch is outside, and no spot there is
+vacant. One grid covers all of the parcels, and its numbers run on across the gaps. Each ring needs
+three corners that aren't in one line, and edges may not cross or touch, except where one joins the
+next.
+
+Keep the boundary or the field close. Where over half of the spots are empty, whether from losses or from a
 generous boundary, a coarser grid may win, and not always with a warning. If no grid fills over a
 third of the boundary, the plan is refused.
 
@@ -47,7 +93,10 @@ The exit code is 0 for a report, 1 if no grid was found, 2 for bad input or opti
 report couldn't be written. If its reader stops early, as `head` does, it ends quietly with 141.
 
 A million trees on a grid take about 5 seconds and 350 MB. As many in two long rows take about 30
-seconds, and scattered at random or in many far blocks up to 90 seconds and 800 MB.
+seconds, and scattered at random or in many far blocks up to 90 seconds and 800 MB. A field of 1,000
+corners usually adds nothing to that, and at worst about doubles it. Empty ground costs no time. A
+field's own cost is its corners times the edges that a row crosses, so a star of 5,000 corners adds
+about 2 seconds and 250 MB.
 
 ## How the grid is chosen
 1. Count the differences from each tree to its 8 nearest neighbors, and keep the 12 commonest. Add
@@ -61,7 +110,7 @@ With no given boundary, trees far away on the orchard's own grid are left outsid
 Of several plantings far apart, the one that's cheapest to report is taken as the orchard. To find
 it, the plan is parted at its widest lanes of empty rows or positions, again and again. If the
 orchard has lanes of its own, far trees can still mislead the search in these plans, where
-`--boundary` will shut them out:
+`--boundary` or `--field` will shut them out:
 - No straight lane, at least twice as wide as the orchard's own, parts them from it. A hedge that
   runs round two sides of the orchard is an example.
 - Reporting them instead would cost only a little more, and the orchard has lone trees in its lanes,
@@ -69,17 +118,21 @@ orchard has lanes of its own, far trees can still mislead the search in these pl
 - They're so many that their differences crowd a rare step of the orchard's out of stage 1.
 
 ## What's proved, and what's only tested
-The proofs run from the lists of positions and corners to the survey that's printed. They hold for
-coordinates of any size, on every run that finishes. Most are claims on `survey` in src/survey.stet,
-and their lemmas are in src/proofs/.
+The proofs run from the lists of positions, corners and rings to the survey that's printed. They hold
+for coordinates of any size, on every run that finishes. Most are claims on `survey` in
+src/survey.stet, and their lemmas are in src/proofs/.
+
+With `--field`, "within the boundary" below means in the field. The proofs take that to be on an edge
+of a listed ring, or else where a line due east crosses an odd number of edges. They rely on the
+order of the edges along each row, which is checked on every run.
 
 Proved:
 - Each planted or vacant spot is exactly where its row and position say, and no stray is on the grid.
 - Every tree is in the survey exactly once, and none is made up. Planted trees are within the
-  boundary, and outside ones are beyond it.
-- The boundary is the convex outline of the given corners, or else of some of the grid's own trees.
-  It leaves out a tree that has another within two rows and two positions only if that's cheaper
-  than the whole outline, which is that of all such trees.
+  boundary, and outside ones are beyond it. Every tree beyond a given boundary is outside.
+- The boundary is the given field, the convex outline of the given corners, or else that of some of
+  the grid's own trees. That last leaves out a tree that has another within two rows and two
+  positions only if that's cheaper than the whole outline, which is that of all such trees.
 - The inner corners that are found are just the given corners that are strictly inside the boundary,
   once each, and the first is the least by x and then y.
 - Every spot of the grid that's within the boundary and has no tree is listed as vacant, once.
@@ -96,8 +149,10 @@ Proved:
 - The grid is marked as doubtful exactly if over a third of the searched trees are unexplained.
 - A planted tree is named as the one that the grid rests on exactly if the other planted trees are
   in one line. If that's so of several, it's the first by x and then y.
-- The same positions and corners in any other order give the same survey, or the same refusal, and
-  the same inner corners.
+- The same positions, and the same corners of a `--boundary`, in any other order give the same
+  survey, or the same refusal, and the same inner corners.
+- Reordering a field's rings, reversing one or starting it elsewhere doesn't change which points are
+  in the field.
 
 Only tested:
 - Which pairs of steps are proposed, with the 8, the 12 and the 4 above. The proofs say only that
@@ -105,6 +160,9 @@ Only tested:
 - Which far patches of trees an outline leaves out, and that no rival is cheaper without its own.
 - Which grid wins if two cost the same and explain as many trees, which way the steps point, that
   rows and positions begin at 1, and the order of the lists and of the corners.
+- Which rings are refused and why, which are printed as parcels and as holes, and with what corners.
+  That rings which aren't refused always pass the check of their edges' order.
+- That the whole report and every message stay the same however the rings are listed.
 - Reading the input, printing the survey and its warnings, and the exit codes.
 - That the orchard's real grid is among those proposed, and wins. This is a heuristic. It's tried on
   orchards with a quarter of their trees gone and a tenth moved. In a small one that has lost half,
@@ -112,8 +170,9 @@ Only tested:
   blocks of trees far away on the same grid, which may be larger than each piece between its lanes.
 
 The whole survey, each refusal and the printed report are also compared with a slow, plain model in
-src/model.tests, which sees only the input. It takes coordinates from -9 to 9, and its surveys are
-also enlarged and moved to the ends of the range. The scripts in test/ run a million spots.
+src/model.tests and src/ring_model.tests, which sees only the input. It takes coordinates from -9 to
+9, and its surveys are also enlarged and moved to the ends of the range. The scripts in test/ run a
+million spots, and fields of 1,000 corners.
 
 It isn't proved that a run finishes. Overflow is checked at run time, where it would stop the
 program before it printed a report, and is tested with coordinates at the ends of their range.

@@ -671,6 +671,20 @@ test "one grid covers an island and parcels far apart" with scenarios {
   })
 }
 
+const apples: [u8] = embed "../examples/apples.txt"
+const apples_field: [u8] = embed "../examples/apples-field.txt"
+
+test "the L with a pond in README.md has one vacancy, and one tree outside" with scenarios {
+  with_tool(() => {
+    write_file("field.txt", apples_field)
+    lines = run_command("-f field.txt", input: apples.utf8_lossy()).stdout.lines()
+    expect lines[4] == "hole:          (3, 4) (12, 4) (12, 8) (3, 8)"
+    expect lines[5] == "totals:        21 planted, 1 vacant, 0 stray, 1 outside"
+    expect lines.last_items(2)
+      == ["vacant     2         5  20   6", "outside    -         -  10   6"]
+  })
+}
+
 const square = "0 0\n20 0\n20 20\n0 20\n"
 
 fn run_in_field(field: Str) -> CommandResult {
