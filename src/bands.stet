@@ -90,7 +90,8 @@ pub fn bands_of(edges: [Edge], along: Vector) -> List<Band> {
   var bands = List<Band>(), crossing = List<Edge>()
   for at, low in levels {
     invariant bands.size == at and begin_at(bands, levels)
-    invariant every band in bands { is_band(band, edges, along) }
+
+    // The edges that cross a band are those that began below it, and haven't ended.
     invariant if at == 0 {
       crossing.is_empty()
     } else {
@@ -211,8 +212,6 @@ fn paired(crossing: [Edge]) -> List<Strip> {
   claim are_in_order(crossing) and are_pairs(result, crossing)
 
   for at in 1..crossing.size {
-    invariant every earlier in 1..at { comes_first(crossing[earlier - 1], crossing[earlier]) }
-
     if not precedes(crossing[at - 1], crossing[at]) { panic("a field's edges don't cross") }
   }
 

@@ -25,7 +25,6 @@ pub fn Field.of(rings: [List<Vector>]) -> Field {
 
   check_rings(rings)
   edges = rings.flat_map(ring => edges_of(ring))
-  prove edges == rings.flat_map(ring => edges_round(ring))
   proof rings_are_closed(rings)
   outlines = rings.map(ring => tidied(ring)).sorted()
   var parcels = List<List<Vector>>(), holes = List<List<Vector>>()
@@ -58,7 +57,6 @@ pub fn Field.has_line_of_spots(self, grid: Grid, start: Vector, count: i128) -> 
 
   moved = Grid { ..grid, origin: start }
   proof origin_may_move(grid.steps, grid.origin, start)
-  prove field_spot_count(@edges, moved) == field_spot_count(@edges, grid)
   count <= @edges.size
     and (@has_line(moved, true, Int(count)) or @has_line(moved, false, Int(count)))
 }

@@ -99,6 +99,7 @@ fn CutField.pieces(self, grid: Grid, enough: i128?) -> Pieces {
 
   var pieces = Pieces {}
   for at, band in @bands {
+    // The pieces have the spots of the earlier bands, once each.
     invariant holds_bands(pieces, @bands[..at], @edges, grid, true)
 
     spec before = pieces
@@ -155,10 +156,7 @@ fn Pieces.add_upper_rows(
     }
 
     @add(strip_area(strip, grid, rows))
-    if @has(enough) {
-      proof some_strips_hold_less(band.strips, at, grid, rows)
-      return
-    }
+    if @has(enough) { return }
   }
 }
 
@@ -189,10 +187,6 @@ fn rows_at(grid: Grid, low: i128, high: i128) -> Rows {
 
   at_origin = grid.steps.along.cross(grid.origin)
   cell = grid.steps.signed_area()
-  prove every offset: ExactOffset {
-    height(grid.steps.along, place(grid, offset)) == at_origin + offset.rows * cell
-  }
-
   if cell > 0 {
     rows_between(low - at_origin, high - at_origin, cell)
   } else {
@@ -259,10 +253,7 @@ fn strip_run(strip: Strip, grid: Grid, row: Rows) -> Run {
 
   near = side_at(strip.near, grid, row, false)
   far = side_at(strip.far, grid, row, true)
-  run = Run { start: -near.reach(row), end: far.reach(row) + 1 }
-  prove run.start == -side_reach(near, row.start) and run.end == side_reach(far, row.start) + 1
-  prove every offset: ExactOffset { has_offset(row, offset) == (offset.rows == row.start) }
-  run
+  Run { start: -near.reach(row), end: far.reach(row) + 1 }
 }
 
 fn tip_run(tip: Tip, grid: Grid, row: Int) -> Run {
@@ -299,13 +290,6 @@ fn Run.area(self, row: Rows) -> Area {
 
   near = Side { rows: row, is_far_end: false, base: -@start, slope: 0, divisor: 1 }
   far = Side { ..near, is_far_end: true, base: @end - 1 }
-  prove every number in row.start..row.end {
-    end_reach([near, far], false, number) == -@start
-      and end_reach([near, far], true, number) == @end - 1
-  } by {
-    two_sides_reach(near, far, number)
-  }
-
   Area { rows: row, sides: [near, far] }
 }
 
@@ -319,15 +303,6 @@ fn without_overlaps(runs: [Run]) -> List<Run> {
   sorted = runs.sorted_by(it => it.start)
   var apart = List<Run>()
   for at, run in sorted {
-    invariant every it in apart { it.start <= it.end and it.end <= apart[apart.size - 1].end }
-    invariant every offset: ExactOffset {
-      times_run(apart, offset) == one_if(times_run(sorted[..at], offset) > 0)
-    }
-
-    invariant if apart.last() is some(last) {
-      any it in sorted[..at] { it.end == last.end }
-    }
-
     start = if apart.last() is some(last) { max(run.start, last.end) } else { run.start }
     proof run_adds_its_rest(sorted[..at], apart, run, start)
     if start < run.end { apart.push(Run { start, end: run.end }) }

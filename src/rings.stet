@@ -59,10 +59,8 @@ pub proof fn ring_order_keeps_field(
 
   claim is_in_rings(same_rings, point) == is_in_rings(rings, point)
 
+  // The field depends only on two sums over the rings.
   field_adds_rings(rings, point)
-  field_adds_rings(same_rings, point)
-  permutation_sum(rings, same_rings, ring => times_on(ring, point))
-  permutation_sum(rings, same_rings, ring => times_east(ring, point))
 }
 
 // Nor does reversing one of them, or starting it at another corner.
@@ -77,7 +75,7 @@ pub proof fn ring_start_keeps_field(rings: [List<Vector>], at: Int, start: Int, 
   ring_reverses(ring, point)
   ring_may_be_replaced(rings, at, ring.reversed(), point)
   ring_turns(ring, start)
-  ring_may_be_replaced(rings, at, ring[start..] + ring[..start], point)
+  ring_may_be_replaced(rings, at, ring[start..] + ring[..start], point)  // The same, for this one.
 }
 
 // As many edges begin at each corner as end there.

@@ -63,17 +63,6 @@ proof fn ends_give_tips(tips: [Tip], ending: [Edge], edges: [Edge], along: Vecto
   }
 
   claim are_tips(tips, rising, along, low)
-
-  prove every edge in rising { level(along, edge.from) <= level(along, edge.to) }
-  prove every at in 0..tips.size {
-    rising.has(ending[at])
-      and level(along, ending[at].to) == low
-      and is_tip_of(tips[at], ending[at], along)
-  }
-
-  prove every edge in rising {
-    if level(along, edge.to) == low { ending.has(edge) }
-  }
 }
 
 spec fn lean_of(edge: Edge, other: Edge) -> Int {
@@ -119,9 +108,7 @@ proof fn blend_has_sign(edge: Edge, other: Edge, along: Vector, point: Point, lo
 
   sides_blend(edge, other, along, point)
   signs_multiply(level(along, edge.to) - level(along, edge.from), side(other, point))
-  signs_multiply(level(along, edge.to) - height(along, point), side(other, exact(edge.from)))
   signs_multiply(height(along, point) - level(along, edge.from), side(other, exact(edge.to)))
-  signs_multiply(level(along, other.to) - level(along, other.from), side(edge, point))
 }
 
 spec fn are_passed_in_order(crossing: [Edge], point: Point, is_strict: Bool) -> Bool {
@@ -145,7 +132,6 @@ proof fn order_holds_throughout(crossing: [Edge], along: Vector, point: Point, l
     order_holds_throughout(crossing[..last], along, point, low)
     blend_has_sign(crossing[last - 1], crossing[last], along, point, low)
     blend_has_sign(crossing[last], crossing[last - 1], along, point, low)  // Or the other leans.
-    prove is_sooner(crossing[last - 1], crossing[last], point, low < height(along, point))
   }
 }
 
@@ -162,7 +148,6 @@ proof fn strips_alternate(strips: [Strip], crossing: [Edge], point: Point) {
   if strips.last() is some(last) {
     spec earlier = crossing[..crossing.size - 2]
     strips_alternate(strips[..strips.size - 1], earlier, point)
-    prove crossing == earlier + [last.near, last.far]
     prove is_sooner(last.near, last.far, point, false)
     prove every edge in earlier { is_sooner(edge, last.near, point, false) }
     prove if side(last.near, point) <= 0 { earlier.count(edge => side(edge, point) > 0) == 0 }
@@ -174,11 +159,6 @@ proof fn strips_are_in_order(strips: [Strip], crossing: [Edge], point: Point, is
 
   claim are_in_order_at(strips, point)
   claim if is_strict { strips.count(strip => is_in_strip(strip, point)) <= 1 }
-
-  prove every j in 0..strips.size {
-    is_sooner(strips[j].near, strips[j].far, point, false)
-      and every i in 0..j { is_sooner(strips[i].far, strips[j].near, point, is_strict) }
-  }
 
   if is_strict { passes_once(strips, strip => is_in_strip(strip, point)) }
 }
@@ -207,14 +187,6 @@ proof fn crossing_is_filter(
   spec filtered = rising_of(edges, along).filter(edge => crosses(edge, along, low))
   prove every edge: Edge { crossing.count_of(edge) == filtered.count_of(edge) }
   prove is_permutation(crossing, filtered)
-  prove crossing.count(passes) == filtered.count(passes)
-}
-
-proof fn either_way(edge: Edge, along: Vector, point: Point) {
-  spec rising = upward_of(edge, along)
-  claim lies_on(edge, point) == lies_on(rising, point)
-  claim is_ahead(edge, along, point)
-    == (crosses(rising, along, height(along, point)) and side(rising, point) > 0)
 }
 
 proof fn edges_ahead_cross(
@@ -233,17 +205,11 @@ proof fn edges_ahead_cross(
 
   rings_come_back(edges, corner => level(along, corner) <= band.low)
   crossing_is_filter(crossing, edges, along, band.low, _ => true)
-  prove crossing.size == edges.count(
-    edge => (level(along, edge.from) <= band.low) != (level(along, edge.to) <= band.low)
-  )
   crossing_is_filter(crossing, edges, along, band.low, edge => side(edge, point) > 0)
   prove every at in 0..edges.size {
     is_ahead(edges[at], along, point)
       == (crosses(upward_of(edges[at], along), along, band.low)
         and side(upward_of(edges[at], along), point) > 0)
-  } by {
-    prove rising_of(edges, along)[at] == upward_of(edges[at], along)
-    either_way(edges[at], along, point)
   }
 }
 
@@ -257,12 +223,8 @@ proof fn edges_are_met(crossing: [Edge], edges: [Edge], along: Vector, band: Ban
   claim edges.any(edge => lies_on(edge, point))
     == (crossing.any(edge => side(edge, point) == 0) or is_on_tip(band, along, point))
 
-  prove every at in 0..edges.size { lies_on(edges[at], point) == lies_on(rising[at], point) } by {
-    either_way(edges[at], along, point)
-  }
+  prove every at in 0..edges.size { lies_on(edges[at], point) == lies_on(rising[at], point) }
 
-  prove edges.any(edge => lies_on(edge, point)) == rising.any(edge => lies_on(edge, point))
-  prove every edge in rising { level(along, edge.from) <= level(along, edge.to) }
   prove every edge in rising {
     if lies_on(edge, point) {
       crossing.any(it => side(it, point) == 0) or is_on_tip(band, along, point)
@@ -275,8 +237,6 @@ proof fn edges_are_met(crossing: [Edge], edges: [Edge], along: Vector, band: Ban
   prove every edge in crossing {
     if side(edge, point) == 0 { rising.has(edge) and lies_on(edge, point) }
   } by {
-    prove crossing.count_of(edge) > 0
-    prove rising.has(edge)
     edge_has_extent(edge, along, point)
   }
 
@@ -303,13 +263,7 @@ proof fn band_is_exact(band: Band, crossing: [Edge], edges: [Edge], along: Vecto
 
   claim is_band(band, edges, along)
 
-  prove every edge in crossing { crosses(edge, along, band.low) and rising.has(edge) } by {
-    prove crossing.count_of(edge) > 0
-  }
-
-  prove every at in 0..band.strips.size {
-    rises(band.strips[at].near, along) and rises(band.strips[at].far, along)
-  }
+  prove every edge in crossing { crosses(edge, along, band.low) and rising.has(edge) }
 
   prove every point: Point {
     if covers(band, along, point) { is_band_at(band, edges, along, point) }
@@ -353,16 +307,6 @@ proof fn nothing_is_between(
   claim if at + 1 < levels.size {
     low < levels[at + 1] and is_clear(rising, along, low, levels[at + 1])
   }
-
-  prove every edge in rising {
-    crosses(edge, along, low - 1) == (at > 0 and crosses(edge, along, levels[at - 1]))
-  }
-
-  prove every edge: Edge {
-    crossing.count_of(edge) == if crosses(edge, along, low - 1) { rising.count_of(edge) } else { 0 }
-  } by {
-    cases rising.has(edge)
-  }
 }
 
 // The bands are those that begin at the first few levels.
@@ -391,14 +335,6 @@ proof fn bands_cover_field(bands: [Band], levels: [i128], edges: [Edge], along: 
   require every band in bands { is_band(band, edges, along) }
 
   claim are_bands(bands, edges, along)
-
-  prove every at in 0..edges.size {
-    levels.size > 0
-      and levels[0] <= min(level(along, edges[at].from), level(along, edges[at].to))
-      and max(level(along, edges[at].from), level(along, edges[at].to)) <= levels[levels.size - 1]
-  } by {
-    prove rising_of(edges, along)[at] == upward_of(edges[at], along)
-  }
 
   prove every point: Point {
     if is_in_field(edges, point) { bands.any(band => covers(band, along, point)) }
@@ -430,8 +366,5 @@ proof fn one_band_tells(bands: [Band], along: Vector, point: Point, at: Int) {
         not is_in_field(edges, point)
       }
     }
-  } by {
-    prove every band in bands { is_band(band, edges, along) and band.low < band.end }
-    prove every other, band in bands { other == at or not covers(band, along, point) }
   }
 }

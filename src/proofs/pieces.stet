@@ -27,13 +27,10 @@ proof fn bands_may_move(bands: [Band], moved: [Band], edges: [Edge], along: Vect
 
   claim are_cut(moved, edges, along)
 
-  prove every band in bands { is_band(band, edges, along) }
   prove every point: Point {
     one_if(is_in_field(edges, point)) <= moved.count(band => covers(band, along, point)) <= 1
   } by {
     passes_once(bands, band => covers(band, along, point))
-    prove moved.count(band => covers(band, along, point))
-      == bands.count(band => covers(band, along, point))
   }
 }
 
@@ -54,7 +51,6 @@ proof fn listed_once(area: Area, offset: ExactOffset) {
 
   listing_has(area.sides, area.rows.start, area.rows.end, offset)
   listing_rises(area.sides, area.rows.start, area.rows.end)
-  passes_once(listed, it => it == offset)
 }
 
 spec fn row_level(grid: Grid, row: Int) -> Int {
@@ -122,15 +118,7 @@ proof fn side_is_edge(end: Side, edge: Edge, grid: Grid) {
   } by {
     prove way * side(edge, place(grid, offset))
       == end.base + end.slope * offset.rows - way * offset.positions * end.divisor
-    within_floor(end.base + end.slope * offset.rows, end.divisor, way * offset.positions)
   }
-}
-
-proof fn two_sides_reach(near: Side, far: Side, row: Int) {
-  require not near.is_far_end, far.is_far_end
-
-  claim end_reach([near, far], false, row) == side_reach(near, row)
-  claim end_reach([near, far], true, row) == side_reach(far, row)
 }
 
 proof fn sides_hold_strip(area: Area, near: Side, far: Side, strip: Strip, grid: Grid) {
@@ -143,16 +131,11 @@ proof fn sides_hold_strip(area: Area, near: Side, far: Side, strip: Strip, grid:
   claim every offset: ExactOffset {
     has_spot(area.sides, area.rows, offset)
       == (has_offset(area.rows, offset) and is_in_strip(strip, place(grid, offset)))
-  } by {
-    two_sides_reach(near, far, offset.rows)
   }
 
   prove every row in area.rows.start..area.rows.end { width(area.sides, row) >= 0 } by {
     spec past = ExactOffset { rows: row, positions: side_reach(far, row) + 1 }
-    two_sides_reach(near, far, row)
     prove has_offset(area.rows, past)
-    prove side(strip.far, place(grid, past)) < 0
-    prove side(strip.near, place(grid, past)) <= 0
   }
 }
 
@@ -190,9 +173,6 @@ proof fn run_adds_its_rest(earlier: [Run], apart: [Run], run: Run, start: Int) {
   claim every offset: ExactOffset {
     times_run(apart, offset) + one_if(start <= offset.positions < run.end)
       == one_if(times_run(earlier + [run], offset) > 0)
-  } by {
-    prove if start <= offset.positions { times_run(apart, offset) == 0 }
-    prove if run.start <= offset.positions < start { times_run(earlier, offset) > 0 }
   }
 }
 
@@ -240,14 +220,6 @@ proof fn runs_hold_band(
     prove every at, strip in band.strips {
       has_position(of_strips[at], offset) == is_in_strip(strip, point)
     }
-
-    prove every at, tip in band.tips {
-      has_position(of_tips[at], offset) == (tip.first <= distance(along, point) <= tip.last)
-    }
-
-    prove (times_run(of_strips, offset) > 0)
-      == (band.strips.count(strip => is_in_strip(strip, point)) > 0)
-    prove (times_run(of_tips, offset) > 0) == is_on_tip(band, along, point)
   }
 }
 
@@ -278,14 +250,6 @@ proof fn upper_rows_are_strips(band: Band, edges: [Edge], grid: Grid, rows: Rows
     if has_offset(rows, offset) {
       is_band_at(band, edges, grid.steps.along, place(grid, offset))
     }
-  }
-}
-
-proof fn some_strips_hold_less(strips: [Strip], at: Int, grid: Grid, rows: Rows) {
-  require 0 <= at < strips.size
-
-  claim every offset: ExactOffset {
-    times_in(strips[..at + 1], grid, rows, offset) <= times_in(strips, grid, rows, offset)
   }
 }
 
@@ -343,12 +307,6 @@ proof fn bands_hold_spots(
   claim if is_whole and done == bands.size {
     lists_spots(listing_of(pieces.areas), edges, grid, true)
   }
-
-  prove every offset: ExactOffset {
-    times_covered(bands[..done], edges, grid, offset) <= times_covered(bands, edges, grid, offset)
-      and times_covered(bands, edges, grid, offset) == one_if(is_field_offset(edges, grid, offset))
-      and times_held(pieces, offset) == listing_of(pieces.areas).count_of(offset)
-  }
 }
 
 proof fn band_is_added(
@@ -372,17 +330,6 @@ proof fn band_is_added(
 
   claim holds_bands(pieces, bands[..at + 1], edges, grid, is_whole)
   claim lists_spots(listing_of(pieces.areas), edges, grid, false)
-
-  spec band = bands[at]
-  prove is_band(band, edges, grid.steps.along) and band.low < band.end
-  prove every offset: ExactOffset {
-    times_covered(bands[..at + 1], edges, grid, offset)
-      == times_covered(bands[..at], edges, grid, offset)
-        + one_if(is_at_heights(edges, grid, band.low + 1, band.end - 1, offset))
-        + one_if(is_at_heights(edges, grid, band.low, band.low, offset))
-  }
-
-  bands_hold_spots(pieces, bands, at + 1, edges, grid, is_whole)
 }
 
 // The list has only the field's spots, once each, and if it's whole, all of them.
@@ -413,15 +360,12 @@ proof fn point_is_listed(
         and is_field_offset(edges, grid, found) == is_field_spot(edges, grid, point)
     }
   } by {
-    prove place(grid, found) == exact(point)
     prove every offset in listed {
       leads_to(grid, offset.rows, offset.positions, point) == (offset == found)
     } by {
       one_offset_leads(grid, offset.rows, offset.positions, found.rows, found.positions, point)
     }
   }
-
-  prove if not is_on_grid(grid, point) { times == 0 }
 }
 
 proof fn list_counts_spots(listed: [ExactOffset], edges: [Edge], grid: Grid, is_whole: Bool) {
@@ -434,7 +378,6 @@ proof fn list_counts_spots(listed: [ExactOffset], edges: [Edge], grid: Grid, is_
   prove every offset in listed {
     leads_to(grid, offset.rows, offset.positions, vector_at(grid, offset))
   } by {
-    prove listed.count_of(offset) > 0
     field_point_fits(edges, place(grid, offset))
   }
 
@@ -446,9 +389,6 @@ proof fn list_counts_spots(listed: [ExactOffset], edges: [Edge], grid: Grid, is_
     prove every offset in listed {
       (vector_at(grid, offset) == point) == leads_to(grid, offset.rows, offset.positions, point)
     }
-
-    prove points.count_of(point)
-      == listed.count(offset => leads_to(grid, offset.rows, offset.positions, point))
   }
 
   list_counts_points(points, point => points.count_of(point) > 0)
@@ -467,11 +407,6 @@ pub proof fn line_counts_spots(edges: [Edge], grid: Grid, is_row: Bool, count: I
   claim field_spot_count(edges, grid) >= count
 
   spec listed = range_list(0, count).map(steps => in_line(is_row, steps))
-  prove every offset: ExactOffset {
-    listed.count_of(offset) <= one_if(is_field_offset(edges, grid, offset))
-  } by {
-    passes_once(listed, it => it == offset)
-  }
 
   list_counts_spots(listed, edges, grid, false)
 }

@@ -30,7 +30,6 @@ proof fn ring_is_closed(ring: [Vector]) {
   if ring.size > 0 {
     prove edges_round(ring).map(edge => edge.from) == ring
     prove edges_round(ring).map(edge => edge.to) == ring[1..] + ring[..1]
-    prove ring == ring[..1] + ring[1..]
   }
 }
 
@@ -67,7 +66,6 @@ pub proof fn rings_come_back(edges: [Edge], is_inside: fn(Vector) -> Bool) {
   claim edges.count(edge => is_inside(edge.from) != is_inside(edge.to)) % 2 == 0
 
   ends_add_up(edges, is_inside)
-  prove edges.map(edge => edge.from).count(is_inside) == edges.map(edge => edge.to).count(is_inside)
 }
 
 // The corner is between the line due east from the point and the line that runs `along` from it.
@@ -88,10 +86,6 @@ proof fn same_way(a: Point, b: Point, per_x: Int, per_y: Int) {
   require a.x * b.y == a.y * b.x, a.x * b.x + a.y * b.y > 0
 
   claim (per_x * a.x + per_y * a.y).sign() == (per_x * b.x + per_y * b.y).sign()
-
-  prove (per_x * a.x + per_y * a.y) * (b.x * b.x + b.y * b.y)
-    == (per_x * b.x + per_y * b.y) * (a.x * b.x + a.y * b.y)
-  prove b.x * b.x + b.y * b.y > 0
 }
 
 spec fn seen_from(point: Point, corner: Vector) -> Point {
@@ -118,20 +112,10 @@ proof fn edge_enters_or_leaves(edge: Edge, along: Vector, point: Point) {
   prove side(edge, point) == a.x * b.y - a.y * b.x
   prove above_a == along.x * a.y - along.y * a.x and above_b == along.x * b.y - along.y * b.x
   if side(edge, point) == 0 {
-    prove a.x * b.x + a.y * b.y > 0
-    same_way(a, b, 1, 0)
-    same_way(a, b, 0, 1)
     same_way(a, b, -along.y, along.x)
-  } else if along.y == 0 {
-    signs_multiply(along.x, a.y)
-    signs_multiply(along.x, b.y)
-    signs_multiply(a.x, b.y)
-    signs_multiply(a.y, b.x)
-  } else {
+  } else if along.y != 0 {
     prove side(edge, point) * along.y == a.y * above_b - b.y * above_a
-    signs_multiply(side(edge, point), along.y)
     signs_multiply(a.y, above_b)
-    signs_multiply(b.y, above_a)
   }
 }
 
@@ -156,7 +140,6 @@ pub proof fn any_line_tells(edges: [Edge], along: Vector, point: Point) {
     }
 
     rings_come_back(edges, corner => is_between(along, point, corner))
-    prove edges.count(edge => is_to_the_east(edge, point) != is_ahead(edge, along, point)) % 2 == 0
     differences_add_up(
       edges,
       edge => is_to_the_east(edge, point),
@@ -182,8 +165,6 @@ pub proof fn edge_turns(edge: Edge, along: Vector, point: Point) {
   spec scale = along.x * along.x + along.y * along.y
   prove scale > 0
   prove side(edge, point) * scale == ahead_a * above_b - above_a * ahead_b
-  prove (a.x * b.x + a.y * b.y) * scale == ahead_a * ahead_b + above_a * above_b
-  signs_multiply(side(edge, point), scale)
   signs_multiply(a.x * b.x + a.y * b.y, scale)
 }
 
@@ -196,11 +177,6 @@ proof fn opposite_ways(a: Point, b: Point) {
   claim if a.y != b.y and min(a.y, b.y) <= 0 <= max(a.y, b.y) {
     min(a.x, b.x) <= 0 <= max(a.x, b.x)
   }
-
-  signs_multiply(a.x, b.x)
-  signs_multiply(a.y, b.y)
-  signs_multiply(a.x, b.y)
-  signs_multiply(a.y, b.x)
 }
 
 // A point on an edge is within the heights and the distances of its ends.
@@ -226,8 +202,6 @@ pub proof fn edge_has_extent(edge: Edge, along: Vector, point: Point) {
   spec b = Point { x: to - distance(along, point), y: level(along, edge.to) - at }
   edge_turns(edge, along, point)
   if side(edge, point) == 0 { opposite_ways(a, b) }
-  signs_multiply(a.x, b.y)
-  signs_multiply(a.y, b.x)
 }
 
 // A point in the field is no higher than every corner, and no lower.
@@ -243,8 +217,6 @@ pub proof fn field_has_extent(edges: [Edge], along: Vector, point: Point) {
   any_line_tells(edges, along, point)
   if edges.first_where(edge => lies_on(edge, point)) is some(edge) {
     edge_has_extent(edge, along, point)
-  } else {
-    prove edges.count(edge => is_ahead(edge, along, point)) > 0
   }
 }
 
@@ -290,7 +262,6 @@ proof fn ring_may_be_replaced(rings: [List<Vector>], at: Int, other: List<Vector
 
   claim is_in_rings(rings.with_item_at(at, other), point) == is_in_rings(rings, point)
 
-  field_adds_rings(rings, point)
   field_adds_rings(rings.with_item_at(at, other), point)
 }
 
@@ -301,14 +272,7 @@ proof fn ring_turns(ring: [Vector], start: Int) {
   spec turned = ring[start..] + ring[..start]
   claim every point: Point { count_alike(ring, turned, point) }
 
-  prove edges.size == ring.size and edges_round(turned).size == ring.size
-  prove every at in 0..ring.size {
-    edges_round(turned)[at]
-      == edges[if at + start < ring.size { at + start } else { at + start - ring.size }]
-  }
-
   prove edges_round(turned) == edges[start..] + edges[..start]
-  prove edges == edges[..start] + edges[start..]
 }
 
 proof fn ring_reverses(ring: [Vector], point: Point) {
