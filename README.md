@@ -93,10 +93,12 @@ The exit code is 0 for a report, 1 if no grid was found, 2 for bad input or opti
 report couldn't be written. If its reader stops early, as `head` does, it ends quietly with 141.
 
 A million trees on a grid take about 5 seconds and 350 MB. As many in two long rows take about 30
-seconds, and scattered at random or in many far blocks up to 90 seconds and 800 MB. A field of 1,000
-corners usually adds nothing to that, and at worst about doubles it. Empty ground costs no time. A
-field's own cost is its corners times the edges that a row crosses, so a star of 5,000 corners adds
-about 2 seconds and 250 MB.
+seconds, and scattered at random or in many far blocks up to 90 seconds and 800 MB. If they're
+scattered thickly within each of many far blocks, and no field is given, it can be over 3 minutes.
+
+A field of 1,000 corners usually adds nothing to the time, and at worst has about doubled it. Empty
+ground costs no time. A field's own cost is its corners times the edges that a row crosses, so a
+star of 5,000 corners adds about 2 seconds and 250 MB.
 
 ## How the grid is chosen
 1. Count the differences from each tree to its 8 nearest neighbors, and keep the 12 commonest. Add
