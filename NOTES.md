@@ -1,7 +1,10 @@
 # Notes
 
 ## Open questions about the spec
-None.
+- **Which tag does a position show if it's listed with several?** The ticket doesn't say. It's still
+  one tree, and the order of the lines mustn't matter (rule 6), so it shows the tag that's first in
+  ASCII order: `A-10` before `A-9`, and `Z` before `a`. The others aren't printed, and the only sign
+  of them is the usual warning of repeated positions.
 
 ## Rules that must always hold
 1. A tree gets a row and a position only if it stands exactly that many whole steps from the origin.
@@ -17,10 +20,15 @@ None.
    `--boundary`. It doesn't change the report.
 8. The warning that the grid rests on one tree is given exactly if all of the planted trees but one
    are in one line. It doesn't change the report.
+9. Tags have no say in the grid, the numbering or the totals.
+10. A tag is printed only beside a position that it was listed with.
 
 ## Other rules
 - A line of input ends in LF, CR LF or CR.
-- A position that's listed more than once is one tree, and gets a warning.
+- A position that's listed more than once is one tree, and gets a warning, whatever its tags.
+- With `--tags`, a line that has a comma is parted only at its commas, so `A1 0,0` has two parts. It's
+  refused for the first of these: not having three parts, a bad tag, and a bad coordinate.
+- `-` is a tag like any other, so only the status tells such a tree from a vacant spot.
 - Rows run along the shorter step. If the steps are as long, they run along the one that reaches
   further right, and then further up. Each step points so that its longer component is positive.
 - Row 1 and position 1 are the lowest that the boundary holds. An empty row keeps its number, and a
