@@ -1,4 +1,5 @@
 // Reads lists of positions, and forgets the order that a plan's came in.
+import ./tags { Tag, TaggedTree }
 import ./vector { Vector, are_distinct, counted_once }
 
 // Differences, sums of a few of them, and products of two such sums all fit their types.
@@ -7,6 +8,8 @@ pub const max_coordinate = 999_999_999_999_999
 pub table Problem | message: Str {
   not_a_position  | "expected two whole numbers, as in \"12 -5\""
   too_large       | "a coordinate can have at most 15 digits"
+  not_three_parts | "expected a tag and two whole numbers, as in \"A-07 12 -5\""
+  bad_tag         | "a tag is 1 to 32 characters from A-Z, a-z, 0-9, \"-\", \"_\", \".\" and \"/\""
 }
 
 pub data BadLine { number: Int, problem: Problem }
@@ -34,29 +37,51 @@ pub proof fn order_is_forgotten(a: [Vector], b: [Vector]) {
 
 pub fn parse_positions(input: [u8]) -> List<Vector> { parse_rings(input).flat_map(ring => ring) }
 
-// Each line has a position, as "X Y" or "X,Y", or is blank, which ends a ring. A # begins a
-// comment. A line ends in LF, CR LF or CR.
-pub fn parse_rings(input: [u8]) -> List<List<Vector>> {
+// A position is "X Y" or "X,Y", and a blank line ends a ring.
+pub fn parse_rings(input: [u8]) -> List<List<Vector>> { parse_groups(input, parse_position) }
+
+// A tree is "TAG X Y" or "TAG,X,Y".
+pub fn parse_tagged_trees(input: [u8]) -> List<TaggedTree> {
+  parse_groups(input, parse_tagged_tree).flat_map(group => group)
+}
+
+// Each line has an item, or is blank, which ends a group. A # begins a comment. A line ends in LF,
+// CR LF or CR.
+fn parse_groups<T: Owned>(input: [u8], parse: fn([u8]) -> T fails Problem) -> List<List<T>> {
   text = (input.strip_prefix("\u{feff}") else input).replace("\r\n", "\n").replace("\r", "\n")
-  var rings = List<List<Vector>>(), ring = List<Vector>(), number = 0
+  var groups = List<List<T>>(), group = List<T>(), number = 0
   for line in text.split('\n') {
     number += 1
     (before_comment, comment) = line.cut('#')
     content = before_comment.trim()
     if not content.is_empty() {
-      ring.push(parse_position(content) catch problem { fail BadLine { number, problem } })
-    } else if comment is none and not ring.is_empty() {
-      rings.push(replace(edit ring, []))
+      group.push(parse(content) catch problem { fail BadLine { number, problem } })
+    } else if comment is none and not group.is_empty() {
+      groups.push(replace(edit group, []))
     }
   }
 
-  if not ring.is_empty() { rings.push(ring) }
-  rings
+  if not group.is_empty() { groups.push(group) }
+  groups
+}
+
+fn fields_of(content: [u8]) -> List<[u8]> {
+  if content.has(',') { content.split(',').list() } else { content.words().list() }
 }
 
 fn parse_position(content: [u8]) -> Vector {
-  fields = if content.has(',') { content.split(',').list() } else { content.words().list() }
-  [x, y] = fields else fail Problem.not_a_position
+  [x, y] = fields_of(content) else fail Problem.not_a_position
+  parse_point(x, y)
+}
+
+fn parse_tagged_tree(content: [u8]) -> TaggedTree {
+  [first, x, y] = fields_of(content) else fail Problem.not_three_parts
+  text = first.trim().utf8() else fail Problem.bad_tag
+  tag = Tag.of(text) else fail Problem.bad_tag
+  TaggedTree { tag, point: parse_point(x, y) }
+}
+
+fn parse_point(x: [u8], y: [u8]) -> Vector {
   Vector { x: parse_coordinate(x.trim()), y: parse_coordinate(y.trim()) }
 }
 

@@ -3,11 +3,14 @@ import random
 import ./boundary { Boundary }
 import ./region { Region }
 import ./ring_model
+import ./tags { Tag, TaggedTree }
 import ./vector { Vector }
 
 pub type Small = Int where -9 <= it <= 9
 
 pub fn at(x: Int, y: Int) -> Vector { Vector { x, y } }
+
+pub fn tagged(tag: Tag, x: Int, y: Int) -> TaggedTree { TaggedTree { tag, point: at(x, y) } }
 
 pub fn points(pairs: [(Small, Small)]) -> List<Vector> { pairs.map(((x, y)) => at(x, y)) }
 
