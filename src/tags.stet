@@ -8,3 +8,20 @@ fn is_tag_character(byte: u8) -> Bool {
 }
 
 pub data TaggedTree { tag: Tag, point: Vector }
+
+pub type Tags { by_position: Map<Vector, Tag> }
+
+// A position that's listed with several tags keeps the least, so that the order of the lines
+// doesn't matter.
+pub fn Tags.of(listed: [TaggedTree]) -> Tags {
+  var by_position = Map<Vector, Tag>()
+  for tree in listed {
+    edit kept = by_position.get_or_insert(tree.point, tree.tag)
+    if tree.tag < kept { kept = tree.tag }
+  }
+
+  Tags { by_position }
+}
+
+// Returns none if no tree was listed there.
+pub fn Tags.at(self, point: Vector) -> read Tag? { @by_position.get(point) }
