@@ -1,4 +1,4 @@
-// orchard [PLAN] [--boundary FILE | --field FILE]
+// orchard [PLAN] [--tags] [--boundary FILE | --field FILE]
 //
 // Reads the plan, has it surveyed and prints the report. Only this module does input and output.
 import cli
@@ -6,11 +6,13 @@ import io
 import system
 import ./boundary { Boundary }
 import ./field { Field }
-import ./plan { BadLine, Plan, parse_positions, parse_rings }
+import ./plan { BadLine, Plan, parse_positions, parse_rings, parse_tagged_trees }
 import ./region { Region }
 import ./report { pair, report }
 import ./rings { Edge }
 import ./survey { survey }
+import ./tags { Tags }
+import ./vector { Vector }
 
 // Finds the grid behind an orchard's planting plan, and lists its planted spots, its vacant spots
 // and the trees that it doesn't explain.
@@ -18,10 +20,11 @@ data Options {
   plan: cli.FileOrDash?,  // one tree on each line, as "X Y" or "X,Y" (default: standard input)
   boundary: cli.File?,    // the field's corners, in the same form (default: the planting's outline)
   field: cli.File?,       // the outlines of its parcels and holes, in order, parted by blank lines
+  tags: Bool,             // read each tree as "TAG X Y" or "TAG,X,Y", and list it with its tag
 } where boundary is none or field is none, "give --boundary or --field, not both"
 
 Options is cli.Cli {
-  plan as "PLAN", boundary as "-b --boundary FILE", field as "-f --field FILE"
+  plan as "PLAN", boundary as "-b --boundary FILE", field as "-f --field FILE", tags as "-t --tags"
 }
 
 data Failure { exit_code: u8, message: Text }
@@ -79,11 +82,18 @@ fn read_region(options: Options) -> Region? {
   :field(read_field(try options.field))
 }
 
+fn read_trees(options: Options) -> (List<Vector>, Tags?) {
+  path = options.plan?.path()
+  if not options.tags { return (read_input(path, "plan", parse_positions), none) }
+  listed = read_input(path, "plan", parse_tagged_trees)
+  (listed.map(tree => tree.point), Tags.of(listed))
+}
+
 fn warn(message: Str) { io.print_error("orchard: warning: {message}") }
 
 fn run(options: Options) {
   given = read_region(options)
-  positions = read_input(options.plan?.path(), "plan", parse_positions)
+  (positions, tags) = read_trees(options)
   plan = Plan.of(positions)
   repeats = positions.size - plan.trees.size
   if repeats > 0 {
@@ -102,7 +112,7 @@ fn run(options: Options) {
     warn("the grid rests on one tree, {pair(tree)}, as the other planted trees are in one line")
   }
 
-  io.with_stdout(add => add(report(found))) catch e {
+  io.with_stdout(add => add(report(found, tags))) catch e {
     fail Failure { exit_code: lost_output, message: "the report is incomplete: {e}" }
   }
 }

@@ -2,9 +2,10 @@
 import unicode
 import ./region { Region }
 import ./survey { Spot, Survey }
+import ./tags { Tags }
 import ./vector { Vector }
 
-pub fn report(survey: Survey) -> Text { "{summary(survey)}\n{listing(survey)}" }
+pub fn report(survey: Survey, tags: Tags?) -> Text { "{summary(survey)}\n{listing(survey, tags)}" }
 
 fn summary(survey: Survey) -> Text {
   """
@@ -36,18 +37,37 @@ fn totals(survey: Survey) -> Text {
   "{spots}, {survey.strays.size} stray, {survey.outside.size} outside"
 }
 
+fn listing(survey: Survey, tags: Tags?) -> Text {
+  unicode.format_table(cells(survey, tags), [:left, :right, :right, :right, :right, :left])
+}
+
 // Each line begins with its status, so that one kind is easy to pick out.
-fn listing(survey: Survey) -> Text {
-  var lines: List<List<Text>> = [["status", "row", "position", "x", "y"]]
-  for spot in survey.planted { lines.push(spot_line("planted", spot)) }
-  for spot in survey.vacant { lines.push(spot_line("vacant", spot)) }
-  for tree in survey.strays { lines.push(tree_line("stray", tree)) }
-  for tree in survey.outside { lines.push(tree_line("outside", tree)) }
-  unicode.format_table(lines, [:left, :right, :right, :right, :right])
+fn cells(survey: Survey, tags: Tags?) -> List<List<Text>> {
+  var heading: List<Text> = ["status", "row", "position", "x", "y"]
+  if tags is not none { heading.push("tag") }
+
+  var lines: List<List<Text>> = [heading]
+  for spot in survey.planted { lines.push(spot_line("planted", spot, tags)) }
+  for spot in survey.vacant { lines.push(spot_line("vacant", spot, tags)) }
+  for tree in survey.strays { lines.push(line("stray", "-", "-", tree, tags)) }
+  for tree in survey.outside { lines.push(line("outside", "-", "-", tree, tags)) }
+  lines
 }
 
-fn spot_line(status: Str, spot: Spot) -> List<Text> {
-  [status, "{spot.row}", "{spot.position}", "{spot.point.x}", "{spot.point.y}"]
+fn spot_line(status: Str, spot: Spot, tags: Tags?) -> List<Text> {
+  line(status, "{spot.row}", "{spot.position}", spot.point, tags)
 }
 
-fn tree_line(status: Str, tree: Vector) -> List<Text> { [status, "-", "-", "{tree.x}", "{tree.y}"] }
+// Only a vacant spot has no tag, since the survey makes up no trees.
+fn line(
+  status: Str,
+  take row: Text,
+  take position: Text,
+  point: Vector,
+  tags: Tags?,
+) -> List<Text> {
+  match tags {
+    none => [status, row, position, "{point.x}", "{point.y}"]
+    some(known) => [status, row, position, "{point.x}", "{point.y}", known.at(point) else "-"]
+  }
+}
