@@ -14,6 +14,13 @@ pub type Tags { by_position: Map<Vector, Tag> }
 // A position that's listed with several tags keeps the least, so that the order of the lines
 // doesn't matter.
 pub fn Tags.of(listed: [TaggedTree]) -> Tags {
+  // No tag moves to a position that it wasn't listed with.
+  claim every point: Vector {
+    if result.at(point) is some(tag) { listed.has(TaggedTree { tag, point }) }
+  }
+
+  claim every tree in listed { result.at(tree.point) is some(kept) and kept <= tree.tag }
+
   var by_position = Map<Vector, Tag>()
   for tree in listed {
     edit kept = by_position.get_or_insert(tree.point, tree.tag)
@@ -25,3 +32,9 @@ pub fn Tags.of(listed: [TaggedTree]) -> Tags {
 
 // Returns none if no tree was listed there.
 pub fn Tags.at(self, point: Vector) -> read Tag? { @by_position.get(point) }
+
+pub proof fn tag_order_is_forgotten(a: [TaggedTree], b: [TaggedTree], point: Vector) {
+  require is_permutation(a, b)
+
+  claim Tags.of(a).at(point) == Tags.of(b).at(point)
+}
