@@ -83,6 +83,12 @@ fn read_region(options: Options) -> Region? {
 }
 
 fn read_trees(options: Options) -> (List<Vector>, Tags?) {
+  // Every tree has a tag to show, and no other spot has one.
+  claim if succeeds and options.tags {
+    result.1 is some(tags)
+      and every point: Vector { (tags.at(point) is not none) == result.0.has(point) }
+  }
+
   path = options.plan?.path()
   if not options.tags { return (read_input(path, "plan", parse_positions), none) }
   listed = read_input(path, "plan", parse_tagged_trees)

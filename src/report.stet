@@ -41,8 +41,24 @@ fn listing(survey: Survey, tags: Tags?) -> Text {
   unicode.format_table(cells(survey, tags), [:left, :right, :right, :right, :right, :left])
 }
 
+// The line ends in this position and then its tag, or a dash if it has none.
+spec fn ends_with_tag(shown: [Text], point: Vector, tags: Tags) -> Bool {
+  opaque
+
+  shown.size == 6
+    and shown[3] == "{point.x}"
+    and shown[4] == "{point.y}"
+    and shown[5] == (tags.at(point) else "-")
+}
+
 // Each line begins with its status, so that one kind is easy to pick out.
 fn cells(survey: Survey, tags: Tags?) -> List<List<Text>> {
+  claim if tags is some(known) {
+    every shown in result[1..] {
+      any point: Vector { ends_with_tag(shown, point, known) }
+    }
+  }
+
   var heading: List<Text> = ["status", "row", "position", "x", "y"]
   if tags is not none { heading.push("tag") }
 
@@ -66,6 +82,8 @@ fn line(
   point: Vector,
   tags: Tags?,
 ) -> List<Text> {
+  claim if tags is some(known) { ends_with_tag(result, point, known) }
+
   match tags {
     none => [status, row, position, "{point.x}", "{point.y}"]
     some(known) => [status, row, position, "{point.x}", "{point.y}", known.at(point) else "-"]
