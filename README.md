@@ -28,6 +28,36 @@ begins a comment. With no file, or with `-`, it's read from standard input.
 A spot is at origin + (position − 1) × position step + (row − 1) × row step. A **stray** is off the
 grid, by however little. An **outside** tree is beyond the boundary.
 
+To carry each tree's tag into the report, give `--tags` (`-t`), and write each line of the plan as
+`TAG X Y` or `TAG,X,Y`:
+
+```
+A-01 0 0
+A-02 5 0
+A-03 10 0
+B-01 0 6
+B-03 10 6
+seedling 4 7
+```
+
+    tmp/main examples/cherries.txt --tags
+
+```
+...
+status   row  position   x  y  tag
+planted    1         1   0  0  A-01
+planted    1         2   5  0  A-02
+planted    1         3  10  0  A-03
+planted    2         1   0  6  B-01
+planted    2         3  10  6  B-03
+vacant     2         2   5  6  -
+stray      -         -   4  7  seedling
+```
+
+A tag is 1 to 32 characters from `A-Z`, `a-z`, `0-9`, `-`, `_`, `.` and `/`, and several trees may
+have the same one. A position that's listed with several tags is still one tree, and shows only the
+first of them in ASCII order. The files of `--boundary` and `--field` have no tags.
+
 By default the boundary is the convex outline of the grid's own trees, without any that lie far from
 the rest. So it can't show that a corner tree or a whole outer row is gone. To find those, list the
 field's corners in a file of the same form, in any order. Trees beyond them are left out of the
@@ -95,6 +125,7 @@ report couldn't be written. If its reader stops early, as `head` does, it ends q
 A million trees on a grid take about 5 seconds and 350 MB. As many in two long rows take about 30
 seconds, and scattered at random or in many far blocks up to 90 seconds and 800 MB. If they're
 scattered thickly within each of many far blocks, and no field is given, it can be over 3 minutes.
+A million tags of 32 characters add about a second and 200 MB.
 
 A field of 1,000 corners usually adds nothing to the time, and at worst has about doubled it. Empty
 ground costs no time. A field's own cost is its corners times the edges that a row crosses, so a
@@ -155,6 +186,10 @@ Proved:
   survey, or the same refusal, and the same inner corners.
 - Reordering a field's rings, reversing one or starting it elsewhere doesn't change which points are
   in the field.
+- With `--tags`, each position in the plan has a tag, and no other has one. It's the first in ASCII
+  order of those that the position was listed with, whatever the order of the trees.
+- With `--tags`, the last three cells of each line of the table are a position's x, its y and its
+  own tag, or `-` if it has none. Reading the tags and laying out the cells are only tested.
 
 Only tested:
 - Which pairs of steps are proposed, with the 8, the 12 and the 4 above. The proofs say only that
@@ -165,6 +200,7 @@ Only tested:
 - Which rings are refused and why, which are printed as parcels and as holes, and with what corners.
   That rings which aren't refused always pass the check of their edges' order.
 - That the whole report and every message stay the same however the rings are listed.
+- That `--tags` adds a column and changes nothing else. The survey is given only the positions.
 - Reading the input, printing the survey and its warnings, and the exit codes.
 - That the orchard's real grid is among those proposed, and wins. This is a heuristic. It's tried on
   orchards with a quarter of their trees gone and a tenth moved. In a small one that has lost half,
@@ -174,7 +210,7 @@ Only tested:
 The whole survey, each refusal and the printed report are also compared with a slow, plain model in
 src/model.tests and src/ring_model.tests, which sees only the input. It takes coordinates from -9 to
 9, and its surveys are also enlarged and moved to the ends of the range. The scripts in test/ run a
-million spots, and fields of 1,000 corners.
+million spots, a million tagged trees, and fields of 1,000 corners.
 
 It isn't proved that a run finishes. Overflow is checked at run time, where it would stop the
 program before it printed a report, and is tested with coordinates at the ends of their range.

@@ -941,3 +941,12 @@ test "tags add a column and change nothing else, in any order" (
     }
   })
 }
+
+const cherries: [u8] = embed "../examples/cherries.txt"
+
+test "the stray among the cherries in README.md has its tag" with scenarios {
+  with_tool(() => {
+    expect run_command("--tags", input: cherries.utf8_lossy()).stdout.lines().last_items(2)
+      == ["vacant     2         2   5  6  -", "stray      -         -   4  7  seedling"]
+  })
+}
