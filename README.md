@@ -151,61 +151,75 @@ orchard has lanes of its own, far trees can still mislead the search in these pl
 - They're so many that their differences crowd a rare step of the orchard's out of stage 1.
 
 ## What's proved, and what's only tested
-The proofs run from the lists of positions, corners and rings to the survey that's printed. They hold
-for coordinates of any size, on every run that finishes. Most are claims on `survey` in
+The proofs are about the survey: the grid, the boundary and the lists, before they're printed. They
+hold for coordinates of any size, on every run that finishes. Most are claims on `survey` in
 src/survey.stet, and their lemmas are in src/proofs/.
 
-With `--field`, "within the boundary" below means in the field. The proofs take that to be on an edge
-of a listed ring, or else where a line due east crosses an odd number of edges. They rely on the
-order of the edges along each row, which is checked on every run.
+**It isn't proved that the grid is the orchard's real one, or the cheapest of all.** It's compared
+only with the pairs of steps that stages 1 and 2 propose, and those can miss a cheaper grid.
 
-Proved:
+Below, a tree is a position, however often and with whatever tags it's listed. The searched trees
+are those within the given boundary, or all of them if none is given. With `--field`, "within the
+boundary" means in the field: on an edge of a ring, or where a line due east crosses an odd number
+of edges. Those proofs rely on the order of the edges along each row, which is checked on every run.
+
+Proved of the lists and the boundary:
 - Each planted or vacant spot is exactly where its row and position say, and no stray is on the grid.
 - Every tree is in the survey exactly once, and none is made up. Planted trees are within the
   boundary, and outside ones are beyond it. Every tree beyond a given boundary is outside.
-- The boundary is the given field, the convex outline of the given corners, or else that of some of
-  the grid's own trees. That last leaves out a tree that has another within two rows and two
-  positions only if that's cheaper than the whole outline, which is that of all such trees.
-- The inner corners that are found are just the given corners that are strictly inside the boundary,
-  once each, and the first is the least by x and then y.
 - Every spot of the grid that's within the boundary and has no tree is listed as vacant, once.
   Nothing else is.
-- The survey's two steps aren't parallel, and their grid has no shorter pair. Reducing two steps
-  keeps their grid.
-- The grid has one of the proposed pairs of steps. At 2 for each unexplained tree and 1 for each
-  vacancy that the survey lists, it costs no more than any proposed pair does from any tree, within
-  the given boundary or else that grid's whole outline. None that's as cheap explains more trees. A
-  grid whose outlined trees are in one line isn't a rival.
-- A plan is refused only if it has fewer than three trees to search, they're all in one line, or no
-  proposed grid, judged in that way, costs less than explaining nothing. The reason that's given is
-  the true one.
+- The boundary is the given field, or the convex outline of the given corners.
+- With neither, it's a convex outline of some of the grid's own trees. The grid's *whole outline*
+  goes round all of its trees that have another within two rows and two positions. A smaller one is
+  used only if it's cheaper.
+
+Proved of the grid:
+- Its two steps aren't parallel, and no shorter pair gives the same grid. Reducing two steps keeps
+  their grid.
+- Its steps are a proposed pair. At 2 for each searched tree that it doesn't explain and 1 for each
+  vacancy, no rival costs less, and none that costs the same explains more trees. A rival is the
+  grid of any proposed pair through any searched tree, charged within the given boundary or else
+  its whole outline. It doesn't count if its trees within that boundary or outline are in one line.
+- No grid is found only if there are under three searched trees, they're all in one line, or no
+  rival costs less than leaving them all unexplained. The refusal gives the right one of these reasons.
+
+Proved of what the warnings report:
+- The inner corners are just the corners of a `--boundary` that are strictly inside it, once each.
+  The first is the least by x and then y.
 - The grid is marked as doubtful exactly if over a third of the searched trees are unexplained.
 - A planted tree is named as the one that the grid rests on exactly if the other planted trees are
   in one line. If that's so of several, it's the first by x and then y.
+
+Proved of the input's order:
 - The same positions, and the same corners of a `--boundary`, in any other order give the same
   survey, or the same refusal, and the same inner corners.
 - Reordering a field's rings, reversing one or starting it elsewhere doesn't change which points are
   in the field.
-- With `--tags`, each position in the plan has a tag, and no other has one. It's the first in ASCII
-  order of those that the position was listed with, whatever the order of the trees.
-- With `--tags`, the last three cells of each line of the table are a position's x, its y and its
-  own tag, or `-` if it has none. Reading the tags and laying out the cells are only tested.
+
+Proved of `--tags`:
+- Each tree keeps one tag, and no other position has any. It's the first in ASCII order of those
+  that the tree was listed with, whatever the order of the lines.
+- Each line of the table pairs its x and y with that position's own tag, or with `-` if it has none.
 
 Only tested:
+- Reading the input and its tags, and handing what was read to the proved code.
+- Printing the survey and its warnings, and the exit codes. That includes giving each of the
+  survey's trees and vacancies one line of the table, with the right status, numbers, x and y.
+- That `--tags` adds a column and changes nothing else. The survey is given only the positions.
 - Which pairs of steps are proposed, with the 8, the 12 and the 4 above. The proofs say only that
   some pair is, unless the trees are in one line.
-- Which far patches of trees an outline leaves out, and that no rival is cheaper without its own.
+- Which far patches of trees an outline leaves out, and that no rival would win by leaving out its
+  own far patches.
 - Which grid wins if two cost the same and explain as many trees, which way the steps point, that
   rows and positions begin at 1, and the order of the lists and of the corners.
 - Which rings are refused and why, which are printed as parcels and as holes, and with what corners.
   That rings which aren't refused always pass the check of their edges' order.
 - That the whole report and every message stay the same however the rings are listed.
-- That `--tags` adds a column and changes nothing else. The survey is given only the positions.
-- Reading the input, printing the survey and its warnings, and the exit codes.
-- That the orchard's real grid is among those proposed, and wins. This is a heuristic. It's tried on
-  orchards with a quarter of their trees gone and a tenth moved. In a small one that has lost half,
-  a coarser grid is sometimes cheaper. It's also tried with runs of strays between hedges, and with
-  blocks of trees far away on the same grid, which may be larger than each piece between its lanes.
+- That the orchard's real grid is usually proposed, and wins. It's tried on orchards with a quarter
+  of their trees gone and a tenth moved. In a small one that has lost half, a coarser grid is
+  sometimes cheaper. It's also tried with runs of strays between hedges, and with blocks of trees
+  far away on the same grid, which may be larger than each piece between its lanes.
 
 The whole survey, each refusal and the printed report are also compared with a slow, plain model in
 src/model.tests and src/ring_model.tests, which sees only the input. It takes coordinates from -9 to
