@@ -1,0 +1,43 @@
+// What a report may cost at most. These bounds come from outside the search, so unlike the model,
+// they don't share its blind spots.
+import random
+import ./plan { Plan }
+import ./region { Region }
+import ./samples { at, block }
+import ./survey { survey }
+import ./vector { Vector }
+
+// A refusal costs as much as explaining nothing, which is more than any report does. The trees have
+// to be within the `given` boundary.
+fn cost_of(trees: [Vector], given: Region? = none) -> Int {
+  plan = Plan.of(trees)
+  found = survey(plan, given) catch _ { return 2 * plan.trees.size }
+  2 * (found.strays.size + found.outside.size) + found.vacant.size
+}
+
+// Damaged blocks that may overlap, on grids that share many spots.
+fn jumble(seed: Int) -> List<Vector> {
+  var rng = random.new(u32(seed)), trees = List<Vector>()
+  for _ in 0..3 + rng.below(6) {
+    origin = at(rng.below(30), rng.below(30))
+    across = if rng.below(3) == 0 { at(rng.below(2), 1 + rng.below(4)) } else { at(0, 1) }
+    lost = rng.below(6)
+    trees += block(origin, at(1 + rng.below(2), 0), across, 1 + rng.below(8), 2 + rng.below(7))
+      .filter(_ => rng.below(10) >= lost)
+  }
+
+  trees
+}
+
+// What the program has achieved for each seed. These may be lowered, but never raised.
+const jumble_costs = [
+  122, 88, 53, 141, 39, 108, 204, 150, 122, 27, 196, 82, 116, 103, 201, 148, 147, 190, 114, 116,
+  219, 40, 190, 147, 91, 145, 28, 63, 64, 224, 58, 151, 82, 152, 138, 101, 202, 49, 66, 30, 64, 216,
+  69, 101, 128, 48, 147, 164, 127, 151, 22, 54, 188, 254, 87, 155, 80, 29, 93, 224, 103, 254, 106,
+  106, 28, 137, 90, 62, 195, 127, 154, 111, 104, 165, 116, 258, 126, 103, 170, 22,
+]
+
+test "no jumble of blocks gets a costlier report than it used to" {
+  seed = each(0..jumble_costs.size)
+  expect cost_of(jumble(seed)) <= jumble_costs[seed]
+}
