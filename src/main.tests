@@ -1,9 +1,10 @@
 // These tests run the real main on a simulated machine.
 import random
 import server/scenarios { CommandResult, run_command, write_file }
+import ./grid { Grid, Steps }
 import ./model { Findings, Outcome }
-import ./samples { Orchard, Small, at, block, points, relisted, rings_from }
-import ./survey { NoGrid }
+import ./samples { Orchard, Small, at, block, box, points, relisted, rings_from }
+import ./survey { NoGrid, Spot }
 import ./vector { Vector }
 
 const pears: [u8] = embed "../examples/pears.txt"
@@ -948,5 +949,64 @@ test "the stray among the cherries in README.md has its tag" with scenarios {
   with_tool(() => {
     expect run_command("--tags", input: cherries.utf8_lossy()).stdout.lines().last_items(2)
       == ["vacant     2         2   5  6  -", "stray      -         -   4  7  seedling"]
+  })
+}
+
+// Checks all that a run prints, where the orchard should be this full block of the trees.
+fn expect_block(
+  result: CommandResult,
+  trees: [Vector],
+  grid: Grid,
+  rows: Int,
+  positions: Int,
+  boundary: List<Vector>? = none,
+) {
+  Steps { along, across } = grid.steps
+  orchard = block(grid.origin, along, across, rows, positions)
+  corners = [0, positions - 1, orchard.size - positions, orchard.size - 1].map(n => orchard[n])
+  var found = Findings {
+    grid,
+    parcels: [boundary else model.corners_of(model.fences(corners))],
+    holes: [],
+  }
+
+  for n, point in orchard {
+    found.planted.push(Spot { row: n / positions + 1, position: n % positions + 1, point })
+  }
+
+  for tree in trees.filter(tree => not orchard.has(tree)).sorted() {
+    is_stray = model.count_steps(grid.origin, along, across, tree) is none
+    if is_stray { found.strays.push(tree) } else { found.outside.push(tree) }
+  }
+
+  found.is_doubtful = 3 * (trees.size - orchard.size) > trees.size
+  expect_outcome(result, "", :found(found))
+}
+
+fn grid_at(origin: Vector, along: Vector, across: Vector) -> Grid {
+  Grid { origin, steps: Steps { along, across } }
+}
+
+test "one row of each twin-row bed is planted, with or without a boundary" with scenarios {
+  with_tool(() => {
+    (beds, positions, apart) = each((8, 30, 450), (8, 30, 500), (4, 6, 450), (8, 6, 450))
+    trees =
+      [at(0, 0), at(0, 100)].flat_map(row => block(row, at(100, 0), at(0, apart), beds, positions))
+    grid = grid_at(at(0, 0), at(100, 0), at(0, apart))
+    expect_block(run_command("", input: written(trees)), trees, grid, beds, positions)
+
+    fence = box(0, 0, 100 * (positions - 1), apart * (beds - 1) + 100)
+    write_file("fence.txt", written(fence))
+    fenced = run_command("--boundary fence.txt", input: written(trees))
+    expect_block(fenced, trees, grid, beds, positions, fence)
+  })
+}
+
+test "the alleys between slanted twin rows aren't vacant" with scenarios {
+  with_tool(() => {
+    (along, across) = (at(80, 60), at(-300, 400))
+    trees = [at(0, 0), at(-60, 80)].flat_map(row => block(row, along, across, 6, 6))
+    result = run_command("", input: written(trees))
+    expect_block(result, trees, grid_at(at(-60, 80), along, across), 6, 6)
   })
 }

@@ -279,7 +279,7 @@ fn chosen_grid(trees: [Vector], given: Ground?) -> Grid? {
 }
 
 // Walks round the fences from the leftmost point, taking the longest fence each time.
-fn corners_of(fences: [(Vector, Vector)]) -> List<Vector> {
+pub fn corners_of(fences: [(Vector, Vector)]) -> List<Vector> {
   var corners = List<Vector>(), corner = fences.map(fence => fence.0).min() else return []
   while not corners.has(corner) {
     corners.push(corner)
