@@ -1,9 +1,11 @@
 // What a report may cost at most. These bounds come from outside the search, so unlike the model,
 // they don't share its blind spots.
 import random
+import ./field { Field }
+import ./grid { Grid, Steps }
 import ./plan { Plan }
 import ./region { Region }
-import ./samples { at, block }
+import ./samples { Small, at, block, convex }
 import ./survey { survey }
 import ./vector { Vector }
 
@@ -40,4 +42,51 @@ const jumble_costs = [
 test "no jumble of blocks gets a costlier report than it used to" {
   seed = each(0..jumble_costs.size)
   expect cost_of(jumble(seed)) <= jumble_costs[seed]
+}
+
+// Turns a plan so that its rows run this way, and enlarges it to keep to whole numbers.
+data Heading { x: Small, y: Small } where x != 0 or y != 0
+
+fn Heading.at(self, along: Int, across: Int) -> Vector {
+  at(along * @x - across * @y, along * @y + across * @x)
+}
+
+type Gap = Int where 10 <= it <= 400
+type Alley = Int where 10 <= it <= 3000
+type Shift = Int where -200 <= it <= 200
+type Several = Int where 2 <= it <= 8
+type Many = Int where 2 <= it <= 30
+
+// Each row is shifted along from the one before it, and stands a gap away.
+data Beds {
+  count: Several,
+  positions: Many,
+  spacing: Gap,
+  second_row: (Shift, Gap),
+  third_row: (Shift, Gap)?,
+  shift: Shift,
+  alley: Alley,
+}
+
+test "beds of two or three rows cost no more than one row of each" (beds: Beds, heading: Heading) {
+  var rows: List<Vector> = [at(0, 0), at(beds.second_row.0, beds.second_row.1)]
+  if beds.third_row is some((shift, gap)) { rows.push(rows[1].plus(at(shift, gap))) }
+  along = heading.at(beds.spacing, 0)
+  across = heading.at(beds.shift, max(rows[rows.size - 1].y + beds.alley, beds.spacing))
+  trees =
+    rows.flat_map(row => block(heading.at(row.x, row.y), along, across, beds.count, beds.positions))
+  planted = beds.count * beds.positions
+  strays_cost = 2 * (trees.size - planted)
+  expect cost_of(trees) <= strays_cost
+
+  // An outline of all of the trees may hold spots beyond the ends of a shifted row.
+  some(:convex(outline)) = convex(trees) else panic("beds aren't one line")
+  spots = rows.map(row => outline.count_spots(Grid {
+    origin: heading.at(row.x, row.y),
+    steps: Steps { along, across },
+  }))
+
+  for given in [Region.convex(outline), :field(Field.of([outline.corners]))] {
+    expect cost_of(trees, given) <= strays_cost + spots.sorted()[0] - planted
+  }
 }
