@@ -1010,3 +1010,17 @@ test "the alleys between slanted twin rows aren't vacant" with scenarios {
     expect_block(result, trees, grid_at(at(-60, 80), along, across), 6, 6)
   })
 }
+
+test "the largest of three blocks is the orchard, though the others share their steps"
+    with scenarios {
+  with_tool(() => {
+    (rows, positions, other_rows, other_positions) = each((10, 50, 20, 15), (3, 16, 6, 6))
+    (along, across) = (at(50, 0), at(0, 350))
+    others = [at(100_001, 1), at(200_002, 2)].flat_map(
+      origin => block(origin, at(600, 0), at(0, 400), other_rows, other_positions)
+    )
+    trees = block(at(0, 0), along, across, rows, positions) + others
+    result = run_command("", input: written(trees))
+    expect_block(result, trees, grid_at(at(0, 0), along, across), rows, positions)
+  })
+}
