@@ -90,3 +90,47 @@ test "beds of two or three rows cost no more than one row of each" (beds: Beds, 
     expect cost_of(trees, given) <= strays_cost + spots.sorted()[0] - planted
   }
 }
+
+// A full block, whose next row leans along by some hundredths of the spacing.
+data Block { rows: Many, positions: Many, spacing: Gap, wider_by: Extra, lean: Lean }
+
+type Extra = Int where 0 <= it <= 1000
+type Lean = Int where -49 <= it <= 49
+
+fn Block.steps(self, heading: Heading) -> Steps {
+  Steps {
+    along: heading.at(@spacing, 0),
+    across: heading.at(@spacing * @lean / 100, @spacing + @wider_by),
+  }
+}
+
+fn Block.trees(self, origin: Vector, heading: Heading) -> List<Vector> {
+  Steps { along, across } = @steps(heading)
+  block(origin, along, across, @rows, @positions)
+}
+
+// The blocks are near enough in size to compete, and often share a spacing or have rows in line.
+test "blocks far apart cost no more than the largest alone" (
+  count: Several,
+  heading: Heading,
+  seed: u32,
+) {
+  var rng = random.new(seed), trees = List<Vector>(), largest = 0
+  size = 6 + rng.below(55)
+  for n in 0..count {
+    side = 2 + rng.below(6)
+    other_side = max((size - rng.below(size / 3)) / side, 2)
+    (rows, positions) = if rng.below(3) == 0 { (other_side, side) } else { (side, other_side) }
+    spacing = if rng.below(2) == 0 { 50 } else { 10 + rng.below(391) }
+    lean = if rng.below(2) == 0 { 0 } else { rng.below(99) - 49 }
+    planting = Block { rows, positions, spacing, wider_by: 100 * rng.below(11), lean }
+    origin = heading.at(1_000_000 * n + rng.below(3), rng.below(3))
+    trees += planting.trees(
+      origin,
+      if rng.below(3) == 0 { Heading { x: n, y: 1 } } else { heading },
+    )
+    largest = max(largest, rows * positions)
+  }
+
+  expect cost_of(trees) <= 2 * (trees.size - largest)
+}
