@@ -136,7 +136,9 @@ star of 5,000 corners adds about 2 seconds and 250 MB.
    the 4 commonest from one row to the next, in case the rows are far apart. That looks past
    any shorter lines of strays between them.
 2. Reduce each pair of those to the shortest two steps that give the same grid.
-3. Try each from every origin. Charge 2 for a tree that it doesn't explain and 1 for a vacancy, and
+3. Add the 8 pairs of steps that have the largest *stacks*. A stack is a series of unbroken runs of
+   trees, side by side on one grid, such as a block or one row of each bed.
+4. Try each from every origin. Charge 2 for a tree that it doesn't explain and 1 for a vacancy, and
    take the cheapest.
 
 With no given boundary, trees far away on the orchard's own grid are left outside if that's cheaper.
@@ -156,7 +158,7 @@ hold for coordinates of any size, on every run that finishes. Most are claims on
 src/survey.stet, and their lemmas are in src/proofs/.
 
 **It isn't proved that the grid is the orchard's real one, or the cheapest of all.** It's compared
-only with the pairs of steps that stages 1 and 2 propose, and those can miss a cheaper grid.
+only with the pairs of steps that stages 1 to 3 propose, and those can miss a cheaper grid.
 
 Below, a tree is a position, however often and with whatever tags it's listed. The searched trees
 are those within the given boundary, or all of them if none is given. With `--field`, "within the
@@ -207,8 +209,8 @@ Only tested:
 - Printing the survey and its warnings, and the exit codes. That includes giving each of the
   survey's trees and vacancies one line of the table, with the right status, numbers, x and y.
 - That `--tags` adds a column and changes nothing else. The survey is given only the positions.
-- Which pairs of steps are proposed, with the 8, the 12 and the 4 above. The proofs say only that
-  some pair is, unless the trees are in one line.
+- Which pairs of steps are proposed, with the numbers above. The proofs say only that some pair is,
+  unless the trees are in one line.
 - Which far patches of trees an outline leaves out, and that no rival would win by leaving out its
   own far patches.
 - Which grid wins if two cost the same and explain as many trees, which way the steps point, that

@@ -1,7 +1,9 @@
-// Proposes pairs of steps, from the differences that are common between nearby trees.
+// Proposes pairs of steps, from the differences that are common between nearby trees, and then from
+// the largest stacks.
 import ./boundary { is_one_line, twice_area }
 import ./grid { Steps, are_shortest, exact_cross, shortest_steps }
 import ./nearby
+import ./stacks { Leads, stacked_steps }
 import ./vector { Vector }
 
 part proofs/candidates
@@ -16,7 +18,8 @@ pub fn candidate_steps(trees: [Vector]) -> List<Steps> {
   claim every steps in result { are_shortest(steps) }
   claim result.is_empty() == is_one_line(trees)
 
-  var differences = commonest(neighbor_differences(trees), neighbor_steps_tried)
+  var leads = Leads()
+  var differences = commonest(neighbor_differences(trees, edit leads), neighbor_steps_tried)
   along = differences.first() else return []
   row_steps = commonest(row_differences(trees, along), row_steps_tried)
   for at, step in row_steps {
@@ -35,7 +38,10 @@ pub fn candidate_steps(trees: [Vector]) -> List<Steps> {
     one_line_has_one_direction(trees, first, second)
   }
 
-  reduced_pairs(differences)
+  var candidates = reduced_pairs(differences)
+  if candidates.is_empty() { return [] }
+  for steps in stacked_steps(trees, leads) { candidates.push_unique(steps) }
+  candidates
 }
 
 fn reduced_pairs(differences: [Vector]) -> List<Steps> {
@@ -68,7 +74,8 @@ fn commonest(tally: Tally, count: Size) -> List<Vector> {
   steps.first_items(count).map(entry => entry.key)
 }
 
-fn neighbor_differences(trees: [Vector]) -> Tally {
+// Finding the neighbors is slow, so this also notes each tree's in `leads`.
+fn neighbor_differences(trees: [Vector], edit leads: Leads) -> Tally {
   claim has_differences(result, trees)
   claim if result.is_empty() {
     every a in trees { a == trees[0] }
@@ -79,6 +86,7 @@ fn neighbor_differences(trees: [Vector]) -> Tally {
   for tree in trees {
     spec was_empty = tally.is_empty()
     nearest = index.nearest(tree, neighbors_per_tree)
+    leads.add(tree, nearest)
     for done, difference in nearest {
       invariant has_differences(tally, trees)
       invariant tally.is_empty() == (was_empty and done == 0)

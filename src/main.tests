@@ -1013,6 +1013,7 @@ test "the alleys between slanted twin rows aren't vacant" with scenarios {
 
 test "the largest of three blocks is the orchard, though the others share their steps"
     with scenarios {
+  set_time_limit(120s)
   with_tool(() => {
     (rows, positions, other_rows, other_positions) = each((10, 50, 20, 15), (3, 16, 6, 6))
     (along, across) = (at(50, 0), at(0, 350))

@@ -236,7 +236,74 @@ fn line_size(trees: [Vector], along: Vector, tree: Vector) -> Int {
   trees.count(other => twice_area(zero, along, other) == twice_area(zero, along, tree))
 }
 
-// The first two stages of "How the grid is chosen" in README.md, with its numbers.
+// An unbroken line of trees, each a step from the last.
+data Run { step: Vector, middle: Vector, size: Int }
+
+fn moved(point: Vector, step: Vector, times: Int) -> Vector {
+  Vector { x: point.x + times * step.x, y: point.y + times * step.y }
+}
+
+// The run through `tree` and the nearest of the `others`, if there are any.
+fn run_towards(tree: Vector, others: [Vector], trees: [Vector]) -> Run? {
+  [step] = nearest(tree, others, 1) else return none
+  var line: List<Vector> = [tree]
+  while trees.has(moved(line[0], step, -1)) { line.insert(0, moved(line[0], step, -1)) }
+  while trees.has(moved(line[0], step, line.size)) { line.push(moved(line[0], step, line.size)) }
+  Run { step, middle: line[line.size / 2], size: line.size }
+}
+
+// The 8 nearest runs that have the same step.
+fn runs_near(run: Run, runs: [Run]) -> List<Run> {
+  copy runs
+    .filter(other => other != run and other.step == run.step)
+    .sorted_by(other => by_length(moved(other.middle, run.middle, -1)))
+    .first_items(8)
+}
+
+data Stack { steps: Steps, last: Run, size: Int }
+
+// Every stack of two runs, every way to add a third to one of those, and so on.
+fn stacks_of(runs: [Run]) -> List<Stack> {
+  var pairs = List<(Run, Stack)>()
+  for last in runs {
+    for first in runs_near(last, runs) {
+      gap = moved(last.middle, first.middle, -1)
+      if twice_area(zero, last.step, gap) <= 0 { continue }
+      steps = shortest_pair(last.step, gap)
+      if [steps.along, steps.across].has(last.step) {
+        pairs.push((first, Stack { steps, last, size: 2 * min(first.size, last.size) }))
+      }
+    }
+  }
+
+  var stacks = pairs.map(pair => pair.1), done = 0
+  while done < stacks.size {
+    stack = stacks[done]
+    for (first, pair) in pairs {
+      if first == stack.last and pair.steps == stack.steps {
+        stacks.push_unique(Stack { ..pair, size: stack.size + pair.size / 2 })
+      }
+    }
+
+    done += 1
+  }
+
+  stacks
+}
+
+// The steps of the stacks in two rounds of runs, once each, from the largest stack.
+fn stacked(trees: [Vector]) -> List<Steps> {
+  first = Set.of(trees.filter_map(tree => run_towards(tree, trees, trees))).keys()
+  second = first.filter_map(run => {
+    run_towards(run.middle, runs_near(run, first).map(other => other.middle), trees)
+  })
+
+  var stacks = stacks_of(first) + stacks_of(Set.of(second).keys())
+  stacks.sort_by(it => (-it.size, by_length(it.steps.along), by_length(it.steps.across)))
+  Set.of(stacks.map(stack => stack.steps)).keys()
+}
+
+// The first three stages of "How the grid is chosen" in README.md, with its numbers.
 pub fn candidates(trees: [Vector]) -> List<Steps> {
   var differences = commonest(trees.flat_map(tree => nearest(tree, trees, 8)), 12)
   along = differences.first() else return []
@@ -256,6 +323,7 @@ pub fn candidates(trees: [Vector]) -> List<Steps> {
     }
   }
 
+  for steps in stacked(trees).first_items(8) { pairs.push_unique(steps) }
   pairs
 }
 
