@@ -1025,3 +1025,15 @@ test "the largest of three blocks is the orchard, though the others share their 
     expect_block(result, trees, grid_at(at(0, 0), along, across), rows, positions)
   })
 }
+
+test "a hedge round an orchard is outside, though it has more trees" with scenarios {
+  with_tool(() => {
+    (along, across) = (at(400, 0), at(0, 600))
+    hedge = block(at(-4000, -6000), along, across, 30, 30)
+      .filter(tree => tree.x is -4000 | 7600 or tree.y is -6000 | 11_400)
+    trees = block(at(0, 0), along, across, 10, 10) + hedge
+    result = run_command("", input: written(trees))
+    expect result.stdout.contains("100 planted, 0 vacant, 0 stray, 116 outside")
+    expect_block(result, trees, grid_at(at(0, 0), along, across), 10, 10)
+  })
+}
