@@ -2,7 +2,7 @@
 // they don't share its blind spots.
 import random
 import ./field { Field }
-import ./grid { Grid, Steps }
+import ./grid { Grid, Offset, Steps }
 import ./plan { Plan }
 import ./region { Region }
 import ./samples { Small, at, block, convex }
@@ -133,4 +133,49 @@ test "blocks far apart cost no more than the largest alone" (
   }
 
   expect cost_of(trees) <= 2 * (trees.size - largest)
+}
+
+// The hedge on one side of a block begins `away` rows or positions from it.
+data Hedge { away: Away, lines: Lines }
+
+type Away = Int where 3 <= it <= 20
+type Lines = Int where 0 <= it <= 2
+type Density = Int where 1 <= it <= 4
+
+// The hedge has `density` trees to each of the block's steps, so only some may be on its grid.
+test "a block with a hedge on any of its sides costs no more than the block alone" (
+  planting: Block,
+  sides: [Hedge; 4],
+  density: Density,
+  heading: Heading,
+) {
+  [left, right, bottom, top] = sides
+  fine = planting.steps(heading)
+  (last_row, last_position) = (planting.rows - 1, planting.positions - 1)
+  (low_row, high_row) = (-bottom.away, last_row + top.away)
+  (low_position, high_position) = (-left.away, last_position + right.away)
+
+  var hedge = Set<Vector>()
+  for rows in low_row * density..=high_row * density {
+    for line in 0..left.lines {
+      hedge.add(fine.walk(Offset { rows, positions: (low_position - line) * density }))
+    }
+
+    for line in 0..right.lines {
+      hedge.add(fine.walk(Offset { rows, positions: (high_position + line) * density }))
+    }
+  }
+
+  for positions in low_position * density..=high_position * density {
+    for line in 0..bottom.lines {
+      hedge.add(fine.walk(Offset { rows: (low_row - line) * density, positions }))
+    }
+
+    for line in 0..top.lines {
+      hedge.add(fine.walk(Offset { rows: (high_row + line) * density, positions }))
+    }
+  }
+
+  orchard = planting.trees(at(0, 0), heading).map(tree => tree.times(density))
+  expect cost_of(orchard + hedge.keys()) <= 2 * hedge.size
 }
