@@ -64,7 +64,10 @@
   in the same way, and the best of those is used if it costs less, or as much with more trees
   explained. Parts are compared by the trees of the patches that they took in, and a tie goes to the
   one that took more, and then to the one whose first corner, by x and then y, comes first.
-- Of two grids that cost the same, the one that explains more trees wins, and then the one from the
+- One more outline grows among all of the patches, from the one that's cheapest to report alone, or
+  the larger of two such. So a hedge round the orchard can be left outside. It's used if it costs
+  less than the others, or as much with more trees explained.
+ the same, the one that explains more trees wins, and then the one from the
   commoner differences, or else from the larger stack, or else with the shorter steps, and then the
   one whose first tree, by x and then y, comes first.
 - Runs are followed from each tree through its nearest neighbor, and in a second round from each

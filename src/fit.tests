@@ -70,6 +70,21 @@ test "a far block is the orchard only if it's cheaper than the pieces together" 
     == (30, 0, 32)
 }
 
+test "an orchard with a lane is taken whole, though a hedge round it is larger than each piece" {
+  orchard = square_block(12).filter(tree => tree.y is not 50 | 60)
+  hedge = block(at(-100, -100), square.along, square.across, 32, 32)
+    .filter(tree => tree.x is -100 | 210 or tree.y is -100 | 210)
+  fit = fit_of(orchard + hedge)
+  expect fit.grid.steps == square and fit.counts() == (120, 24, 124)
+}
+
+test "a narrow block is outlined alone, inside a hedge on three sides" {
+  hedge = block(at(-80, -30), square.along, square.across, 20, 13)
+    .filter(tree => tree.x == 40 or tree.y is -30 | 160)
+  trees = Plan.of(block(at(0, 0), square.along, square.across, 11, 2) + hedge).trees
+  expect best_fit(trees, [square])?.counts() == (22, 0, 44)
+}
+
 test "of two grids that cost the same, the one that explains more trees wins" {
   // The middle row has one tree of three, which is either a stray or leaves two vacancies.
   trees = square_block(3).filter(tree => tree.y != 10 or tree.x == 10)

@@ -74,15 +74,22 @@ fn patches_of(trees: [Vector], a: Vector, b: Vector) -> List<List<Vector>> {
   patches.sorted_by(patch => (-patch.size, patch[0]))
 }
 
-// The cheapest of the largest patch with none, some or all of the others, from the nearest.
-fn grown(trees: [Vector], a: Vector, b: Vector) -> List<Vector>? {
-  patches = patches_of(trees, a, b)
-  largest = try patches.first_where(patch => not fences(patch).is_empty())
-  others = patches
-    .filter(patch => patch != largest)
-    .sorted_by(patch => spots_within(fences(largest + patch), largest[0], a, b).size)
+type Start = largest | best_alone
 
-  var parts: List<List<Vector>> = [largest]
+// The cheapest of the first patch with none, some or all of the others, from the nearest.
+fn grown(trees: [Vector], a: Vector, b: Vector, start: Start = :largest) -> List<Vector>? {
+  patches = patches_of(trees, a, b)
+  areas = patches.filter(patch => not fences(patch).is_empty())
+  first = try match start {
+    :largest => areas.first()
+    :best_alone => areas.min_by(it => spots_within(fences(it), it[0], a, b).size - 3 * it.size)
+  }
+
+  others = patches
+    .filter(patch => patch != first)
+    .sorted_by(patch => spots_within(fences(first + patch), first[0], a, b).size)
+
+  var parts: List<List<Vector>> = [first]
   for patch in others { parts.push(parts[parts.size - 1] + patch) }
   cheapest(parts, a, b)
 }
@@ -160,9 +167,9 @@ fn outline_of(trees: [Vector], origin: Vector, a: Vector, b: Vector, given: Grou
   if fences(outlined).is_empty() { return none }
 
   best_part = cheapest(parts_of(outlined, a, b).filter_map(part => grown(part, a, b)), a, b)
-  outlines = [outlined, grown(outlined, a, b) else outlined, best_part else outlined].map(
-    kept => fences(kept)
-  )
+  smaller = [grown(outlined, a, b), best_part, grown(outlined, a, b, :best_alone)]
+  var outlines = smaller.map(kept => fences(kept else outlined))
+  outlines.insert(0, fences(outlined))
   fenced(outlines.sorted_by(outline => charges(trees, spots_within(outline, origin, a, b)))[0])
 }
 

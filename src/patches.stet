@@ -52,7 +52,9 @@ fn Trial.beats(self, other: Trial) -> Bool {
 
 // Proposes the outline that grows among all of the patches. A far block can mislead that, so
 // they're also parted at their widest lanes, again and again, and each part grows an outline by
-// itself. The best of those is proposed too. The trees have to be on the grid.
+// itself. The best of those is proposed too. The largest patch may be a hedge round the orchard, so
+// the last outline grows from the patch that saves most by itself. The trees have to be on the
+// grid.
 pub fn main_outlines(trees: [Vector], grid: Grid) -> List<Boundary> {
   proved require is_independent(grid.steps)
   claim every main in result {
@@ -64,7 +66,8 @@ pub fn main_outlines(trees: [Vector], grid: Grid) -> List<Boundary> {
 
   var patches = groups.map(group => Patch.of(group, grid))
   patches.sort_by(patch => -patch.size)
-  first = grow(patches, grid, proof_only(trees)) else return []
+  largest = find_largest(patches) else return []
+  first = grow(patches, largest, grid, proof_only(trees))
 
   var best = first, parts = split_at_lanes(patches)
   while parts.pop() is some(part) {
@@ -72,23 +75,43 @@ pub fn main_outlines(trees: [Vector], grid: Grid) -> List<Boundary> {
 
     // Even with no vacancies, it may have too few trees to save as much.
     if unexplained_cost * part.sum(patch => patch.size) < best.saving { continue }
-    trial = grow(part, grid, proof_only(trees)) else continue
+    start = find_largest(part) else continue
+    trial = grow(part, start, grid, proof_only(trees))
     if trial.beats(best) { best = trial }
     parts += split_at_lanes(part)
   }
 
-  if best == first { [first.outline] } else { [first.outline, best.outline] }
-}
-
-// Begins with the largest patch that isn't one line, if there is one. Takes in the others from the
-// nearest, and stops where that's cheapest. The patches have to be in order from the largest.
-fn grow(patches: [Patch], grid: Grid, trees: ProofOnly<[Vector]>) -> Trial? {
-  proved require is_independent(grid.steps), are_among(patches, trees)
-  claim if result is some(best) {
-    every corner in best.outline.corners { trees.has(corner) }
+  var outlines: List<Boundary> = [first.outline]
+  outlines.push_unique(best.outline)
+  if find_best_alone(patches, grid) is some(start) and start != largest {
+    outlines.push_unique(grow(patches, start, grid, proof_only(trees)).outline)
   }
 
-  start = try patches.find_where(patch => patch.corners.size >= 3)
+  outlines
+}
+
+// Finds the largest patch that isn't one line. The patches have to be in order from the largest.
+fn find_largest(patches: [Patch]) -> Int? { patches.find_where(patch => patch.corners.size >= 3) }
+
+// Finds the first patch that saves most within its own outline. One line has no outline.
+fn find_best_alone(patches: [Patch], grid: Grid) -> Int? {
+  proved require is_independent(grid.steps)
+
+  var ranks = List<(i128, Int)>()
+  for at, patch in patches {
+    outline = Boundary.around(patch.corners) else continue
+    ranks.push((-Trial.of(outline, patch.size, grid).saving, at))
+  }
+
+  ranks.min()?.1
+}
+
+// Begins with the patch at `start`, which mustn't be one line. Takes in the others from the
+// nearest, and stops where that's cheapest.
+fn grow(patches: [Patch], start: Int, grid: Grid, trees: ProofOnly<[Vector]>) -> Trial {
+  proved require is_independent(grid.steps), are_among(patches, trees)
+  claim every corner in result.outline.corners { trees.has(corner) }
+
   var trial = Trial.of(outline_of(patches[start].corners), patches[start].size, grid), best = trial
 
   // The nearest patch is the one that would widen the outline least.
@@ -143,11 +166,11 @@ fn lanes_before(lanes: [Span], span: Span) -> Int {
   lanes.partition_point(lane => lane.high < span.low)
 }
 
-// The points include the largest patch's corners.
+// The points include the corners of the patch that an outline began with.
 fn outline_of(points: [Vector]) -> Boundary {
   claim every corner in result.corners { points.has(corner) }
 
-  Boundary.around(points) else panic("the largest patch isn't one line")
+  Boundary.around(points) else panic("the first patch isn't one line")
 }
 
 // Trees that aren't remote from each other share a patch. The patches are in order of their first.

@@ -84,6 +84,12 @@ test "small blocks on one grid get the model's survey" (blocks: [(Small, Small, 
   expect outcome(trees, []) == model.outcome(trees, [])
 }
 
+test "a small block with a hedge on two sides gets the model's survey" {
+  hedge = block(at(-9, -9), at(1, 0), at(0, 1), 12, 12).filter(tree => min(tree.x, tree.y) == -9)
+  trees = block(at(-4, -3), at(1, 0), at(0, 1), 4, 5) + hedge
+  expect outcome(trees, []) == model.outcome(trees, [])
+}
+
 // These meet each refusal, and most of them have grids that tie.
 test "every plan on a patch of nine points gets the model's survey or refusal" {
   patch = [at(0, 0), at(1, 0), at(2, 0), at(0, 1), at(1, 1), at(2, 2), at(0, 3), at(4, 1), at(9, 9)]
