@@ -31,6 +31,41 @@ test "the steps are those that the model proposes, in its order" (pairs: List<(S
   expect candidate_steps(trees) == model.candidates(trees)
 }
 
+test "a stack may be larger without the short runs at its foot" {
+  trees = Set.of(points([
+    (8, 2),
+    (1, 1),
+    (2, 9),
+    (4, 1),
+    (1, 2),
+    (5, 2),
+    (4, 2),
+    (0, 0),
+    (5, 1),
+    (1, 3),
+    (2, 0),
+    (1, 4),
+    (1, 5),
+    (2, 3),
+    (2, 4),
+    (5, 4),
+    (2, 2),
+    (3, 4),
+    (3, 2),
+    (8, 1),
+    (5, 3),
+    (3, 9),
+    (5, 0),
+    (0, 5),
+    (4, 9),
+    (9, 1),
+    (0, 7),
+    (2, 1),
+    (1, 0),
+  ])).keys()
+  expect candidate_steps(trees) == model.candidates(trees)
+}
+
 // So many scattered trees have more differences than are kept, so each of the three limits shows.
 test "8 neighbors are counted, and 12 differences and 4 row steps are kept" {
   var rng = random.new(each(1, 2, 3, 4))

@@ -85,7 +85,7 @@ fn stack_up(runs: Runs, along: Vector, edit largest: Largest, edit leads: Leads)
       // Both count as the shorter, so that a long hedge lends nothing to a row beside it.
       previous = middle.plus(gap)
       width = min(runs[middle], runs[previous])
-      size = (size_up_to.get((previous, steps)) else width) + width
+      size = max(size_up_to.get((previous, steps)) else 0, width) + width
       raise(edit size_up_to.get_or_insert((middle, steps), size), size)
       raise(edit largest.get_or_insert(steps, size), size)
     }
