@@ -1037,3 +1037,19 @@ test "a hedge round an orchard is outside, though it has more trees" with scenar
     expect_block(result, trees, grid_at(at(0, 0), along, across), 10, 10)
   })
 }
+
+fn run_with_parcels(options: Str) -> CommandResult {
+  write_file("west.txt", written(box(-2, -2, 7, 14)))
+  write_file("east.txt", written(box(8, -2, 22, 14)))
+  run_command(options, input: written(block(at(0, 0), at(5, 0), at(0, 6), 3, 5)))
+}
+
+test "a second field or boundary is refused, in either spelling, even if it's the same"
+    with scenarios {
+  with_tool(() => {
+    (short, long) = each(("-f", "--field"), ("-b", "--boundary"))
+    first = "{each(short, long)} {each("west.txt", "east.txt")}"
+    expect run_with_parcels("{first} {each(short, long)} east.txt")
+      == refusal(2, "{long} was given twice (see --help)")
+  })
+}
