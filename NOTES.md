@@ -43,8 +43,9 @@
 - A field's `boundary:` lines come before its `hole:` lines, and each kind is in order of its first
   corner. A ring is printed counterclockwise from its first corner by x and then y, without the
   corners where its edge runs straight on.
-- A field is refused before the plan is read, for the first of these: `--boundary` is given too, a bad
-  line, no ring or a ring that's all in one line, and edges that cross, touch or overlap.
+- A field is refused before the plan is read, for the first of these: it's given twice, `--boundary` is
+  given too, a bad line, no ring or a ring that's all in one line, and edges that cross, touch or
+  overlap.
 - Of several rings that are in one line, the refusal names the first corner by x and then y. Of
   several pairs of edges that meet, it names the first, with each edge written from its lesser end.
   An edge runs between two listed corners, even if the next runs straight on.

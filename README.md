@@ -112,6 +112,8 @@ vacant. One grid covers all of the parcels, and its numbers run on across the ga
 three corners that aren't in one line, and edges may not cross or touch, except where one joins the
 next.
 
+An option that's given twice is refused, so list all of a field's parcels in one file.
+
 Keep the boundary or the field close. Where over half of the spots are empty, whether from losses or from a
 generous boundary, a coarser grid may win, and not always with a warning. If no grid fills over a
 third of the boundary, the plan is refused.

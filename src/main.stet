@@ -124,7 +124,7 @@ fn run(options: Options) {
 }
 
 fn main() -> u8 {
-  options = cli.read<Options>("orchard") catch e { return cli.report(e) }
+  options = cli.read<Options>("orchard", reject_repeats: true) catch e { return cli.report(e) }
   run(options) catch failure {
     return io.report(failure.exit_code, "orchard: {system.unquoted_line(failure.message)}")
   }
