@@ -1053,3 +1053,36 @@ test "a second field or boundary is refused, in either spelling, even if it's th
       == refusal(2, "{long} was given twice (see --help)")
   })
 }
+
+fn several_tags_warning(point: Vector, tags: Str) -> Text {
+  "orchard: warning: {bracketed([point])} has several tags: {tags}\n"
+}
+
+test "a tag that was mistyped onto its neighbor is named in a warning" with scenarios {
+  with_tool(() => {
+    trees = "A-01 0 0\nA-02 5 0\nA-03 10 0\nB-02 0 6\nB-01 0 6\nB-03 10 6\nC-01 0 12\nC-02 5 12\n"
+      + "C-03 10 12\nB-02 0 6\nA-01 0 0\n"
+    stdout = """
+      origin:        (0, 0)
+      position step: (5, 0)
+      row step:      (0, 6)
+      boundary:      (0, 0) (10, 0) (10, 12) (0, 12)
+      totals:        8 planted, 1 vacant, 0 stray, 0 outside
+
+      status   row  position   x   y  tag
+      planted    1         1   0   0  A-01
+      planted    1         2   5   0  A-02
+      planted    1         3  10   0  A-03
+      planted    2         1   0   6  B-01
+      planted    2         3  10   6  B-03
+      planted    3         1   0  12  C-01
+      planted    3         2   5  12  C-02
+      planted    3         3  10  12  C-03
+      vacant     2         2   5   6  -
+
+      """
+    stderr = "orchard: warning: ignored 3 repeated positions\n"
+      + several_tags_warning(at(0, 6), "B-01, B-02")
+    expect run_command("--tags", input: trees) == CommandResult { stdout, stderr }
+  })
+}
