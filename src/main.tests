@@ -1086,3 +1086,33 @@ test "a tag that was mistyped onto its neighbor is named in a warning" with scen
     expect run_command("--tags", input: trees) == CommandResult { stdout, stderr }
   })
 }
+
+const odd_tags: List<Text> = ["A-9", "A-10", "a", "Z", "-", "A"]
+
+test "each tag is in the table or in a warning, whatever the order and the outcome" (
+  lines: List<(u8, Tiny, Tiny)>,
+  seed: u32,
+) with scenarios {
+  with_tool(() => {
+    var listed = lines.map(((n, x, y)) => (odd_tags[n % odd_tags.size], at(5 * x, 6 * y)))
+    trees = listed.map(line => line.1)
+    repeats = input_warnings(trees, [])
+    var warnings = copy repeats, rng = random.new(seed)
+    for tree in Set.of(trees).keys().sorted() {
+      own = Set.of(listed.filter(line => line.1 == tree).map(line => line.0)).keys().sorted()
+      if own.size > 1 { warnings += several_tags_warning(tree, own.join(", ")) }
+    }
+
+    write_file("fence.txt", written(box(0, 0, 10, 12)))
+    for options in ["", "-b fence.txt"] {
+      untagged = run_command(options, input: written(trees))
+      rng.shuffle(edit listed)
+      input = listed.map(((tag, tree)) => "{tag} {tree.x} {tree.y}\n").join("")
+      expect run_command("-t {options}", input) == CommandResult {
+        ..untagged,
+        stdout: with_tag_column(untagged.stdout, listed),
+        stderr: warnings + untagged.stderr.trim_prefix(repeats),
+      }
+    }
+  })
+}
