@@ -1,10 +1,7 @@
 # Notes
 
 ## Open questions about the spec
-- **Which tag does a position show if it's listed with several?** The ticket doesn't say. It's still
-  one tree, and the order of the lines mustn't matter (rule 6), so it shows the tag that's first in
-  ASCII order: `A-10` before `A-9`, and `Z` before `a`. The others aren't printed, and the only sign
-  of them is the usual warning of repeated positions.
+None.
 
 ## Rules that must always hold
 1. A tree gets a row and a position only if it stands exactly that many whole steps from the origin.
@@ -24,6 +21,7 @@
 10. A tag is printed only beside a position that it was listed with.
 11. A change to the search only adds grids and outlines to try, so that no plan's report gets
     costlier or is lost.
+12. Whenever there's a report, every listed tag appears with its position, in the table or in a warning.
 
 ## Other rules
 - A line of input ends in LF, CR LF or CR.
@@ -82,4 +80,4 @@
   warning.
 - If just three trees are planted, the grid is said to rest on the first by x and then y.
 - Warnings go to standard error, and don't change the exit code. Each that applies is given, in this
-  order: inner corners, repeated positions, unexplained trees, and the one tree.
+  order: inner corners, repeated positions, several tags, unexplained trees, and the one tree.

@@ -55,8 +55,13 @@ stray      -         -   4  7  seedling
 ```
 
 A tag is 1 to 32 characters from `A-Z`, `a-z`, `0-9`, `-`, `_`, `.` and `/`, and several trees may
-have the same one. A position that's listed with several tags is still one tree, and shows only the
-first of them in ASCII order. The files of `--boundary` and `--field` have no tags.
+have the same one. A position that's listed with several tags is still one tree, and the table shows
+the first of them in ASCII order. Each such position gets a warning, in order of x and then y, even
+if no grid is found:
+
+    orchard: warning: (0, 6) has several tags: B-01, B-02
+
+The files of `--boundary` and `--field` have no tags.
 
 By default the boundary is the convex outline of the grid's own trees, without any that lie far from
 the rest. So it can't show that a corner tree or a whole outer row is gone. To find those, list the
@@ -205,12 +210,15 @@ Proved of `--tags`:
 - Each tree keeps one tag, and no other position has any. It's the first in ASCII order of those
   that the tree was listed with, whatever the order of the lines.
 - Each line of the table pairs its x and y with that position's own tag, or with `-` if it has none.
+- No tag is lost: each is kept for the table, or is in the list that the warnings are printed from.
+  That list has just the tags of the positions that have several, once each, by position and tag.
 
 Only tested:
 - Reading the input and its tags, and handing what was read to the proved code.
 - Printing the survey and its warnings, and the exit codes. That includes giving each of the
   survey's trees and vacancies one line of the table, with the right status, numbers, x and y.
-- That `--tags` adds a column and changes nothing else. The survey is given only the positions.
+- That `--tags` adds a column and its warnings, and changes nothing else. The survey is given only
+  the positions.
 - Which pairs of steps are proposed, with the numbers above. The proofs say only that some pair is,
   unless the trees are in one line.
 - Which far patches of trees an outline leaves out, and that no rival would win by leaving out its

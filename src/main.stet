@@ -97,6 +97,12 @@ fn read_trees(options: Options) -> (List<Vector>, Tags?) {
 
 fn warn(message: Str) { io.print_error("orchard: warning: {message}") }
 
+fn warn_of_clashes(tags: Tags) {
+  for clashes in tags.clashes.chunks_by(((point, _)) => point) {
+    warn("{pair(clashes[0].0)} has several tags: {clashes.map(((_, tag)) => tag).join(", ")}")
+  }
+}
+
 fn run(options: Options) {
   given = read_region(options)
   (positions, tags) = read_trees(options)
@@ -105,6 +111,8 @@ fn run(options: Options) {
   if repeats > 0 {
     warn("ignored {repeats.with_noun("repeated position", "repeated positions")}")
   }
+
+  if tags is some(known) { warn_of_clashes(known) }
 
   found = survey(plan, given) catch reason {
     fail Failure { exit_code: no_grid, message: reason.message }

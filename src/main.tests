@@ -899,7 +899,9 @@ test "a position that's listed with two tags is one tree, in either order" with 
     result = run_command("-t", input: "{one} 5 6\nA1 0 0\nA2 5 0\nB1 0 6\n{other} +5 06\n")
     expect result.exit_code == 0 and result.stdout.contains("4 planted, 0 vacant, 0 stray")
     expect result.stdout.ends_with("planted    2         2  5  6  B2\n")
-    expect result.stderr == "orchard: warning: ignored 1 repeated position\n"
+    expect result.stderr
+      == "orchard: warning: ignored 1 repeated position\n"
+        + several_tags_warning(at(5, 6), "B2, Cox")
   })
 }
 
@@ -922,7 +924,24 @@ fn with_tag_column(untagged: Str, listed: [(Text, Vector)]) -> Text {
   expected
 }
 
-test "tags add a column and change nothing else, in any order" (
+// Checks all that a run with --tags prints, against one without.
+fn expect_tagged_output(options: Str, listed: [(Text, Vector)], untagged: CommandResult) {
+  trees = listed.map(line => line.1)
+  var clashes = ""
+  for tree in Set.of(trees).keys().sorted() {
+    own = Set.of(listed.filter(line => line.1 == tree).map(line => line.0)).keys().sorted()
+    if own.size > 1 { clashes += several_tags_warning(tree, own.join(", ")) }
+  }
+
+  stderr = untagged.stderr.lines()
+    .map(line => if line.contains("repeated position") { "{line}\n{clashes}" } else { "{line}\n" })
+    .join("")
+  input = listed.map(((tag, tree)) => "{tag} {tree.x} {tree.y}\n").join("")
+  expect run_command("-t {options}", input)
+    == CommandResult { ..untagged, stdout: with_tag_column(untagged.stdout, listed), stderr }
+}
+
+test "tags add a column and their warnings, and change nothing else, in any order" (
   orchard: Orchard,
   corners: [(Small, Small); 6],
   seed: u32,
@@ -936,9 +955,7 @@ test "tags add a column and change nothing else, in any order" (
     for options in ["", "-b boundary.txt", "-f field.txt"] {
       untagged = run_command(options, input: written(trees))
       rng.shuffle(edit listed)
-      input = listed.map(((tag, tree)) => "{tag} {tree.x} {tree.y}\n").join("")
-      expect run_command("-t {options}", input)
-        == CommandResult { ..untagged, stdout: with_tag_column(untagged.stdout, listed) }
+      expect_tagged_output(options, listed, untagged)
     }
   })
 }
@@ -1096,23 +1113,12 @@ test "each tag is in the table or in a warning, whatever the order and the outco
   with_tool(() => {
     var listed = lines.map(((n, x, y)) => (odd_tags[n % odd_tags.size], at(5 * x, 6 * y)))
     trees = listed.map(line => line.1)
-    repeats = input_warnings(trees, [])
-    var warnings = copy repeats, rng = random.new(seed)
-    for tree in Set.of(trees).keys().sorted() {
-      own = Set.of(listed.filter(line => line.1 == tree).map(line => line.0)).keys().sorted()
-      if own.size > 1 { warnings += several_tags_warning(tree, own.join(", ")) }
-    }
-
+    var rng = random.new(seed)
     write_file("fence.txt", written(box(0, 0, 10, 12)))
     for options in ["", "-b fence.txt"] {
       untagged = run_command(options, input: written(trees))
       rng.shuffle(edit listed)
-      input = listed.map(((tag, tree)) => "{tag} {tree.x} {tree.y}\n").join("")
-      expect run_command("-t {options}", input) == CommandResult {
-        ..untagged,
-        stdout: with_tag_column(untagged.stdout, listed),
-        stderr: warnings + untagged.stderr.trim_prefix(repeats),
-      }
+      expect_tagged_output(options, listed, untagged)
     }
   })
 }

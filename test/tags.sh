@@ -15,13 +15,19 @@ awk 'BEGIN {
     } else {
       print "planted", row, position, x, y, tag > "expected"
     }
-    if (n % 103 == 0) print "replanted", x, y > "plan"
+    if (n % 103 == 0) {
+      print "replanted", x, y > "plan"
+      print x, y, "orchard: warning: (" x ", " y ") has several tags: " tag ", replanted" > "clashes"
+    }
     print tag, x, y > "plan"
   }
 }'
 
 timeout 60 "$PROGRAM" --tags plan > report 2> warnings
-grep -qxF 'orchard: warning: ignored 9,708 repeated positions' warnings
+{
+  echo 'orchard: warning: ignored 9,708 repeated positions'
+  LC_ALL=C sort -k1,1n -k2,2n clashes | cut -d ' ' -f 3-
+} | cmp - warnings
 sed 1,7d report | tr -s ' ' | LC_ALL=C sort > found
 LC_ALL=C sort expected | cmp - found
 
