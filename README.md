@@ -129,10 +129,11 @@ it. It may be the last of a second row, or just a tree that's out of line.
 The exit code is 0 for a report, 1 if no grid was found, 2 for bad input or options, and 3 if the
 report couldn't be written. If its reader stops early, as `head` does, it ends quietly with 141.
 
-A million trees on a grid take about 5 seconds and 350 MB. As many in two long rows take about 30
-seconds, and scattered at random or in many far blocks up to 90 seconds and 800 MB. If they're
-scattered thickly within each of many far blocks, and no field is given, it can be over 3 minutes.
-A million tags of 32 characters add about a second and 200 MB.
+A million trees on a grid take about 5 seconds and 350 MB, or 600 MB if half of its spots are
+vacant. As many in twin-row beds take about 12 seconds, in two long rows up to 30 seconds, and
+scattered at random or in many far blocks up to 90 seconds and 800 MB. If they're scattered thickly
+within each of many far blocks, and no field is given, it can be over 3 minutes. A million tags of
+32 characters add about a second and 200 MB.
 
 A field of 1,000 corners usually adds nothing to the time, and at worst has about doubled it. Empty
 ground costs no time. A field's own cost is its corners times the edges that a row crosses, so a
@@ -149,15 +150,33 @@ star of 5,000 corners adds about 2 seconds and 250 MB.
    take the cheapest.
 
 With no given boundary, trees far away on the orchard's own grid are left outside if that's cheaper.
-Of several plantings far apart, the one that's cheapest to report is taken as the orchard. To find
-it, the plan is parted at its widest lanes of empty rows or positions, again and again. If the
-orchard has lanes of its own, far trees can still mislead the search in these plans, where
-`--boundary` or `--field` will shut them out:
-- No straight lane, at least twice as wide as the orchard's own, parts them from it. A hedge that
-  runs round two sides of the orchard is an example.
-- Reporting them instead would cost only a little more, and the orchard has lone trees in its lanes,
-  which aren't counted when parts are compared.
-- They're so many that their differences crowd a rare step of the orchard's out of stage 1.
+To find the cheapest of several plantings on one grid, the plan is parted at its widest lanes of
+empty rows or positions, again and again. An outline is also grown from the patch of trees that's
+cheapest to report alone, which finds a block inside a hedge.
+
+So these plans are meant to cost no more than their obvious answers:
+
+| Plan | The report costs no more than |
+|-|-|
+| Evenly spaced, full beds of two or three rows, straight or slanted | one row of each bed, with the other rows as strays |
+| A full block, with a hedge over two rows or positions away on any of its sides | the block alone |
+| A few full blocks far apart | the largest alone |
+
+The search can still miss a cheaper report in the plans below. Where other plantings mislead it,
+`--boundary` or `--field` will shut them out.
+- The beds have lost trees, differ in length, are unevenly spaced or have over three rows.
+- A block's steps are rare in the plan, and 8 other pairs have stacks as large. Losses make that
+  likelier, as they break up its runs.
+- A hedge is within two rows and two positions of the block, counted in the grid's shortest steps.
+  They're then outlined together.
+- A block's rows are shorter than the gap between them, and a much denser hedge of several lines
+  runs close past their ends.
+- A block slants so steeply that each row begins over two positions beyond the end of the last, and
+  other trees are on its grid.
+- The orchard has lanes of its own, and no straight lane, at least twice as wide, parts it from far
+  trees on its grid.
+- Reporting such far trees instead would cost only a little more, and the orchard has lone trees in
+  its lanes, which aren't counted when parts are compared.
 
 ## What's proved, and what's only tested
 The proofs are about the survey: the grid, the boundary and the lists, before they're printed. They
@@ -232,11 +251,14 @@ Only tested:
   of their trees gone and a tenth moved. In a small one that has lost half, a coarser grid is
   sometimes cheaper. It's also tried with runs of strays between hedges, and with blocks of trees
   far away on the same grid, which may be larger than each piece between its lanes.
+- The table's bounds for beds, hedges and far blocks, on drawn plans in src/costs.tests. That file
+  also checks that 80 jumbled plans cost no more than they used to.
 
 The whole survey, each refusal and the printed report are also compared with a slow, plain model in
 src/model.tests and src/ring_model.tests, which sees only the input. It takes coordinates from -9 to
 9, and its surveys are also enlarged and moved to the ends of the range. The scripts in test/ run a
-million spots, a million tagged trees, and fields of 1,000 corners.
+million spots, a million tagged trees, a million in twin rows and in three blocks, and fields of 1,000
+corners.
 
 It isn't proved that a run finishes. Overflow is checked at run time, where it would stop the
 program before it printed a report, and is tested with coordinates at the ends of their range.
