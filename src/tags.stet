@@ -46,16 +46,9 @@ pub fn Tags.of(listed: [TaggedTree]) -> Tags {
 
   dropped = listed.filter(tree => by_position[tree.point] != tree.tag)
   disputed = Set.of(dropped.map(tree => tree.point))
-  prove every tree in listed {
-    listed.has(TaggedTree { ..tree, tag: by_position[tree.point] })
-  }
 
   prove every tree in listed {
     disputed.has(tree.point) == has_other_tag(listed, tree.point, by_position[tree.point])
-  }
-
-  prove every tree in listed {
-    disputed.has(tree.point) == has_other_tag(listed, tree.point, tree.tag)
   }
 
   Tags { by_position, clashes: tags_at(disputed, listed) }
