@@ -69,10 +69,11 @@ None.
  the same, the one that explains more trees wins, and then the one from the
   commoner differences, or else from the larger stack, or else with the shorter steps, and then the
   one whose first tree, by x and then y, comes first.
-- Runs are followed from each tree through its nearest neighbor, and in a second round from each
-  run's middle tree through the nearest middle of a run with that step. A run is stacked on any of
-  the 8 nearest such runs of its round, if its step is one of their grid's two. It adds as many trees
-  as the shorter of the two has, and the first run counts as much as the second.
+- Runs are followed from each tree through its nearest neighbor and along the commonest difference,
+  and in a second round from each run's middle tree through the nearest middle of a run with that
+  step. A run is stacked on any of the 8 nearest such runs of its round, if its step is one of their
+  grid's two. It adds as many trees as the shorter of the two has, and the first run counts as much
+  as the second.
 - A grid needs three trees that aren't in one line, and fewer than two vacancies for each planted
   spot. If none has both, there's no report. With a given boundary, the refusal suggests a closer
   one or none, unless there are under three trees within it or they're all in one line.

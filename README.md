@@ -129,11 +129,11 @@ it. It may be the last of a second row, or just a tree that's out of line.
 The exit code is 0 for a report, 1 if no grid was found, 2 for bad input or options, and 3 if the
 report couldn't be written. If its reader stops early, as `head` does, it ends quietly with 141.
 
-A million trees on a grid take about 5 seconds and 350 MB, or 600 MB if half of its spots are
-vacant. As many in twin-row beds take about 12 seconds, in two long rows up to 30 seconds, and
-scattered at random or in many far blocks up to 90 seconds and 800 MB. If they're scattered thickly
-within each of many far blocks, and no field is given, it can be over 3 minutes. A million tags of
-32 characters add about a second and 200 MB.
+A million trees on a grid take about 5 seconds and 350 MB, or 7 seconds and 600 MB if half of its
+spots are vacant. As many in twin-row beds take about 12 seconds, in two long rows up to 30 seconds,
+and scattered at random or in many far blocks up to 90 seconds and 800 MB. If they're scattered
+thickly within each of many far blocks, and no field is given, it can be over 3 minutes. A million
+tags of 32 characters add about a second and 200 MB.
 
 A field of 1,000 corners usually adds nothing to the time, and at worst has about doubled it. Empty
 ground costs no time. A field's own cost is its corners times the edges that a row crosses, so a

@@ -40,6 +40,9 @@ pub fn candidate_steps(trees: [Vector]) -> List<Steps> {
 
   var candidates = reduced_pairs(differences)
   if candidates.is_empty() { return [] }
+
+  // Where beds are close together, every tree's nearest neighbor may be in another row.
+  for tree in trees { leads.add(tree, [along]) }
   for steps in stacked_steps(trees, leads) { candidates.push_unique(steps) }
   candidates
 }

@@ -69,6 +69,24 @@ data Beds {
 }
 
 test "beds of two or three rows cost no more than one row of each" (beds: Beds, heading: Heading) {
+  expect_one_row_of_each(beds, heading)
+}
+
+test "beds are found though most trees are nearest to a tree of the other bed" {
+  beds = Beds {
+    count: 2,
+    positions: 3,
+    spacing: 116,
+    second_row: (0, 117),
+    third_row: (43, 44),
+    shift: 117,
+    alley: 10,
+  }
+
+  expect_one_row_of_each(beds, Heading { x: 0, y: -1 })
+}
+
+fn expect_one_row_of_each(beds: Beds, heading: Heading) {
   var rows: List<Vector> = [at(0, 0), at(beds.second_row.0, beds.second_row.1)]
   if beds.third_row is some((shift, gap)) { rows.push(rows[1].plus(at(shift, gap))) }
   along = heading.at(beds.spacing, 0)

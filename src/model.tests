@@ -253,6 +253,10 @@ fn moved(point: Vector, step: Vector, times: Int) -> Vector {
 // The run through `tree` and the nearest of the `others`, if there are any.
 fn run_towards(tree: Vector, others: [Vector], trees: [Vector]) -> Run? {
   [step] = nearest(tree, others, 1) else return none
+  run_through(tree, step, trees)
+}
+
+fn run_through(tree: Vector, step: Vector, trees: [Vector]) -> Run {
   var line: List<Vector> = [tree]
   while trees.has(moved(line[0], step, -1)) { line.insert(0, moved(line[0], step, -1)) }
   while trees.has(moved(line[0], step, line.size)) { line.push(moved(line[0], step, line.size)) }
@@ -299,8 +303,9 @@ fn stacks_of(runs: [Run]) -> List<Stack> {
 }
 
 // The steps of the stacks in two rounds of runs, once each, from the largest stack.
-fn stacked(trees: [Vector]) -> List<Steps> {
-  first = Set.of(trees.filter_map(tree => run_towards(tree, trees, trees))).keys()
+fn stacked(trees: [Vector], along: Vector) -> List<Steps> {
+  to_nearest = trees.filter_map(tree => run_towards(tree, trees, trees))
+  first = Set.of(to_nearest + trees.map(tree => run_through(tree, along, trees))).keys()
   second = first.filter_map(run => {
     run_towards(run.middle, runs_near(run, first).map(other => other.middle), trees)
   })
@@ -330,7 +335,7 @@ pub fn candidates(trees: [Vector]) -> List<Steps> {
     }
   }
 
-  for steps in stacked(trees).first_items(8) { pairs.push_unique(steps) }
+  for steps in stacked(trees, along).first_items(8) { pairs.push_unique(steps) }
   pairs
 }
 
