@@ -66,7 +66,7 @@ None.
 - One more outline grows among all of the patches, from the one that's cheapest to report alone, or
   the larger of two such. So a hedge round the orchard can be left outside. It's used if it costs
   less than the others, or as much with more trees explained.
- the same, the one that explains more trees wins, and then the one from the
+- Of two grids that cost the same, the one that explains more trees wins, and then the one from the
   commoner differences, or else from the larger stack, or else with the shorter steps, and then the
   one whose first tree, by x and then y, comes first.
 - Runs are followed from each tree through its nearest neighbor and along the commonest difference,
