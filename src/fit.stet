@@ -17,13 +17,13 @@ part proofs/fit
 pub const unexplained_cost = 2
 pub const vacancy_cost = 1
 
-// A tree with no other within this many of each step doesn't stretch the boundary out to itself.
+// A tree with no other within this many of each step doesn't stretch the outline out to itself.
 pub const remote_beyond = 2
 
 type Vacancies = i128 where it >= 0
 
 // How well one grid explains the trees.
-pub data Fit { grid: Grid, boundary: Region, planted: Size, vacant: Vacancies, unexplained: Size }
+pub data Fit { grid: Grid, region: Region, planted: Size, vacant: Vacancies, unexplained: Size }
 
 // The claims' own account of a grid's charges. It has the numbers from NOTES.md, and none of the
 // constants above.
@@ -57,48 +57,43 @@ spec fn outlined_trees(trees: [Vector], grid: Grid, given: Region?) -> [Vector] 
   )
 }
 
-// The grid's trees aren't in one line, and the boundary is the given one or else their outline.
-pub spec fn is_judged_within(
-  boundary: Region,
-  trees: [Vector],
-  grid: Grid,
-  given: Region?,
-) -> Bool {
+// The grid's trees aren't in one line, and the region is the given one or else their outline.
+pub spec fn is_judged_within(region: Region, trees: [Vector], grid: Grid, given: Region?) -> Bool {
   outlined = outlined_trees(trees, grid, given)
   not is_one_line(outlined)
-    and if given is some(field) {
-      boundary == field
+    and if given is not none {
+      given == region
     } else {
-      boundary is :convex(outline) and is_outline(outline.corners, outlined)
+      region is :convex(outline) and is_outline(outline.corners, outlined)
     }
 }
 
-// The same, except that with no given boundary it may be the outline of just some of those trees.
+// The same, except that with no given region it may be the outline of just some of those trees.
 pub spec fn may_be_reported_within(
-  boundary: Region,
+  region: Region,
   trees: [Vector],
   grid: Grid,
   given: Region?,
 ) -> Bool {
   outlined = outlined_trees(trees, grid, given)
   not is_one_line(outlined)
-    and if given is some(field) {
-      boundary == field
+    and if given is not none {
+      given == region
     } else {
-      boundary is :convex(outline) and every corner in outline.corners { outlined.has(corner) }
+      region is :convex(outline) and every corner in outline.corners { outlined.has(corner) }
     }
 }
 
 pub spec fn is_measured(fit: Fit, trees: [Vector], given: Region?) -> Bool {
-  may_be_reported_within(fit.boundary, trees, fit.grid, given)
-    and fit.vacant == vacancy_count(trees, fit.boundary, fit.grid)
-    and fit.unexplained == unexplained_count(trees, fit.boundary, fit.grid)
+  may_be_reported_within(fit.region, trees, fit.grid, given)
+    and fit.vacant == vacancy_count(trees, fit.region, fit.grid)
+    and fit.unexplained == unexplained_count(trees, fit.region, fit.grid)
     and fit.planted + fit.unexplained == trees.size
 }
 
 pub spec fn are_within(trees: [Vector], given: Region?) -> Bool {
   every tree in trees {
-    if given is some(field) { is_in(field, tree) } else { true }
+    if given is some(region) { is_in(region, tree) } else { true }
   }
 }
 
@@ -111,10 +106,10 @@ pub spec fn is_no_better(
   unexplained: Int,
 ) -> Bool {
   opaque
-  every boundary: Region {
-    if is_judged_within(boundary, trees, grid, given) {
-      left = unexplained_count(trees, boundary, grid)
-      (cost, unexplained) <= (2 * left + vacancy_count(trees, boundary, grid), left)
+  every region: Region {
+    if is_judged_within(region, trees, grid, given) {
+      left = unexplained_count(trees, region, grid)
+      (cost, unexplained) <= (2 * left + vacancy_count(trees, region, grid), left)
     }
   }
 }
@@ -145,7 +140,7 @@ fn Fit.beats(self, other: Fit) -> Bool {
 
 // Tries each pair of steps from every origin, and returns the cheapest fit. A tie goes to the one
 // that explains more trees, and then to the first. Returns none if every fit costs as much as
-// explaining nothing. The trees have to be distinct, and within the `given` boundary if any.
+// explaining nothing. The trees have to be distinct, and within the `given` region if any.
 pub fn best_fit(trees: [Vector], candidates: [Steps], given: Region? = none) -> Fit? {
   proved require are_distinct(trees), are_within(trees, given)
   proved require every steps in candidates { is_independent(steps) }
@@ -371,21 +366,21 @@ fn measure(
   best
 }
 
-fn fit_within(take boundary: Region, grid: Grid, members: [Vector], trees: [Vector]) -> Fit {
+fn fit_within(take region: Region, grid: Grid, members: [Vector], trees: [Vector]) -> Fit {
   proved require is_independent(grid.steps), are_distinct(trees), are_members(members, trees, grid)
-  claim result.grid == grid and result.boundary == old boundary
-  claim result.vacant == vacancy_count(trees, result.boundary, grid)
-  claim result.unexplained == unexplained_count(trees, result.boundary, grid)
+  claim result.grid == grid and result.region == old region
+  claim result.vacant == vacancy_count(trees, result.region, grid)
+  claim result.unexplained == unexplained_count(trees, result.region, grid)
   claim result.planted + result.unexplained == trees.size
 
-  planted = members.count(tree => boundary.contains(tree))
-  prove planted == trees.count(tree => is_spot_in(boundary, grid, tree))
-  proof counts_add_up(trees, boundary, grid)
-  vacant = boundary.count_spots(grid) - planted
-  Fit { grid, boundary, planted, vacant, unexplained: trees.size - planted }
+  planted = members.count(tree => region.contains(tree))
+  prove planted == trees.count(tree => is_spot_in(region, grid, tree))
+  proof counts_add_up(trees, region, grid)
+  vacant = region.count_spots(grid) - planted
+  Fit { grid, region, planted, vacant, unexplained: trees.size - planted }
 }
 
-// A mistyped position may land on the grid by chance, far from the orchard. If the boundary took it
+// A mistyped position may land on the grid by chance, far from the orchard. If the outline took it
 // in, the right grid would be charged for all of the ground in between.
 fn is_remote(tree: Vector, steps: Steps, standing: Set<Vector>) -> Bool {
   claim result == not any other in standing { is_near(tree, steps, other) }

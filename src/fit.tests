@@ -59,7 +59,7 @@ test "a near patch is taken in, even at no saving, though a larger one far away 
 test "of two like blocks far apart on one grid, the one further left is the orchard" {
   fit = fit_of(square_block(4) + block(at(1000, -50), square.along, square.across, 4, 4))
   expect fit.grid.steps == square and fit.counts() == (16, 0, 16)
-  expect fit.boundary == convex(square_block(4))
+  expect fit.region == convex(square_block(4))
 }
 
 test "a far block is the orchard only if it's cheaper than the pieces together" {
@@ -135,15 +135,15 @@ test "no proposed grid costs less, by the model" (
   b: (Small, Small),
   kept: u16,
   strays: List<(Small, Small)>,
-  corners: [(Small, Small); 6]?,
+  drawn: [(Small, Small); 6]?,
 ) {
   var positions = points(strays.first_items(8))
   for n, tree in block(at(-4, -4), at(a.0, a.1), at(b.0, b.1), 4, 4) {
     if max(tree.x.abs(), tree.y.abs()) <= 9 and (kept >> n) & 1 == 0 { positions.push(tree) }
   }
 
-  field = if corners is some(pairs) { points(pairs) } else { List<Vector>() }
-  fences = model.fences(field)
+  corners = if drawn is some(pairs) { points(pairs) } else { List<Vector>() }
+  fences = model.fences(corners)
   given = model.fenced(fences)
   trees = Plan.of(positions).trees.filter(tree => model.is_within(fences, tree))
   candidates = candidate_steps(trees)
@@ -156,7 +156,7 @@ test "no proposed grid costs less, by the model" (
     }
   }
 
-  fit = best_fit(trees, candidates, convex(field)) else {
+  fit = best_fit(trees, candidates, convex(corners)) else {
     expect least == 2 * trees.size
     return
   }

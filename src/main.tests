@@ -71,7 +71,7 @@ test "input that can't be read exits with 2" with scenarios {
 
 test "a given boundary shows vacancies at the edge, and shuts other trees out" with scenarios {
   with_tool(() => {
-    write_file("field.txt", "-1 -1\n9 6\n9 -1\n-1 6\n")
+    write_file("boundary.txt", "-1 -1\n9 6\n9 -1\n-1 6\n")
     expected = """
       origin:        (0, 0)
       position step: (4, 0)
@@ -90,7 +90,7 @@ test "a given boundary shows vacancies at the edge, and shuts other trees out" w
       outside    -         -  13  3
 
       """
-    expect run_command("--boundary field.txt", input: "4 0\n8 0\n4 5\n8 5\n12 0\n13 3")
+    expect run_command("--boundary boundary.txt", input: "4 0\n8 0\n4 5\n8 5\n12 0\n13 3")
       == CommandResult { stdout: expected }
   })
 }
@@ -131,9 +131,9 @@ fn inner_corner_warning(ignored: Str) -> Text {
   "orchard: warning: the boundary is made convex, which ignores {ignored}\n"
 }
 
-test "an L-shaped field's inner corner is ignored with a warning" with scenarios {
+test "an L-shaped boundary's inner corner is ignored with a warning" with scenarios {
   with_tool(() => {
-    write_file("field.txt", "0 0\n30 0\n30 10\n10 10\n10 30\n0 30\n")
+    write_file("boundary.txt", "0 0\n30 0\n30 10\n10 10\n10 30\n0 30\n")
     trees = "0 0\n10 0\n20 0\n30 0\n0 10\n10 10\n20 10\n30 10\n0 20\n10 20\n0 30\n10 30\n"
     stdout = """
       origin:        (0, 0)
@@ -159,16 +159,16 @@ test "an L-shaped field's inner corner is ignored with a warning" with scenarios
 
       """
     stderr = inner_corner_warning("1 inner corner; the first is (10, 10)")
-    expect run_command("--boundary field.txt", input: trees) == CommandResult { stdout, stderr }
+    expect run_command("--boundary boundary.txt", input: trees) == CommandResult { stdout, stderr }
   })
 }
 
 test "each inner corner counts once, those on an edge don't, and no grid is needed" with scenarios {
   with_tool(() => {
-    write_file("field.txt", "0 0\n15 0\n30 0\n30 30\n20 30\n20 10\n10 10\n10 30\n0 30\n20 10\n")
+    write_file("boundary.txt", "0 0\n15 0\n30 0\n30 30\n20 30\n20 10\n10 10\n10 30\n0 30\n20 10\n")
     stderr = inner_corner_warning("2 inner corners; the first is (10, 10)")
       + "orchard: the trees are all in one line, so there's no step from row to row\n"
-    expect run_command("--boundary field.txt", input: "0 0\n10 0\n20 0\n")
+    expect run_command("--boundary boundary.txt", input: "0 0\n10 0\n20 0\n")
       == CommandResult { exit_code: 1, stderr }
   })
 }
@@ -208,9 +208,9 @@ fn lines_of(found: Findings) -> List<Text> {
 }
 
 // The warnings that come before any grid is sought.
-fn input_warnings(trees: [Vector], field: [Vector]) -> Text {
+fn input_warnings(trees: [Vector], corners: [Vector]) -> Text {
   var warnings = ""
-  inner = model.inner_corners(field)
+  inner = model.inner_corners(corners)
   if inner.first() is some(first) {
     count = if inner.size == 1 { "1 inner corner" } else { "{inner.size} inner corners" }
     warnings += inner_corner_warning("{count}; the first is {bracketed([first])}")
@@ -240,20 +240,21 @@ fn refusal_words(reason: NoGrid) -> Str {
     :too_few_trees => "a grid needs at least three trees within the boundary"
     :one_line => "the trees are all in one line, so there's no step from row to row"
     :no_pattern => "no grid explains these trees"
-    :sparse_field => boundary_refusal
+    :sparse_region => boundary_refusal
   }
 }
 
 // Checks all that a run prints. With no corners, there's no given boundary.
-fn expect_model_output(trees: [Vector], field: [Vector]) {
-  write_file("field.txt", written(field))
-  result = run_command(if field.is_empty() { "" } else { "-b field.txt" }, input: written(trees))
-  if not field.is_empty() and model.fences(field).is_empty() {
+fn expect_model_output(trees: [Vector], corners: [Vector]) {
+  write_file("boundary.txt", written(corners))
+  result =
+    run_command(if corners.is_empty() { "" } else { "-b boundary.txt" }, input: written(trees))
+  if not corners.is_empty() and model.fences(corners).is_empty() {
     expect result == refusal(2, "the boundary needs three corners that aren't in one line")
     return
   }
 
-  expect_outcome(result, input_warnings(trees, field), model.outcome(trees, field))
+  expect_outcome(result, input_warnings(trees, corners), model.outcome(trees, corners))
 }
 
 fn expect_outcome(result: CommandResult, warnings: Str, outcome: Outcome) {
@@ -287,10 +288,10 @@ test "the corners that are ignored are the model's, in any order" (
 ) with scenarios {
   with_tool(() => {
     trees = [at(0, 0), at(1, 0), at(0, 1), at(1, 1)]
-    var field = pairs.map(((x, y)) => at(x, y)), rng = random.new(seed)
-    expect_model_output(trees, field)
-    rng.shuffle(edit field)
-    expect_model_output(trees, field)
+    var corners = pairs.map(((x, y)) => at(x, y)), rng = random.new(seed)
+    expect_model_output(trees, corners)
+    rng.shuffle(edit corners)
+    expect_model_output(trees, corners)
   })
 }
 
@@ -448,16 +449,16 @@ test "a row with a few trees beside it gets the model's warnings, in any order" 
   step: (Tiny, Tiny),
   places: List<Tiny>,
   beside: List<(Small, Small)>,
-  corners: [(Small, Small); 6]?,
+  drawn: [(Small, Small); 6]?,
   seed: u32,
 ) with scenarios {
   with_tool(() => {
     row = places.map(place => at(place * step.0, place * step.1))
     var trees = row + points(beside.first_items(3)), rng = random.new(seed)
-    field = if corners is some(pairs) { points(pairs) } else { List<Vector>() }
-    expect_model_output(trees, field)
+    corners = if drawn is some(pairs) { points(pairs) } else { List<Vector>() }
+    expect_model_output(trees, corners)
     rng.shuffle(edit trees)
-    expect_model_output(trees, field)
+    expect_model_output(trees, corners)
   })
 }
 
@@ -477,16 +478,16 @@ test "a grid may both rest on one tree and leave over a third unexplained" with 
 const boundary_refusal =
   "no grid explains these trees and fills over a third of the boundary; try a closer one, or none"
 
-test "a perfect block in too large a field is refused for its boundary" with scenarios {
+test "a perfect block in too large a boundary is refused for that" with scenarios {
   with_tool(() => {
     trees = written(block(at(0, 0), at(10, 0), at(0, 10), 3, 3))
-    write_file("field.txt", "-100 -100\n100 -100\n100 100\n-100 100\n")
-    expect run_command("--boundary field.txt", input: trees) == refusal(1, boundary_refusal)
+    write_file("boundary.txt", "-100 -100\n100 -100\n100 100\n-100 100\n")
+    expect run_command("--boundary boundary.txt", input: trees) == refusal(1, boundary_refusal)
     expect run_command("", input: trees).exit_code == 0
   })
 }
 
-test "a few trees in a wide field get the model's survey, or the right words of refusal" (
+test "a few trees in a wide boundary get the model's survey, or the right words of refusal" (
   pairs: List<(Small, Small)>,
 ) with scenarios {
   with_tool(() => {

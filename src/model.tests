@@ -41,10 +41,10 @@ pub fn fenced(fences: [(Vector, Vector)]) -> Ground? {
   Ground { points, parcels: [corners_of(fences)] }
 }
 
-// The field's corners that touch none of its fences, once each, by x and then y.
-pub fn inner_corners(field: [Vector]) -> List<Vector> {
-  around = fences(field)
-  Set.of(field)
+// The listed corners that touch none of their fences, once each, by x and then y.
+pub fn inner_corners(corners: [Vector]) -> List<Vector> {
+  around = fences(corners)
+  Set.of(corners)
     .keys()
     .sorted()
     .filter(corner => around.all(((a, b)) => twice_area(a, b, corner) > 0))
@@ -370,7 +370,7 @@ pub fn corners_of(fences: [(Vector, Vector)]) -> List<Vector> {
   corners
 }
 
-// A survey, with its boundary as plain corners.
+// A survey, with its region as plain corners.
 pub data Findings {
   grid: Grid,
   parcels: List<List<Vector>>,
@@ -384,10 +384,10 @@ pub data Findings {
 
 pub type Outcome = found(Findings) | refused(NoGrid)
 
-// The whole survey, from the input alone. Coordinates have to be from -9 to 9. A `field` that
-// encloses nothing counts as no boundary.
-pub fn outcome(positions: [Vector], field: [Vector]) -> Outcome {
-  outcome_on(positions, fenced(fences(field)))
+// The whole survey, from the input alone. Coordinates have to be from -9 to 9. The `corners` are
+// those of a `--boundary`, and count as none if they enclose nothing.
+pub fn outcome(positions: [Vector], corners: [Vector]) -> Outcome {
+  outcome_on(positions, fenced(fences(corners)))
 }
 
 // The same, for rings that have no flaw.
@@ -407,7 +407,7 @@ fn outcome_on(positions: [Vector], given: Ground?) -> Outcome {
   if searched.size < 3 { return :refused(:too_few_trees) }
   if fences(searched).is_empty() { return :refused(:one_line) }
   Grid { origin, steps } = chosen_grid(searched, given)
-    else return :refused(if given is none { :no_pattern } else { :sparse_field })
+    else return :refused(if given is none { :no_pattern } else { :sparse_region })
 
   Steps { along, across } = steps
   outline = outline_of(searched, origin, along, across, given) else panic("it was chosen")

@@ -9,6 +9,8 @@ import ./vector { Vector, all_points, exact }
 
 part proofs/region
 
+// A Boundary is convex, and comes from `--boundary` or from outlining a grid's trees. A Field comes
+// from `--field`. The report and the messages call any region "the boundary".
 pub type Region = convex(Boundary) | field(Field)
 
 pub spec fn is_in(region: Region, point: Vector) -> Bool {

@@ -12,7 +12,7 @@ fn summary(survey: Survey) -> Text {
     origin:        {pair(survey.grid.origin)}
     position step: {pair(survey.grid.steps.along)}
     row step:      {pair(survey.grid.steps.across)}
-    {ring_lines(survey.boundary).join("\n")}
+    {ring_lines(survey.region).join("\n")}
     totals:        {totals(survey)}
 
     """

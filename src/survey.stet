@@ -18,7 +18,7 @@ pub data Spot { row: Int, position: Int, point: Vector }
 // The spots are in order of row and then position, and the other trees in order of x and then y.
 pub data Survey {
   grid: Grid,
-  boundary: Region,
+  region: Region,
   planted: List<Spot>,
   vacant: List<Spot>,
   strays: List<Vector>,
@@ -30,7 +30,7 @@ pub table NoGrid | message: Str {
   too_few_trees  | "a grid needs at least three trees within the boundary"
   one_line       | "the trees are all in one line, so there's no step from row to row"
   no_pattern     | "no grid explains these trees"
-  sparse_field   | "no grid explains these trees and fills over a third of the boundary; try a closer one, or none"
+  sparse_region  | "no grid explains these trees and fills over a third of the boundary; try a closer one, or none"
 }
 
 // Without this tree, the planted ones would be in one line.
@@ -69,7 +69,7 @@ spec fn are_vacancies(vacant: [Spot], trees: [Vector], region: Region, grid: Gri
 }
 
 spec fn is_searched(tree: Vector, given: Region?) -> Bool {
-  if given is some(field) { is_in(field, tree) } else { true }
+  if given is some(region) { is_in(region, tree) } else { true }
 }
 
 spec fn searched_trees(trees: [Vector], given: Region?) -> [Vector] {
@@ -80,7 +80,7 @@ spec fn is_stray(tree: Vector, grid: Grid, given: Region?) -> Bool {
   is_searched(tree, given) and not is_on_grid(grid, tree)
 }
 
-// The listed trees that count against the grid. Those beyond a given boundary don't.
+// The listed trees that count against the grid. Those beyond a given region don't.
 spec fn unexplained_listed(survey: Survey, given: Region?) -> Int {
   survey.strays.size + if given is none { survey.outside.size } else { 0 }
 }
@@ -107,7 +107,7 @@ pub proof fn order_changes_nothing(trees: [Vector], same_trees: [Vector], given:
   order_is_forgotten(trees, same_trees)
 }
 
-// Trees outside a `given` boundary have no say in the grid.
+// Trees outside a `given` region have no say in the grid.
 pub fn survey(plan: Plan, given: Region? = none) -> Survey {
   claim if succeeds { are_shortest(result.grid.steps) }
 
@@ -124,9 +124,9 @@ pub fn survey(plan: Plan, given: Region? = none) -> Survey {
     every tree: Vector { times_reported(result, tree) == plan.trees.count_of(tree) }
   }
 
-  // The vacancies are the spots within the boundary that have no tree: all of them, once each.
+  // The vacancies are the spots in the region that have no tree: all of them, once each.
   claim if succeeds {
-    are_vacancies(result.vacant, plan.trees, result.boundary, result.grid)
+    are_vacancies(result.vacant, plan.trees, result.region, result.grid)
   }
 
   // Nobody is sent to plant where a tree stands, or to fell one that's on the grid.
@@ -138,16 +138,16 @@ pub fn survey(plan: Plan, given: Region? = none) -> Survey {
     every tree in result.strays { is_off_grid(tree, result.grid) }
   }
 
-  // A tree within the boundary is never written off as outside it.
+  // A tree in the region is never written off as outside it.
   claim if succeeds {
-    every tree in result.outside { not is_in(result.boundary, tree) }
+    every tree in result.outside { not is_in(result.region, tree) }
   }
 
   claim if succeeds {
-    every spot in result.planted { is_in(result.boundary, spot.point) }
+    every spot in result.planted { is_in(result.region, spot.point) }
   }
 
-  // A tree is outside a given boundary or field exactly if it isn't in it, even if it's on the
+  // A tree is outside a given region exactly if it isn't in it, even if it's on the
   // grid.
   claim if succeeds and given is some(region) {
     every tree in plan.trees { result.outside.has(tree) == not is_in(region, tree) }
@@ -157,18 +157,18 @@ pub fn survey(plan: Plan, given: Region? = none) -> Survey {
     result.strays == plan.trees.filter(tree => is_stray(tree, result.grid, given))
   }
 
-  // The boundary is the given one, or else an outline of the grid's own trees. By the claim about
+  // The region is the given one, or else an outline of the grid's own trees. By the claim about
   // cost below, it leaves some of them out only if that's cheaper.
   spec searched = searched_trees(plan.trees, given)
   claim if succeeds {
-    may_be_reported_within(result.boundary, searched, result.grid, given)
+    may_be_reported_within(result.region, searched, result.grid, given)
   }
 
   // What's listed is what any grid is charged for.
   claim if succeeds {
-    result.vacant.size == vacancy_count(searched, result.boundary, result.grid)
+    result.vacant.size == vacancy_count(searched, result.region, result.grid)
       and unexplained_listed(result, given)
-        == unexplained_count(searched, result.boundary, result.grid)
+        == unexplained_count(searched, result.region, result.grid)
   }
 
   // Charged for what's listed, the grid is the cheapest that was proposed, and explains the most
@@ -193,9 +193,9 @@ pub fn survey(plan: Plan, given: Region? = none) -> Survey {
   // It refuses only for the reason that it gives, so any grid that's worth reporting is found.
   claim (fails :too_few_trees) == (searched.size < 3)
   claim (fails :one_line) == (searched.size >= 3 and is_one_line(searched))
-  claim if fails :no_pattern or fails :sparse_field {
+  claim if fails :no_pattern or fails :sparse_region {
     none_is_better(candidate_steps(searched), searched, given, 2 * searched.size, 0)
-      and (fails :sparse_field) == (given is not none)
+      and (fails :sparse_region) == (given is not none)
   }
 
   trees = plan.trees.filter(tree => not is_shut_out(tree, given))
@@ -208,23 +208,23 @@ pub fn survey(plan: Plan, given: Region? = none) -> Survey {
   candidates = candidate_steps(trees)
   if candidates.is_empty() { fail NoGrid.one_line }
   fit = best_fit(trees, candidates, given) else {
-    fail if given is none { NoGrid.no_pattern } else { NoGrid.sparse_field }
+    fail if given is none { NoGrid.no_pattern } else { NoGrid.sparse_region }
   }
 
   account_for(plan.trees, fit, given)
 }
 
 fn is_shut_out(tree: Vector, given: Region?) -> Bool {
-  given is some(boundary) and not boundary.contains(tree)
+  given is some(region) and not region.contains(tree)
 }
 
-// Moves the origin to the lowest row and the lowest position that the boundary holds. On a slanted
+// Moves the origin to the lowest row and the lowest position that the region holds. On a slanted
 // grid, the spot where those two meet may itself be outside.
-fn from_first_spot(grid: Grid, boundary: Region) -> Grid {
+fn from_first_spot(grid: Grid, region: Region) -> Grid {
   proved require is_independent(grid.steps)
   claim result.steps == grid.steps and is_on_grid(grid, result.origin)
 
-  spots = boundary.spots(grid)
+  spots = region.spots(grid)
   rows = spots.map(spot => spot.rows).min() else panic("a fit has planted spots")
   positions = spots.map(spot => spot.positions).min() else panic("a fit has planted spots")
   Grid { ..grid, origin: grid.spot(Offset { rows, positions }) }
@@ -234,16 +234,16 @@ fn account_for(trees: [Vector], fit: Fit, given: Region?) -> Survey {
   spec searched = searched_trees(trees, given)
   proved require is_independent(fit.grid.steps), is_measured(fit, searched, given)
   claim is_true_account(result, trees)
-  claim result.grid.steps == fit.grid.steps and result.boundary == fit.boundary
+  claim result.grid.steps == fit.grid.steps and result.region == fit.region
   claim is_measured(Fit { ..fit, grid: result.grid }, searched, given)
   claim result.planted.size == fit.planted and result.vacant.size == fit.vacant
   claim unexplained_listed(result, given) == fit.unexplained
   claim result.is_doubtful == (2 * fit.unexplained > fit.planted)
   claim result.strays == trees.filter(tree => is_stray(tree, result.grid, given))
 
-  boundary = fit.boundary
-  grid = from_first_spot(fit.grid, boundary)
-  proof moved_grid_is_judged_alike(fit.grid, grid, boundary, searched_trees(trees, given), given)
+  region = fit.region
+  grid = from_first_spot(fit.grid, region)
+  proof moved_grid_is_judged_alike(fit.grid, grid, region, searched_trees(trees, given), given)
   var planted = List<Spot>(), strays = List<Vector>(), outside = List<Vector>()
   for at, tree in trees {
     invariant every point: Vector {
@@ -252,11 +252,11 @@ fn account_for(trees: [Vector], fit: Fit, given: Region?) -> Survey {
     }
 
     invariant strays == trees[..at].filter(it => is_stray(it, grid, given))
-    invariant planted.size == trees[..at].count(it => is_spot_in(boundary, grid, it))
+    invariant planted.size == trees[..at].count(it => is_spot_in(region, grid, it))
     invariant planted.size + strays.size + outside.size == at
 
     match grid.locate(tree) {
-      some(offset) if boundary.contains(tree) => planted.push(numbered(offset, tree))
+      some(offset) if region.contains(tree) => planted.push(numbered(offset, tree))
       some(_) => outside.push(tree)
       none if is_shut_out(tree, given) => outside.push(tree)
       none => strays.push(tree)
@@ -264,21 +264,21 @@ fn account_for(trees: [Vector], fit: Fit, given: Region?) -> Survey {
   }
 
   planted.sort_by(spot => (spot.row, spot.position))
-  vacant = vacancies(trees, grid, boundary)
-  proof vacancies_are_charged(vacant, trees, boundary, grid, given)
-  proof unexplained_are_charged(trees, boundary, grid, given)
-  Survey { grid, boundary, planted, vacant, strays, outside, is_doubtful: fit.is_doubtful() }
+  vacant = vacancies(trees, grid, region)
+  proof vacancies_are_charged(vacant, trees, region, grid, given)
+  proof unexplained_are_charged(trees, region, grid, given)
+  Survey { grid, region, planted, vacant, strays, outside, is_doubtful: fit.is_doubtful() }
 }
 
-fn vacancies(trees: [Vector], grid: Grid, boundary: Region) -> List<Spot> {
+fn vacancies(trees: [Vector], grid: Grid, region: Region) -> List<Spot> {
   proved require is_independent(grid.steps)
-  claim are_vacancies(result, trees, boundary, grid)
+  claim are_vacancies(result, trees, region, grid)
   claim every spot in result {
     is_numbered_exactly(spot, grid) and not trees.has(spot.point)
   }
 
   standing = Set.of(trees)
-  offsets = boundary.spots(grid)
+  offsets = region.spots(grid)
   var vacant = List<Spot>()
   for at, offset in offsets {
     invariant every point: Vector {

@@ -40,7 +40,9 @@ test "a full block is explained completely, on any grid" (
   expect found.planted.size == rows * positions and found.vacant.is_empty()
 }
 
-fn outcome(positions: [Vector], field: [Vector]) -> Outcome { outcome_in(positions, convex(field)) }
+fn outcome(positions: [Vector], corners: [Vector]) -> Outcome {
+  outcome_in(positions, convex(corners))
+}
 
 fn field_outcome(positions: [Vector], rings: [List<Vector>]) -> Outcome {
   outcome_in(positions, :field(Field.of(rings)))
@@ -49,8 +51,8 @@ fn field_outcome(positions: [Vector], rings: [List<Vector>]) -> Outcome {
 fn outcome_in(positions: [Vector], given: Region?) -> Outcome {
   found = survey(Plan.of(positions), given) catch reason { return :refused(reason) }
 
-  Survey { grid, boundary, planted, vacant, strays, outside, is_doubtful } = found
-  (parcels, holes) = match boundary {
+  Survey { grid, region, planted, vacant, strays, outside, is_doubtful } = found
+  (parcels, holes) = match region {
     :convex(outline) => (List.filled(1, outline.corners), List<List<Vector>>())
     :field(field) => (field.parcels, field.holes)
   }
@@ -58,23 +60,24 @@ fn outcome_in(positions: [Vector], given: Region?) -> Outcome {
   :found(Findings { grid, parcels, holes, planted, vacant, strays, outside, is_doubtful })
 }
 
+// The corners of a `--boundary`, if one is given.
 type Corners = [(Small, Small); 6]?
 
-fn corners_of(field: Corners) -> List<Vector> {
-  if field is some(pairs) { points(pairs) } else { [] }
+fn corners_of(drawn: Corners) -> List<Vector> {
+  if drawn is some(pairs) { points(pairs) } else { [] }
 }
 
 test "scattered trees get the model's survey or refusal" (
   pairs: List<(Small, Small)>,
-  field: Corners,
+  drawn: Corners,
 ) {
-  expect outcome(points(pairs), corners_of(field))
-    == model.outcome(points(pairs), corners_of(field))
+  expect outcome(points(pairs), corners_of(drawn))
+    == model.outcome(points(pairs), corners_of(drawn))
 }
 
-test "a damaged orchard gets the model's survey or refusal" (orchard: Orchard, field: Corners) {
+test "a damaged orchard gets the model's survey or refusal" (orchard: Orchard, drawn: Corners) {
   trees = orchard.trees()
-  expect outcome(trees, corners_of(field)) == model.outcome(trees, corners_of(field))
+  expect outcome(trees, corners_of(drawn)) == model.outcome(trees, corners_of(drawn))
 }
 
 test "small blocks on one grid get the model's survey" (blocks: [(Small, Small, Few, Few); 5]) {
@@ -93,14 +96,14 @@ test "a small block with a hedge on two sides gets the model's survey" {
 // These meet each refusal, and most of them have grids that tie.
 test "every plan on a patch of nine points gets the model's survey or refusal" {
   patch = [at(0, 0), at(1, 0), at(2, 0), at(0, 1), at(1, 1), at(2, 2), at(0, 3), at(4, 1), at(9, 9)]
-  field: List<Vector> = each([], [at(0, 0), at(5, 0), at(1, 3), at(0, 3)])
+  corners: List<Vector> = each([], [at(0, 0), at(5, 0), at(1, 3), at(0, 3)])
   for chosen in 0..512 {
     var trees = List<Vector>()
     for n, tree in patch {
       if (chosen >> n) & 1 == 1 { trees.push(tree) }
     }
 
-    expect outcome(trees, field) == model.outcome(trees, field)
+    expect outcome(trees, corners) == model.outcome(trees, corners)
   }
 }
 
@@ -142,12 +145,12 @@ fn Zoom.outcome(self, small: Outcome) -> Outcome {
 
 test "an orchard of any scale at the end of the range gets the model's survey" (
   orchard: Orchard,
-  field: Corners,
+  drawn: Corners,
   zoom: Zoom,
 ) {
   trees = orchard.trees()
-  expect outcome(zoom.points(trees), zoom.points(corners_of(field)))
-    == zoom.outcome(model.outcome(trees, corners_of(field)))
+  expect outcome(zoom.points(trees), zoom.points(corners_of(drawn)))
+    == zoom.outcome(model.outcome(trees, corners_of(drawn)))
 }
 
 test "an orchard in a field gets the model's survey, at any scale and however it's listed" (
@@ -185,10 +188,10 @@ test "a convex ring gives just what that boundary gives" (
 
 test "shuffling the plan and the corners changes nothing" (
   pairs: List<(Small, Small)>,
-  field: Corners,
+  drawn: Corners,
   seed: u32,
 ) {
-  var trees = points(pairs), corners = corners_of(field), rng = random.new(seed)
+  var trees = points(pairs), corners = corners_of(drawn), rng = random.new(seed)
   expected = outcome(trees, corners)
   rng.shuffle(edit trees)
   rng.shuffle(edit corners)

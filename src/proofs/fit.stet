@@ -122,9 +122,9 @@ proof fn strays_settle(grid: Grid, members: [Vector], best: Fit?, trees: [Vector
 
   claim is_settled(grid, best, trees, given)
 
-  prove every boundary: Region {
-    unexplained_count(trees, boundary, grid) >= trees.size - members.size
-      and vacancy_count(trees, boundary, grid) >= 0
+  prove every region: Region {
+    unexplained_count(trees, region, grid) >= trees.size - members.size
+      and vacancy_count(trees, region, grid) >= 0
   }
 }
 
@@ -143,15 +143,15 @@ proof fn vacancies_settle(
 
   claim is_settled(grid, best, trees, given)
 
-  if given is some(field) and field is :convex(boundary) {
+  if given is some(region) and region is :convex(boundary) {
     prove every point: Vector {
-      if is_spot(outline.corners, grid, point) { is_spot_in(field, grid, point) }
+      if is_spot(outline.corners, grid, point) { is_spot_in(region, grid, point) }
     } by {
       outline_is_smallest(outline, members, boundary, point)
     }
 
-    prove spot_count(outline.corners, grid) <= spot_count_in(field, grid)
-    counts_add_up(trees, field, grid)
+    prove spot_count(outline.corners, grid) <= spot_count_in(region, grid)
+    counts_add_up(trees, region, grid)
   }
 }
 
@@ -183,27 +183,27 @@ proof fn field_settles(grid: Grid, members: [Vector], field: Field, best: Fit?, 
 
 // Two outlines of the same trees hold the same spots, so one measurement stands for both.
 proof fn measure_settles(fit: Fit, trees: [Vector], given: Region?) {
-  require is_measured(fit, trees, given), is_judged_within(fit.boundary, trees, fit.grid, given)
+  require is_measured(fit, trees, given), is_judged_within(fit.region, trees, fit.grid, given)
 
   claim is_settled(fit.grid, fit, trees, given)
 
   spec grid = fit.grid
   spec outlined = outlined_trees(trees, grid, given)
-  prove every boundary: Region {
-    if is_judged_within(boundary, trees, grid, given) {
-      fit.vacant == vacancy_count(trees, boundary, grid)
-        and fit.unexplained == unexplained_count(trees, boundary, grid)
+  prove every region: Region {
+    if is_judged_within(region, trees, grid, given) {
+      fit.vacant == vacancy_count(trees, region, grid)
+        and fit.unexplained == unexplained_count(trees, region, grid)
     }
   } by {
-    if given is none and boundary is :convex(outline) and fit.boundary is :convex(measured) {
-      prove every point: Vector { is_in(boundary, point) == is_in(fit.boundary, point) } by {
+    if given is none and region is :convex(outline) and fit.region is :convex(measured) {
+      prove every point: Vector { is_in(region, point) == is_in(fit.region, point) } by {
         outline_is_smallest(outline, outlined, measured, point)
 
         // The same, the other way round.
         outline_is_smallest(measured, outlined, outline, point)
       }
 
-      same_spots_cost_the_same(trees, boundary, grid, fit.boundary, grid)
+      same_spots_cost_the_same(trees, region, grid, fit.region, grid)
     }
   }
 }
@@ -212,23 +212,23 @@ proof fn measure_settles(fit: Fit, trees: [Vector], given: Region?) {
 pub proof fn moved_grid_is_judged_alike(
   grid: Grid,
   moved: Grid,
-  boundary: Region,
+  region: Region,
   trees: [Vector],
   given: Region?,
 ) {
   require is_independent(grid.steps), moved.steps == grid.steps, is_on_grid(grid, moved.origin)
 
-  claim is_judged_within(boundary, trees, moved, given)
-    == is_judged_within(boundary, trees, grid, given)
-  claim may_be_reported_within(boundary, trees, moved, given)
-    == may_be_reported_within(boundary, trees, grid, given)
-  claim vacancy_count(trees, boundary, moved) == vacancy_count(trees, boundary, grid)
-  claim unexplained_count(trees, boundary, moved) == unexplained_count(trees, boundary, grid)
+  claim is_judged_within(region, trees, moved, given)
+    == is_judged_within(region, trees, grid, given)
+  claim may_be_reported_within(region, trees, moved, given)
+    == may_be_reported_within(region, trees, grid, given)
+  claim vacancy_count(trees, region, moved) == vacancy_count(trees, region, grid)
+  claim unexplained_count(trees, region, moved) == unexplained_count(trees, region, grid)
 
   origin_may_move(grid.steps, grid.origin, moved.origin)
   prove every point: Vector { is_on_grid(moved, point) == is_on_grid(grid, point) }
   prove outlined_trees(trees, moved, given) == outlined_trees(trees, grid, given)
-  same_spots_cost_the_same(trees, boundary, moved, boundary, grid)
+  same_spots_cost_the_same(trees, region, moved, region, grid)
 }
 
 proof fn phase_is_settled(
@@ -250,13 +250,12 @@ proof fn phase_is_settled(
   } by {
     spec moved = Grid { ..grid, origin }
     phases_tell_grids(grid.steps, grid.origin, origin)
-    prove every boundary: Region {
-      is_judged_within(boundary, trees, moved, given)
-          == is_judged_within(boundary, trees, grid, given)
-        and vacancy_count(trees, boundary, moved) == vacancy_count(trees, boundary, grid)
-        and unexplained_count(trees, boundary, moved) == unexplained_count(trees, boundary, grid)
+    prove every region: Region {
+      is_judged_within(region, trees, moved, given) == is_judged_within(region, trees, grid, given)
+        and vacancy_count(trees, region, moved) == vacancy_count(trees, region, grid)
+        and unexplained_count(trees, region, moved) == unexplained_count(trees, region, grid)
     } by {
-      moved_grid_is_judged_alike(grid, moved, boundary, trees, given)
+      moved_grid_is_judged_alike(grid, moved, region, trees, given)
     }
   }
 }

@@ -4,26 +4,26 @@ part of survey
 proof fn vacancies_are_charged(
   vacant: [Spot],
   trees: [Vector],
-  boundary: Region,
+  region: Region,
   grid: Grid,
   given: Region?,
 ) {
-  require are_vacancies(vacant, trees, boundary, grid), given is none or given == boundary
+  require are_vacancies(vacant, trees, region, grid), given is none or given == region
 
   spec searched = searched_trees(trees, given)
-  claim vacant.size == vacancy_count(searched, boundary, grid)
+  claim vacant.size == vacancy_count(searched, region, grid)
 
   spec points = vacant.map(spot => spot.point)
 
-  list_counts_points(points, point => is_spot_in(boundary, grid, point) and not searched.has(point))
+  list_counts_points(points, point => is_spot_in(region, grid, point) and not searched.has(point))
 }
 
-proof fn unexplained_are_charged(trees: [Vector], boundary: Region, grid: Grid, given: Region?) {
-  require given is none or given == boundary
+proof fn unexplained_are_charged(trees: [Vector], region: Region, grid: Grid, given: Region?) {
+  require given is none or given == region
 
   spec searched = searched_trees(trees, given)
-  spec planted = trees.count(tree => is_spot_in(boundary, grid, tree))
-  claim planted + unexplained_count(searched, boundary, grid) == searched.size
+  spec planted = trees.count(tree => is_spot_in(region, grid, tree))
+  claim planted + unexplained_count(searched, region, grid) == searched.size
   claim searched.size
     == if given is none {
       trees.size
@@ -34,7 +34,7 @@ proof fn unexplained_are_charged(trees: [Vector], boundary: Region, grid: Grid, 
 
 // The claims of `survey` that hold whichever grid is chosen.
 spec fn is_true_account(survey: Survey, trees: [Vector]) -> Bool {
-  region = survey.boundary
+  region = survey.region
   (every spot in survey.planted {
     is_numbered_exactly(spot, survey.grid) and is_in(region, spot.point)
   })
