@@ -57,10 +57,6 @@ spec fn is_numbered_exactly(spot: Spot, grid: Grid) -> Bool {
   leads_to(grid, spot.row - 1, spot.position - 1, spot.point)
 }
 
-spec fn is_off_grid(tree: Vector, grid: Grid) -> Bool {
-  every offset: Offset { not leads_to(grid, offset.rows, offset.positions, tree) }
-}
-
 spec fn are_vacancies(vacant: [Spot], trees: [Vector], region: Region, grid: Grid) -> Bool {
   every point: Vector {
     vacant.count(spot => spot.point == point)
@@ -107,72 +103,45 @@ pub proof fn order_changes_nothing(trees: [Vector], same_trees: [Vector], given:
   order_is_forgotten(trees, same_trees)
 }
 
-// Trees outside a `given` region have no say in the grid.
+// Trees outside a `given` region have no say in the grid. The claims begin with rules 1 to 5 of
+// NOTES.md, and `order_changes_nothing` has the survey's part of rule 6.
 pub fn survey(plan: Plan, given: Region? = none) -> Survey {
-  claim if succeeds { are_shortest(result.grid.steps) }
+  spec searched = searched_trees(plan.trees, given)
 
+  // Rule 1: each spot is exactly where its row and position say.
   claim if succeeds {
-    every spot in result.planted { is_numbered_exactly(spot, result.grid) }
+    (every spot in result.planted { is_numbered_exactly(spot, result.grid) })
+      and (every spot in result.vacant { is_numbered_exactly(spot, result.grid) })
   }
 
-  claim if succeeds {
-    every spot in result.vacant { is_numbered_exactly(spot, result.grid) }
-  }
-
-  // No tree is lost, repeated or made up.
+  // Rule 2: no tree is lost, repeated or made up.
   claim if succeeds {
     every tree: Vector { times_reported(result, tree) == plan.trees.count_of(tree) }
   }
 
-  // The vacancies are the spots in the region that have no tree: all of them, once each.
+  // Rule 2: each tree is in the right list, so nobody is sent to fell one that's on the grid.
   claim if succeeds {
-    are_vacancies(result.vacant, plan.trees, result.region, result.grid)
+    (every spot in result.planted { is_in(result.region, spot.point) })
+      and result.strays == plan.trees.filter(tree => is_stray(tree, result.grid, given))
+      and (every tree in result.outside { not is_in(result.region, tree) })
   }
 
-  // Nobody is sent to plant where a tree stands, or to fell one that's on the grid.
-  claim if succeeds {
-    every spot in result.vacant { not plan.trees.has(spot.point) }
-  }
-
-  claim if succeeds {
-    every tree in result.strays { is_off_grid(tree, result.grid) }
-  }
-
-  // A tree in the region is never written off as outside it.
-  claim if succeeds {
-    every tree in result.outside { not is_in(result.region, tree) }
-  }
-
-  claim if succeeds {
-    every spot in result.planted { is_in(result.region, spot.point) }
-  }
-
-  // A tree is outside a given region exactly if it isn't in it, even if it's on the
-  // grid.
+  // Rule 2: a tree is outside a given region exactly if it isn't in it, even if it's on the grid.
   claim if succeeds and given is some(region) {
     every tree in plan.trees { result.outside.has(tree) == not is_in(region, tree) }
   }
 
+  // Rule 3: the vacancies are the spots in the region that have no tree, once each. So nobody is
+  // sent to plant where a tree stands.
   claim if succeeds {
-    result.strays == plan.trees.filter(tree => is_stray(tree, result.grid, given))
+    are_vacancies(result.vacant, plan.trees, result.region, result.grid)
   }
 
-  // The region is the given one, or else an outline of the grid's own trees. By the claim about
-  // cost below, it leaves some of them out only if that's cheaper.
-  spec searched = searched_trees(plan.trees, given)
-  claim if succeeds {
-    may_be_reported_within(result.region, searched, result.grid, given)
-  }
+  // Rule 4: no shorter steps give the same grid.
+  claim if succeeds { are_shortest(result.grid.steps) }
 
-  // What's listed is what any grid is charged for.
-  claim if succeeds {
-    result.vacant.size == vacancy_count(searched, result.region, result.grid)
-      and unexplained_listed(result, given)
-        == unexplained_count(searched, result.region, result.grid)
-  }
-
-  // Charged for what's listed, the grid is the cheapest that was proposed, and explains the most
-  // trees of any that are as cheap.
+  // Rule 5: charged for what's listed, the grid is the cheapest that was proposed, and explains the
+  // most trees of any that are as cheap.
   claim if succeeds {
     unexplained = unexplained_listed(result, given)
     candidate_steps(searched).has(result.grid.steps)
@@ -185,6 +154,21 @@ pub fn survey(plan: Plan, given: Region? = none) -> Survey {
       )
   }
 
+  // Rule 5: that's a fair comparison, since what's listed is what any grid is charged for.
+  claim if succeeds {
+    result.vacant.size == vacancy_count(searched, result.region, result.grid)
+      and unexplained_listed(result, given)
+        == unexplained_count(searched, result.region, result.grid)
+  }
+
+  // The region is the given one, or else an outline of the grid's own trees. By rule 5, it leaves
+  // some of them out only if that's cheaper.
+  claim if succeeds {
+    may_be_reported_within(result.region, searched, result.grid, given)
+  }
+
+  // The grid fills over a third of its spots. It's doubtful exactly if it leaves over a third of
+  // the trees unexplained.
   claim if succeeds {
     result.vacant.size < 2 * result.planted.size
       and result.is_doubtful == (3 * unexplained_listed(result, given) > searched.size)
@@ -273,9 +257,7 @@ fn account_for(trees: [Vector], fit: Fit, given: Region?) -> Survey {
 fn vacancies(trees: [Vector], grid: Grid, region: Region) -> List<Spot> {
   proved require is_independent(grid.steps)
   claim are_vacancies(result, trees, region, grid)
-  claim every spot in result {
-    is_numbered_exactly(spot, grid) and not trees.has(spot.point)
-  }
+  claim every spot in result { is_numbered_exactly(spot, grid) }
 
   standing = Set.of(trees)
   offsets = region.spots(grid)

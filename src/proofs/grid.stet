@@ -1,12 +1,6 @@
 // Lemmas for the claims in grid.stet.
 part of grid
 
-pub proof fn spot_is_on_grid(grid: Grid, offset: ExactOffset, point: Vector) {
-  require leads_to(grid, offset.rows, offset.positions, point)
-
-  claim is_on_grid(grid, point)
-}
-
 pub proof fn one_offset_leads(
   grid: Grid,
   rows: Int,

@@ -38,11 +38,8 @@ spec fn is_true_account(survey: Survey, trees: [Vector]) -> Bool {
   (every spot in survey.planted {
     is_numbered_exactly(spot, survey.grid) and is_in(region, spot.point)
   })
-    and (every spot in survey.vacant {
-      is_numbered_exactly(spot, survey.grid) and not trees.has(spot.point)
-    })
+    and (every spot in survey.vacant { is_numbered_exactly(spot, survey.grid) })
     and (every tree in survey.outside { not is_in(region, tree) })
-    and (every tree in survey.strays { is_off_grid(tree, survey.grid) })
     and (every tree: Vector { times_reported(survey, tree) == trees.count_of(tree) })
     and are_vacancies(survey.vacant, trees, region, survey.grid)
 }
