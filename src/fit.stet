@@ -10,12 +10,10 @@ import ./grid {
 import ./patches { main_outlines }
 import ./pieces { CutField, field_spot_count }
 import ./region { Region, is_in, is_spot_in, spot_count_in }
+import ./score { Score }
 import ./vector { Vector, all_points, are_distinct, list_counts_points }
 
 part proofs/fit
-
-pub const unexplained_cost = 2
-pub const vacancy_cost = 1
 
 // A tree with no other within this many of each step doesn't stretch the outline out to itself.
 pub const remote_beyond = 2
@@ -25,8 +23,8 @@ type Vacancies = i128 where it >= 0
 // How well one grid explains the trees.
 pub data Fit { grid: Grid, region: Region, planted: Size, vacant: Vacancies, unexplained: Size }
 
-// The claims' own account of a grid's charges. It has the numbers from NOTES.md, and none of the
-// constants above.
+// The claims' own account of a grid's charges. It has the numbers from README.md, and shares
+// nothing with score.stet.
 pub spec fn vacancy_count(trees: [Vector], region: Region, grid: Grid) -> Int {
   opaque
   all_points().count(point => is_spot_in(region, grid, point) and not trees.has(point))
@@ -129,14 +127,10 @@ pub spec fn none_is_better(
   }
 }
 
-pub fn Fit.cost(self) -> i128 { unexplained_cost * @unexplained + vacancy_cost * @vacant }
+fn Fit.score(self) -> Score { Score.of(@unexplained, @vacant) }
 
 // Even scattered trees have a best grid. This one leaves more than a third of them unexplained.
 pub fn Fit.is_doubtful(self) -> Bool { 2 * @unexplained > @planted }
-
-fn Fit.beats(self, other: Fit) -> Bool {
-  (@cost(), @unexplained) < (other.cost(), other.unexplained)
-}
 
 // Tries each pair of steps from every origin, and returns the cheapest fit. A tie goes to the one
 // that explains more trees, and then to the first. Returns none if every fit costs as much as
@@ -224,18 +218,18 @@ fn challenge(
   claim is_settled(grid, best, trees, given)
 
   // The trees off this grid may already cost too much.
-  if best is some(leader) and unexplained_cost * (trees.size - members.size) > leader.cost() {
+  to_beat = best?.score() else Score.to_qualify(trees.size)
+  losing_spots = members.size + to_beat.losing_vacancies(trees.size - members.size)
+  if members.size >= losing_spots {
     proof strays_settle(grid, members, best, trees, given)
     return
   }
 
   // A given convex boundary may have many corners, which makes counting its spots slow. It holds at
-  // least those in the members' outline, whose vacancies may already cost more than the members
-  // save.
+  // least those in the members' outline, which may already be too many.
   if given is some(:convex(_))
       and Boundary.around(members) is some(outline)
-      and vacancy_cost * (outline.count_spots(grid) - members.size)
-        >= unexplained_cost * members.size {
+      and outline.count_spots(grid) >= losing_spots {
     proof vacancies_settle(grid, members, outline, best, trees, given)
     return
   }
@@ -243,13 +237,7 @@ fn challenge(
   // A field needn't hold that outline, so its own spots are counted, until there are too many.
   if given is some(:field(field))
       and cut is some(pieces)
-      and is_seen_to_have(
-        field,
-        pieces,
-        grid,
-        members,
-        losing_spots(best, members.size, trees.size),
-      ) {
+      and is_seen_to_have(field, pieces, grid, members, losing_spots) {
     proof field_settles(grid, members, field, best, trees)
     return
   }
@@ -257,19 +245,7 @@ fn challenge(
   fit = measure(grid, members, trees, standing, given) else return
 
   proof if bar(best, trees) <= bar(fit, trees) { settled_stays(fit, best, trees, given) }
-  if fit.cost() >= unexplained_cost * trees.size { return }
-  if best is some(leader) and not fit.beats(leader) { return }
-  best = fit
-}
-
-// With this many spots or more, a grid that has `planted` of the trees can't take the lead.
-fn losing_spots(best: Fit?, planted: Size, trees: Size) -> i128 {
-  claim cannot_lead(result, best, planted, trees)
-
-  leader = best else return planted + unexplained_cost * planted / vacancy_cost
-  unexplained = trees - planted
-  tying = planted + (leader.cost() - unexplained_cost * unexplained) / vacancy_cost
-  if unexplained < leader.unexplained { tying + 1 } else { tying }
+  if fit.score() < to_beat { best = fit }
 }
 
 // Returns true only if the field has at least `count` of the grid's spots. It doesn't look if the
@@ -359,8 +335,8 @@ fn measure(
     invariant is_settled(grid, best, trees, given)
 
     fit = fit_within(:convex(main), grid, members, trees)
-    proof if fit.beats(best) { settled_stays(best, fit, trees, given) }
-    if fit.beats(best) { best = fit }
+    proof if fit.score() < best.score() { settled_stays(best, fit, trees, given) }
+    if fit.score() < best.score() { best = fit }
   }
 
   best

@@ -161,7 +161,7 @@ test "no proposed grid costs less, by the model" (
     return
   }
 
-  expect fit.cost() == least and least < 2 * trees.size
+  expect fit.score().cost == least and least < 2 * trees.size
   Grid { origin, steps } = fit.grid
   expect model.cost(trees, origin, steps.along, steps.across, given) == least
 }
@@ -192,7 +192,7 @@ test "a damaged orchard's own grid is recovered" (a: (Small, Small), b: (Small, 
   expect own.grid.locate(at(500, -70)) is not none
 
   // It may only lose on cost, and only if the draw took over two fifths of its trees.
-  expect fit == own or (fit.cost() < own.cost() and own.planted < 72)
+  expect fit == own or (fit.score().cost < own.score().cost and own.planted < 72)
 }
 
 test "a coarser grid can be cheaper for an orchard that has lost about half of its trees" {
@@ -201,6 +201,6 @@ test "a coarser grid can be cheaper for an orchard that has lost about half of i
   expect best_fit(trees, [steps])?.counts() == (64, 56, 11)  // This costs 78.
 
   fit = fit_of(trees)
-  expect fit.counts() == (42, 11, 33) and fit.cost() == 77
+  expect fit.counts() == (42, 11, 33) and fit.score().cost == 77
   expect fit.is_doubtful()
 }

@@ -1,7 +1,8 @@
 // Outlines the main part of a grid's trees, without any patches of them that lie far from the rest.
 import ./boundary { Boundary }
-import ./fit { remote_beyond, unexplained_cost, vacancy_cost }
+import ./fit { remote_beyond }
 import ./grid { Grid, Offset, Steps, is_independent }
+import ./score { saving }
 import ./vector { Vector }
 
 // Some rows or positions, including both ends.
@@ -42,8 +43,8 @@ data Trial { outline: Boundary, taken: Int, saving: i128 }
 fn Trial.of(take outline: Boundary, taken: Int, grid: Grid) -> Trial {
   proved require is_independent(grid.steps)
 
-  saving = unexplained_cost * taken - vacancy_cost * (outline.count_spots(grid) - taken)
-  Trial { outline, taken, saving }
+  vacant = outline.count_spots(grid) - taken
+  Trial { outline, taken, saving: saving(taken, vacant) }
 }
 
 fn Trial.beats(self, other: Trial) -> Bool {
@@ -74,7 +75,7 @@ pub fn main_outlines(trees: [Vector], grid: Grid) -> List<Boundary> {
     invariant every it in parts { are_among(it, trees) }
 
     // Even with no vacancies, it may have too few trees to save as much.
-    if unexplained_cost * part.sum(patch => patch.size) < best.saving { continue }
+    if saving(part.sum(patch => patch.size), vacant: 0) < best.saving { continue }
     start = find_largest(part) else continue
     trial = grow(part, start, grid, proof_only(trees))
     if trial.beats(best) { best = trial }

@@ -118,7 +118,8 @@ proof fn settled_stays(before: Fit?, best: Fit?, trees: [Vector], given: Region?
 }
 
 proof fn strays_settle(grid: Grid, members: [Vector], best: Fit?, trees: [Vector], given: Region?) {
-  require are_members(members, trees, grid), 2 * (trees.size - members.size) > bar(best, trees).0
+  require are_members(members, trees, grid)
+  require cannot_lead(members.size, best, members, trees)
 
   claim is_settled(grid, best, trees, given)
 
@@ -138,8 +139,7 @@ proof fn vacancies_settle(
 ) {
   require are_distinct(trees), are_members(members, trees, grid)
   require given is some(:convex(_)), are_within(trees, given), is_outline(outline.corners, members)
-  require spot_count(outline.corners, grid) >= 3 * members.size
-  require bar(best, trees) <= (2 * trees.size, 0)
+  require cannot_lead(spot_count(outline.corners, grid), best, members, trees)
 
   claim is_settled(grid, best, trees, given)
 
@@ -159,20 +159,16 @@ spec fn is_cut_for(cut: CutField, field: Field, grid: Grid) -> Bool {
   cut.edges == field.edges and cut.along == grid.steps.along
 }
 
-spec fn cannot_lead(spots: Int, best: Fit?, planted: Int, trees: Int) -> Bool {
-  left = trees - planted
-  if best is some(fit) {
-    (2 * fit.unexplained + fit.vacant, fit.unexplained) <= (2 * left + spots - planted, left)
-  } else {
-    spots >= 3 * planted
-  }
+spec fn cannot_lead(spots: Int, best: Fit?, members: [Vector], trees: [Vector]) -> Bool {
+  left = trees.size - members.size
+  bar(best, trees) <= (2 * left + spots - members.size, left)
 }
 
 proof fn field_settles(grid: Grid, members: [Vector], field: Field, best: Fit?, trees: [Vector]) {
   spec region = Region.field(field)
 
   require are_distinct(trees), are_members(members, trees, grid), are_within(trees, region)
-  require cannot_lead(field_spot_count(field.edges, grid), best, members.size, trees.size)
+  require cannot_lead(field_spot_count(field.edges, grid), best, members, trees)
 
   claim is_settled(grid, best, trees, region)
 
