@@ -1,14 +1,11 @@
 // Chooses the grid that best explains the trees.
-import ./boundary {
-  Boundary, find_triangle, is_one_line, is_outline, is_spot, outline_is_smallest, spot_count,
-}
-import ./field { Field }
+import ./boundary { Boundary, is_one_line, is_outline, outline_is_smallest }
+import ./gauge { SpotGauge }
 import ./grid {
   Grid, Offset, Steps, is_independent, is_on_grid, leads_to, origin_may_move, phase_of,
   phases_tell_grids,
 }
 import ./patches { main_outlines }
-import ./pieces { CutField, field_spot_count }
 import ./region { Region, is_in, is_spot_in, spot_count_in }
 import ./score { Score }
 import ./vector { Vector, all_points, are_distinct, list_counts_points }
@@ -162,7 +159,7 @@ pub fn best_fit(trees: [Vector], candidates: [Steps], given: Region? = none) -> 
       }
     }
 
-    cut: CutField? = if given is some(:field(field)) { field.cut(steps.along) } else { none }
+    gauge: SpotGauge? = if given is some(region) { SpotGauge.of(region, steps) } else { none }
     groups = split_by_grid(trees, steps)
     for _phase, members in groups {
       invariant is_leader(best, candidates, trees, given)
@@ -179,7 +176,10 @@ pub fn best_fit(trees: [Vector], candidates: [Steps], given: Region? = none) -> 
       grid = Grid { origin: members[0], steps }
       proof group_is_grid(members, trees, steps, _phase)
       spec before = best
-      challenge(edit best, grid, members, trees, standing, given, cut)
+      if not is_hopeless(grid, members, best, trees, gauge) {
+        challenge(edit best, grid, members, trees, standing, given)
+      }
+
       proof settled_stays(before, best, trees, given)
       proof phase_is_settled(_phase, grid, best, trees, given)
     }
@@ -193,8 +193,31 @@ pub fn best_fit(trees: [Vector], candidates: [Steps], given: Region? = none) -> 
   best
 }
 
-// Makes the grid the `best` if it's better than that, and than explaining nothing. A given field
-// comes with its `cut` along the grid's rows.
+fn score_to_beat(best: Fit?, trees: [Vector]) -> Score {
+  best?.score() else Score.to_qualify(trees.size)
+}
+
+// Returns true only if the grid can't take the lead. That spares most grids from being measured.
+// `members` are the trees that are on the grid, and the gauge is of the given region, if any.
+fn is_hopeless(
+  grid: Grid,
+  members: [Vector],
+  best: Fit?,
+  trees: [Vector],
+  gauge: SpotGauge?,
+) -> Bool {
+  spec given = gauge?.region
+  proved require is_independent(grid.steps), are_distinct(trees), are_members(members, trees, grid)
+  proved require are_within(trees, given), gauge is none or gauge?.steps == grid.steps
+  claim if result { is_settled(grid, best, trees, given) }
+
+  too_many = score_to_beat(best, trees).losing_vacancies(trees.size - members.size)
+  proof vacancies_settle(grid, members, too_many, best, trees, given)
+  too_many <= 0
+    or (gauge is some(spots) and spots.shows_at_least(members.size + too_many, grid, members))
+}
+
+// Makes the grid the `best` if it's better than that, and than explaining nothing.
 fn challenge(
   edit best: Fit?,
   grid: Grid,
@@ -202,67 +225,18 @@ fn challenge(
   trees: [Vector],
   standing: Set<Vector>,
   given: Region?,
-  cut: CutField?,
 ) {
   proved require is_independent(grid.steps), are_distinct(trees), are_members(members, trees, grid)
   proved require every point: Vector { standing.has(point) == trees.has(point) }
-  proved require are_within(trees, given)
   proved require if best is some(leader) { is_worthwhile(leader, trees, given) }
-  proved require if given is some(:field(field)) and cut is some(pieces) {
-    is_cut_for(pieces, field, grid)
-  }
-
   claim best == old best
     or (best is some(fit) and fit.grid == grid and is_worthwhile(fit, trees, given))
   claim bar(best, trees) <= bar(old best, trees)
   claim is_settled(grid, best, trees, given)
 
-  // The trees off this grid may already cost too much.
-  to_beat = best?.score() else Score.to_qualify(trees.size)
-  losing_spots = members.size + to_beat.losing_vacancies(trees.size - members.size)
-  if members.size >= losing_spots {
-    proof strays_settle(grid, members, best, trees, given)
-    return
-  }
-
-  // A given convex boundary may have many corners, which makes counting its spots slow. It holds at
-  // least those in the members' outline, which may already be too many.
-  if given is some(:convex(_))
-      and Boundary.around(members) is some(outline)
-      and outline.count_spots(grid) >= losing_spots {
-    proof vacancies_settle(grid, members, outline, best, trees, given)
-    return
-  }
-
-  // A field needn't hold that outline, so its own spots are counted, until there are too many.
-  if given is some(:field(field))
-      and cut is some(pieces)
-      and is_seen_to_have(field, pieces, grid, members, losing_spots) {
-    proof field_settles(grid, members, field, best, trees)
-    return
-  }
-
   fit = measure(grid, members, trees, standing, given) else return
-
   proof if bar(best, trees) <= bar(fit, trees) { settled_stays(fit, best, trees, given) }
-  if fit.score() < to_beat { best = fit }
-}
-
-// Returns true only if the field has at least `count` of the grid's spots. It doesn't look if the
-// members are in one line, as those of most of a scattered plan's grids are.
-fn is_seen_to_have(
-  field: Field,
-  cut: CutField,
-  grid: Grid,
-  members: [Vector],
-  count: i128,
-) -> Bool {
-  proved require is_independent(grid.steps), is_cut_for(cut, field, grid)
-  proved require every tree in members { is_on_grid(grid, tree) }
-  claim if result { field_spot_count(field.edges, grid) >= count }
-
-  (a, b, c) = find_triangle(members) else return false
-  [a, b, c].any(tree => field.has_line_of_spots(grid, tree, count)) or cut.has_spots(grid, count)
+  if fit.score() < score_to_beat(best, trees) { best = fit }
 }
 
 // Groups the trees that share a grid with these steps.

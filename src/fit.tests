@@ -4,6 +4,7 @@ import ./grid { shortest_steps }
 import ./model
 import ./plan { Plan }
 import ./samples { Small, at, block, box, convex, points }
+import ./field { Field }
 
 fn fit_of(positions: [Vector]) -> Fit {
   trees = Plan.of(positions).trees

@@ -117,64 +117,34 @@ proof fn settled_stays(before: Fit?, best: Fit?, trees: [Vector], given: Region?
   }
 }
 
-proof fn strays_settle(grid: Grid, members: [Vector], best: Fit?, trees: [Vector], given: Region?) {
-  require are_members(members, trees, grid)
-  require cannot_lead(members.size, best, members, trees)
-
-  claim is_settled(grid, best, trees, given)
-
-  prove every region: Region {
-    unexplained_count(trees, region, grid) >= trees.size - members.size
-      and vacancy_count(trees, region, grid) >= 0
-  }
-}
-
+// A grid leaves at least the trees that are off it unexplained. So it's settled if it has so many
+// vacancies that even then it wouldn't get below the bar.
 proof fn vacancies_settle(
   grid: Grid,
   members: [Vector],
-  outline: Boundary,
+  vacancies: Int,
   best: Fit?,
   trees: [Vector],
   given: Region?,
 ) {
-  require are_distinct(trees), are_members(members, trees, grid)
-  require given is some(:convex(_)), are_within(trees, given), is_outline(outline.corners, members)
-  require cannot_lead(spot_count(outline.corners, grid), best, members, trees)
+  spec strays = trees.size - members.size
 
-  claim is_settled(grid, best, trees, given)
+  require are_distinct(trees), are_members(members, trees, grid), are_within(trees, given)
+  require bar(best, trees) <= (2 * strays + vacancies, strays)
 
-  if given is some(region) and region is :convex(boundary) {
-    prove every point: Vector {
-      if is_spot(outline.corners, grid, point) { is_spot_in(region, grid, point) }
-    } by {
-      outline_is_smallest(outline, members, boundary, point)
-    }
+  claim if vacancies <= 0 { is_settled(grid, best, trees, given) }
+  claim if given is some(region) and spot_count_in(region, grid) >= members.size + vacancies {
+    is_settled(grid, best, trees, given)
+  }
 
-    prove spot_count(outline.corners, grid) <= spot_count_in(region, grid)
+  prove every region: Region {
+    unexplained_count(trees, region, grid) >= strays and vacancy_count(trees, region, grid) >= 0
+  }
+
+  if given is some(region) {
+    prove trees.count(tree => is_spot_in(region, grid, tree)) == members.size
     counts_add_up(trees, region, grid)
   }
-}
-
-spec fn is_cut_for(cut: CutField, field: Field, grid: Grid) -> Bool {
-  cut.edges == field.edges and cut.along == grid.steps.along
-}
-
-spec fn cannot_lead(spots: Int, best: Fit?, members: [Vector], trees: [Vector]) -> Bool {
-  left = trees.size - members.size
-  bar(best, trees) <= (2 * left + spots - members.size, left)
-}
-
-proof fn field_settles(grid: Grid, members: [Vector], field: Field, best: Fit?, trees: [Vector]) {
-  spec region = Region.field(field)
-
-  require are_distinct(trees), are_members(members, trees, grid), are_within(trees, region)
-  require cannot_lead(field_spot_count(field.edges, grid), best, members, trees)
-
-  claim is_settled(grid, best, trees, region)
-
-  prove spot_count_in(region, grid) == field_spot_count(field.edges, grid)
-  prove trees.count(tree => is_spot_in(region, grid, tree)) == members.size
-  counts_add_up(trees, region, grid)
 }
 
 // Two outlines of the same trees hold the same spots, so one measurement stands for both.
