@@ -129,6 +129,11 @@ fn Fit.score(self) -> Score { Score.of(@unexplained, @vacant) }
 // Even scattered trees have a best grid. This one leaves more than a third of them unexplained.
 pub fn Fit.is_doubtful(self) -> Bool { 2 * @unexplained > @planted }
 
+// What every grid is judged against. `standing` has the same trees, to look them up quickly.
+type Search { trees: [Vector], standing: Set<Vector>, given: read Region? }
+  claim are_distinct(@trees) and are_within(@trees, @given)
+  claim every point: Vector { @standing.has(point) == @trees.has(point) }
+
 // Tries each pair of steps from every origin, and returns the cheapest fit. A tie goes to the one
 // that explains more trees, and then to the first. Returns none if every fit costs as much as
 // explaining nothing. The trees have to be distinct, and within the `given` region if any.
@@ -149,7 +154,7 @@ pub fn best_fit(trees: [Vector], candidates: [Steps], given: Region? = none) -> 
     none => none_is_better(candidates, trees, given, 2 * trees.size, 0)
   }
 
-  standing = Set.of(trees)
+  search = Search { trees, standing: Set.of(trees), given }
   var best: Fit? = none
   for at, steps in candidates {
     invariant is_leader(best, candidates, trees, given)
@@ -176,8 +181,8 @@ pub fn best_fit(trees: [Vector], candidates: [Steps], given: Region? = none) -> 
       grid = Grid { origin: members[0], steps }
       proof group_is_grid(members, trees, steps, _phase)
       spec before = best
-      if not is_hopeless(grid, members, best, trees, gauge) {
-        challenge(edit best, grid, members, trees, standing, given)
+      if not search.is_hopeless(grid, members, best, gauge) {
+        search.challenge(edit best, grid, members)
       }
 
       proof settled_stays(before, best, trees, given)
@@ -191,52 +196,6 @@ pub fn best_fit(trees: [Vector], candidates: [Steps], given: Region? = none) -> 
   }
 
   best
-}
-
-fn score_to_beat(best: Fit?, trees: [Vector]) -> Score {
-  best?.score() else Score.to_qualify(trees.size)
-}
-
-// Returns true only if the grid can't take the lead. That spares most grids from being measured.
-// `members` are the trees that are on the grid, and the gauge is of the given region, if any.
-fn is_hopeless(
-  grid: Grid,
-  members: [Vector],
-  best: Fit?,
-  trees: [Vector],
-  gauge: SpotGauge?,
-) -> Bool {
-  spec given = gauge?.region
-  proved require is_independent(grid.steps), are_distinct(trees), are_members(members, trees, grid)
-  proved require are_within(trees, given), gauge is none or gauge?.steps == grid.steps
-  claim if result { is_settled(grid, best, trees, given) }
-
-  too_many = score_to_beat(best, trees).losing_vacancies(trees.size - members.size)
-  proof vacancies_settle(grid, members, too_many, best, trees, given)
-  too_many <= 0
-    or (gauge is some(spots) and spots.shows_at_least(members.size + too_many, grid, members))
-}
-
-// Makes the grid the `best` if it's better than that, and than explaining nothing.
-fn challenge(
-  edit best: Fit?,
-  grid: Grid,
-  members: [Vector],
-  trees: [Vector],
-  standing: Set<Vector>,
-  given: Region?,
-) {
-  proved require is_independent(grid.steps), are_distinct(trees), are_members(members, trees, grid)
-  proved require every point: Vector { standing.has(point) == trees.has(point) }
-  proved require if best is some(leader) { is_worthwhile(leader, trees, given) }
-  claim best == old best
-    or (best is some(fit) and fit.grid == grid and is_worthwhile(fit, trees, given))
-  claim bar(best, trees) <= bar(old best, trees)
-  claim is_settled(grid, best, trees, given)
-
-  fit = measure(grid, members, trees, standing, given) else return
-  proof if bar(best, trees) <= bar(fit, trees) { settled_stays(fit, best, trees, given) }
-  if fit.score() < score_to_beat(best, trees) { best = fit }
 }
 
 // Groups the trees that share a grid with these steps.
@@ -263,85 +222,106 @@ fn split_by_grid(trees: [Vector], steps: Steps) -> Map<(i128, i128), List<Vector
   groups
 }
 
-// `members` are the standing trees that are on the grid. Returns none if they outline no area,
-// since one line of trees is no evidence for a second step.
-fn measure(
-  grid: Grid,
-  members: [Vector],
-  trees: [Vector],
-  standing: Set<Vector>,
-  given: Region?,
-) -> Fit? {
-  proved require is_independent(grid.steps), are_distinct(trees), are_members(members, trees, grid)
-  proved require every point: Vector { standing.has(point) == trees.has(point) }
-  claim (result is none) == is_one_line(outlined_trees(trees, grid, given))
+fn Search.score_to_beat(self, best: Fit?) -> Score {
+  best?.score() else Score.to_qualify(@trees.size)
+}
+
+// Returns true only if the grid can't take the lead, which spares most grids from being measured.
+// Here and below, `members` are the trees that are on the grid.
+fn Search.is_hopeless(self, grid: Grid, members: [Vector], best: Fit?, gauge: SpotGauge?) -> Bool {
+  proved require is_independent(grid.steps), are_members(members, @trees, grid)
+  proved require if gauge is some(it) { @given == it.region and it.steps == grid.steps }
+  claim if result { is_settled(grid, best, @trees, @given) }
+
+  too_many = @score_to_beat(best).losing_vacancies(@trees.size - members.size)
+  proof vacancies_settle(grid, members, too_many, best, @trees, @given)
+  too_many <= 0 or (gauge is some(it) and it.shows_at_least(members.size + too_many, grid, members))
+}
+
+// Makes the grid the `best` if it's better than that, and than explaining nothing.
+fn Search.challenge(self, edit best: Fit?, grid: Grid, members: [Vector]) {
+  proved require is_independent(grid.steps), are_members(members, @trees, grid)
+  proved require if best is some(leader) { is_worthwhile(leader, @trees, @given) }
+  claim best == old best
+    or (best is some(fit) and fit.grid == grid and is_worthwhile(fit, @trees, @given))
+  claim bar(best, @trees) <= bar(old best, @trees)
+  claim is_settled(grid, best, @trees, @given)
+
+  fit = @measure(grid, members) else return
+  proof if bar(best, @trees) <= bar(fit, @trees) { settled_stays(fit, best, @trees, @given) }
+  if fit.score() < @score_to_beat(best) { best = fit }
+}
+
+// Returns none if the members outline no area, since one line of trees is no evidence for a second
+// step.
+fn Search.measure(self, grid: Grid, members: [Vector]) -> Fit? {
+  proved require is_independent(grid.steps), are_members(members, @trees, grid)
+  claim (result is none) == is_one_line(outlined_trees(@trees, grid, @given))
   claim if result is some(fit) {
-    fit.grid == grid and is_measured(fit, trees, given) and is_settled(grid, fit, trees, given)
+    fit.grid == grid and is_measured(fit, @trees, @given) and is_settled(grid, fit, @trees, @given)
   }
 
   proof filters_compose(
-    trees,
+    @trees,
     tree => is_on_grid(grid, tree),
-    tree => given is not none or has_neighbor(tree, grid.steps, trees),
+    tree => @given is not none or has_neighbor(tree, grid.steps, @trees),
   )
-  proof if members.size < 3 { two_are_one_line(outlined_trees(trees, grid, given)) }
+  proof if members.size < 3 { two_are_one_line(outlined_trees(@trees, grid, @given)) }
   if members.size < 3 { return none }
 
-  outlined = members.filter(tree => {
-    given is not none or not is_remote(tree, grid.steps, standing)
-  })
-
-  prove every tree in members {
-    (given is not none or not is_remote(tree, grid.steps, standing))
-      == (given is not none or has_neighbor(tree, grid.steps, trees))
-  }
-
-  prove outlined == outlined_trees(trees, grid, given)
+  outlined = if @given is none { @without_remote(members, grid.steps) } else { copy members }
+  prove outlined == outlined_trees(@trees, grid, @given)
   outline = try Boundary.around(outlined)
-  whole = fit_within(given else :convex(outline), grid, members, trees)
-  proof measure_settles(whole, trees, given)
-  if given is not none or whole.vacant == 0 { return whole }
+  whole = @fit_within(@given else :convex(outline), grid, members)
+  proof measure_settles(whole, @trees, @given)
+  if @given is not none or whole.vacant == 0 { return whole }
 
   // Several mistyped trees may be neighbors, or another planting may share the grid.
   var best = whole
   for main in main_outlines(outlined, grid) {
-    invariant best.grid == grid and is_measured(best, trees, given)
-    invariant is_settled(grid, best, trees, given)
+    invariant best.grid == grid and is_measured(best, @trees, @given)
+    invariant is_settled(grid, best, @trees, @given)
 
-    fit = fit_within(:convex(main), grid, members, trees)
-    proof if fit.score() < best.score() { settled_stays(best, fit, trees, given) }
+    fit = @fit_within(:convex(main), grid, members)
+    proof if fit.score() < best.score() { settled_stays(best, fit, @trees, @given) }
     if fit.score() < best.score() { best = fit }
   }
 
   best
 }
 
-fn fit_within(take region: Region, grid: Grid, members: [Vector], trees: [Vector]) -> Fit {
-  proved require is_independent(grid.steps), are_distinct(trees), are_members(members, trees, grid)
+fn Search.fit_within(self, take region: Region, grid: Grid, members: [Vector]) -> Fit {
+  proved require is_independent(grid.steps), are_members(members, @trees, grid)
   claim result.grid == grid and result.region == old region
-  claim result.vacant == vacancy_count(trees, result.region, grid)
-  claim result.unexplained == unexplained_count(trees, result.region, grid)
-  claim result.planted + result.unexplained == trees.size
+  claim result.vacant == vacancy_count(@trees, result.region, grid)
+  claim result.unexplained == unexplained_count(@trees, result.region, grid)
+  claim result.planted + result.unexplained == @trees.size
 
   planted = members.count(tree => region.contains(tree))
-  prove planted == trees.count(tree => is_spot_in(region, grid, tree))
-  proof counts_add_up(trees, region, grid)
+  prove planted == @trees.count(tree => is_spot_in(region, grid, tree))
+  proof counts_add_up(@trees, region, grid)
   vacant = region.count_spots(grid) - planted
-  Fit { grid, region, planted, vacant, unexplained: trees.size - planted }
+  Fit { grid, region, planted, vacant, unexplained: @trees.size - planted }
 }
 
 // A mistyped position may land on the grid by chance, far from the orchard. If the outline took it
 // in, the right grid would be charged for all of the ground in between.
-fn is_remote(tree: Vector, steps: Steps, standing: Set<Vector>) -> Bool {
-  claim result == not any other in standing { is_near(tree, steps, other) }
+fn Search.without_remote(self, members: [Vector], steps: Steps) -> List<Vector> {
+  claim result == members.filter(tree => has_neighbor(tree, steps, @trees))
+
+  members.filter(tree => not @is_remote(tree, steps))
+}
+
+fn Search.is_remote(self, tree: Vector, steps: Steps) -> Bool {
+  claim result == not has_neighbor(tree, steps, @trees)
 
   grid = Grid { origin: tree, steps }
   for rows in -remote_beyond..remote_beyond + 1 {
     for positions in -remote_beyond..remote_beyond + 1 {
-      invariant is_bare_before(grid, standing, rows, positions)
+      invariant is_bare_before(grid, @standing, rows, positions)
 
       other = grid.spot(Offset { rows, positions })
-      if other != tree and standing.has(other) { return false }
+      if other != tree and @standing.has(other) { return false }
     }
   }
 

@@ -1,10 +1,10 @@
 import random
 import ./candidates { candidate_steps }
+import ./field { Field }
 import ./grid { shortest_steps }
 import ./model
 import ./plan { Plan }
 import ./samples { Small, at, block, box, convex, points }
-import ./field { Field }
 
 fn fit_of(positions: [Vector]) -> Fit {
   trees = Plan.of(positions).trees
