@@ -5,15 +5,12 @@ import ./grid {
   Grid, Offset, Steps, is_independent, is_on_grid, leads_to, origin_may_move, phase_of,
   phases_tell_grids,
 }
-import ./patches { main_outlines }
+import ./patches { has_neighbor, main_outlines, without_remote }
 import ./region { Region, is_in, is_spot_in, spot_count_in }
 import ./score { Score }
 import ./vector { Vector, all_points, are_distinct, list_counts_points }
 
 part proofs/fit
-
-// A tree with no other within this many of each step doesn't stretch the outline out to itself.
-pub const remote_beyond = 2
 
 type Vacancies = i128 where it >= 0
 
@@ -30,20 +27,6 @@ pub spec fn vacancy_count(trees: [Vector], region: Region, grid: Grid) -> Int {
 pub spec fn unexplained_count(trees: [Vector], region: Region, grid: Grid) -> Int {
   opaque
   trees.count(tree => not is_spot_in(region, grid, tree))
-}
-
-// The other point is within two rows and two positions of the tree, on its grid.
-spec fn is_near(tree: Vector, steps: Steps, other: Vector) -> Bool {
-  other != tree and any offset: Offset {
-    -2 <= offset.rows <= 2
-      and -2 <= offset.positions <= 2
-      and leads_to(Grid { origin: tree, steps }, offset.rows, offset.positions, other)
-  }
-}
-
-spec fn has_neighbor(tree: Vector, steps: Steps, trees: [Vector]) -> Bool {
-  opaque
-  any other in trees { is_near(tree, steps, other) }
 }
 
 spec fn outlined_trees(trees: [Vector], grid: Grid, given: Region?) -> [Vector] {
@@ -261,16 +244,10 @@ fn Search.measure(self, grid: Grid, members: [Vector]) -> Fit? {
     fit.grid == grid and is_measured(fit, @trees, @given) and is_settled(grid, fit, @trees, @given)
   }
 
-  proof filters_compose(
-    @trees,
-    tree => is_on_grid(grid, tree),
-    tree => @given is not none or has_neighbor(tree, grid.steps, @trees),
-  )
   proof if members.size < 3 { two_are_one_line(outlined_trees(@trees, grid, @given)) }
   if members.size < 3 { return none }
 
-  outlined = if @given is none { @without_remote(members, grid.steps) } else { copy members }
-  prove outlined == outlined_trees(@trees, grid, @given)
+  outlined = @trees_to_outline(grid, members)
   outline = try Boundary.around(outlined)
   whole = @fit_within(@given else :convex(outline), grid, members)
   proof measure_settles(whole, @trees, @given)
@@ -290,6 +267,21 @@ fn Search.measure(self, grid: Grid, members: [Vector]) -> Fit? {
   best
 }
 
+// A mistyped position may land on the grid by chance, far from any other tree. If the outline took
+// it in, the right grid would be charged for all of the ground in between.
+fn Search.trees_to_outline(self, grid: Grid, members: [Vector]) -> List<Vector> {
+  proved require are_members(members, @trees, grid)
+  claim result == outlined_trees(@trees, grid, @given)
+
+  proof filters_compose(
+    @trees,
+    tree => is_on_grid(grid, tree),
+    tree => @given is not none or has_neighbor(tree, grid.steps, @trees),
+  )
+  if @given is not none { return copy members }
+  without_remote(members, grid.steps, @standing, proof_only(@trees))
+}
+
 fn Search.fit_within(self, take region: Region, grid: Grid, members: [Vector]) -> Fit {
   proved require is_independent(grid.steps), are_members(members, @trees, grid)
   claim result.grid == grid and result.region == old region
@@ -302,28 +294,4 @@ fn Search.fit_within(self, take region: Region, grid: Grid, members: [Vector]) -
   proof counts_add_up(@trees, region, grid)
   vacant = region.count_spots(grid) - planted
   Fit { grid, region, planted, vacant, unexplained: @trees.size - planted }
-}
-
-// A mistyped position may land on the grid by chance, far from the orchard. If the outline took it
-// in, the right grid would be charged for all of the ground in between.
-fn Search.without_remote(self, members: [Vector], steps: Steps) -> List<Vector> {
-  claim result == members.filter(tree => has_neighbor(tree, steps, @trees))
-
-  members.filter(tree => not @is_remote(tree, steps))
-}
-
-fn Search.is_remote(self, tree: Vector, steps: Steps) -> Bool {
-  claim result == not has_neighbor(tree, steps, @trees)
-
-  grid = Grid { origin: tree, steps }
-  for rows in -remote_beyond..remote_beyond + 1 {
-    for positions in -remote_beyond..remote_beyond + 1 {
-      invariant is_bare_before(grid, @standing, rows, positions)
-
-      other = grid.spot(Offset { rows, positions })
-      if other != tree and @standing.has(other) { return false }
-    }
-  }
-
-  true
 }

@@ -1,9 +1,76 @@
 // Outlines the main part of a grid's trees, without any patches of them that lie far from the rest.
 import ./boundary { Boundary }
-import ./fit { remote_beyond }
-import ./grid { Grid, Offset, Steps, is_independent }
+import ./grid { Grid, Offset, Steps, is_independent, leads_to }
 import ./score { saving }
 import ./vector { Vector }
+
+part proofs/patches
+
+// Trees are near each other if they're within this many of each step.
+const near_reach = 2
+
+// The other point is within two rows and two positions of the tree, on its grid.
+spec fn is_near(tree: Vector, steps: Steps, other: Vector) -> Bool {
+  other != tree and any offset: Offset {
+    -2 <= offset.rows <= 2
+      and -2 <= offset.positions <= 2
+      and leads_to(Grid { origin: tree, steps }, offset.rows, offset.positions, other)
+  }
+}
+
+pub spec fn has_neighbor(tree: Vector, steps: Steps, trees: [Vector]) -> Bool {
+  opaque
+  any other in trees { is_near(tree, steps, other) }
+}
+
+// The differences from any spot to the others that are near it.
+fn near_gaps(steps: Steps) -> List<Vector> {
+  claim every tree: Vector {
+    every other: Vector {
+      is_near(tree, steps, other) == any gap in result { is_gap(gap, tree, other) }
+    }
+  } by {
+    gaps_tell_near(result, steps, tree, other)
+  }
+
+  var gaps = List<Vector>()
+  for rows in -near_reach..near_reach + 1 {
+    invariant lead_only_near(gaps, steps) and reach_up_to(gaps, steps, rows, -2)
+
+    for positions in -near_reach..near_reach + 1 {
+      invariant lead_only_near(gaps, steps) and reach_up_to(gaps, steps, rows, positions)
+
+      gap = steps.walk(Offset { rows, positions })
+      if gap.x != 0 or gap.y != 0 { gaps.push(gap) }
+    }
+  }
+
+  gaps
+}
+
+// Keeps the members that have a standing tree near them.
+pub fn without_remote(
+  members: [Vector],
+  steps: Steps,
+  standing: Set<Vector>,
+  trees: ProofOnly<[Vector]>,
+) -> List<Vector> {
+  proved require every point: Vector { standing.has(point) == trees.has(point) }
+  claim result == members.filter(tree => has_neighbor(tree, steps, trees))
+
+  gaps = near_gaps(steps)
+  prove every tree in members {
+    has_neighbor(tree, steps, trees) == has_tree_at_gap(tree, gaps, standing)
+  }
+
+  members.filter(tree => not is_remote(tree, gaps, standing))
+}
+
+fn is_remote(tree: Vector, gaps: [Vector], standing: Set<Vector>) -> Bool {
+  claim result == not has_tree_at_gap(tree, gaps, standing)
+
+  not gaps.any(gap => standing.has(tree.plus(gap)))
+}
 
 // Some rows or positions, including both ends.
 data Span { low: Int, high: Int }
@@ -174,24 +241,23 @@ fn outline_of(points: [Vector]) -> Boundary {
   Boundary.around(points) else panic("the first patch isn't one line")
 }
 
-// Trees that aren't remote from each other share a patch. The patches are in order of their first.
+// Trees that are near each other share a patch. The patches are in order of their first.
 fn split_into_patches(trees: [Vector], steps: Steps) -> List<List<Vector>> {
   claim every patch in result {
     every tree in patch { trees.has(tree) }
   }
 
+  gaps = near_gaps(steps)
   var left = Set.of(trees), patches = List<List<Vector>>()
   for first in trees {
     if not left.swap_remove(first) { continue }
 
     var patch: List<Vector> = [first], done = 0
     while done < patch.size {
-      grid = Grid { origin: patch[done], steps }
-      for rows in -remote_beyond..=remote_beyond {
-        for positions in -remote_beyond..=remote_beyond {
-          other = grid.spot(Offset { rows, positions })
-          if left.swap_remove(other) { patch.push(other) }
-        }
+      tree = patch[done]
+      for gap in gaps {
+        other = tree.plus(gap)
+        if left.swap_remove(other) { patch.push(other) }
       }
 
       done += 1

@@ -58,20 +58,6 @@ proof fn filters_compose(points: [Vector], first: fn(Vector) -> Bool, second: fn
     == points.filter(point => first(point) and second(point))
 }
 
-// No other tree stands on the nearby spots that come before this one.
-spec fn is_bare_before(grid: Grid, standing: Set<Vector>, rows: Int, positions: Int) -> Bool {
-  every other in standing {
-    every offset: Offset {
-      if -2 <= offset.rows
-          and -2 <= offset.positions <= 2
-          and (offset.rows < rows or (offset.rows == rows and offset.positions < positions))
-          and leads_to(grid, offset.rows, offset.positions, other) {
-        other == grid.origin
-      }
-    }
-  }
-}
-
 spec fn is_worthwhile(fit: Fit, trees: [Vector], given: Region?) -> Bool {
   is_measured(fit, trees, given) and fit.vacant < 2 * fit.planted
 }
