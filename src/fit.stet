@@ -5,7 +5,8 @@ import ./grid {
   Grid, Offset, Steps, is_independent, is_on_grid, leads_to, origin_may_move, phase_of,
   phases_tell_grids,
 }
-import ./patches { has_neighbor, main_outlines, without_remote }
+import ./outlines { main_outlines }
+import ./patches { has_neighbor, without_remote }
 import ./region { Region, is_in, is_spot_in, spot_count_in }
 import ./score { Score }
 import ./vector { Vector, all_points, are_distinct, list_counts_points }

@@ -1,7 +1,6 @@
-// Outlines the main part of a grid's trees, without any patches of them that lie far from the rest.
+// Finds the patches that a grid's trees stand in, and the empty lanes between those.
 import ./boundary { Boundary }
 import ./grid { Grid, Offset, Steps, is_independent, leads_to }
-import ./score { saving }
 import ./vector { Vector }
 
 part proofs/patches
@@ -73,7 +72,7 @@ fn is_remote(tree: Vector, gaps: [Vector], standing: Set<Vector>) -> Bool {
 }
 
 // Some rows or positions, including both ends.
-data Span { low: Int, high: Int }
+pub data Span { low: Int, high: Int }
 
 fn Span.of(numbers: [Int]) -> Span {
   low = numbers.min() else panic("a patch has trees")
@@ -84,7 +83,7 @@ fn Span.of(numbers: [Int]) -> Span {
 fn Span.width(self) -> Int { @high - @low + 1 }
 
 // A patch that's one line has its two ends as corners.
-data Patch { size: Int, corners: List<Vector>, rows: Span, positions: Span }
+pub data Patch { size: Int, corners: List<Vector>, rows: Span, positions: Span }
 
 fn Patch.of(trees: [Vector], grid: Grid) -> Patch {
   proved require is_independent(grid.steps)
@@ -97,113 +96,57 @@ fn Patch.of(trees: [Vector], grid: Grid) -> Patch {
   Patch { size: trees.size, corners, rows, positions }
 }
 
-spec fn are_among(patches: [Patch], trees: [Vector]) -> Bool {
+pub spec fn are_among(patches: [Patch], trees: [Vector]) -> Bool {
   every patch in patches {
     every corner in patch.corners { trees.has(corner) }
   }
 }
 
-// An outline of some patches, and how much less it costs than leaving their trees unexplained. Only
-// the trees that were taken in count as planted, though the outline may hold others.
-data Trial { outline: Boundary, taken: Int, saving: i128 }
-
-fn Trial.of(take outline: Boundary, taken: Int, grid: Grid) -> Trial {
+// Returns the patches from the largest, or no patches if the trees don't split. The trees have to
+// be on the grid.
+pub fn split_into_patches(trees: [Vector], grid: Grid) -> List<Patch> {
   proved require is_independent(grid.steps)
+  claim are_among(result, trees)
 
-  vacant = outline.count_spots(grid) - taken
-  Trial { outline, taken, saving: saving(taken, vacant) }
-}
-
-fn Trial.beats(self, other: Trial) -> Bool {
-  (-@saving, -@taken, @outline.corners) < (-other.saving, -other.taken, other.outline.corners)
-}
-
-// Proposes the outline that grows among all of the patches. A far block can mislead that, so
-// they're also parted at their widest lanes, again and again, and each part grows an outline by
-// itself. The best of those is proposed too. The largest patch may be a hedge round the orchard, so
-// the last outline grows from the patch that saves most by itself. The trees have to be on the
-// grid.
-pub fn main_outlines(trees: [Vector], grid: Grid) -> List<Boundary> {
-  proved require is_independent(grid.steps)
-  claim every main in result {
-    every corner in main.corners { trees.has(corner) }
-  }
-
-  groups = split_into_patches(trees, grid.steps)
+  groups = group_near_trees(trees, grid.steps)
   if groups.size < 2 { return [] }
 
   var patches = groups.map(group => Patch.of(group, grid))
   patches.sort_by(patch => -patch.size)
-  largest = find_largest(patches) else return []
-  first = grow(patches, largest, grid, proof_only(trees))
-
-  var best = first, parts = split_at_lanes(patches)
-  while parts.pop() is some(part) {
-    invariant every it in parts { are_among(it, trees) }
-
-    // Even with no vacancies, it may have too few trees to save as much.
-    if saving(part.sum(patch => patch.size), vacant: 0) < best.saving { continue }
-    start = find_largest(part) else continue
-    trial = grow(part, start, grid, proof_only(trees))
-    if trial.beats(best) { best = trial }
-    parts += split_at_lanes(part)
-  }
-
-  var outlines: List<Boundary> = [first.outline]
-  outlines.push_unique(best.outline)
-  if find_best_alone(patches, grid) is some(start) and start != largest {
-    outlines.push_unique(grow(patches, start, grid, proof_only(trees)).outline)
-  }
-
-  outlines
+  patches
 }
 
-// Finds the largest patch that isn't one line. The patches have to be in order from the largest.
-fn find_largest(patches: [Patch]) -> Int? { patches.find_where(patch => patch.corners.size >= 3) }
-
-// Finds the first patch that saves most within its own outline. One line has no outline.
-fn find_best_alone(patches: [Patch], grid: Grid) -> Int? {
-  proved require is_independent(grid.steps)
-
-  var ranks = List<(i128, Int)>()
-  for at, patch in patches {
-    outline = Boundary.around(patch.corners) else continue
-    ranks.push((-Trial.of(outline, patch.size, grid).saving, at))
+// Trees that are near each other share a group. The groups are in order of their first.
+fn group_near_trees(trees: [Vector], steps: Steps) -> List<List<Vector>> {
+  claim every group in result {
+    every tree in group { trees.has(tree) }
   }
 
-  ranks.min()?.1
-}
+  gaps = near_gaps(steps)
+  var left = Set.of(trees), groups = List<List<Vector>>()
+  for first in trees {
+    if not left.swap_remove(first) { continue }
 
-// Begins with the patch at `start`, which mustn't be one line. Takes in the others from the
-// nearest, and stops where that's cheapest.
-fn grow(patches: [Patch], start: Int, grid: Grid, trees: ProofOnly<[Vector]>) -> Trial {
-  proved require is_independent(grid.steps), are_among(patches, trees)
-  claim every corner in result.outline.corners { trees.has(corner) }
+    var group: List<Vector> = [first], done = 0
+    while done < group.size {
+      tree = group[done]
+      for gap in gaps {
+        other = tree.plus(gap)
+        if left.swap_remove(other) { group.push(other) }
+      }
 
-  var trial = Trial.of(outline_of(patches[start].corners), patches[start].size, grid), best = trial
+      done += 1
+    }
 
-  // The nearest patch is the one that would widen the outline least.
-  var others = List<(i128, Int)>()
-  for at, patch in patches {
-    if at == start { continue }
-    others.push((outline_of(copy trial.outline.corners + patch.corners).count_spots(grid), at))
+    groups.push(group)
   }
 
-  others.sort()
-  for (_, at) in others {
-    invariant every corner in trial.outline.corners { trees.has(corner) }
-
-    outline = outline_of(trial.outline.corners + patches[at].corners)
-    trial = Trial.of(outline, trial.taken + patches[at].size, grid)
-    if trial.beats(best) { best = trial }
-  }
-
-  best
+  groups
 }
 
 // Parts the patches at each lane that's over half as wide as the widest, and keeps their order.
 // Returns no parts if there's no lane.
-fn split_at_lanes(patches: [Patch]) -> List<List<Patch>> {
+pub fn split_at_lanes(patches: [Patch]) -> List<List<Patch>> {
   claim every part in result {
     every patch in part { patches.has(patch) }
   }
@@ -232,39 +175,4 @@ fn lanes_between(take spans: List<Span>) -> List<Span> {
 
 fn lanes_before(lanes: [Span], span: Span) -> Int {
   lanes.partition_point(lane => lane.high < span.low)
-}
-
-// The points include the corners of the patch that an outline began with.
-fn outline_of(points: [Vector]) -> Boundary {
-  claim every corner in result.corners { points.has(corner) }
-
-  Boundary.around(points) else panic("the first patch isn't one line")
-}
-
-// Trees that are near each other share a patch. The patches are in order of their first.
-fn split_into_patches(trees: [Vector], steps: Steps) -> List<List<Vector>> {
-  claim every patch in result {
-    every tree in patch { trees.has(tree) }
-  }
-
-  gaps = near_gaps(steps)
-  var left = Set.of(trees), patches = List<List<Vector>>()
-  for first in trees {
-    if not left.swap_remove(first) { continue }
-
-    var patch: List<Vector> = [first], done = 0
-    while done < patch.size {
-      tree = patch[done]
-      for gap in gaps {
-        other = tree.plus(gap)
-        if left.swap_remove(other) { patch.push(other) }
-      }
-
-      done += 1
-    }
-
-    patches.push(patch)
-  }
-
-  patches
 }
