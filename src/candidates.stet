@@ -42,7 +42,7 @@ pub fn candidate_steps(trees: [Vector]) -> List<Steps> {
   if candidates.is_empty() { return [] }
 
   // Where beds are close together, every tree's nearest neighbor may be in another row.
-  for tree in trees { leads.add(tree, [along]) }
+  for tree in trees { leads.add(tree, along) }
   for steps in stacked_steps(trees, leads) { candidates.push_unique(steps) }
   candidates
 }
@@ -89,7 +89,7 @@ fn neighbor_differences(trees: [Vector], edit leads: Leads) -> Tally {
   for tree in trees {
     spec was_empty = tally.is_empty()
     nearest = index.nearest(tree, neighbors_per_tree)
-    leads.add(tree, nearest)
+    if nearest.first() is some(step) { leads.add(tree, step) }
     for done, difference in nearest {
       invariant has_differences(tally, trees)
       invariant tally.is_empty() == (was_empty and done == 0)

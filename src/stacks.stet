@@ -14,14 +14,15 @@ pub type Leads { by_step: Map<Vector, List<Vector>> }
 
 pub fn Leads.new() -> Leads { Leads { by_step: Map() } }
 
-// `nearest` leads to the tree's neighbors, from the nearest. Only the first is followed.
-pub fn Leads.add(edit self, tree: Vector, nearest: [Vector]) {
-  step = nearest.first() else return
+pub fn Leads.add(edit self, tree: Vector, step: Vector) {
   @by_step.get_or_insert(step.forward(), []).push(tree)
 }
 
-// The size of each run, by its middle tree.
-type Runs = Map<Vector, Int>
+// Some runs of one step. Each is known by its middle tree, and they're in order from right to left.
+type Runs { along: Vector, middles: List<Vector>, sizes: Map<Vector, Int>, index: nearby.Index }
+
+// The stacks of some runs. For each run and pair of steps, it has the largest that ends there.
+type Stacks { runs: read Runs, size_up_to: Map<(Vector, Steps), Int> = Map() }
 
 // The size of the largest stack that has each pair of steps.
 type Largest = Map<Steps, Int>
@@ -30,15 +31,24 @@ type Largest = Map<Steps, Int>
 pub fn stacked_steps(trees: [Vector], take leads: Leads) -> List<Steps> {
   claim every steps in result { are_shortest(steps) }
 
+  standing = Set.of(trees)
+  var largest = Largest(), between_runs = Leads()
+  for along, starts in take leads.by_step {
+    runs = Runs.through(starts, along, standing)
+    var stacks = Stacks { runs }
+    for middle in runs.middles {
+      gaps = runs.gaps_from(middle)
+      stacks.add(middle, gaps, edit largest)
+      if gaps.first() is some(step) { between_runs.add(middle, step) }
+    }
+  }
+
   // A tree's nearest neighbor may be across its bed. Those short runs stand side by side along the
   // bed, so a second round follows the step from each run to the nearest.
-  standing = Set.of(trees)
-  var largest = Largest()
-  for _ in 0..2 {
-    followed = replace(edit leads, Leads())
-    for along, starts in followed.by_step {
-      stack_up(runs_through(starts, along, standing), along, edit largest, edit leads)
-    }
+  for along, starts in between_runs.by_step {
+    runs = Runs.through(starts, along, standing)
+    var stacks = Stacks { runs }
+    for middle in runs.middles { stacks.add(middle, runs.gaps_from(middle), edit largest) }
   }
 
   var ranked = largest.entry_list()
@@ -46,8 +56,8 @@ pub fn stacked_steps(trees: [Vector], take leads: Leads) -> List<Steps> {
   ranked.first_items(stacked_steps_tried).map(entry => entry.key)
 }
 
-fn runs_through(starts: [Vector], along: Vector, standing: Set<Vector>) -> Runs {
-  var runs = Runs(), seen = Set<Vector>()
+fn Runs.through(starts: [Vector], along: Vector, standing: Set<Vector>) -> Runs {
+  var sizes = Map<Vector, Int>(), seen = Set<Vector>()
   for start in starts {
     if seen.has(start) { continue }
 
@@ -58,37 +68,38 @@ fn runs_through(starts: [Vector], along: Vector, standing: Set<Vector>) -> Runs 
       size += 1
     }
 
-    runs[first.plus(along.times(size / 2))] = size
+    sizes[first.plus(along.times(size / 2))] = size
   }
 
-  runs
+  middles = sizes.keys().sorted_by(middle => along.cross(middle))
+  index = nearby.Index.of(middles)
+  Runs { along, middles, sizes, index }
 }
 
-// Puts each run on the stacks of those near it that are to the right of `along`.
-fn stack_up(runs: Runs, along: Vector, edit largest: Largest, edit leads: Leads) {
+// The differences from one run's middle to those of the nearest others, from the nearest.
+fn Runs.gaps_from(self, middle: Vector) -> List<Vector> {
+  @index.nearest(middle, neighbors_per_run)
+}
+
+// Puts a run on the stacks of those at its `gaps` that are to its right, so add them in order.
+fn Stacks.add(edit self, middle: Vector, gaps: [Vector], edit largest: Largest) {
   proved require every steps, _ in largest { are_shortest(steps) }
   claim every steps, _ in largest { are_shortest(steps) }
 
-  middles = runs.keys().sorted_by(middle => along.cross(middle))
-  index = nearby.Index.of(middles)
-  var size_up_to = Map<(Vector, Steps), Int>()
-  for middle in middles {
-    nearest = index.nearest(middle, neighbors_per_run)
-    leads.add(middle, nearest)
-    for gap in nearest {
-      if along.cross(gap) >= 0 { continue }
+  along = @runs.along
+  for gap in gaps {
+    if along.cross(gap) >= 0 { continue }
 
-      // If the grid has two shorter steps, these runs only cross its rows and positions.
-      steps = shortest_steps(along, gap) else panic("the gap leaves the run's line")
-      if along != steps.along and along != steps.across { continue }
+    // If the grid has two shorter steps, these runs only cross its rows and positions.
+    steps = shortest_steps(along, gap) else panic("the gap leaves the run's line")
+    if along != steps.along and along != steps.across { continue }
 
-      // Both count as the shorter, so that a long hedge lends nothing to a row beside it.
-      previous = middle.plus(gap)
-      width = min(runs[middle], runs[previous])
-      size = max(size_up_to.get((previous, steps)) else 0, width) + width
-      raise(edit size_up_to.get_or_insert((middle, steps), size), size)
-      raise(edit largest.get_or_insert(steps, size), size)
-    }
+    // Both count as the shorter, so that a long hedge lends nothing to a row beside it.
+    previous = middle.plus(gap)
+    width = min(@runs.sizes[middle], @runs.sizes[previous])
+    size = max(@size_up_to.get((previous, steps)) else 0, width) + width
+    raise(edit @size_up_to.get_or_insert((middle, steps), size), size)
+    raise(edit largest.get_or_insert(steps, size), size)
   }
 }
 
