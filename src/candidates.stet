@@ -12,14 +12,55 @@ const neighbors_per_tree = 8
 const neighbor_steps_tried = 12
 const row_steps_tried = 4
 
+// How often each difference was seen. A difference and its opposite count as one.
+type Tally = Map<Vector, Int>
+
+// Finding each tree's nearest neighbors is slow, so it's done once. This has the differences to all
+// of them, and a lead to the nearest.
+data Neighbors { tally: Tally, leads: Leads }
+
 // Returns each proposed grid's shortest steps once. There are none only if the trees, which have to
-// be distinct, are all in one line.
+// be distinct, are all in one line. These are stages 1 to 3 in README.md.
 pub fn candidate_steps(trees: [Vector]) -> List<Steps> {
   claim every steps in result { are_shortest(steps) }
   claim result.is_empty() == is_one_line(trees)
 
-  var leads = Leads()
-  var differences = commonest(neighbor_differences(trees, edit leads), neighbor_steps_tried)
+  Neighbors { tally, leads } = take Neighbors.of(trees)
+  differences = common_differences(trees, tally)
+
+  var candidates = reduced_pairs(differences)
+  if candidates.is_empty() { return [] }
+
+  for steps in stacked_steps(trees, leads, differences[0]) { candidates.push_unique(steps) }
+  candidates
+}
+
+fn Neighbors.of(trees: [Vector]) -> Neighbors {
+  claim is_neighbor_tally(result.tally, trees)
+
+  index = nearby.Index.of(trees)
+  var tally = Tally(), leads = Leads()
+  for tree in trees {
+    spec was_empty = tally.is_empty()
+    nearest = index.nearest(tree, neighbors_per_tree)
+    if nearest.first() is some(step) { leads.add(tree, step) }
+    for done, difference in nearest {
+      invariant has_differences(tally, trees)
+      invariant tally.is_empty() == (was_empty and done == 0)
+
+      tally.increment(difference.forward())
+    }
+  }
+
+  Neighbors { tally, leads }
+}
+
+// Returns the commonest differences between neighbors, from the commonest, and then between rows.
+fn common_differences(trees: [Vector], take between_neighbors: Tally) -> List<Vector> {
+  proved require is_neighbor_tally(between_neighbors, trees)
+  claim are_parallel(result) == is_one_line(trees)
+
+  var differences = commonest(between_neighbors, neighbor_steps_tried)
   along = differences.first() else return []
   row_steps = commonest(row_differences(trees, along), row_steps_tried)
   for at, step in row_steps {
@@ -38,67 +79,17 @@ pub fn candidate_steps(trees: [Vector]) -> List<Steps> {
     one_line_has_one_direction(trees, first, second)
   }
 
-  var candidates = reduced_pairs(differences)
-  if candidates.is_empty() { return [] }
-
-  // Where beds are close together, every tree's nearest neighbor may be in another row.
-  for tree in trees { leads.add(tree, along) }
-  for steps in stacked_steps(trees, leads) { candidates.push_unique(steps) }
-  candidates
+  differences
 }
 
-fn reduced_pairs(differences: [Vector]) -> List<Steps> {
-  claim every steps in result { are_shortest(steps) }
-  claim result.is_empty() == are_parallel(differences)
-
-  var candidates = List<Steps>()
-  for at, first in differences {
-    for done, second in differences[..at] {
-      invariant candidates.is_empty()
-        == (are_parallel(differences[..at])
-          and every it in differences[..done] { exact_cross(first, it) == 0 })
-
-      if shortest_steps(first, second) is some(steps) { candidates.push_unique(steps) }
-    }
-  }
-
-  candidates
-}
-
-// How often each difference was seen. A difference and its opposite count as one.
-type Tally = Map<Vector, Int>
-
-fn commonest(tally: Tally, count: Size) -> List<Vector> {
-  claim every step in result { tally.has(step) }
-  claim result.size == min(count, tally.size)
+// A tally may be large, so this takes it, to free it early.
+fn commonest(take tally: Tally, count: Size) -> List<Vector> {
+  claim every step in result { (old tally).has(step) }
+  claim result.size == min(count, (old tally).size)
 
   var steps = tally.entry_list()
   steps.sort_by(entry => (-entry.value, entry.key.rank()))
   steps.first_items(count).map(entry => entry.key)
-}
-
-// Finding the neighbors is slow, so this also notes each tree's in `leads`.
-fn neighbor_differences(trees: [Vector], edit leads: Leads) -> Tally {
-  claim has_differences(result, trees)
-  claim if result.is_empty() {
-    every a in trees { a == trees[0] }
-  }
-
-  index = nearby.Index.of(trees)
-  var tally = Tally()
-  for tree in trees {
-    spec was_empty = tally.is_empty()
-    nearest = index.nearest(tree, neighbors_per_tree)
-    if nearest.first() is some(step) { leads.add(tree, step) }
-    for done, difference in nearest {
-      invariant has_differences(tally, trees)
-      invariant tally.is_empty() == (was_empty and done == 0)
-
-      tally.increment(difference.forward())
-    }
-  }
-
-  tally
 }
 
 // In a hedgerow planting, all of a tree's nearest neighbors are in its own row. So this also counts
@@ -179,4 +170,22 @@ fn count_differences(
     proof is_either_way(step, tree, nearest, trees)
     tally.increment(step)
   }
+}
+
+fn reduced_pairs(differences: [Vector]) -> List<Steps> {
+  claim every steps in result { are_shortest(steps) }
+  claim result.is_empty() == are_parallel(differences)
+
+  var candidates = List<Steps>()
+  for at, first in differences {
+    for done, second in differences[..at] {
+      invariant candidates.is_empty()
+        == (are_parallel(differences[..at])
+          and every it in differences[..done] { exact_cross(first, it) == 0 })
+
+      if shortest_steps(first, second) is some(steps) { candidates.push_unique(steps) }
+    }
+  }
+
+  candidates
 }

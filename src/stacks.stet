@@ -27,9 +27,13 @@ type Stacks { runs: read Runs, size_up_to: Map<(Vector, Steps), Int> = Map() }
 // The size of the largest stack that has each pair of steps.
 type Largest = Map<Steps, Int>
 
-// Returns them from the largest stack, and then from the shortest steps.
-pub fn stacked_steps(trees: [Vector], take leads: Leads) -> List<Steps> {
+// Follows the leads, and the `commonest` difference from every tree. Returns the steps from the
+// largest stack, and then from the shortest.
+pub fn stacked_steps(trees: [Vector], take leads: Leads, commonest: Vector) -> List<Steps> {
   claim every steps in result { are_shortest(steps) }
+
+  // Where beds are close together, every tree's nearest neighbor may be in another row.
+  for tree in trees { leads.add(tree, commonest) }
 
   standing = Set.of(trees)
   var largest = Largest(), between_runs = Leads()

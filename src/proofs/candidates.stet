@@ -13,6 +13,11 @@ spec fn has_differences(tally: Tally, trees: [Vector]) -> Bool {
   every step, _ in tally { is_difference(step, trees) }
 }
 
+// It has only real differences, and has some unless there's just one tree.
+spec fn is_neighbor_tally(tally: Tally, trees: [Vector]) -> Bool {
+  has_differences(tally, trees) and (not tally.is_empty() or every a in trees { a == trees[0] })
+}
+
 proof fn is_either_way(step: Vector, from: Vector, to: Vector, trees: [Vector]) {
   require trees.has(from), trees.has(to), from != to
   require (step.x == to.x - from.x and step.y == to.y - from.y)
