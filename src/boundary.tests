@@ -1,6 +1,6 @@
 import ./grid { Steps, shortest_steps }
 import ./model
-import ./samples { Small, at, points }
+import ./samples { Small, at, box, farthest, points, unit_grid }
 
 expect Boundary.around([]) is none
 expect Boundary.around([at(1, 1), at(1, 1), at(1, 1)]) is none
@@ -37,16 +37,13 @@ test "a boundary holds the same points and spots as the model" (
   expect boundary.count_spots(grid) == expected.size
 }
 
-const far = 999_999_999_999_999
-const unit_grid = Grid { origin: at(0, 0), steps: Steps { along: at(1, 0), across: at(0, 1) } }
-
 test "the spots of the largest boundary are counted exactly" {
-  square = Boundary.around([at(-far, -far), at(far, -far), at(far, far), at(-far, far)])
-  expect square?.count_spots(unit_grid) == i128(2 * far + 1) * (2 * far + 1)
+  square = Boundary.around(box(-farthest, -farthest, farthest, farthest))
+  expect square?.count_spots(unit_grid) == i128(2 * farthest + 1) * (2 * farthest + 1)
 }
 
 test "a long, thin boundary's few spots are found without visiting its rows" {
-  sliver = Boundary.around([at(0, 0), at(0, 1), at(1, far), at(1, far - 1)])
+  sliver = Boundary.around([at(0, 0), at(0, 1), at(1, farthest), at(1, farthest - 1)])
   expect sliver?.spots(unit_grid).map(offset => unit_grid.spot(offset))
-    == [at(0, 0), at(0, 1), at(1, far - 1), at(1, far)]
+    == [at(0, 0), at(0, 1), at(1, farthest - 1), at(1, farthest)]
 }

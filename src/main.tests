@@ -3,7 +3,7 @@ import random
 import server/scenarios { CommandResult, run_command, write_file }
 import ./grid { Grid, Steps }
 import ./model { Findings, Outcome }
-import ./samples { Orchard, Small, at, block, box, points, relisted, rings_from }
+import ./samples { Orchard, Small, Tiny, at, block, box, farthest, points, relisted, rings_from }
 import ./survey { NoGrid, Spot }
 import ./vector { Vector }
 
@@ -278,9 +278,6 @@ test "what's printed is the model's survey" (orchard: Orchard, corners: [(Small,
     expect_model_output(orchard.trees(), points(corners))
   })
 }
-
-// With so few values, corners are often repeated or on an edge.
-type Tiny = Int where -2 <= it <= 2
 
 test "the corners that are ignored are the model's, in any order" (
   pairs: List<(Tiny, Tiny)>,
@@ -726,9 +723,8 @@ test "a field and a boundary can't both be given" with scenarios {
 
 test "a vast field round a few trees is refused in a boundary's words" with scenarios {
   with_tool(() => {
-    far = 999_999_999_999_999
-    expect run_in_field(written([at(-far, -far), at(far, -far), at(99, 99), at(-far, far)]))
-      == refusal(1, boundary_refusal)
+    ring = [at(-farthest, -farthest), at(farthest, -farthest), at(99, 99), at(-farthest, farthest)]
+    expect run_in_field(written(ring)) == refusal(1, boundary_refusal)
   })
 }
 

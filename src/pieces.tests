@@ -3,15 +3,13 @@ import ./grid { Steps, shortest_steps }
 import ./model
 import ./ring_model
 import ./rings { edges_of }
-import ./samples { Small, at, box, relisted, rings_from }
+import ./samples { Short, Small, at, box, farthest, relisted, rings_from, unit_grid }
 
 fn cut(rings: [List<Vector>], grid: Grid) -> CutField {
   CutField.of(rings.flat_map(ring => edges_of(ring)), grid.steps.along)
 }
 
 // Short steps put many spots on edges and corners.
-type Short = Int where -4 <= it <= 4
-
 test "a field has the model's spots, on any grid" (
   seed: u32,
   origin: (Small, Small),
@@ -38,19 +36,22 @@ test "a field has the model's spots, on any grid" (
   }
 }
 
-const far = 999_999_999_999_999
-const unit_grid = Grid { origin: at(0, 0), steps: Steps { along: at(1, 0), across: at(0, 1) } }
-
 test "the spots of the largest field are counted exactly" {
-  frame = cut([box(-far, -far, far, far), box(1 - far, 1 - far, far - 2, far - 2)], unit_grid)
-  (outer, inner) = (i128(2 * far + 1), i128(2 * far - 4))
+  frame = cut(
+    [
+      box(-farthest, -farthest, farthest, farthest),
+      box(1 - farthest, 1 - farthest, farthest - 2, farthest - 2),
+    ],
+    unit_grid,
+  )
+  (outer, inner) = (i128(2 * farthest + 1), i128(2 * farthest - 4))
   expect frame.count_spots(unit_grid) == outer * outer - inner * inner
 }
 
 test "a long, thin field's few spots are found without visiting its rows" {
-  sliver = cut([[at(0, 0), at(1, far - 1), at(1, far), at(0, 1)]], unit_grid)
+  sliver = cut([[at(0, 0), at(1, farthest - 1), at(1, farthest), at(0, 1)]], unit_grid)
   expect sliver.spots(unit_grid).map(offset => unit_grid.spot(offset))
-    == [at(0, 0), at(0, 1), at(1, far - 1), at(1, far)]
+    == [at(0, 0), at(0, 1), at(1, farthest - 1), at(1, farthest)]
 }
 
 type End = Int where -1 <= it <= 1
@@ -59,7 +60,7 @@ type End = Int where -1 <= it <= 1
 test "a triangle that spans the range has as many spots as that boundary, on a grid of any size" (
   picks: [(End, Small, End, Small); 6],
 ) {
-  near = picks.map(((x, dx, y, dy)) => at(x * (far - 9) + dx, y * (far - 9) + dy))
+  near = picks.map(((x, dx, y, dy)) => at(x * (farthest - 9) + dx, y * (farthest - 9) + dy))
   triangle = Boundary.around(near[..3]) else return
   steps = shortest_steps(near[4].minus(near[3]), near[5].minus(near[3])) else return
   grid = Grid { origin: near[3], steps }

@@ -1,5 +1,5 @@
 import ./ring_model
-import ./samples { Small, at, box, relisted, rings_from }
+import ./samples { Small, Tiny, at, box, relisted, rings_from }
 
 fn flaw(rings: [List<Vector>]) -> BadRings? {
   check_rings(rings) catch reason { return reason }
@@ -43,9 +43,6 @@ test "an edge may not double back along the last, nor a ring be listed twice" {
     == meeting(at(0, 0), at(2, 0), at(0, 0), at(4, 0))
   expect flaw([box(0, 0, 2, 2), box(0, 0, 2, 2)]) == meeting(at(0, 0), at(0, 2), at(0, 0), at(0, 2))
 }
-
-// With so few values, corners are often repeated or on an edge.
-type Tiny = Int where -2 <= it <= 2
 
 test "any rings get the model's verdict, however they're listed" (
   drawn: List<(Tiny, List<(Tiny, Tiny)>)>,

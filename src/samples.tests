@@ -1,12 +1,22 @@
 // Helpers that the tests share.
 import random
 import ./boundary { Boundary }
+import ./grid { Grid, Steps }
 import ./region { Region }
 import ./ring_model
 import ./tags { Tag, TaggedTree }
 import ./vector { Vector }
 
 pub type Small = Int where -9 <= it <= 9
+pub type Short = Int where -4 <= it <= 4
+
+// With so few values, points are often repeated or in one line.
+pub type Tiny = Int where -2 <= it <= 2
+
+// The largest coordinate that README.md allows.
+pub const farthest = 999_999_999_999_999
+
+pub const unit_grid = Grid { origin: at(0, 0), steps: Steps { along: at(1, 0), across: at(0, 1) } }
 
 pub fn at(x: Int, y: Int) -> Vector { Vector { x, y } }
 
@@ -44,8 +54,6 @@ pub data Orchard {
   gone: u32,
   strays: List<(Small, Small)>,
 }
-
-type Short = Int where -4 <= it <= 4
 
 pub fn Orchard.trees(self) -> List<Vector> {
   var trees = points(@strays.first_items(6))

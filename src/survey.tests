@@ -349,9 +349,9 @@ test "a far pair beside a long orchard with lanes doesn't cut it short" {
 }
 
 // Like pieces of an orchard, with lanes of two empty rows or positions between them.
-data Pieces { in_rows: Several, in_positions: Few, rows: Wide, positions: Wide }
+data Pieces { in_rows: ThreeToEight, in_positions: Few, rows: Wide, positions: Wide }
 
-type Several = Int where 3 <= it <= 8
+type ThreeToEight = Int where 3 <= it <= 8
 type Wide = Int where 4 <= it <= 5
 
 fn Pieces.trees(self, steps: Steps) -> List<Vector> {

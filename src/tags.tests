@@ -13,10 +13,10 @@ test "of two tags at one position, the first in ASCII order is kept" {
 }
 
 // With so few values, positions are often repeated.
-type Tiny = Int where 0 <= it <= 2
+type ZeroToTwo = Int where 0 <= it <= 2
 
 test "each position has the least of its own tags, in any order" (
-  lines: List<(u8, Tiny, Tiny)>,
+  lines: List<(u8, ZeroToTwo, ZeroToTwo)>,
   seed: u32,
 ) {
   var listed = lines.map(((n, x, y)) => tagged("{n}", x, y)), rng = random.new(seed)
