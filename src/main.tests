@@ -1,13 +1,16 @@
 // These tests run the real main on a simulated machine.
 import random
 import server/scenarios { CommandResult, run_command, write_file }
+import ./command/expected {
+  boundary_refusal, expect_model_output, expect_outcome, inner_corner_warning, input_warnings,
+  one_tree_warning, refusal, several_tags_warning, unexplained_warning,
+}
+import ./command/harness { pears, with_tool, written, written_rings }
 import ./grid { Grid, Steps }
-import ./model { Findings, Outcome }
+import ./model { Findings }
 import ./samples { Orchard, Small, Tiny, at, block, box, farthest, points, relisted, rings_from }
-import ./survey { NoGrid, Spot }
+import ./survey { Spot }
 import ./vector { Vector }
-
-const pears: [u8] = embed "../examples/pears.txt"
 
 const pears_report = """
   origin:        (10, 20)
@@ -32,14 +35,6 @@ const pears_report = """
   stray      -         -  17  33
 
   """
-
-fn with_tool(scene: fn()) {
-  scenarios.run(main, autostart: false, files: [("pears.txt", pears.utf8_lossy())], scene)
-}
-
-fn refusal(exit_code: u8, message: Str) -> CommandResult {
-  CommandResult { exit_code, stderr: "orchard: {message}\n" }
-}
 
 test "a plan is read from a file or from standard input, in any order" with scenarios {
   with_tool(() => {
@@ -122,13 +117,8 @@ test "a grid that leaves over a third of the trees unexplained comes with a warn
 
     result = run_command("", input: "{two_strays}37 83\n")
     expect result.exit_code == 0 and result.stdout.contains("4 planted, 0 vacant, 3 stray")
-    expect result.stderr
-      == "orchard: warning: even the best grid leaves over a third of the trees unexplained\n"
+    expect result.stderr == unexplained_warning
   })
-}
-
-fn inner_corner_warning(ignored: Str) -> Text {
-  "orchard: warning: the boundary is made convex, which ignores {ignored}\n"
 }
 
 test "an L-shaped boundary's inner corner is ignored with a warning" with scenarios {
@@ -171,104 +161,6 @@ test "each inner corner counts once, those on an edge don't, and no grid is need
     expect run_command("--boundary boundary.txt", input: "0 0\n10 0\n20 0\n")
       == CommandResult { exit_code: 1, stderr }
   })
-}
-
-fn written(points: [Vector]) -> Text { points.map(point => "{point.x} {point.y}\n").join("") }
-
-fn bracketed(points: [Vector]) -> Text { points.map(point => "({point.x}, {point.y})").join(" ") }
-
-// The report's lines, with one space between words.
-fn lines_of(found: Findings) -> List<Text> {
-  Findings { grid, parcels, holes, planted, vacant, strays, outside, .. } = found
-  var lines: List<Text> = [
-    "origin: {bracketed([grid.origin])}",
-    "position step: {bracketed([grid.steps.along])}",
-    "row step: {bracketed([grid.steps.across])}",
-  ]
-
-  for ring in parcels { lines.push("boundary: {bracketed(ring)}") }
-  for ring in holes { lines.push("hole: {bracketed(ring)}") }
-  lines += [
-    "totals: {planted.size} planted, {vacant.size} vacant, {strays.size} stray, {outside.size} outside",
-    "",
-    "status row position x y",
-  ]
-
-  for it in planted {
-    lines.push("planted {it.row} {it.position} {it.point.x} {it.point.y}")
-  }
-
-  for it in vacant {
-    lines.push("vacant {it.row} {it.position} {it.point.x} {it.point.y}")
-  }
-
-  for it in strays { lines.push("stray - - {it.x} {it.y}") }
-  for it in outside { lines.push("outside - - {it.x} {it.y}") }
-  lines
-}
-
-// The warnings that come before any grid is sought.
-fn input_warnings(trees: [Vector], corners: [Vector]) -> Text {
-  var warnings = ""
-  inner = model.inner_corners(corners)
-  if inner.first() is some(first) {
-    count = if inner.size == 1 { "1 inner corner" } else { "{inner.size} inner corners" }
-    warnings += inner_corner_warning("{count}; the first is {bracketed([first])}")
-  }
-
-  repeats = trees.size - Set.of(trees).size
-  if repeats > 0 {
-    count = if repeats == 1 { "1 repeated position" } else { "{repeats} repeated positions" }
-    warnings += "orchard: warning: ignored {count}\n"
-  }
-
-  warnings
-}
-
-fn grid_warnings(found: Findings) -> Text {
-  var warnings = ""
-  if found.is_doubtful {
-    warnings += "orchard: warning: even the best grid leaves over a third of the trees unexplained\n"
-  }
-
-  if model.sole_support(found) is some(tree) { warnings += one_tree_warning(bracketed([tree])) }
-  warnings
-}
-
-fn refusal_words(reason: NoGrid) -> Str {
-  match reason {
-    :too_few_trees => "a grid needs at least three trees within the boundary"
-    :one_line => "the trees are all in one line, so there's no step from row to row"
-    :no_pattern => "no grid explains these trees"
-    :sparse_region => boundary_refusal
-  }
-}
-
-// Checks all that a run prints. With no corners, there's no given boundary.
-fn expect_model_output(trees: [Vector], corners: [Vector]) {
-  write_file("boundary.txt", written(corners))
-  result =
-    run_command(if corners.is_empty() { "" } else { "-b boundary.txt" }, input: written(trees))
-  if not corners.is_empty() and model.fences(corners).is_empty() {
-    expect result == refusal(2, "the boundary needs three corners that aren't in one line")
-    return
-  }
-
-  expect_outcome(result, input_warnings(trees, corners), model.outcome(trees, corners))
-}
-
-fn expect_outcome(result: CommandResult, warnings: Str, outcome: Outcome) {
-  match outcome {
-    :found(found) => {
-      expect result.exit_code == 0
-      expect result.stdout.lines().map(line => line.words().list().join(" ")) == lines_of(found)
-      expect result.stderr == "{warnings}{grid_warnings(found)}"
-    }
-    :refused(reason) => {
-      expect result
-        == CommandResult { exit_code: 1, stderr: "{warnings}orchard: {refusal_words(reason)}\n" }
-    }
-  }
 }
 
 test "what's printed is the model's survey" (orchard: Orchard, corners: [(Small, Small); 6])
@@ -357,10 +249,6 @@ test "a far block is outside an orchard of three smaller pieces" with scenarios 
       """
     expect run_command("", input: written(orchard + far)) == CommandResult { stdout }
   })
-}
-
-fn one_tree_warning(tree: Str) -> Text {
-  "orchard: warning: the grid rests on one tree, {tree}, as the other planted trees are in one line\n"
 }
 
 test "a grid that rests on one tree beside a row comes with a warning" with scenarios {
@@ -466,14 +354,9 @@ test "a grid may both rest on one tree and leave over a third unexplained" with 
       input: "0 0\n100 0\n200 0\n300 0\n100 100\n1013 4100\n-7100 2903\n3707 -8309\n",
     )
     expect result.exit_code == 0 and result.stdout.contains("5 planted, 0 vacant, 3 stray")
-    expect result.stderr
-      == "orchard: warning: even the best grid leaves over a third of the trees unexplained\n"
-        + one_tree_warning("(100, 100)")
+    expect result.stderr == unexplained_warning + one_tree_warning("(100, 100)")
   })
 }
-
-const boundary_refusal =
-  "no grid explains these trees and fills over a third of the boundary; try a closer one, or none"
 
 test "a perfect block in too large a boundary is refused for that" with scenarios {
   with_tool(() => {
@@ -735,12 +618,12 @@ test "what's printed for a field is the model's survey, however it's listed" (
   with_tool(() => {
     var trees = orchard.trees_throughout(), rng = random.new(seed)
     rings = rings_from(seed)
-    write_file("field.txt", rings.map(ring => written(ring)).join("\n"))
+    write_file("field.txt", written_rings(rings))
     result = run_command("-f field.txt", input: written(trees))
     expect_outcome(result, input_warnings(trees, []), model.field_outcome(trees, rings))
 
     rng.shuffle(edit trees)
-    write_file("field.txt", relisted(rings, seed).map(ring => written(ring)).join("\n"))
+    write_file("field.txt", written_rings(relisted(rings, seed)))
     expect run_command("-f field.txt", input: written(trees)) == result
   })
 }
@@ -945,7 +828,7 @@ test "tags add a column and their warnings, and change nothing else, in any orde
 ) with scenarios {
   with_tool(() => {
     write_file("boundary.txt", written(points(corners)))
-    write_file("field.txt", rings_from(seed).map(ring => written(ring)).join("\n"))
+    write_file("field.txt", written_rings(rings_from(seed)))
     trees = orchard.trees_throughout()
     var rng = random.new(seed)
     var listed = trees.map(tree => ("{rng.below(1000)}".repeat(1 + rng.below(10)), tree))
@@ -1066,10 +949,6 @@ test "a second field or boundary is refused, in either spelling, even if it's th
     expect run_with_parcels("{first} {each(short, long)} east.txt")
       == refusal(2, "{long} was given twice (see --help)")
   })
-}
-
-fn several_tags_warning(point: Vector, tags: Str) -> Text {
-  "orchard: warning: {bracketed([point])} has several tags: {tags}\n"
 }
 
 test "a tag that was mistyped onto its neighbor is named in a warning" with scenarios {
