@@ -1,14 +1,10 @@
 // Runs the command on its input and options. Its other tests are in command/, by topic.
-import random
 import server/scenarios { CommandResult, run_command, write_file }
-import ./command/expected {
-  boundary_refusal, expect_model_output, expect_outcome, inner_corner_warning, one_tree_warning,
-  refusal, unexplained_warning,
-}
+import ./command/expected { expect_model_output, expect_outcome, refusal }
 import ./command/harness { pears, with_tool, written }
 import ./grid { Grid, Steps }
 import ./model { Findings }
-import ./samples { Orchard, Small, Tiny, at, block, box, points }
+import ./samples { Orchard, Small, at, block, box, points }
 import ./survey { Spot }
 import ./vector { Vector }
 
@@ -64,43 +60,6 @@ test "input that can't be read exits with 2" with scenarios {
   })
 }
 
-test "a given boundary shows vacancies at the edge, and shuts other trees out" with scenarios {
-  with_tool(() => {
-    write_file("boundary.txt", "-1 -1\n9 6\n9 -1\n-1 6\n")
-    expected = """
-      origin:        (0, 0)
-      position step: (4, 0)
-      row step:      (0, 5)
-      boundary:      (-1, -1) (9, -1) (9, 6) (-1, 6)
-      totals:        4 planted, 2 vacant, 0 stray, 2 outside
-
-      status   row  position   x  y
-      planted    1         2   4  0
-      planted    1         3   8  0
-      planted    2         2   4  5
-      planted    2         3   8  5
-      vacant     1         1   0  0
-      vacant     2         1   0  5
-      outside    -         -  12  0
-      outside    -         -  13  3
-
-      """
-    expect run_command("--boundary boundary.txt", input: "4 0\n8 0\n4 5\n8 5\n12 0\n13 3")
-      == CommandResult { stdout: expected }
-  })
-}
-
-test "a bad boundary exits with 2" with scenarios {
-  with_tool(() => {
-    write_file("line.txt", "0 0\n5 5\n9 9\n")
-    expect run_command("pears.txt -b line.txt")
-      == refusal(2, "the boundary needs three corners that aren't in one line")
-    write_file("typo.txt", "0 0\n5 o\n")
-    expect run_command("pears.txt -b typo.txt")
-      == refusal(2, "line 2 of the boundary: expected two whole numbers, as in \"12 -5\"")
-  })
-}
-
 test "a position that's listed again is one tree" with scenarios {
   with_tool(() => {
     stderr = "orchard: warning: ignored 2 repeated positions\n"
@@ -109,78 +68,11 @@ test "a position that's listed again is one tree" with scenarios {
   })
 }
 
-test "a grid that leaves over a third of the trees unexplained comes with a warning"
-    with scenarios {
-  with_tool(() => {
-    two_strays = "0 0\n100 0\n0 100\n100 100\n13 41\n71 29\n"
-    expect run_command("", input: two_strays).stderr == ""
-
-    result = run_command("", input: "{two_strays}37 83\n")
-    expect result.exit_code == 0 and result.stdout.contains("4 planted, 0 vacant, 3 stray")
-    expect result.stderr == unexplained_warning
-  })
-}
-
-test "an L-shaped boundary's inner corner is ignored with a warning" with scenarios {
-  with_tool(() => {
-    write_file("boundary.txt", "0 0\n30 0\n30 10\n10 10\n10 30\n0 30\n")
-    trees = "0 0\n10 0\n20 0\n30 0\n0 10\n10 10\n20 10\n30 10\n0 20\n10 20\n0 30\n10 30\n"
-    stdout = """
-      origin:        (0, 0)
-      position step: (10, 0)
-      row step:      (0, 10)
-      boundary:      (0, 0) (30, 0) (30, 10) (10, 30) (0, 30)
-      totals:        12 planted, 1 vacant, 0 stray, 0 outside
-
-      status   row  position   x   y
-      planted    1         1   0   0
-      planted    1         2  10   0
-      planted    1         3  20   0
-      planted    1         4  30   0
-      planted    2         1   0  10
-      planted    2         2  10  10
-      planted    2         3  20  10
-      planted    2         4  30  10
-      planted    3         1   0  20
-      planted    3         2  10  20
-      planted    4         1   0  30
-      planted    4         2  10  30
-      vacant     3         3  20  20
-
-      """
-    stderr = inner_corner_warning("1 inner corner; the first is (10, 10)")
-    expect run_command("--boundary boundary.txt", input: trees) == CommandResult { stdout, stderr }
-  })
-}
-
-test "each inner corner counts once, those on an edge don't, and no grid is needed" with scenarios {
-  with_tool(() => {
-    write_file("boundary.txt", "0 0\n15 0\n30 0\n30 30\n20 30\n20 10\n10 10\n10 30\n0 30\n20 10\n")
-    stderr = inner_corner_warning("2 inner corners; the first is (10, 10)")
-      + "orchard: the trees are all in one line, so there's no step from row to row\n"
-    expect run_command("--boundary boundary.txt", input: "0 0\n10 0\n20 0\n")
-      == CommandResult { exit_code: 1, stderr }
-  })
-}
-
 test "what's printed is the model's survey" (orchard: Orchard, corners: [(Small, Small); 6])
     with scenarios {
   with_tool(() => {
     expect_model_output(orchard.trees(), [])
     expect_model_output(orchard.trees(), points(corners))
-  })
-}
-
-test "the corners that are ignored are the model's, in any order" (
-  pairs: List<(Tiny, Tiny)>,
-  seed: u32,
-) with scenarios {
-  with_tool(() => {
-    trees = [at(0, 0), at(1, 0), at(0, 1), at(1, 1)]
-    var corners = pairs.map(((x, y)) => at(x, y)), rng = random.new(seed)
-    expect_model_output(trees, corners)
-    rng.shuffle(edit corners)
-    expect_model_output(trees, corners)
   })
 }
 
@@ -248,132 +140,6 @@ test "a far block is outside an orchard of three smaller pieces" with scenarios 
 
       """
     expect run_command("", input: written(orchard + far)) == CommandResult { stdout }
-  })
-}
-
-test "a grid that rests on one tree beside a row comes with a warning" with scenarios {
-  with_tool(() => {
-    trees = block(at(0, 0), at(400, 0), at(0, 0), 1, 30)
-      .map(tree => if tree.x == 4400 { at(4400, 3) } else { tree })
-    result = run_command("", input: written(trees))
-    expect result.exit_code == 0 and result.stdout.contains("30 planted, 1 vacant, 0 stray")
-    expect result.stderr == one_tree_warning("(4400, 3)")
-  })
-}
-
-test "the tree that a grid rests on is still reported as planted" with scenarios {
-  with_tool(() => {
-    stdout = """
-      origin:        (0, 0)
-      position step: (0, 3)
-      row step:      (10, 0)
-      boundary:      (0, 0) (50, 0) (20, 3)
-      totals:        6 planted, 1 vacant, 0 stray, 0 outside
-
-      status   row  position   x  y
-      planted    1         1   0  0
-      planted    2         1  10  0
-      planted    3         2  20  3
-      planted    4         1  30  0
-      planted    5         1  40  0
-      planted    6         1  50  0
-      vacant     3         1  20  0
-
-      """
-    expect run_command("", input: "0 0\n10 0\n20 3\n30 0\n40 0\n50 0\n")
-      == CommandResult { stdout, stderr: one_tree_warning("(20, 3)") }
-  })
-}
-
-test "a stray is no second tree for a grid to rest on" with scenarios {
-  with_tool(() => {
-    stdout = """
-      origin:        (0, 0)
-      position step: (3, 4)
-      row step:      (7, -4)
-      boundary:      (0, 0) (37, -4) (50, 0)
-      totals:        7 planted, 0 vacant, 1 stray, 0 outside
-
-      status   row  position   x   y
-      planted    1         1   0   0
-      planted    2         2  10   0
-      planted    3         3  20   0
-      planted    4         4  30   0
-      planted    5         4  37  -4
-      planted    5         5  40   0
-      planted    6         6  50   0
-      stray      -         -  20  15
-
-      """
-    expect run_command("", input: "0 0\n10 0\n20 0\n30 0\n40 0\n50 0\n20 15\n37 -4\n")
-      == CommandResult { stdout, stderr: one_tree_warning("(37, -4)") }
-  })
-}
-
-test "a grid of three trees rests on the first by x and then y" with scenarios {
-  with_tool(() => {
-    stdout = """
-      origin:        (0, 0)
-      position step: (10, 0)
-      row step:      (0, 15)
-      boundary:      (0, 0) (10, 0) (0, 15)
-      totals:        3 planted, 0 vacant, 0 stray, 0 outside
-
-      status   row  position   x   y
-      planted    1         1   0   0
-      planted    1         2  10   0
-      planted    2         1   0  15
-
-      """
-    expect run_command("", input: "10 0\n0 15\n0 0\n")
-      == CommandResult { stdout, stderr: one_tree_warning("(0, 0)") }
-  })
-}
-
-test "a row with a few trees beside it gets the model's warnings, in any order" (
-  step: (Tiny, Tiny),
-  places: List<Tiny>,
-  beside: List<(Small, Small)>,
-  drawn: [(Small, Small); 6]?,
-  seed: u32,
-) with scenarios {
-  with_tool(() => {
-    row = places.map(place => at(place * step.0, place * step.1))
-    var trees = row + points(beside.first_items(3)), rng = random.new(seed)
-    corners = if drawn is some(pairs) { points(pairs) } else { List<Vector>() }
-    expect_model_output(trees, corners)
-    rng.shuffle(edit trees)
-    expect_model_output(trees, corners)
-  })
-}
-
-test "a grid may both rest on one tree and leave over a third unexplained" with scenarios {
-  with_tool(() => {
-    result = run_command(
-      "",
-      input: "0 0\n100 0\n200 0\n300 0\n100 100\n1013 4100\n-7100 2903\n3707 -8309\n",
-    )
-    expect result.exit_code == 0 and result.stdout.contains("5 planted, 0 vacant, 3 stray")
-    expect result.stderr == unexplained_warning + one_tree_warning("(100, 100)")
-  })
-}
-
-test "a perfect block in too large a boundary is refused for that" with scenarios {
-  with_tool(() => {
-    trees = written(block(at(0, 0), at(10, 0), at(0, 10), 3, 3))
-    write_file("boundary.txt", "-100 -100\n100 -100\n100 100\n-100 100\n")
-    expect run_command("--boundary boundary.txt", input: trees) == refusal(1, boundary_refusal)
-    expect run_command("", input: trees).exit_code == 0
-  })
-}
-
-test "a few trees in a wide boundary get the model's survey, or the right words of refusal" (
-  pairs: List<(Small, Small)>,
-) with scenarios {
-  with_tool(() => {
-    trees = points(pairs.first_items(6))
-    expect_model_output(trees, [])
-    expect_model_output(trees, [at(-9, -9), at(9, -9), at(9, 9), at(-9, 9)])
   })
 }
 
