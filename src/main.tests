@@ -2,7 +2,7 @@
 import server/scenarios { CommandResult, run_command, write_file }
 import ./command/expected { expect_model_output, refusal }
 import ./command/harness { pears, with_tool, written }
-import ./samples { Orchard, Small, at, block, box, points }
+import ./samples { Orchard, Small, at, block, box, farthest, points }
 
 const pears_report = """
   origin:        (10, 20)
@@ -37,6 +37,33 @@ test "a plan is read from a file or from standard input, in any order" with scen
   })
 }
 
+test "a plan may span the whole range, with commas and lines that end in CR" with scenarios {
+  with_tool(() => {
+    spots = block(at(-farthest, -farthest), at(farthest, 0), at(0, farthest), 3, 3)
+    trees = spots.filter(spot => spot != at(0, 0)).map(tree => "{tree.x},{tree.y}\r").join("")
+    stdout = """
+      origin:        (-999999999999999, -999999999999999)
+      position step: (999999999999999, 0)
+      row step:      (0, 999999999999999)
+      boundary:      (-999999999999999, -999999999999999) (999999999999999, -999999999999999) (999999999999999, 999999999999999) (-999999999999999, 999999999999999)
+      totals:        8 planted, 1 vacant, 0 stray, 0 outside
+
+      status   row  position                 x                 y
+      planted    1         1  -999999999999999  -999999999999999
+      planted    1         2                 0  -999999999999999
+      planted    1         3   999999999999999  -999999999999999
+      planted    2         1  -999999999999999                 0
+      planted    2         3   999999999999999                 0
+      planted    3         1  -999999999999999   999999999999999
+      planted    3         2                 0   999999999999999
+      planted    3         3   999999999999999   999999999999999
+      vacant     2         2                 0                 0
+
+      """
+    expect run_command("-", input: trees) == CommandResult { stdout }
+  })
+}
+
 test "a position that's listed again is one tree" with scenarios {
   with_tool(() => {
     stderr = "orchard: warning: ignored 2 repeated positions\n"
@@ -68,6 +95,8 @@ test "input that can't be read exits with 2" with scenarios {
     expect run_command("plums.txt") == refusal(2, "\"plums.txt\": no such file or folder")
     expect run_command("", input: "0 0\n1.5 2")
       == refusal(2, "line 2 of the plan: expected two whole numbers, as in \"12 -5\"")
+    expect run_command("", input: "0 0\n5 0\n0 1000000000000000\n")
+      == refusal(2, "line 3 of the plan: a coordinate can have at most 15 digits")
     expect run_command("--rows 3").exit_code == 2
   })
 }
@@ -93,5 +122,26 @@ test "a second field or boundary is refused, in either spelling, even if it's th
     first = "{each(short, long)} {each("west.txt", "east.txt")}"
     expect run_with_parcels("{first} {each(short, long)} east.txt")
       == refusal(2, "{long} was given twice (see --help)")
+  })
+}
+
+test "a repeated --tags is accepted" with scenarios {
+  with_tool(() => {
+    trees = "A1 0 0\nA2 5 0\nB1 0 6\nB2 5 6\n"
+    stdout = """
+      origin:        (0, 0)
+      position step: (5, 0)
+      row step:      (0, 6)
+      boundary:      (0, 0) (5, 0) (5, 6) (0, 6)
+      totals:        4 planted, 0 vacant, 0 stray, 0 outside
+
+      status   row  position  x  y  tag
+      planted    1         1  0  0  A1
+      planted    1         2  5  0  A2
+      planted    2         1  0  6  B1
+      planted    2         2  5  6  B2
+
+      """
+    expect run_command("-t --tags", input: trees) == CommandResult { stdout }
   })
 }

@@ -1,4 +1,4 @@
-// Runs the command on layouts that could mislead the search: beds, far blocks and hedges.
+// Runs the command on layouts that could mislead the search, such as beds and hedges.
 import server/scenarios { CommandResult, run_command, write_file }
 import /src/grid { Grid, Steps }
 import /src/model { Findings }
@@ -64,6 +64,80 @@ test "the alleys between slanted twin rows aren't vacant" with scenarios {
     trees = [at(0, 0), at(-60, 80)].flat_map(row => block(row, along, across, 6, 6))
     result = run_command("", input: written(trees))
     expect_block(result, trees, grid_at(at(-60, 80), along, across), 6, 6)
+  })
+}
+
+test "one row of each bed of three uneven rows is planted" with scenarios {
+  with_tool(() => {
+    (along, across) = (at(100, 0), at(0, 730))
+    trees = [0, 110, 230].flat_map(y => block(at(0, y), along, across, 4, 3))
+    result = run_command("", input: written(trees))
+    expect_block(result, trees, grid_at(at(0, 0), along, across), 4, 3)
+  })
+}
+
+test "a row that has one tree left is still a row" with scenarios {
+  with_tool(() => {
+    trees = "0 0\n10 0\n20 0\n10 10\n0 20\n10 20\n20 20\n"
+    stdout = """
+      origin:        (0, 0)
+      position step: (10, 0)
+      row step:      (0, 10)
+      boundary:      (0, 0) (20, 0) (20, 20) (0, 20)
+      totals:        7 planted, 2 vacant, 0 stray, 0 outside
+
+      status   row  position   x   y
+      planted    1         1   0   0
+      planted    1         2  10   0
+      planted    1         3  20   0
+      planted    2         2  10  10
+      planted    3         1   0  20
+      planted    3         2  10  20
+      planted    3         3  20  20
+      vacant     2         1   0  10
+      vacant     2         3  20  10
+
+      """
+    expect run_command("", input: trees) == CommandResult { stdout }
+  })
+}
+
+test "fillers in most of a block's cells make its diagonals the rows" with scenarios {
+  with_tool(() => {
+    trees = "0 0\n0 6\n0 12\n6 0\n6 6\n6 12\n12 0\n12 6\n12 12\n3 3\n9 3\n3 9\n"
+    stdout = """
+      origin:        (-6, 6)
+      position step: (3, 3)
+      row step:      (3, -3)
+      boundary:      (0, 0) (12, 0) (12, 12) (0, 12)
+      totals:        12 planted, 1 vacant, 0 stray, 0 outside
+
+      status   row  position   x   y
+      planted    1         3   0  12
+      planted    2         2   0   6
+      planted    2         3   3   9
+      planted    2         4   6  12
+      planted    3         1   0   0
+      planted    3         2   3   3
+      planted    3         3   6   6
+      planted    3         5  12  12
+      planted    4         2   6   0
+      planted    4         3   9   3
+      planted    4         4  12   6
+      planted    5         3  12   0
+      vacant     3         4   9   9
+
+      """
+    expect run_command("", input: trees) == CommandResult { stdout }
+  })
+}
+
+test "a last row beyond three empty ones is outside" with scenarios {
+  with_tool(() => {
+    (along, across) = (at(4, 0), at(0, 6))
+    trees = block(at(0, 0), along, across, 3, 4) + block(at(0, 36), along, across, 1, 4)
+    result = run_command("", input: written(trees))
+    expect_block(result, trees, grid_at(at(0, 0), along, across), 3, 4)
   })
 }
 

@@ -237,6 +237,16 @@ test "a tag that was mistyped onto its neighbor is named in a warning" with scen
   })
 }
 
+test "a position with several tags is named even if no grid is found" with scenarios {
+  with_tool(() => {
+    stderr = "orchard: warning: ignored 1 repeated position\n"
+      + several_tags_warning(at(5, 0), "A-10, A-9")
+      + "orchard: the trees are all in one line, so there's no step from row to row\n"
+    expect run_command("-t", input: "c 10 0\nA-9 5 0\nb 0 0\nA-10 5 0\n")
+      == CommandResult { exit_code: 1, stderr }
+  })
+}
+
 test "tags add a column and their warnings, and change nothing else, in any order" (
   orchard: Orchard,
   corners: [(Small, Small); 6],
