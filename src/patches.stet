@@ -28,8 +28,6 @@ fn near_gaps(steps: Steps) -> List<Vector> {
     every other: Vector {
       is_near(tree, steps, other) == any gap in result { is_gap(gap, tree, other) }
     }
-  } by {
-    gaps_tell_near(result, steps, tree, other)
   }
 
   var gaps = List<Vector>()

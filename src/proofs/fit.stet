@@ -127,10 +127,7 @@ proof fn vacancies_settle(
     unexplained_count(trees, region, grid) >= strays and vacancy_count(trees, region, grid) >= 0
   }
 
-  if given is some(region) {
-    prove trees.count(tree => is_spot_in(region, grid, tree)) == members.size
-    counts_add_up(trees, region, grid)
-  }
+  if given is some(region) { counts_add_up(trees, region, grid) }
 }
 
 // Two outlines of the same trees hold the same spots, so one measurement stands for both.

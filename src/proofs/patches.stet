@@ -32,9 +32,3 @@ spec fn reach(gaps: [Vector], steps: Steps, offset: Offset) -> Bool {
   y = offset.positions * steps.along.y + offset.rows * steps.across.y
   (x == 0 and y == 0) or any gap in gaps { gap.x == x and gap.y == y }
 }
-
-proof fn gaps_tell_near(gaps: [Vector], steps: Steps, tree: Vector, other: Vector) {
-  require lead_only_near(gaps, steps), reach_up_to(gaps, steps, 3, -2)
-
-  claim is_near(tree, steps, other) == any gap in gaps { is_gap(gap, tree, other) }
-}
