@@ -2,8 +2,7 @@
 import ./boundary { Boundary, is_one_line, is_outline, outline_is_smallest }
 import ./gauge { SpotGauge }
 import ./grid {
-  Grid, Offset, Steps, is_independent, is_on_grid, leads_to, origin_may_move, phase_of,
-  phases_tell_grids,
+  Grid, Steps, is_independent, is_on_grid, origin_may_move, phase_of, phases_tell_grids,
 }
 import ./outlines { main_outlines }
 import ./patches { has_neighbor, without_remote }

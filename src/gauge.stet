@@ -1,7 +1,6 @@
 // Shows quickly that a region has too many of a grid's spots. A region may have many corners, which
 // makes a full count far too slow to do for every grid.
 import ./boundary { Boundary, find_triangle, is_outline, is_spot, outline_is_smallest, spot_count }
-import ./field { Field }
 import ./grid { Grid, Steps, is_independent }
 import ./pieces { CutField, field_spot_count }
 import ./region { Region, is_spot_in, spot_count_in }
@@ -31,16 +30,16 @@ pub fn SpotGauge.shows_at_least(self, count: i128, grid: Grid, known: [Vector]) 
   proved require every spot in known { is_spot_in(@region, grid, spot) }
   claim if result { spot_count_in(@region, grid) >= count }
 
+  (a, b, c) = find_triangle(known) else return false
   match @region {
     // A convex boundary holds the whole outline of the known spots.
     :convex(_) => {
-      outline = Boundary.around(known) else return false
+      outline = Boundary.around(known) else panic("they have a triangle")
       proof outline_has_no_more_spots(outline, known, @region, grid)
       outline.count_spots(grid) >= count
     }
     // A field needn't, so its own spots are counted until there are enough.
     :field(field) => {
-      (a, b, c) = find_triangle(known) else return false
       cut = @cut else panic("a field's gauge has its cut")
       prove spot_count_in(@region, grid) == field_spot_count(field.edges, grid)
       [a, b, c].any(spot => field.has_line_of_spots(grid, spot, count))

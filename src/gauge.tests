@@ -1,3 +1,4 @@
+import ./field { Field }
 import ./samples { at, box, convex }
 
 const tens = Grid { origin: at(0, 0), steps: Steps { along: at(10, 0), across: at(0, 10) } }

@@ -1,5 +1,5 @@
 import ./boundary { Boundary }
-import ./grid { Steps, shortest_steps }
+import ./grid { shortest_steps }
 import ./model
 import ./ring_model
 import ./rings { edges_of }

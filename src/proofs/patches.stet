@@ -22,12 +22,12 @@ spec fn reach_up_to(gaps: [Vector], steps: Steps, rows: Int, positions: Int) -> 
     if -2 <= offset.rows
         and -2 <= offset.positions <= 2
         and (offset.rows < rows or (offset.rows == rows and offset.positions < positions)) {
-      reach(gaps, steps, offset)
+      reach_offset(gaps, steps, offset)
     }
   }
 }
 
-spec fn reach(gaps: [Vector], steps: Steps, offset: Offset) -> Bool {
+spec fn reach_offset(gaps: [Vector], steps: Steps, offset: Offset) -> Bool {
   x = offset.positions * steps.along.x + offset.rows * steps.across.x
   y = offset.positions * steps.along.y + offset.rows * steps.across.y
   (x == 0 and y == 0) or any gap in gaps { gap.x == x and gap.y == y }
