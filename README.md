@@ -1,79 +1,84 @@
 # Orchard planting lattice finder
 
-Recovers the slanted grid behind an unordered list of tree positions, numbers its rows and
+This command recovers the grid behind an orchard's planting plan, when all that survives is an
+unordered list of tree positions. The grid may be slanted. The command numbers its rows and
 positions, and lists the vacant spots and the trees that are off the pattern.
 
-    stet build
-    tmp/main examples/pears.txt
+## Surveying a plan
+Run `stet build` in this folder, which writes the program to tmp/main. Then give it a plan:
+
+```sh
+tmp/main <<'END'
+# Three rows of three. One tree is gone, and another was planted by eye.
+13 33
+10 20
+17 30
+19 28
+20 22
+8 32
+15 21
+9 26
+18 34
+END
+```
 
 ```
 origin:        (10, 20)
 position step: (5, 1)
 row step:      (-1, 6)
-boundary:      (8, 32) (10, 20) (25, 23) (23, 35)
-totals:        10 planted, 2 vacant, 1 stray, 0 outside
+boundary:      (8, 32) (10, 20) (20, 22) (18, 34)
+totals:        8 planted, 1 vacant, 1 stray, 0 outside
 
 status   row  position   x   y
 planted    1         1  10  20
 planted    1         2  15  21
-...
+planted    1         3  20  22
+planted    2         1   9  26
+planted    2         3  19  28
+planted    3         1   8  32
+planted    3         2  13  33
+planted    3         3  18  34
 vacant     2         2  14  27
-vacant     3         3  18  34
-stray      -         -  17  33
+stray      -         -  17  30
 ```
 
 The plan has one tree on each line, as `X Y` or `X,Y`, in whole numbers of up to 15 digits. `#`
-begins a comment. With no file, or with `-`, it's read from standard input.
+begins a comment. To read a plan from a file, name it, as in `tmp/main examples/pears.txt`. With no
+file, or with `-`, it's read from standard input.
 
-A spot is at origin + (position − 1) × position step + (row − 1) × row step. A **stray** is off the
-grid, by however little. An **outside** tree is beyond the boundary.
+A spot is at origin + (position − 1) × position step + (row − 1) × row step. Each spot within the
+boundary is **planted** or **vacant**. A **stray** is a tree that's off the grid, by however little.
+An **outside** tree is beyond the boundary.
 
-To carry each tree's tag into the report, give `--tags` (`-t`), and write each line of the plan as
-`TAG X Y` or `TAG,X,Y`:
-
-```
-A-01 0 0
-A-02 5 0
-A-03 10 0
-B-01 0 6
-B-03 10 6
-seedling 4 7
-```
-
-    tmp/main examples/cherries.txt --tags
-
-```
-...
-status   row  position   x  y  tag
-planted    1         1   0  0  A-01
-planted    1         2   5  0  A-02
-planted    1         3  10  0  A-03
-planted    2         1   0  6  B-01
-planted    2         3  10  6  B-03
-vacant     2         2   5  6  -
-stray      -         -   4  7  seedling
-```
-
-A tag is 1 to 32 characters from `A-Z`, `a-z`, `0-9`, `-`, `_`, `.` and `/`, and several trees may
-have the same one. A position that's listed with several tags is still one tree, and the table shows
-the first of them in ASCII order. Each such position gets a warning, in order of x and then y, even
-if no grid is found:
-
-    orchard: warning: (0, 6) has several tags: B-01, B-02
-
-The files of `--boundary` and `--field` have no tags.
-
+## Giving a boundary
 By default the boundary is the convex outline of the grid's own trees, without any that lie far from
 the rest. So it can't show that a corner tree or a whole outer row is gone. To find those, list the
-field's corners in a file of the same form, in any order. Trees beyond them are left out of the
-search. That boundary is convex too, so the inner corner of an L is ignored, with a warning, and
-spots in the notch may be listed as vacant.
+orchard's corners in any order, in a file of the same form as a plan, and give it with `--boundary`
+(`-b`). Here the fence has room for a fifth tree in each row:
 
-    tmp/main examples/pears.txt --boundary examples/pears-field.txt | grep ^vacant
+```sh
+tmp/main examples/pears.txt --boundary examples/pears-field.txt | grep ^vacant
+```
 
+```
+vacant     1         5  30  24
+vacant     2         2  14  27
+vacant     2         5  29  30
+vacant     3         3  18  34
+vacant     3         5  28  36
+```
+
+Trees beyond that boundary are left out of the search. It's convex too, so the inner corner of an L
+is ignored, with a warning, and spots in the notch may be listed as vacant.
+
+Keep the boundary close. Where over half of the spots are empty, whether from losses or from a
+generous boundary or field, a coarser grid may win, and not always with a warning. If no grid fills
+over a third of the boundary, the plan is refused.
+
+## Giving a field of any shape
 For a field with notches, ponds or several parcels, give its true outlines with `--field` (`-f`)
 instead. That file lists rings, with blank lines between them. A ring is the corners of an outline
-in order, either way round. Here's an L with a pond:
+in order, either way round. The file examples/apples-field.txt has an L with a pond:
 
 ```
 # An L, with its corners in order.
@@ -91,7 +96,9 @@ in order, either way round. Here's an L with a pond:
 3 8
 ```
 
-    tmp/main examples/apples.txt --field examples/apples-field.txt
+```sh
+tmp/main examples/apples.txt --field examples/apples-field.txt | grep -v ^planted
+```
 
 ```
 origin:        (0, 0)
@@ -102,10 +109,6 @@ hole:          (3, 4) (12, 4) (12, 8) (3, 8)
 totals:        21 planted, 1 vacant, 0 stray, 1 outside
 
 status   row  position   x   y
-...
-planted    2         1   0   6
-planted    2         4  15   6
-...
 vacant     2         5  20   6
 outside    -         -  10   6
 ```
@@ -117,11 +120,55 @@ vacant. One grid covers all of the parcels, and its numbers run on across the ga
 three corners that aren't in one line, and edges may not cross or touch, except where one joins the
 next.
 
-An option that's given twice is refused, so list all of a field's parcels in one file.
+A second `--field` or `--boundary` is refused, so list all of a field's parcels in one file.
 
-Keep the boundary or the field close. Where over half of the spots are empty, whether from losses or from a
-generous boundary, a coarser grid may win, and not always with a warning. If no grid fills over a
-third of the boundary, the plan is refused.
+## Tagging the trees
+To carry each tree's tag into the report, give `--tags` (`-t`), and write each line of the plan as
+`TAG X Y` or `TAG,X,Y`, as examples/cherries.txt does:
+
+```
+A-01 0 0
+A-02 5 0
+A-03 10 0
+B-01 0 6
+B-03 10 6
+seedling 4 7
+```
+
+```sh
+tmp/main examples/cherries.txt --tags
+```
+
+```
+origin:        (0, 0)
+position step: (5, 0)
+row step:      (0, 6)
+boundary:      (0, 0) (10, 0) (10, 6) (0, 6)
+totals:        5 planted, 1 vacant, 1 stray, 0 outside
+
+status   row  position   x  y  tag
+planted    1         1   0  0  A-01
+planted    1         2   5  0  A-02
+planted    1         3  10  0  A-03
+planted    2         1   0  6  B-01
+planted    2         3  10  6  B-03
+vacant     2         2   5  6  -
+stray      -         -   4  7  seedling
+```
+
+A tag is 1 to 32 characters from `A-Z`, `a-z`, `0-9`, `-`, `_`, `.` and `/`, and several trees may
+have the same one. A position that's listed with several tags is still one tree, and the table shows
+the first of them in ASCII order. Each such position gets a warning, in order of x and then y, even
+if no grid is found:
+
+    orchard: warning: (0, 6) has several tags: B-01, B-02
+
+The files of `--boundary` and `--field` have no tags. A repeated `--tags` is accepted, and changes
+nothing.
+
+## Warnings and exit codes
+If even the best grid leaves over a third of the trees unexplained, the report comes with a warning.
+Trees beyond a given boundary or field aren't counted for that.
 
 If all of the planted trees but one are in one line, the grid rests on that one, and a warning names
 it. It may be the last of a second row, or just a tree that's out of line.
@@ -129,15 +176,28 @@ it. It may be the last of a second row, or just a tree that's out of line.
 The exit code is 0 for a report, 1 if no grid was found, 2 for bad input or options, and 3 if the
 report couldn't be written. If its reader stops early, as `head` does, it ends quietly with 141.
 
-A million trees on a grid take about 5 seconds and 350 MB, or 7 seconds and 600 MB if half of its
-spots are vacant. As many in twin-row beds take about 12 seconds, in two long rows up to 30 seconds,
-and scattered at random or in many far blocks up to 90 seconds and 800 MB. If they're scattered
-thickly within each of many far blocks, and no field is given, it can be over 3 minutes. A million
-tags of 32 characters add about a second and 200 MB.
+## Time and memory
+| A million trees that are | Take |
+|-|-|
+| on one grid | about 5 seconds and 350 MB |
+| on a grid with half of its spots vacant | about 7 seconds and 600 MB |
+| in twin-row beds | about 12 seconds |
+| in two long rows | up to 30 seconds |
+| scattered at random, or in many far blocks | up to 90 seconds and 800 MB |
+| in one block, with each coordinate off by up to 1 | about 119 seconds |
+| in one block that was turned, and rounded to whole numbers | about 144 seconds |
+| scattered thickly within each of many far blocks, with no field given | sometimes over 3 minutes |
+
+A million tags of 32 characters add about a second and 200 MB.
+
+Two single lines of trees that cross are slower still. They take about 8 seconds for 100,000 trees in
+all, and that time grows with the square of the number of trees.
 
 A field of 1,000 corners usually adds nothing to the time, and at worst has about doubled it. Empty
-ground costs no time. A field's own cost is its corners times the edges that a row crosses, so a
-star of 5,000 corners adds about 2 seconds and 250 MB.
+ground costs no time. A field costs more if a row crosses many of its edges, so a star of 5,000
+corners adds about 2 seconds and 250 MB. But a field of 50,000 corners along two north-south fences
+takes about 7 seconds, though a row crosses just two edges. That time grows with the square of the
+number of corners.
 
 ## How the grid is chosen
 1. Count the differences from each tree to its 8 nearest neighbors, and keep the 12 commonest. Add
@@ -191,7 +251,7 @@ are those within the given boundary, or all of them if none is given. With `--fi
 boundary" means in the field: on an edge of a ring, or where a line due east crosses an odd number
 of edges. Those proofs rely on the order of the edges along each row, which is checked on every run.
 
-Proved of the lists and the boundary:
+These things are proved of the lists and the boundary:
 - Each planted or vacant spot is exactly where its row and position say, and no stray is on the grid.
 - Every tree is in the survey exactly once, and none is made up. Planted trees are within the
   boundary, and outside ones are beyond it. Every tree beyond a given boundary is outside.
@@ -202,7 +262,7 @@ Proved of the lists and the boundary:
   goes round all of its trees that have another within two rows and two positions. A smaller one is
   used only if it's cheaper.
 
-Proved of the grid:
+These are proved of the grid:
 - Its two steps aren't parallel, and no shorter pair gives the same grid. Reducing two steps keeps
   their grid.
 - Its steps are a proposed pair. At 2 for each searched tree that it doesn't explain and 1 for each
@@ -212,53 +272,54 @@ Proved of the grid:
 - No grid is found only if there are under three searched trees, they're all in one line, or no
   rival costs less than leaving them all unexplained. The refusal gives the right one of these reasons.
 
-Proved of what the warnings report:
+These are proved of what the warnings report:
 - The inner corners are just the corners of a `--boundary` that are strictly inside it, once each.
   The first is the least by x and then y.
 - The grid is marked as doubtful exactly if over a third of the searched trees are unexplained.
 - A planted tree is named as the one that the grid rests on exactly if the other planted trees are
   in one line. If that's so of several, it's the first by x and then y.
 
-Proved of the input's order:
+These are proved of the input's order:
 - The same positions, and the same corners of a `--boundary`, in any other order give the same
   survey, or the same refusal, and the same inner corners.
 - Reordering a field's rings, reversing one or starting it elsewhere doesn't change which points are
   in the field.
 
-Proved of `--tags`:
+These are proved of `--tags`:
 - Each tree keeps one tag, and no other position has any. It's the first in ASCII order of those
   that the tree was listed with, whatever the order of the lines.
 - Each line of the table pairs its x and y with that position's own tag, or with `-` if it has none.
 - No tag is lost: each is kept for the table, or is in the list that the warnings are printed from.
   That list has just the tags of the positions that have several, once each, by position and tag.
 
-Only tested:
-- Reading the input and its tags, and handing what was read to the proved code.
-- Printing the survey and its warnings, and the exit codes. That includes giving each of the
-  survey's trees and vacancies one line of the table, with the right status, numbers, x and y.
-- That `--tags` adds a column and its warnings, and changes nothing else. The survey is given only
-  the positions.
-- Which pairs of steps are proposed, with the numbers above. The proofs say only that some pair is,
-  unless the trees are in one line.
-- Which far patches of trees an outline leaves out, and that no rival would win by leaving out its
-  own far patches.
-- Which grid wins if two cost the same and explain as many trees, which way the steps point, that
-  rows and positions begin at 1, and the order of the lists and of the corners.
-- Which rings are refused and why, which are printed as parcels and as holes, and with what corners.
-  That rings which aren't refused always pass the check of their edges' order.
-- That the whole report and every message stay the same however the rings are listed.
-- That the orchard's real grid is usually proposed, and wins. It's tried on orchards with a quarter
-  of their trees gone and a tenth moved. In a small one that has lost half, a coarser grid is
-  sometimes cheaper. It's also tried with runs of strays between hedges, and with blocks of trees
+The rest is only tested:
+- Tests check that the input and its tags are read correctly, and handed to the proved code.
+- They check the printing of the survey and its warnings, and the exit codes. That includes giving
+  each of the survey's trees and vacancies one line of the table, with the right status, numbers, x
+  and y.
+- They check that `--tags` adds a column and its warnings, and changes nothing else. The survey is
+  given only the positions.
+- They check which pairs of steps are proposed, with the numbers above. The proofs say only that some
+  pair is, unless the trees are in one line.
+- They check which far patches of trees an outline leaves out, and that no rival would win by leaving
+  out its own far patches.
+- They check which grid wins if two cost the same and explain as many trees, which way the steps
+  point, that rows and positions begin at 1, and the order of the lists and of the corners.
+- They check which rings are refused and why, which are printed as parcels and as holes, and with
+  what corners, and that rings which aren't refused always pass the check of their edges' order.
+- They check that the whole report and every message stay the same however the rings are listed.
+- They check that the orchard's real grid is usually proposed, and wins. It's tried on orchards with
+  a quarter of their trees gone and a tenth moved. In a small one that has lost half, a coarser grid
+  is sometimes cheaper. It's also tried with runs of strays between hedges, and with blocks of trees
   far away on the same grid, which may be larger than each piece between its lanes.
-- The table's bounds for beds, hedges and far blocks, on drawn plans in src/costs.tests. That file
-  also checks that 80 jumbled plans cost no more than they used to.
+- They check the cost bounds for beds, hedges and far blocks, on drawn plans in src/costs.tests. That
+  file also checks that 80 jumbled plans cost no more than they used to.
 
 The whole survey, each refusal and the printed report are also compared with a slow, plain model in
 src/model.tests and src/ring_model.tests, which sees only the input. It takes coordinates from -9 to
 9, and its surveys are also enlarged and moved to the ends of the range. The scripts in test/ run a
-million spots, a million tagged trees, a million in twin rows and in three blocks, and fields of 1,000
-corners.
+million spots, a million tagged trees, a million in twin rows and in three blocks, a million between lanes,
+fields of 1,000 corners, a boundary of 20,000, and reports that can't be written.
 
 It isn't proved that a run finishes. Overflow is checked at run time, where it would stop the
 program before it printed a report, and is tested with coordinates at the ends of their range.

@@ -37,6 +37,45 @@ test "a plan is read from a file or from standard input, in any order" with scen
   })
 }
 
+test "the first plan in README.md gets the report that's shown there" with scenarios {
+  with_tool(() => {
+    trees = """
+      # Three rows of three. One tree is gone, and another was planted by eye.
+      13 33
+      10 20
+      17 30
+      19 28
+      20 22
+      8 32
+      15 21
+      9 26
+      18 34
+
+      """
+    stdout = """
+      origin:        (10, 20)
+      position step: (5, 1)
+      row step:      (-1, 6)
+      boundary:      (8, 32) (10, 20) (20, 22) (18, 34)
+      totals:        8 planted, 1 vacant, 1 stray, 0 outside
+
+      status   row  position   x   y
+      planted    1         1  10  20
+      planted    1         2  15  21
+      planted    1         3  20  22
+      planted    2         1   9  26
+      planted    2         3  19  28
+      planted    3         1   8  32
+      planted    3         2  13  33
+      planted    3         3  18  34
+      vacant     2         2  14  27
+      stray      -         -  17  30
+
+      """
+    expect run_command("", input: trees) == CommandResult { stdout }
+  })
+}
+
 test "a plan may span the whole range, with commas and lines that end in CR" with scenarios {
   with_tool(() => {
     spots = block(at(-farthest, -farthest), at(farthest, 0), at(0, farthest), 3, 3)
